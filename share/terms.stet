@@ -1,0 +1,12 @@
+// The quantities that the depot and its trucks agree on.
+
+pub const max_bays = 255
+
+pub type Bay = Int where 1 <= it <= max_bays
+
+// In each turn a truck sends exactly this many datagrams, all of one size, so that the losses of
+// any two turns can be compared.
+pub const burst_size = 32
+
+// How many datagrams of one burst didn't arrive.
+pub type Loss = Int where 0 <= it <= burst_size

@@ -1,0 +1,46 @@
+// The depot's socket. A sender's address can be forged, so a request gets through only with a token
+// that was sent to that address. Any other gets the token, in no more bytes than it had itself.
+import arrays
+import net
+import siphash { siphash }
+import tasks
+import /share/wire { Reply, ReplyBody, RequestBody, Session, Token }
+
+pub type Gate { socket: net.Socket, key: [u8; 16] }
+
+pub data Caller { peer: net.Peer, session: Session }
+
+pub data Call { caller: Caller, body: RequestBody }
+
+// The server was told to stop, or its socket failed.
+pub data Closed {}
+
+pub fn open(address: net.Address) -> Gate {
+  secret = Random.bytes(16)
+  Gate { socket: net.listen_udp(address.host, address.port), key: arrays.filled_by(i => secret[i]) }
+}
+
+// Waits for one datagram. Returns none if none came in time, or if it isn't to be acted on.
+pub fn Gate.receive(self, wait: Duration) -> Call? fails Closed {
+  var bytes = List<u8>()
+  match tasks.limit_waits(wait, () => Udp.receive(@socket, edit bytes, wire.max_datagram_size)) {
+    :ok(_, peer) => @screen(peer, bytes)
+    :refused | :timed_out => none
+    :closed | :canceled | :malformed => fail Closed {}
+  }
+}
+
+fn Gate.screen(self, peer: net.Peer, bytes: [u8]) -> Call? {
+  request = try wire.decode_request(bytes)
+  caller = Caller { peer, session: request.session }
+  token = Token(siphash(@key, "{try peer.endpoint()} {u64(request.session)}"))
+  if request.token == token { return Call { caller, body: request.body } }
+
+  @send(caller, :challenge(token))
+  none
+}
+
+// A datagram that can't be sent is like one that's lost, which the protocol allows for.
+pub fn Gate.send(self, caller: Caller, take body: ReplyBody) {
+  _ = Udp.reply(@socket, caller.peer, Reply { session: caller.session, body }.encode())
+}

@@ -1,0 +1,17 @@
+// What the depot keeps across a restart.
+import server/saved_state
+import server/store
+import /share/terms { Bay }
+import /share/wire { Losses }
+
+pub data History { alone: Losses = [], in_company: Losses = [] }
+
+pub type State { pub histories: store.Table<Bay, History> = store.Table() }
+
+pub State is store.Tables
+
+pub State is saved_state.Stored {
+  fn rules(_before: State, _after: State, edit _tx: saved_state.Tx) {}
+}
+
+pub const database = saved_state.Database<State>.new()
