@@ -2,9 +2,7 @@
 import server/saved_state
 import server/store
 import /share/terms { Bay }
-import /share/wire { Losses }
-
-pub data History { alone: Losses = [], in_company: Losses = [] }
+import ./history { History }
 
 pub type State { pub histories: store.Table<Bay, History> = store.Table() }
 

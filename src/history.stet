@@ -1,0 +1,43 @@
+// What one bay has lost lately, and when a loss in company is more than the bay's own weakness.
+import /share/terms { Loss, burst_size }
+
+// How many of a bay's latest turns are remembered, of those alone and of those in company.
+pub const window = 8
+
+// A loss is marked if it's this much more than another: a quarter of a burst.
+pub const margin = burst_size / 4
+
+// A bay that keeps losing in company is measured alone again after this many such turns.
+const lossy_turns_between_checks = 8
+
+// Oldest first.
+pub type Recent = List<Loss> where it.size <= window
+
+pub data History { alone: Recent = [], in_company: Recent = [], lossy_turns_since_alone: Size = 0 }
+
+// Compares with the worst turn alone and not with the average, since a radio that fades now and
+// then has turns that are far worse than its average without anyone's help.
+pub fn History.is_drowned(self, loss: Loss) -> Bool {
+  claim result == (loss >= margin and every own in @alone { loss >= own + margin })
+
+  loss >= margin and @alone.all(own => loss >= own + margin)
+}
+
+// Without this, a radio that had been mended would be excused by its old losses forever.
+pub fn History.is_due_a_turn_alone(self) -> Bool {
+  @lossy_turns_since_alone >= lossy_turns_between_checks
+}
+
+pub fn History.add_alone(edit self, loss: Loss) {
+  claim @alone.last() == loss
+
+  @alone = with_latest(@alone, loss)
+  @lossy_turns_since_alone = 0
+}
+
+pub fn History.add_in_company(edit self, loss: Loss) {
+  @in_company = with_latest(@in_company, loss)
+  if loss >= margin { @lossy_turns_since_alone += 1 }
+}
+
+fn with_latest(recent: Recent, loss: Loss) -> Recent { recent.last_items(window - 1) + [loss] }

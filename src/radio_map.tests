@@ -1,0 +1,100 @@
+const noon = Moment.from_seconds(1_800_000_000)
+
+fn RadioMap.hear(edit self, turn: [(Bay, Loss)]) {
+  @learn(turn.map(((bay, loss)) => Measurement { bay, loss }), noon)
+}
+
+// Bay 1 is drowned by bay 2, but not the other way around.
+fn with_conflict() -> RadioMap {
+  var map = RadioMap {}
+  for _ in 0..3 {
+    expect map.link(1, 2) is not :conflict(_)
+    map.hear([(1, 30), (2, 0)])
+    expect map.link(1, 2) is :suspect(_)
+    map.hear([(1, 1)])
+  }
+
+  map
+}
+
+test "three drowned turns, each followed by a good one alone, make a conflict" {
+  expect with_conflict().link(2, 1) is :conflict(_)
+}
+
+test "bays that are heard together are compatible" {
+  var map = RadioMap {}
+  map.hear([(3, 0), (1, 7), (2, 2)])
+  expect [map.link(1, 2), map.link(1, 3), map.link(2, 3)].all(link => link is :compatible)
+  expect map.link(1, 4) is :untested
+}
+
+test "a bay that turns out to lose as much alone clears all its suspects" {
+  var map = RadioMap {}
+  map.hear([(1, 20), (2, 0), (3, 0)])
+  expect map.link(1, 2) is :suspect(_) and map.link(1, 3) is :suspect(_)
+  map.hear([(1, 18)])
+  expect map.link(1, 2) is :untested and map.link(1, 3) is :untested
+  map.hear([(1, 22), (2, 0), (3, 0)])
+  expect map.link(1, 2) is :compatible and map.link(1, 3) is :compatible
+}
+
+test "a radio that breaks during its last test doesn't get its neighbor blamed" {
+  var map = RadioMap {}
+  for loss_alone in [0, 0, 30] {
+    map.hear([(1, 30), (2, 0)])
+    map.hear([(1, loss_alone)])
+  }
+
+  expect map.link(1, 2) is :untested
+}
+
+test "one long fade is one strike" {
+  var map = RadioMap {}
+  for _ in 0..10 { map.hear([(1, 32), (2, 0)]) }
+  map.hear([(1, 0)])
+  expect map.link(1, 2) is :suspect(suspicion) and suspicion.strikes == 1
+}
+
+test "a loss in a larger group never makes a conflict" {
+  var map = RadioMap {}
+  for _ in 0..10 {
+    map.hear([(1, 32), (2, 32), (3, 0)])
+    map.hear([(1, 0)])
+    map.hear([(2, 0)])
+  }
+
+  expect map.link(1, 2) is :suspect(_)
+  expect map.link(1, 3) is :untested
+}
+
+test "a drowned bay suspects a new partner before an old one" {
+  var map = RadioMap {}
+  map.hear([(1, 0), (2, 0)])
+  map.hear([(1, 32), (2, 0), (3, 0)])
+  expect map.link(1, 2) is :compatible and map.link(1, 3) is :suspect(_)
+}
+
+test "a suspect is cleared by one good turn with the victim" {
+  var map = RadioMap {}
+  map.hear([(1, 32), (2, 0), (3, 0)])
+  map.hear([(1, 0)])
+  map.hear([(1, 0), (3, 0)])
+  expect map.link(1, 3) is :compatible and map.link(1, 2) is :suspect(_)
+}
+
+test "a conflict is cleared by two good retests in a row" {
+  var map = with_conflict()
+  map.hear([(1, 0), (2, 0)])
+  map.hear([(1, 0), (2, 32)])
+  map.hear([(1, 0), (2, 0)])
+  expect map.link(1, 2) is :conflict(_)
+  map.hear([(1, 0), (2, 0)])
+  expect map.link(1, 2) is :compatible
+}
+
+test "a retest is due after the interval, or if the clock was set back" {
+  :conflict(conflict) = with_conflict().link(1, 2) else panic("they conflict")
+  expect not conflict.is_due_a_retest(noon + 59m, 1h)
+  expect conflict.is_due_a_retest(noon + 1h, 1h)
+  expect conflict.is_due_a_retest(noon - 1s, 1h)
+}
