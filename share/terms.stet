@@ -10,3 +10,7 @@ pub const burst_size = 32
 
 // How many datagrams of one burst didn't arrive.
 pub type Loss = Int where 0 <= it <= burst_size
+
+// What kind of turn it is. In a regular one, every pair of bays is known to be compatible. A trial
+// has a pair that's untested or under suspicion, and a retest is of two bays that conflict.
+pub type Mark = regular | trial | retest

@@ -1,0 +1,89 @@
+// Chooses who sends in each round.
+//
+// Of every four rounds, two are led by the truck that leaves soonest, one by the truck at the front
+// of the line, and one goes to an experiment, if the map needs any.
+import /share/terms { Bay, Mark, max_bays }
+import ./line { Line, rounds_per_cycle }
+import ./radio_map { RadioMap }
+
+pub type GroupSize = Int where 2 <= it <= max_bays
+
+pub data Policy { max_group: GroupSize, retest_after: Duration }
+
+pub data Turn { mark: Mark, bays: List<Bay> }
+
+const experiment_round = 2
+
+// `by_departure` has the bays that are in line, beginning with the one whose truck leaves soonest.
+pub fn plan(line: Line, by_departure: [Bay], map: RadioMap, policy: Policy, now: Moment) -> Turn {
+  require not line.places.is_empty() and not by_departure.is_empty()
+
+  if line.is_fair_round() { return gather(line.bays(), map, policy.max_group) }
+  if line.round % rounds_per_cycle == experiment_round {
+    for bay in by_departure {
+      if experiment_for(bay, by_departure, map, policy, now) is some(turn) { return turn }
+    }
+
+    if survey(by_departure, map, policy.max_group) is some(turn) { return turn }
+  }
+
+  gather(by_departure, map, policy.max_group)
+}
+
+// Takes the first candidate, and then each that fits. One newcomer may be untested with the others,
+// so that a good turn clears many pairs at once, and a bad one has few suspects.
+fn gather(candidates: [Bay], map: RadioMap, max_group: GroupSize) -> Turn {
+  var bays = List<Bay>(), newcomer: Bay? = none
+  for bay in candidates {
+    if bays.size == max_group { break }
+    if bays.any(member => map.link(member, bay) is :suspect(_) | :conflict(_)) { continue }
+    if bays.any(member => member != newcomer and map.link(member, bay) is :untested) {
+      if newcomer is not none { continue }
+      newcomer = bay
+    }
+
+    bays.push(bay)
+  }
+
+  Turn { mark: if newcomer is none { :regular } else { :trial }, bays }
+}
+
+// Returns the turn that would tell the most about this bay, or none if nothing is in question.
+fn experiment_for(bay: Bay, waiting: [Bay], map: RadioMap, policy: Policy, now: Moment) -> Turn? {
+  if map.history(bay).is_due_a_turn_alone() or waiting.any(other => owes_control(bay, other, map)) {
+    return Turn { mark: :regular, bays: [bay] }
+  }
+
+  for other in waiting {
+    if other == bay { continue }
+    match map.link(bay, other) {
+      :suspect(suspicion) if not suspicion.awaits_control => {
+        return Turn { mark: :trial, bays: [bay, other] }
+      }
+      :conflict(conflict) if conflict.is_due_a_retest(now, policy.retest_after) => {
+        return Turn { mark: :retest, bays: [bay, other] }
+      }
+      :untested | :compatible | :suspect(_) | :conflict(_) => {}
+    }
+  }
+
+  none
+}
+
+// Puts an untested pair together. Left to `gather`, two bays might never meet, if one of them is
+// always kept out by a third.
+fn survey(waiting: [Bay], map: RadioMap, max_group: GroupSize) -> Turn? {
+  for i, bay in waiting {
+    if waiting[..i].first_where(other => map.link(bay, other) is :untested) is some(other) {
+      return gather([other, bay] + waiting.filter(it => it != other and it != bay), map, max_group)
+    }
+  }
+
+  none
+}
+
+fn owes_control(bay: Bay, other: Bay, map: RadioMap) -> Bool {
+  map.link(bay, other) is :suspect(suspicion)
+    and suspicion.victim == bay
+    and suspicion.awaits_control
+}

@@ -1,0 +1,137 @@
+// These tests run the planner and the map against a model of the air, with trucks that never
+// finish. A lower bay's truck leaves sooner.
+import random
+import ./air { Air, row_of }
+import ./radio_map { Measurement }
+
+const policy = Policy { max_group: 8, retest_after: 1h }
+
+type Yard {
+  air: Air,
+  rng: random.Rng,
+  bays: List<Bay>,
+  line: Line = Line.new(),
+  map: RadioMap = RadioMap.new(Map(), Map()),
+  now: Moment = Moment.epoch(),
+  turns: List<Turn> = [],
+}
+
+fn Yard.new(bays: Bay, take air: Air, seed: Int = 1) -> Yard {
+  var yard = Yard { air, rng: random.new(seed), bays: List.filled_by(bays, i => i + 1) }
+  for bay in yard.bays { yard.line.join(bay) }
+  yard
+}
+
+// Checks the rules for every turn, and keeps just these rounds' turns in `turns`.
+fn Yard.run(edit self, rounds: Int) {
+  @turns.clear()
+  for _ in 0..rounds {
+    turn = plan(@line, @bays, @map, policy, @now)
+    expect 1 <= turn.bays.size <= 8
+    has_conflict = turn.bays.any(a => turn.bays.any(b => @map.link(a, b) is :conflict(_)))
+    expect has_conflict == (turn.mark is :retest)
+
+    var heard = List<Measurement>()
+    for bay in turn.bays {
+      loss = @air.carry(bay, turn.bays, edit @rng).count(has_arrived => not has_arrived)
+      heard.push(Measurement { bay, loss })
+    }
+
+    @map.learn(heard, @now)
+    @line.advance(turn.bays)
+    @now += 100ms
+    @turns.push(turn)
+  }
+}
+
+fn Yard.conflicts(self) -> List<(Bay, Bay)> {
+  @map.links.keys().filter(((a, b)) => @map.link(a, b) is :conflict(_)).sorted()
+}
+
+fn Yard.turns_of(self, bay: Bay) -> Int { @turns.count(turn => turn.bays.has(bay)) }
+
+test "a row of bays is mapped, and then nobody is drowned" {
+  var yard = Yard(8, row_of(8), seed: each(0..5))
+  yard.run(600)
+  expect yard.conflicts() == [(1, 2), (2, 3), (3, 4), (4, 5), (5, 6), (6, 7), (7, 8)]
+
+  yard.run(100)
+  for turn in yard.turns {
+    expect turn.mark is :regular and turn.bays.size >= 3
+    expect turn.bays.all(a => turn.bays.all(b => not yard.air.conflict(a, b)))
+  }
+}
+
+test "a bay that drowns another without being drowned is found" {
+  var yard = Yard(6, Air { drowns: [(2, 5), (6, 1)] }, seed: each(0..5))
+  yard.run(300)
+  expect yard.conflicts() == [(1, 6), (2, 5)]
+}
+
+test "a weak or a fading bay gets nobody blamed" {
+  share = each(0.1, 0.3, 0.5, 0.8, 1.0)
+  lossy: Map<Bay, F64> = Map.of_pairs([(Bay(each(1, 4)), share)])
+  var yard = Yard(6, each(Air { weak: lossy }, Air { fading: lossy }))
+  for _ in 0..100 {
+    yard.run(10)
+    expect yard.conflicts() == []
+  }
+}
+
+test "a bay that turns weak gets nobody blamed, and is still found out once it's mended" {
+  var yard = Yard(4, Air {})
+  yard.run(50)
+  yard.air.weak[2] = 0.9
+  yard.run(300)
+  expect yard.conflicts() == []
+
+  yard.air = Air { drowns: [(3, 2)] }
+  yard.run(300)
+  expect yard.conflicts() == [(2, 3)]
+}
+
+test "a conflict is retested once an hour, and cleared when it's gone" {
+  var yard = Yard(2, row_of(2))
+  yard.run(100)
+  yard.now += 1h
+  yard.run(100)
+  expect yard.turns.count(turn => turn.mark is :retest) == 1
+  expect yard.conflicts() == [(1, 2)]
+
+  yard.air = Air {}
+  yard.now += 1h
+  yard.run(100)
+  expect yard.turns.count(turn => turn.mark is :retest) == 2
+  expect yard.conflicts() == []
+}
+
+test "when everyone conflicts, the soonest to leave gets most turns, and nobody starves" {
+  var air = Air {}
+  for a in 1..=5 {
+    for b in 1..=5 {
+      if a != b { air.drowns.push((a, b)) }
+    }
+  }
+
+  var yard = Yard(5, air)
+  yard.run(400)
+  expect yard.conflicts().size == 10
+
+  yard.run(160)
+  expect yard.bays.map(bay => yard.turns_of(bay)) == [120, 10, 10, 10, 10]
+}
+
+type SmallBay = Int where 1 <= it <= 6
+
+test "in any air, no wait is longer than four rounds for each truck" (
+  drowns: List<(SmallBay, SmallBay)>,
+  seed: u8,
+) {
+  var yard = Yard(6, Air { drowns: drowns.map(((a, b)) => (Bay(a), Bay(b))) }, seed)
+  yard.run(60)
+  for start in 0..=36 {
+    for bay in yard.bays {
+      expect yard.turns[start..start + 24].any(turn => turn.bays.has(bay))
+    }
+  }
+}
