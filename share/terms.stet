@@ -14,3 +14,21 @@ pub type Loss = Int where 0 <= it <= burst_size
 // What kind of turn it is. In a regular one, every pair of bays is known to be compatible. A trial
 // has a pair that's untested or under suspicion, and a retest is of two bays that conflict.
 pub type Mark = regular | trial | retest
+
+pub const chunk_size = 1024
+pub const max_file_size = 16 << 20
+
+// A short last chunk is padded with zeros.
+pub type Chunk = List<u8> where it.size == chunk_size
+
+pub type FileSize = Int where 0 <= it <= max_file_size
+
+const name_bytes = ascii_set_where(c => c is 'a'..='z' | 'A'..='Z' | '0'..='9' | '.' | '_' | '-')
+
+// A truck's name or a file's. Both become part of a file name at the depot.
+pub type Name = Text
+  where 1 <= it.size <= 100 and it[0] != '.' and it.bytes.all(byte => name_bytes.has(byte)),
+    "must be 1 to 100 of A-Z a-z 0-9 . _ - and not begin with a dot"
+
+// A file that a truck wants to upload.
+pub data Offer { truck: Name, name: Name, size: FileSize, sha256: [u8; 32] }

@@ -1,0 +1,18 @@
+// Files for tests to upload.
+import random
+import sha256 { sha256 }
+import /share/terms { Chunk, Name, Offer, chunk_size }
+
+pub data File { offer: Offer, bytes: List<u8> }
+
+pub fn file_of(truck: Name, size: Int) -> File {
+  var rng = random.new(size)
+  bytes = rng.bytes(size)
+  File { offer: Offer { truck, name: "day.csv", size, sha256: sha256(bytes) }, bytes }
+}
+
+pub fn File.chunk(self, index: Int) -> Chunk {
+  var chunk = copy @bytes[index * chunk_size..].first_items(chunk_size)
+  chunk.grow_to(chunk_size, 0)
+  chunk
+}

@@ -1,0 +1,44 @@
+// One file on its way in, and which of its chunks are still missing.
+import arrays
+import sha256 { sha256 }
+import /share/terms { Chunk, Offer, burst_size, chunk_size }
+
+pub type Upload { pub readonly offer: Offer, chunks: List<Chunk?> }
+  where chunks.size == offer.size.ceil_div(chunk_size)
+
+// A file that's just what its truck offered.
+pub type WholeFile { pub readonly offer: Offer, pub readonly bytes: List<u8> }
+
+pub fn Upload.new(offer: Offer) -> Upload {
+  Upload { offer, chunks: List.filled_by(offer.size.ceil_div(chunk_size), _ => none) }
+}
+
+pub fn Upload.is_complete(self) -> Bool { @chunks.all(chunk => chunk is not none) }
+
+// Returns the chunk to send in each slot of a burst. If too few are missing to fill it, they
+// repeat.
+pub fn Upload.wanted(self) -> [u16; burst_size] {
+  require not @is_complete()
+
+  var missing = List<u16>()
+  for index, chunk in @chunks {
+    if missing.size == burst_size { break }
+    if chunk is none { missing.push(u16(index)) }
+  }
+
+  arrays.filled_by(slot => missing[slot % missing.size])
+}
+
+pub fn Upload.put(edit self, index: u16, take chunk: Chunk) {
+  require index < @chunks.size
+
+  @chunks[index] = chunk
+}
+
+// Returns none if a chunk is missing, or if they don't add up to the file that was offered.
+pub fn Upload.assemble(self) -> WholeFile? {
+  var bytes = List<u8>()
+  for chunk in @chunks { bytes.extend(try chunk) }
+  bytes.truncate(@offer.size)
+  if sha256(bytes) == @offer.sha256 { WholeFile { offer: @offer, bytes } } else { none }
+}
