@@ -8,6 +8,9 @@ pub type Bay = Int where 1 <= it <= max_bays
 // any two turns can be compared.
 pub const burst_size = 32
 
+// A datagram's position in its burst.
+pub type Slot = Int where 0 <= it < burst_size
+
 // How many datagrams of one burst didn't arrive.
 pub type Loss = Int where 0 <= it <= burst_size
 
@@ -32,3 +35,9 @@ pub type Name = Text
 
 // A file that a truck wants to upload.
 pub data Offer { truck: Name, name: Name, size: FileSize, sha256: [u8; 32] }
+
+// Why the depot isn't taking a file for now. The truck can offer it again.
+pub table Refusal | message: Str {
+  bay_taken       | "another upload is under way in that bay"
+  busy            | "the depot has no room for the file"
+}

@@ -1,0 +1,106 @@
+// The depot's state and its rules. Nothing here waits or touches the network.
+import /share/terms { Bay, Offer, Refusal, max_bays }
+import ./line { Line }
+import ./planner { Policy }
+import ./radio_map { RadioMap }
+import ./round { Burst, Round }
+import ./upload { Upload }
+
+// A truck that's silent for this many of its turns in a row is taken to have driven off.
+const max_silent_turns = 8
+
+// The sizes of the files that are under way can add up to this much, since they're held in memory.
+const max_held_bytes = 512 << 20
+
+pub data Visit { upload: Upload, leaves: MonotonicTime, silent_turns: Size = 0 }
+
+pub type Depot {
+  policy: Policy,
+  pub readonly map: RadioMap,
+  pub readonly line: Line = Line.new(),
+  pub readonly visits: Map<Bay, Visit> = Map(),
+  set_aside: List<Upload> = [],  // unfinished uploads, in case their trucks return, oldest first
+}
+
+pub fn Depot.new(policy: Policy, take map: RadioMap) -> Depot { Depot { policy, map } }
+
+// Puts a truck in line. If it has offered this file before, in any bay, the upload carries on.
+pub fn Depot.admit(edit self, bay: Bay, offer: Offer, leaves: MonotonicTime) fails Refusal {
+  if edit @visits.get(bay) is some(visit) {
+    if visit.upload.offer != offer { fail :bay_taken }
+    (visit.leaves, visit.silent_turns) = (leaves, 0)
+    return
+  }
+
+  if @visits.keys().first_where(it => @visits[it].upload.offer == offer) is some(former_bay) {
+    @set_aside_upload(former_bay)
+  }
+
+  if @bytes_under_way() + offer.size > max_held_bytes { fail :busy }
+  upload = match @set_aside.find_where(it => it.offer == offer) {
+    some(at) => @set_aside.remove(at)
+    none => Upload(offer)
+  }
+
+  @visits[bay] = Visit { upload, leaves }
+  @line.join(bay)
+  @trim_set_aside()
+}
+
+// Frees a bay, and forgets its upload.
+pub fn Depot.dismiss(edit self, bay: Bay) {
+  _ = @visits.swap_remove(bay)
+  @line.leave(bay)
+}
+
+// Frees a bay, and keeps its upload for as long as there's room.
+pub fn Depot.set_aside_upload(edit self, bay: Bay) {
+  if @visits.swap_remove(bay) is some(visit) { @set_aside.push(visit.upload) }
+  @line.leave(bay)
+  @trim_set_aside()
+}
+
+fn Depot.bytes_under_way(self) -> Int { @visits.map((_, visit) => visit.upload.offer.size).sum() }
+
+fn Depot.trim_set_aside(edit self) {
+  room = max_held_bytes - @bytes_under_way()
+  while not @set_aside.is_empty()
+      and (@set_aside.size > max_bays or @set_aside.sum(it => it.offer.size) > room) {
+    _ = @set_aside.remove(0)
+  }
+}
+
+// The bays that have nothing more to send. Each has to be freed before the next round begins.
+pub fn Depot.finished_bays(self) -> List<Bay> {
+  @line.bays().filter(bay => @visits[bay].upload.is_complete())
+}
+
+// Returns none if no truck is waiting.
+pub fn Depot.begin_round(edit self, now: Moment) -> Round? {
+  require @finished_bays().is_empty()
+
+  if @line.places.is_empty() { return none }
+
+  // The sort is stable, so of two trucks that leave together, the one that has waited longer leads.
+  by_departure = @line.bays().sorted_by(bay => @visits[bay].leaves)
+  turn = planner.plan(@line, by_departure, @map, @policy, now)
+  number = @line.round
+  @line.advance(turn.bays)
+
+  bursts = turn.bays.map(bay => Burst { bay, wanted: @visits[bay].upload.wanted() })
+  Round { number, mark: turn.mark, bursts }
+}
+
+// No truck may have been admitted or dismissed since the round began.
+pub fn Depot.end_round(edit self, round: Round, now: Moment) {
+  @map.learn(round.measurements(), now)
+  for burst in round.bursts {
+    edit visit = @visits.get(burst.bay) else panic("a truck stays until its round ends")
+    for slot, arrived in burst.arrived {
+      if arrived is some(chunk) { visit.upload.put(burst.wanted[slot], chunk) }
+    }
+
+    visit.silent_turns = if burst.activity is :unknown { visit.silent_turns + 1 } else { 0 }
+    if visit.silent_turns >= max_silent_turns { @set_aside_upload(burst.bay) }
+  }
+}

@@ -1,0 +1,106 @@
+import ./files { File, file_of }
+
+const noon = Moment.from_seconds(1_800_000_000)
+
+fn empty_depot() -> Depot {
+  Depot(Policy { max_group: 8, retest_after: 1h }, RadioMap.new(Map(), Map()))
+}
+
+fn Depot.park(edit self, bay: Bay, offer: Offer, leaves_in: Duration = 1h) {
+  @admit(bay, offer, Clock.monotonic() + leaves_in)
+}
+
+// Plays one round, in which `act` says what's heard from each bay.
+fn Depot.play(edit self, act: fn(edit Burst)) -> Round {
+  var round = @begin_round(noon) else panic("a truck is waiting")
+  for edit burst in round.bursts { act(edit burst) }
+  @end_round(round, noon)
+  round
+}
+
+fn Burst.hear_all(edit self, file: File) {
+  for slot in 0..terms.burst_size { @hear_chunk(slot, file.chunk(@wanted[slot])) }
+}
+
+test "a file is collected over several rounds" {
+  var depot = empty_depot()
+  expect depot.begin_round(noon) is none
+  file = file_of("t1", 70_000)
+  depot.park(3, file.offer)
+  for _ in 0..3 { _ = depot.play(burst => burst.hear_all(file)) }
+
+  expect depot.finished_bays() == [3]
+  expect depot.visits[3].upload.assemble()?.bytes == file.bytes
+}
+
+test "the truck that leaves soonest leads, wherever it is in line" {
+  var depot = empty_depot()
+  for bay, minutes in Map.of_pairs([(1, 30), (2, 5), (3, 60)]) {
+    depot.park(bay, file_of("t{bay}", 10).offer, 1m * minutes)
+  }
+
+  expect depot.play(_ => {}).bursts[0].bay == 2
+  _ = depot.play(_ => {})
+  depot.park(3, file_of("t3", 10).offer, 1m)
+  expect depot.play(_ => {}).bursts[0].bay == 3
+}
+
+test "a silent truck loses its bay after eight turns, and carries on when it returns to another" {
+  var depot = empty_depot()
+  file = file_of("t1", 70_000)
+  depot.park(1, file.offer)
+  _ = depot.play(burst => burst.hear_all(file))
+  for _ in 0..8 {
+    expect depot.park(1, file_of("t2", 10).offer) fails :bay_taken
+    _ = depot.play(_ => {})
+  }
+
+  expect depot.begin_round(noon) is none
+  expect depot.map.history(1).alone == [0]
+  depot.park(2, file.offer)
+  expect depot.play(_ => {}).bursts[0].wanted[0] == 32
+}
+
+test "a truck that moves frees its old bay at once" {
+  var depot = empty_depot()
+  file = file_of("t1", 70_000)
+  depot.park(1, file.offer)
+  _ = depot.play(burst => burst.hear_all(file))
+  depot.park(2, file.offer)
+  expect depot.line.bays() == [2]
+  expect depot.play(_ => {}).bursts[0].wanted[0] == 32
+}
+
+test "a bay that isn't heard counts as drowned only if its truck says that it sent" {
+  var depot = empty_depot()
+  file = file_of("t1", 70_000)
+  depot.park(1, file.offer)
+  depot.park(2, file_of("t2", 10).offer)
+  answer: Bool? = each(none, some(false), some(true))
+  _ = depot.play(burst => {
+    if burst.bay == 1 { burst.hear_all(file) }
+    if answer is some(did_send) { burst.hear_answer(did_send) }
+  })
+
+  expect (depot.map.link(1, 2) is :suspect(_)) == (answer == true)
+  expect depot.map.history(1).alone.size == Int(answer == false)
+}
+
+test "uploads that were set aside make room for new ones, but those under way don't" {
+  var depot = empty_depot()
+  large = Offer { ..file_of("t", 0).offer, size: terms.max_file_size }
+  for bay in 1..=32 { depot.park(bay, Offer { ..large, truck: "t{bay}" }) }
+  expect depot.park(33, file_of("t33", 1).offer) fails :busy
+
+  depot.set_aside_upload(1)
+  expect depot.set_aside.size == 1
+  depot.park(33, file_of("t33", 1).offer)
+  expect depot.set_aside.is_empty()
+
+  for i in 0..300 {
+    depot.park(34, file_of("u{i}", 1).offer)
+    depot.set_aside_upload(34)
+  }
+
+  expect depot.set_aside.size == 255
+}
