@@ -18,6 +18,8 @@ pub type Loss = Int where 0 <= it <= burst_size
 // has a pair that's untested or under suspicion, and a retest is of two bays that conflict.
 pub type Mark = regular | trial | retest
 
+pub type TurnMs = Int where 10 <= it <= 2000
+
 pub const chunk_size = 1024
 pub const max_file_size = 16 << 20
 
@@ -40,4 +42,6 @@ pub data Offer { truck: Name, name: Name, size: FileSize, sha256: [u8; 32] }
 pub table Refusal | message: Str {
   bay_taken       | "another upload is under way in that bay"
   busy            | "the depot has no room for the file"
+  damaged         | "what arrived doesn't match the file's hash"
+  not_saved       | "the depot couldn't save the file"
 }

@@ -1,6 +1,10 @@
-// The datagrams that pass between the depot and its clients, and their bytes.
+// The datagrams that pass between the depot and its clients, and their bytes. PROTOCOL.md describes
+// them.
+import arrays
 import cursor { Cursor }
-import ./terms { Bay, Loss }
+import ./terms {
+  Bay, Chunk, FileSize, Loss, Mark, Name, Offer, Refusal, Slot, TurnMs, burst_size, chunk_size,
+}
 
 const magic = "TDO1"
 
@@ -14,11 +18,27 @@ pub type Token = distinct u64
 
 pub data Request { session: Session, token: Token, body: RequestBody }
 
-pub type RequestBody = ask_bay(after: u8)
+pub type RequestBody =
+  | hello(Hello)
+  | chunk(round: u64, slot: Slot, bytes: Chunk)
+  | answer(round: u64, did_send: Bool)
+  | ask_bay(after: u8)
+
+pub data Hello { bay: Bay, leaves_in_seconds: u32, offer: Offer }
 
 pub data Reply { session: Session, body: ReplyBody }
 
-pub type ReplyBody = challenge(Token) | next_bay(after: u8, report: BayReport?)
+pub type ReplyBody =
+  | challenge(Token)
+  | waiting
+  | grant(Grant)
+  | roll_call(round: u64)
+  | stored
+  | refused(Refusal)
+  | next_bay(after: u8, report: BayReport?)
+
+// `wanted` has the index of the chunk to send in each slot.
+pub data Grant { round: u64, mark: Mark, turn_ms: TurnMs, wanted: [u16; burst_size] }
 
 pub type Losses = List<Loss> where it.size <= 255
 
@@ -32,6 +52,25 @@ pub fn Request.encode(self) -> List<u8> {
   var out = header(@session)
   out.put_be64(u64(@token))
   match @body {
+    :hello(hello) => {
+      out.extend(['H', u8(hello.bay)])
+      out.put_be32(hello.leaves_in_seconds)
+      out.put_be32(u32(hello.offer.size))
+      out.extend(hello.offer.sha256)
+      put_counted(edit out, hello.offer.truck)
+      put_counted(edit out, hello.offer.name)
+    }
+    :chunk(round, slot, bytes) => {
+      out.push('C')
+      out.put_be64(round)
+      out.push(u8(slot))
+      out.extend(bytes)
+    }
+    :answer(round, did_send) => {
+      out.push('A')
+      out.put_be64(round)
+      out.push(u8(did_send))
+    }
     :ask_bay(after) => out.extend(['B', after])
   }
 
@@ -45,6 +84,20 @@ pub fn Reply.encode(self) -> List<u8> {
       out.push('t')
       out.put_be64(u64(token))
     }
+    :waiting => out.push('w')
+    :grant(grant) => {
+      out.push('g')
+      out.put_be64(grant.round)
+      out.push(u8(Int(grant.mark)))
+      out.put_be16(u16(grant.turn_ms))
+      for index in grant.wanted { out.put_be16(index) }
+    }
+    :roll_call(round) => {
+      out.push('r')
+      out.put_be64(round)
+    }
+    :stored => out.push('s')
+    :refused(refusal) => out.extend(['n', u8(Int(refusal))])
     :next_bay(after, report) => {
       out.extend(['b', after])
       if report is some(found) { put_report(edit out, found) }
@@ -91,6 +144,9 @@ fn read_request(edit input: Cursor) -> Request {
   session = Session(input.be64())
   token = Token(input.be64())
   body: RequestBody = match input.u8() {
+    'H' => :hello(read_hello(edit input))
+    'C' => :chunk(input.be64(), valid(Slot.of(input.u8())), copy input.bytes(chunk_size))
+    'A' => :answer(input.be64(), read_choice(edit input, [false, true]))
     'B' => :ask_bay(input.u8())
     else => fail Malformed {}
   }
@@ -102,6 +158,11 @@ fn read_reply(edit input: Cursor) -> Reply {
   session = Session(input.be64())
   body: ReplyBody = match input.u8() {
     't' => :challenge(Token(input.be64()))
+    'w' => :waiting
+    'g' => :grant(read_grant(edit input))
+    'r' => :roll_call(input.be64())
+    's' => :stored
+    'n' => :refused(read_choice(edit input, Refusal.all))
     'b' => :next_bay(input.u8(), if input.is_at_end() { none } else { read_report(edit input) })
     else => fail Malformed {}
   }
@@ -109,16 +170,36 @@ fn read_reply(edit input: Cursor) -> Reply {
   Reply { session, body }
 }
 
+fn read_hello(edit input: Cursor) -> Hello {
+  bay = valid(Bay.of(input.u8()))
+  leaves_in_seconds = input.be32()
+  size = valid(FileSize.of(input.be32()))
+  hash = input.bytes(32)
+  sha256: [u8; 32] = arrays.filled_by(i => hash[i])
+  truck = read_name(edit input)
+  name = read_name(edit input)
+  Hello { bay, leaves_in_seconds, offer: Offer { truck, name, size, sha256 } }
+}
+
+fn read_grant(edit input: Cursor) -> Grant {
+  round = input.be64()
+  mark = read_choice(edit input, Mark.all)
+  turn_ms = valid(TurnMs.of(input.be16()))
+  var wanted = [u16(0); burst_size]
+  for edit index in wanted { index = input.be16() }
+  Grant { round, mark, turn_ms, wanted }
+}
+
 fn read_report(edit input: Cursor) -> BayReport {
   BayReport {
-    bay: to_bay(input.u8()),
+    bay: valid(Bay.of(input.u8())),
     alone: read_losses(edit input),
     in_company: read_losses(edit input),
   }
 }
 
 fn read_losses(edit input: Cursor) -> Losses {
-  read_counted(edit input).map(byte => Loss.of(byte) else fail Malformed {})
+  read_counted(edit input).map(byte => valid(Loss.of(byte)))
 }
 
 fn read_counted(edit input: Cursor) -> List<u8> {
@@ -126,4 +207,12 @@ fn read_counted(edit input: Cursor) -> List<u8> {
   copy input.bytes(size)
 }
 
-fn to_bay(byte: u8) -> Bay { Bay.of(byte) else fail Malformed {} }
+fn read_name(edit input: Cursor) -> Name {
+  valid(Name.of(valid(read_counted(edit input).into_text())))
+}
+
+fn read_choice<T: Copy + Owned>(edit input: Cursor, choices: [T]) -> T {
+  valid(choices.get(input.u8()))
+}
+
+fn valid<T: Owned>(take value: T?) -> T { value else fail Malformed {} }

@@ -1,3 +1,5 @@
+import codec
+
 test "a request reads back as it was written" (request: Request) {
   expect decode_request(request.encode()) == request
   expect request.encode().size <= max_datagram_size
@@ -25,4 +27,31 @@ test "a damaged request is dropped, or read as just what it says" (
 test "a challenge is no larger than a request, so it can't amplify a flood" (request: Request) {
   challenge = Reply { session: request.session, body: :challenge(request.token) }
   expect challenge.encode().size <= request.encode().size
+}
+
+test "a hello has the bytes that PROTOCOL.md gives" {
+  offer = Offer { truck: "t1", name: "a", size: 0x0102, sha256: [9; 32] }
+  body = RequestBody.hello(Hello { bay: 3, leaves_in_seconds: 60, offer })
+  bytes = Request { session: Session(1), token: Token(2), body }.encode()
+  expect codec.hex(bytes)
+    == "54444f31 0000000000000001 0000000000000002 48 03 0000003c 00000102 {"09".repeat(32)} 027431 0161".replace(
+      " ",
+      "",
+    )
+
+  // There's no bay 0, a file is at most 16 MiB, and a name has no slash.
+  for (at, byte) in [(21, u8(0)), (26, 1), (63, '/')] {
+    var bad = copy bytes
+    bad[at] = byte
+    expect decode_request(bad) is none
+  }
+}
+
+test "a chunk reads back, unless its slot is out of range" {
+  body = RequestBody.chunk(5, 31, List.filled(chunk_size, u8(7)))
+  request = Request { session: Session(1), token: Token(2), body }
+  var bytes = request.encode()
+  expect decode_request(bytes) == request and bytes.size <= max_datagram_size
+  bytes[29] = 32
+  expect decode_request(bytes) is none
 }

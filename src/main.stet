@@ -18,7 +18,7 @@ data Options is cli.Cli {
 fn serve(door: Gate) fails Closed {
   loop {
     call = door.receive(forever) else continue
-    :ask_bay(after) = call.body
+    :ask_bay(after) = call.body else continue
     next = copy database.state().histories.all().to_list().first_where(((bay, _)) => bay > after)
     report = next.map(((bay, history)) => {
       BayReport { bay, alone: history.alone, in_company: history.in_company }

@@ -1,0 +1,38 @@
+# The protocol
+
+Each message is one UDP datagram of at most 1,200 bytes. Numbers are big-endian, and `u32` means 32
+bits. A `list` is a `u8` count followed by that many bytes. A malformed datagram is ignored.
+
+## Requests
+A request begins with `TDO1`, a `u64` session, a `u64` token and a letter for its kind. A client picks
+a random session for each upload, and starts with any token.
+
+| Kind | Fields | Meaning |
+|-|-|-|
+| `H` hello | `u8` bay, `u32` seconds until the truck leaves, `u32` size, 32 bytes of SHA-256, `list` truck, `list` file name | Offers a file |
+| `C` chunk | `u64` round, `u8` slot, 1,024 bytes | One datagram of a burst. The file's last chunk is padded with zeros |
+| `A` answer | `u64` round, `u8` 1 or 0 | Says whether the truck sent a burst in that round |
+| `B` ask | `u8` bay | Asks for the report on the next bay after this one, starting from 0 |
+
+## Replies
+A reply begins with `TDO1`, the client's `u64` session and a letter for its kind.
+
+| Kind | Fields | Meaning |
+|-|-|-|
+| `t` challenge | `u64` token | The request had the wrong token. Send it again with this one |
+| `w` waiting | | The truck is in line. This is repeated about every two seconds |
+| `g` grant | `u64` round, `u8` mark, `u16` milliseconds, 32 × `u16` chunk index | A turn. The mark is 0 for regular, 1 for a trial and 2 for a retest |
+| `r` roll call | `u64` round | Nothing was heard from the truck in its turn. It has to answer |
+| `s` stored | | The whole file is on disk |
+| `n` refused | `u8` reason | 0 the bay is taken, 1 no room, 2 wrong hash, 3 couldn't save. Say hello again later |
+| `b` bay | `u8` the bay that was asked with, and then a report unless there are no more bays | |
+
+A report is a `u8` bay, a `list` of its latest losses alone and a `list` of those in company. Each loss is out of 32.
+
+## What a truck does
+1. It says hello about once a second, until it's told to wait, is granted a turn or hears that the file is stored.
+2. On a grant, it sends the 32 chunks in order, with slots from 0 to 31, spread evenly over the first
+   three quarters of the turn. It sends nothing once the turn is over.
+3. It ignores a grant for a round that's no later than one that it has already been granted or asked about.
+4. A new token means that the server has restarted, and counts rounds from 1 again.
+5. If it hears nothing for five seconds, it goes back to saying hello.
