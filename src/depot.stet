@@ -24,6 +24,10 @@ pub type Depot {
 
 pub fn Depot.new(policy: Policy, take map: RadioMap) -> Depot { Depot { policy, map } }
 
+pub fn Depot.visit(self, bay: Bay) -> read Visit {
+  @visits.get(bay) else panic("every bay in line has a truck")
+}
+
 // Puts a truck in line. If it has offered this file before, in any bay, the upload carries on.
 pub fn Depot.admit(edit self, bay: Bay, offer: Offer, leaves: MonotonicTime) fails Refusal {
   if edit @visits.get(bay) is some(visit) {
@@ -32,7 +36,7 @@ pub fn Depot.admit(edit self, bay: Bay, offer: Offer, leaves: MonotonicTime) fai
     return
   }
 
-  if @visits.keys().first_where(it => @visits[it].upload.offer == offer) is some(former_bay) {
+  if @visits.keys().first_where(it => @visit(it).upload.offer == offer) is some(former_bay) {
     @set_aside_upload(former_bay)
   }
 
@@ -72,7 +76,7 @@ fn Depot.trim_set_aside(edit self) {
 
 // The bays that have nothing more to send. Each has to be freed before the next round begins.
 pub fn Depot.finished_bays(self) -> List<Bay> {
-  @line.bays().filter(bay => @visits[bay].upload.is_complete())
+  @line.bays().filter(bay => @visit(bay).upload.is_complete())
 }
 
 // Returns none if no truck is waiting.
@@ -82,12 +86,12 @@ pub fn Depot.begin_round(edit self, now: Moment) -> Round? {
   if @line.places.is_empty() { return none }
 
   // The sort is stable, so of two trucks that leave together, the one that has waited longer leads.
-  by_departure = @line.bays().sorted_by(bay => @visits[bay].leaves)
+  by_departure = @line.bays().sorted_by(bay => @visit(bay).leaves)
   turn = planner.plan(@line, by_departure, @map, @policy, now)
   number = @line.round
   @line.advance(turn.bays)
 
-  bursts = turn.bays.map(bay => Burst { bay, wanted: @visits[bay].upload.wanted() })
+  bursts = turn.bays.map(bay => Burst { bay, wanted: @visit(bay).upload.wanted() })
   Round { number, mark: turn.mark, bursts }
 }
 

@@ -1,4 +1,5 @@
 // Files for tests to upload.
+import codec
 import random
 import sha256 { sha256 }
 import /share/terms { Chunk, Name, Offer, chunk_size }
@@ -15,4 +16,8 @@ pub fn File.chunk(self, index: Int) -> Chunk {
   var chunk = copy @bytes[index * chunk_size..].first_items(chunk_size)
   chunk.grow_to(chunk_size, 0)
   chunk
+}
+
+pub fn File.stored_path(self) -> Text {
+  "files/{@offer.truck}_{codec.hex(@offer.sha256)[..24]}_{@offer.name}"
 }

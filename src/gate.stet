@@ -4,7 +4,11 @@ import arrays
 import net
 import siphash { siphash }
 import tasks
+import /share/terms { burst_size, max_bays }
 import /share/wire { Reply, ReplyBody, RequestBody, Session, Token }
+
+// The most that one turn can bring. Without a limit, a flood could keep the turn from ending.
+const max_backlog = max_bays * burst_size
 
 pub type Gate { socket: net.Socket, key: [u8; 16] }
 
@@ -28,6 +32,18 @@ pub fn Gate.receive(self, wait: Duration) -> Call? fails Closed {
     :refused | :timed_out => none
     :closed | :canceled | :malformed => fail Closed {}
   }
+}
+
+// Returns what has arrived already, without waiting.
+pub fn Gate.backlog(self) -> List<Call> {
+  var calls = List<Call>()
+  for _ in 0..max_backlog {
+    var bytes = List<u8>()
+    :ok(_, peer) = Udp.receive_now(@socket, edit bytes, wire.max_datagram_size) else break
+    if @screen(peer, bytes) is some(call) { calls.push(call) }
+  }
+
+  calls
 }
 
 fn Gate.screen(self, peer: net.Peer, bytes: [u8]) -> Call? {

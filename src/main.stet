@@ -5,34 +5,30 @@ import net
 import serving
 import tasks
 import server/saved_state
-import /share/wire { BayReport }
-import ./gate { Closed, Gate }
+import /share/terms { TurnMs }
+import ./archive { Archive }
+import ./depot { Depot }
+import ./gate { Closed }
+import ./planner { GroupSize, Policy }
+import ./radio_map { RadioMap }
 import ./state { database }
+import ./station { Station }
 
 // Collects files from the trucks at a depot.
 data Options is cli.Cli {
-  listen: net.Address,  // where trucks call, as HOST:PORT
-  data: cli.File,       // the folder for what has been learned about the bays
-}
-
-fn serve(door: Gate) fails Closed {
-  loop {
-    call = door.receive(forever) else continue
-    :ask_bay(after) = call.body else continue
-    next = copy database.state().histories.all().to_list().first_where(((bay, _)) => bay > after)
-    report = next.map(((bay, history)) => {
-      BayReport { bay, alone: history.alone, in_company: history.in_company }
-    })
-
-    door.send(call.caller, :next_bay(after, report))
-  }
+  listen: net.Address,          // where trucks call, as HOST:PORT
+  data: cli.File,               // the folder for what has been learned about the bays
+  files: cli.File,              // the folder for the trucks' files
+  turn_ms: TurnMs = 100,        // how long a turn lasts
+  max_group: GroupSize = 8,     // how many bays may share a turn
+  retest_after: Duration = 1h,  // how long until a conflict is tested again
 }
 
 // Returns false if the socket failed.
-fn serve_until_stopped(door: Gate) -> Bool {
+fn run_until_stopped(edit server: Station) -> Bool {
   tasks.cancel_when(
     () => {
-      serve(door) catch Closed(_) {}
+      server.run() catch Closed(_) {}
       tasks.is_canceled()
     },
     () => { _ = Signal.wait_for_term() },
@@ -45,9 +41,13 @@ fn main() -> u8 {
   options = cli.read<Options>("depot")
   _serving = serving.begin()
   with saved_state.Store = database.open_in(options.data.path()) {
-    door = gate.open(options.listen)
+    folder = options.files.path()
+    io.make_folders(folder)
+    policy = Policy { max_group: options.max_group, retest_after: options.retest_after }
+    yard = Depot(policy, RadioMap(Map(), Map()))
+    var server = Station(gate.open(options.listen), Archive { folder }, yard, options.turn_ms)
     Console.line("listening on {options.listen}")
-    was_told_to_stop = database.upkeep().run(() => serve_until_stopped(door))
+    was_told_to_stop = database.upkeep().run(() => run_until_stopped(edit server))
     if was_told_to_stop { 0 } else { io.report(1, "depot: the socket failed") }
   }
 }

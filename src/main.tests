@@ -1,11 +1,21 @@
 // These tests run the real main on a simulated network, disk and clock.
-import server/scenarios { checkpoint, send_sigterm, udp_connect_to, write_bytes }
-import /share/wire { ReplyBody, Request, RequestBody, Session, Token }
+import server/scenarios {
+  checkpoint, main_host, send_sigterm, set_disk_fault, udp_connect_to, write_bytes,
+}
+import /share/terms { Bay }
+import ./files { File, file_of }
+import /share/wire { Grant, Hello, ReplyBody, Request, RequestBody, Session, Token }
 
 with scenarios
 
 fn with_server(scene: fn()) {
-  scenarios.run(main, settings: ["--listen", "127.0.0.1:8090", "--data", "data"], scene)
+  scenarios.run(
+    main,
+    settings: [
+      "--listen", "127.0.0.1:8090", "--data", "data", "--files", "files", "--turn-ms", "2000",
+    ],
+    scene,
+  )
 }
 
 // A client with its own address, whose datagrams the test writes by hand.
@@ -21,9 +31,37 @@ fn connect(name: Str) -> Client {
 fn Client.ask(self, body: RequestBody) -> ReplyBody {
   request = Request { session: @session, token: @token, body }
   reply =
-    wire.decode_reply(write_bytes(@name, request.encode(), 1s).bytes()) else panic("no reply came")
+    wire.decode_reply(write_bytes(@name, request.encode(), 5s).bytes()) else panic("no reply came")
   expect reply.session == @session
   reply.body
+}
+
+fn Client.tell(self, body: RequestBody) {
+  request = Request { session: @session, token: @token, body }
+  expect write_bytes(@name, request.encode(), 0s).bytes().is_empty()
+}
+
+// Returns the next reply that isn't :waiting.
+fn Client.next(self) -> ReplyBody? {
+  loop {
+    reply = try wire.decode_reply(write_bytes(@name, [], 5s).bytes())
+    if reply.body is not :waiting { return reply.body }
+  }
+}
+
+fn Client.offer(self, bay: Bay, file: File) -> ReplyBody {
+  @ask(:hello(Hello { bay, leaves_in_seconds: 600, offer: file.offer }))
+}
+
+fn Client.next_grant(self) -> Grant {
+  :grant(grant) = (@next() else panic("no reply came")) else panic("that isn't a grant")
+  grant
+}
+
+fn Client.send(self, grant: Grant, file: File, slots: [Int]) {
+  for slot in slots {
+    @tell(:chunk(grant.round, slot, file.chunk(grant.wanted[slot])))
+  }
 }
 
 test "a new depot has no bays to report" {
@@ -50,10 +88,88 @@ test "a datagram that isn't a request gets no reply" {
   })
 }
 
-test "the server stops when it's told to" {
+test "the server stops when it's told to, even during a turn" {
   with_server(() => {
+    if each(false, true) {
+      expect connect("truck").offer(1, file_of("t1", 10)) == :waiting
+    }
+
     since = checkpoint()
     send_sigterm()
     expect since.exit_codes() == [0] and checkpoint().at - since.at < 1000
+  })
+}
+
+test "a lost chunk is asked for again, and the whole file is stored" {
+  with_server(() => {
+    truck = connect("truck")
+    file = file_of("t1", 2500)
+    expect truck.offer(4, file) == :waiting
+    truck.send(truck.next_grant(), file, [0, 2])
+
+    second = truck.next_grant()
+    expect second.round == 2 and second.wanted.all(index => index == 1)
+    expect main_host().read_file_bytes(file.stored_path()) is none
+    truck.send(second, file, [31])
+    expect truck.next() == :stored
+    expect main_host().read_file_bytes(file.stored_path()) == file.bytes
+
+    // A truck that missed the news doesn't have to send the file again.
+    expect truck.offer(4, file) == :stored
+    expect truck.next() is none
+  })
+}
+
+test "a file that was damaged at the depot is collected again" {
+  with_server(() => {
+    file = file_of("t1", 2500)
+    main_host().write_file(
+      file.stored_path(),
+      file.bytes[..2499] + if each(true, false) { [~file.bytes[2499]] } else { [] },
+    )
+    expect connect("truck").offer(4, file) == :waiting
+  })
+}
+
+test "a chunk counts only in its own round, and from the truck that was granted it" {
+  with_server(() => {
+    truck = connect("truck")
+    stranger = connect("stranger")
+    file = file_of("t1", 10)
+    expect truck.offer(4, file) == :waiting
+    grant = truck.next_grant()
+    stranger.send(grant, file, [0])
+    truck.send(Grant { ..grant, round: 2 }, file, [0])
+    expect truck.next() == :roll_call(1)
+    truck.tell(:answer(1, true))
+    expect truck.next_grant().round == 2
+    expect stranger.offer(4, file_of("t2", 10)) == :refused(:bay_taken)
+  })
+}
+
+test "a file that doesn't match its hash is refused" {
+  with_server(() => {
+    truck = connect("truck")
+    file = file_of("t1", 10)
+    expect truck.offer(4, file) == :waiting
+    truck.send(truck.next_grant(), file_of("t1", 11), [0])
+    expect truck.next() == :refused(:damaged)
+    expect main_host().read_file_bytes(file.stored_path()) is none
+  })
+}
+
+test "a file that met a full disk is saved later, without being sent again" {
+  with_server(() => {
+    truck = connect("truck")
+    file = file_of("t1", 10)
+    expect truck.offer(4, file) == :waiting
+    set_disk_fault(:full)
+    truck.send(truck.next_grant(), file, [0])
+    expect truck.next() == :refused(:not_saved)
+
+    set_disk_fault(:ok)
+    expect truck.offer(4, file) == :waiting
+    expect truck.next() == :stored
+    expect main_host().read_file_bytes(file.stored_path()) == file.bytes
   })
 }

@@ -1,0 +1,26 @@
+// The folder of collected files.
+import codec
+import io
+import sha256 { sha256 }
+import /share/terms { Offer }
+import ./upload { WholeFile }
+
+pub data Archive { folder: Path }
+
+// The name has part of the hash, so that today's records don't replace yesterday's of the same
+// name.
+fn Archive.path(self, offer: Offer) -> Path {
+  "{@folder}/{offer.truck}_{codec.hex(offer.sha256[..12])}_{offer.name}"
+}
+
+pub fn Archive.save(self, file: WholeFile) { io.save(@path(file.offer), file.bytes) }
+
+// Returns true if the file is safely here already, as when its truck missed being told so.
+pub fn Archive.holds(self, offer: Offer) -> Bool {
+  path = @path(offer)
+  if io.stat(path)?.size != offer.size or sha256(io.read(path)) != offer.sha256 { return false }
+
+  // An earlier run may have been killed before it made the name durable.
+  io.sync_parent(path)
+  true
+}

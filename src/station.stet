@@ -1,0 +1,166 @@
+// Runs the rounds. One task does everything, so that turns never overlap, and it uses the disk only
+// between turns, when no truck is sending.
+import /share/terms { Bay, TurnMs }
+import /share/wire { BayReport, Grant, Hello }
+import ./archive { Archive }
+import ./depot { Depot }
+import ./gate { Call, Caller, Closed, Gate }
+import ./round { Burst, Round }
+
+const roll_call_tries = 3
+const reassurance_interval = 2s
+
+data Arrival { caller: Caller, hello: Hello, at: MonotonicTime }
+
+pub type Station {
+  gate: Gate,
+  archive: Archive,
+  depot: Depot,
+  turn_ms: TurnMs,
+  callers: Map<Bay, Caller> = Map(),    // who was last admitted to each bay
+  arrivals: Map<Bay, Arrival> = Map(),  // the hellos that wait for the turn to end
+  round: Round? = none,
+  reassured_at: MonotonicTime = MonotonicTime.distant_past(),
+}
+
+pub fn Station.new(
+  take gate: Gate,
+  archive: Archive,
+  take depot: Depot,
+  turn_ms: TurnMs,
+) -> Station {
+  Station { gate, archive, depot, turn_ms }
+}
+
+pub fn Station.run(edit self) fails Closed {
+  loop {
+    for _, arrival in replace(edit @arrivals, Map()) { @admit(arrival) }
+    for bay in @depot.finished_bays() { @deliver(bay) }
+    @reassure_those_waiting()
+
+    match @depot.begin_round(Clock.now()) {
+      some(round) => @play(round)
+      none => if @gate.receive(forever) is some(call) { @handle(call) }
+    }
+  }
+}
+
+// ## Between turns
+
+fn Station.admit(edit self, arrival: Arrival) {
+  Arrival { caller, hello, at } = arrival
+  is_stored = @archive.holds(hello.offer) catch e {
+    Log.line("couldn't look for {hello.offer.name} from {hello.offer.truck}: {e}")
+    return @gate.send(caller, :refused(:not_saved))
+  }
+
+  if is_stored { return @gate.send(caller, :stored) }
+
+  leaves = at + Duration.from_seconds(hello.leaves_in_seconds)
+  @depot.admit(hello.bay, hello.offer, leaves) catch refusal {
+    return @gate.send(caller, :refused(refusal))
+  }
+
+  @callers[hello.bay] = caller
+  @gate.send(caller, :waiting)
+}
+
+fn Station.deliver(edit self, bay: Bay) {
+  caller = @caller_in(bay)
+  file = @depot.visit(bay).upload.assemble() else {
+    @depot.dismiss(bay)
+    return @gate.send(caller, :refused(:damaged))
+  }
+
+  @archive.save(file) catch e {
+    Log.line("couldn't save {file.offer.name} from {file.offer.truck}: {e}")
+    @depot.set_aside_upload(bay)
+    return @gate.send(caller, :refused(:not_saved))
+  }
+
+  Log.line("stored {file.offer.name} from {file.offer.truck} in bay {bay}")
+  @depot.dismiss(bay)
+  @gate.send(caller, :stored)
+}
+
+// A truck that hears nothing says hello again, which would be noise in someone else's turn.
+fn Station.reassure_those_waiting(edit self) {
+  if Clock.monotonic() - @reassured_at < reassurance_interval { return }
+  @reassured_at = Clock.monotonic()
+  for bay in @depot.line.bays() { @gate.send(@caller_in(bay), :waiting) }
+}
+
+fn Station.caller_in(self, bay: Bay) -> Caller {
+  @callers.get(bay) else panic("a truck's caller is noted when it's admitted")
+}
+
+// ## A turn
+
+fn Station.play(edit self, take round: Round) fails Closed {
+  number = u64(round.number)
+  bays = round.bursts.map(burst => burst.bay)
+  if round.mark is :retest { Log.line("round {number} is a retest of bays {bays}") }
+  for burst in round.bursts {
+    grant = Grant { round: number, mark: round.mark, turn_ms: @turn_ms, wanted: burst.wanted }
+    @gate.send(@caller_in(burst.bay), :grant(grant))
+  }
+
+  @round = round
+  turn = Duration.from_ms(@turn_ms)
+  @listen(turn)
+
+  // One at a time, so that the answers can't drown each other.
+  for bay in bays {
+    for _ in 0..roll_call_tries {
+      if @has_heard_from(bay) { break }
+      @gate.send(@caller_in(bay), :roll_call(number))
+      @listen(turn / 4)
+    }
+  }
+
+  @depot.end_round(@round.take() else panic("the round is under way"), Clock.now())
+}
+
+fn Station.has_heard_from(self, bay: Bay) -> Bool {
+  @round is some(round) and round.bursts.any(it => it.bay == bay and it.activity is not :unknown)
+}
+
+fn Station.listen(edit self, time: Duration) fails Closed {
+  end = Clock.monotonic() + time
+  while Clock.monotonic() < end {
+    if @gate.receive(end - Clock.monotonic()) is some(call) { @handle(call) }
+  }
+
+  // If this machine was slow, what's still in the socket's buffer mustn't count as lost.
+  for call in @gate.backlog() { @handle(call) }
+}
+
+fn Station.handle(edit self, call: Call) {
+  match call.body {
+    :hello(hello) => {
+      @arrivals[hello.bay] = Arrival { caller: call.caller, hello, at: Clock.monotonic() }
+    }
+    :chunk(number, slot, chunk) => {
+      @with_burst(call.caller, number, burst => burst.hear_chunk(slot, chunk))
+    }
+    :answer(number, did_send) => {
+      @with_burst(call.caller, number, burst => burst.hear_answer(did_send))
+    }
+    :ask_bay(after) => @gate.send(call.caller, :next_bay(after, @report_after(after)))
+  }
+}
+
+// Does nothing unless that round is under way, and the caller has a part in it.
+fn Station.with_burst(edit self, caller: Caller, number: u64, hear: fn(edit Burst)) {
+  edit current = @round else return
+  if u64(current.number) != number { return }
+  for edit burst in current.bursts {
+    if @callers.get(burst.bay) == caller { hear(edit burst) }
+  }
+}
+
+fn Station.report_after(self, after: u8) -> BayReport? {
+  bay = try @depot.map.histories.keys().filter(bay => bay > after).min()
+  history = @depot.map.history(bay)
+  BayReport { bay, alone: history.alone, in_company: history.in_company }
+}
