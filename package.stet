@@ -5,3 +5,7 @@ limits src/main.stet
   may listen on $--listen
   may read $BACKUP_SENT
   may edit $--data, $--files
+
+limits src/truck/main.stet
+  may connect to $--depot
+  may read args

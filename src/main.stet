@@ -37,7 +37,7 @@ fn run_until_stopped(edit server: Station) -> Bool {
 
 // The exit code is 2 for a bad option, 3 if the data is in use, 4 if it's damaged, and 1 for any
 // other failure.
-fn main() -> u8 {
+pub fn main() -> u8 {
   options = cli.read<Options>("depot")
   _serving = serving.begin()
   with saved_state.Store = database.open_in(options.data.path()) {

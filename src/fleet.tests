@@ -1,0 +1,80 @@
+// These tests run the real server and real trucks together, each on its own simulated machine.
+import server/scenarios { HostProcess, host, kill, main_host, power_loss, start, wait }
+import /share/terms { Bay }
+import ./files { File, file_of }
+import ./main as server
+import ./truck/main as truck
+
+with scenarios
+
+fn with_depot(scene: fn()) {
+  scenarios.run(
+    server.main,
+    settings: ["--listen", "0.0.0.0:8090", "--data", "data", "--files", "files"],
+    other_programs: _ => truck.main(),
+    scene,
+  )
+}
+
+fn start_truck(bay: Bay, file: File, leaves_in: Str = "10m") -> HostProcess {
+  machine = host(file.offer.truck)
+  machine.write_file("day.csv", file.bytes)
+  options = "--truck {file.offer.truck} --bay {bay} --leaves-in {leaves_in}"
+  machine.start_command("send day.csv --depot server:8090 {options}", program: "truck")
+}
+
+fn is_stored(file: File) -> Bool {
+  main_host().read_file_bytes(file.stored_path()) == file.bytes
+}
+
+test "several trucks upload at once, and two of them want the same bay" {
+  with_depot(() => {
+    files = [0, 1, 1024, 100_000, 70_001].map(size => file_of("t{size}", size))
+    trucks = List.filled_by(5, i => start_truck(min(i + 1, 4), files[i]))
+    for process in trucks {
+      expect process.wait_for_exit(10s) == 0 and process.stdout() == "stored day.csv\n"
+    }
+
+    expect files.all(is_stored)
+  })
+}
+
+test "a truck outlasts a restart of the server" {
+  with_depot(() => {
+    file = file_of("t1", 300_000)
+    process = start_truck(1, file)
+    wait(600ms)
+    kill()
+    start([])
+    expect process.wait_for_exit(8s) == 0 and is_stored(file)
+  })
+}
+
+test "a truck that restarts carries on where it was" {
+  with_depot(() => {
+    file = file_of("t1", 20 * 32 * 1024)
+    first = start_truck(1, file)
+    expect first.wait_for_exit(1500ms) is none
+    first.signal(:kill)
+    wait(5s)
+    expect start_truck(1, file).wait_for_exit(1s) == 0 and is_stored(file)
+  })
+}
+
+test "a truck gives up when it has to leave" {
+  with_depot(() => {
+    kill()
+    process = start_truck(1, file_of("t1", 10), leaves_in: "3s")
+    expect process.wait_for_exit(2900ms) is none and process.wait_for_exit(200ms) == 1
+  })
+}
+
+test "whatever fails, a file that a truck was told is stored outlasts a power cut" {
+  with_depot(() => {
+    file = file_of("t1", 2000)
+    code = simulate(() => start_truck(1, file, leaves_in: "8s").wait_for_exit(1m))
+    if code != 0 { expect start_truck(1, file).wait_for_exit(1m) == 0 }
+    power_loss()
+    expect is_stored(file)
+  })
+}

@@ -1,0 +1,40 @@
+// One job's exchange of datagrams with the depot.
+import error
+import net
+import settings
+import tasks
+import /share/wire { ReplyBody, Request, RequestBody, Session, Token }
+
+pub type Connection { socket: net.Socket, session: Session, pub token: Token = Token(0) }
+
+pub fn connect(depot: settings.Peer) -> Connection {
+  :ok(socket) = Udp.connect(depot.host, depot.port) else fail error.other("can't reach the depot")
+  Connection { socket, session: Session(Random.bytes(8).be64(0) else panic("there are 8 bytes")) }
+}
+
+// A datagram that can't be sent is like one that's lost, which the protocol allows for.
+pub fn Connection.send(self, take body: RequestBody) {
+  _ = Udp.write(@socket, Request { session: @session, token: @token, body }.encode())
+}
+
+// Waits for one datagram. Returns none if none came in time, or if it isn't for this session.
+pub fn Connection.receive(self, wait: Duration) -> ReplyBody? {
+  var bytes = List<u8>()
+  match tasks.limit_waits(wait, () => Udp.receive(@socket, edit bytes, wire.max_datagram_size)) {
+    :ok(_, _) => @decode(bytes)
+    :refused | :timed_out => none
+    :closed | :canceled | :malformed => fail error.other("the socket failed")
+  }
+}
+
+// Returns a reply that has arrived already, without waiting.
+pub fn Connection.receive_now(self) -> ReplyBody? {
+  var bytes = List<u8>()
+  :ok(_, _) = Udp.receive_now(@socket, edit bytes, wire.max_datagram_size) else return none
+  @decode(bytes)
+}
+
+fn Connection.decode(self, bytes: [u8]) -> ReplyBody? {
+  reply = try wire.decode_reply(bytes)
+  if reply.session == @session { reply.body } else { none }
+}

@@ -1,0 +1,51 @@
+// The depot's client.
+import cli
+import io
+import settings
+import sha256 { sha256 }
+import /share/terms { Bay, FileSize, Name, Offer, max_file_size }
+import ./connection
+import ./sender { Job }
+
+// Talks to a depot's server.
+type Command =
+  | send(file: cli.File, Send)  // upload a file
+
+Command is cli.Cli
+
+type Stay = Duration where 0s < it <= 24h * 365, "must be more than 0s, and at most a year"
+
+data Send {
+  depot: settings.Peer,  // the server, as HOST:PORT
+  truck: Name,           // this truck's name
+  bay: Bay,              // where it's parked
+  leaves_in: Stay,       // how long until it leaves, as in 45m
+}
+
+fn send(file: cli.File, options: Send) -> u8 {
+  leaves = Clock.monotonic() + options.leaves_in
+  (before, after_slash) = file.text().cut_last('/')
+  name = Name.of(after_slash else before) else return io.report(
+    2,
+    "truck: a file's name must be 1 to 100 of A-Z a-z 0-9 . _ - and not begin with a dot",
+  )
+
+  bytes = io.read(file.path(), max_bytes: max_file_size)
+  size = FileSize.of(bytes.size) else panic("a larger file isn't read")
+  offer = Offer { truck: options.truck, name, size, sha256: sha256(bytes) }
+  job = Job { bay: options.bay, offer, bytes, leaves }
+  if not sender.upload(connection.connect(options.depot), job) {
+    return io.report(1, "truck: it's time to leave, and the depot hasn't confirmed {name}")
+  }
+
+  Console.print("stored {name}")
+  0
+}
+
+// The exit code is 2 for a bad option, and 1 for any other failure.
+pub fn main() -> u8 {
+  command = cli.read<Command>("truck") catch e { return cli.report(e) }
+  match command {
+    :send(file, options) => send(file, options)
+  }
+}

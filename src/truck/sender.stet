@@ -1,0 +1,103 @@
+// A truck's side of an upload.
+import error
+import /share/terms { Bay, Chunk, Offer, Refusal, burst_size, chunk_size }
+import /share/wire { Grant, Hello, ReplyBody }
+import ./connection { Connection }
+
+// A truck in line hears from the depot more often than this.
+const max_silence = 5s
+
+pub data Job { bay: Bay, offer: Offer, bytes: List<u8>, leaves: MonotonicTime }
+
+type Sender {
+  connection: Connection,
+  job: Job,
+  hello_at: MonotonicTime,
+  grant: Grant? = none,      // a turn that has yet to be used
+  latest_round: u64 = 0,     // of those that the depot has granted or asked about
+  sent_round: u64? = none,   // the latest in which this truck sent a burst
+  refusal: Refusal? = none,  // the latest, so that it's logged only once
+}
+
+// Returns true once the depot has stored the file, and false if the truck has to leave first.
+pub fn upload(take connection: Connection, take job: Job) -> Bool {
+  var sender = Sender { connection, job, hello_at: Clock.monotonic() }
+  while Clock.monotonic() < sender.job.leaves {
+    reply = sender.next_reply() else continue
+    if reply is :stored { return true }
+    sender.handle(reply)
+  }
+
+  false
+}
+
+// Catches up on replies before it sends anything. If this program was held up, a later one may show
+// that its turn is over.
+fn Sender.next_reply(edit self) -> ReplyBody? {
+  if @connection.receive_now() is some(reply) { return reply }
+  if @grant.take() is some(grant) { @send_burst(grant) }
+  if Clock.monotonic() >= @hello_at { @say_hello() }
+  @connection.receive(min(@hello_at, @job.leaves) - Clock.monotonic())
+}
+
+fn Sender.handle(edit self, reply: ReplyBody) {
+  match reply {
+    :challenge(token) => if token != @connection.token {
+      @connection.token = token
+      (@grant, @latest_round, @sent_round) = (none, 0, none)
+      @hello_at = Clock.monotonic()
+    }
+    :waiting => @put_off_hello(max_silence)
+    :grant(grant) => if grant.round > @latest_round {
+      (@grant, @latest_round) = (grant, grant.round)
+      @put_off_hello(max_silence)
+    }
+    :roll_call(round) => if round >= @latest_round {
+      (@grant, @latest_round) = (none, round)
+      @connection.send(:answer(round, @sent_round == round))
+    }
+    :refused(refusal) => {
+      if @refusal != refusal { Log.line("trying again, since {refusal.message}") }
+      @refusal = refusal
+      @put_off_hello(500ms)
+    }
+    :stored | :next_bay(_, _) => {}
+  }
+}
+
+fn Sender.say_hello(edit self) {
+  seconds = (@job.leaves - Clock.monotonic()).seconds()
+
+  // The time may have run out a moment ago.
+  leaves_in_seconds = u32(max(seconds, 0))
+  @connection.send(:hello(Hello { bay: @job.bay, leaves_in_seconds, offer: @job.offer }))
+  @put_off_hello(500ms)
+}
+
+// The random part keeps trucks that arrive together from drowning each other's hellos every time.
+fn Sender.put_off_hello(edit self, at_least: Duration) {
+  @hello_at = Clock.monotonic() + at_least + Duration.from_ms(Random.below(1000))
+}
+
+// The last quarter of the turn is left for the network's delay.
+fn Sender.send_burst(edit self, grant: Grant) {
+  @sent_round = grant.round
+  start = Clock.monotonic()
+  turn = Duration.from_ms(grant.turn_ms)
+  for slot, index in grant.wanted {
+    _ = Timer.sleep(start + turn * 3 / 4 * slot / burst_size - Clock.monotonic())
+    if Clock.monotonic() - start >= turn { return }
+    @connection.send(:chunk(grant.round, slot, chunk_of(@job.bytes, index)))
+  }
+}
+
+fn chunk_of(bytes: [u8], index: u16) -> Chunk {
+  start = Int(index) * chunk_size
+  if start >= bytes.size {
+    fail error.other("the depot asked for more than the file has")
+  }
+
+  var chunk = copy bytes[start..].first_items(chunk_size)
+  chunk.grow_to(chunk_size, 0)
+  chunk
+}
