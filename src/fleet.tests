@@ -1,26 +1,28 @@
 // These tests run the real server and real trucks together, each on its own simulated machine.
-import server/scenarios { HostProcess, host, kill, main_host, power_loss, start, wait }
+import server/scenarios { HostProcess, checkpoint, host, kill, main_host, power_loss, start, wait }
 import /share/terms { Bay }
+import ./air { Air, row_of }
+import ./relay
 import ./files { File, file_of }
 import ./main as server
 import ./truck/main as truck
 
 with scenarios
 
-fn with_depot(scene: fn()) {
+fn with_depot(air: Air = Air {}, scene: fn()) {
   scenarios.run(
     server.main,
     settings: ["--listen", "0.0.0.0:8090", "--data", "data", "--files", "files"],
-    other_programs: _ => truck.main(),
+    other_programs: program => if program == "air" { relay.run(air) } else { truck.main() },
     scene,
   )
 }
 
-fn start_truck(bay: Bay, file: File, leaves_in: Str = "10m") -> HostProcess {
+fn start_truck(bay: Bay, file: File, leaves_in: Str = "10m", via: Str = "server") -> HostProcess {
   machine = host(file.offer.truck)
   machine.write_file("day.csv", file.bytes)
   options = "--truck {file.offer.truck} --bay {bay} --leaves-in {leaves_in}"
-  machine.start_command("send day.csv --depot server:8090 {options}", program: "truck")
+  machine.start_command("send day.csv --depot {via}:8090 {options}", program: "truck")
 }
 
 fn is_stored(file: File) -> Bool {
@@ -76,5 +78,25 @@ test "whatever fails, a file that a truck was told is stored outlasts a power cu
     if code != 0 { expect start_truck(1, file).wait_for_exit(1m) == 0 }
     power_loss()
     expect is_stored(file)
+  })
+}
+
+test "trucks that drown each other are kept apart, even after a power cut" {
+  with_depot(row_of(2), () => {
+    relay_process = host("air").start_command("", program: "air")
+    since = checkpoint()
+    files = [file_of("t1", 700_000), file_of("t2", 700_001)]
+    trucks = List.filled_by(2, i => start_truck(i + 1, files[i], via: "air"))
+    expect trucks.all(process => process.wait_for_exit(20s) == 0) and files.all(is_stored)
+    expect since.was_logged("bays 1 and 2 conflict")
+
+    power_loss()
+    start([])
+    seen = relay_process.stdout().size
+    next_files = [file_of("t1", 100_000), file_of("t2", 100_001)]
+    next_trucks = List.filled_by(2, i => start_truck(i + 1, next_files[i], via: "air"))
+    expect next_trucks.all(process => process.wait_for_exit(20s) == 0)
+    expect relay_process.stdout()[..seen].contains("shared")
+    expect not relay_process.stdout()[seen..].contains("shared")
   })
 }

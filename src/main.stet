@@ -10,7 +10,6 @@ import ./archive { Archive }
 import ./depot { Depot }
 import ./gate { Closed }
 import ./planner { GroupSize, Policy }
-import ./radio_map { RadioMap }
 import ./state { database }
 import ./station { Station }
 
@@ -44,7 +43,7 @@ pub fn main() -> u8 {
     folder = options.files.path()
     io.make_folders(folder)
     policy = Policy { max_group: options.max_group, retest_after: options.retest_after }
-    yard = Depot(policy, RadioMap(Map(), Map()))
+    yard = Depot(policy, state.load_map())
     var server = Station(gate.open(options.listen), Archive { folder }, yard, options.turn_ms)
     Console.line("listening on {options.listen}")
     was_told_to_stop = database.upkeep().run(() => run_until_stopped(edit server))

@@ -6,9 +6,11 @@ import ./archive { Archive }
 import ./depot { Depot }
 import ./gate { Call, Caller, Closed, Gate }
 import ./round { Burst, Round }
+import ./state
 
 const roll_call_tries = 3
 const reassurance_interval = 2s
+const save_retry_interval = 10s
 
 data Arrival { caller: Caller, hello: Hello, at: MonotonicTime }
 
@@ -20,6 +22,8 @@ pub type Station {
   callers: Map<Bay, Caller> = Map(),    // who was last admitted to each bay
   arrivals: Map<Bay, Arrival> = Map(),  // the hellos that wait for the turn to end
   round: Round? = none,
+  unsaved: Set<Bay> = Set(),  // the bays that the map knows more about than the store does
+  next_save: MonotonicTime = MonotonicTime.distant_past(),
   reassured_at: MonotonicTime = MonotonicTime.distant_past(),
 }
 
@@ -34,18 +38,31 @@ pub fn Station.new(
 
 pub fn Station.run(edit self) fails Closed {
   loop {
+    @save_map()
     for _, arrival in replace(edit @arrivals, Map()) { @admit(arrival) }
     for bay in @depot.finished_bays() { @deliver(bay) }
     @reassure_those_waiting()
 
     match @depot.begin_round(Clock.now()) {
       some(round) => @play(round)
-      none => if @gate.receive(forever) is some(call) { @handle(call) }
+      none => if @gate.receive(save_retry_interval) is some(call) { @handle(call) }
     }
   }
 }
 
 // ## Between turns
+
+// If this fails, turns go on by the map that's in memory.
+fn Station.save_map(edit self) {
+  if @unsaved.is_empty() or Clock.monotonic() < @next_save { return }
+  state.save_map(@depot.map, @unsaved.keys()) catch e {
+    Log.line("couldn't save the map: {e}")
+    @next_save = Clock.monotonic() + save_retry_interval
+    return
+  }
+
+  @unsaved.clear()
+}
 
 fn Station.admit(edit self, arrival: Arrival) {
   Arrival { caller, hello, at } = arrival
@@ -119,6 +136,7 @@ fn Station.play(edit self, take round: Round) fails Closed {
   }
 
   @depot.end_round(@round.take() else panic("the round is under way"), Clock.now())
+  @unsaved.extend(bays)
 }
 
 fn Station.has_heard_from(self, bay: Bay) -> Bool {
