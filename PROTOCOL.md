@@ -27,7 +27,9 @@ A reply begins with `TDO1`, the client's `u64` session and a letter for its kind
 | `n` refused | `u8` reason | 0 the bay is taken, 1 no room, 2 wrong hash, 3 couldn't save. Say hello again later |
 | `b` bay | `u8` the bay that was asked with, and then a report unless there are no more bays | |
 
-A report is a `u8` bay, a `list` of its latest losses alone and a `list` of those in company. Each loss is out of 32.
+A report is a `u8` bay, a `u8` count of the turns that it missed among its latest 32, and four lists:
+its latest losses alone, its latest in company (each out of 32), the bays that it conflicts with, and
+those that it's kept from while a suspicion is tested.
 
 ## What a truck does
 1. It says hello about once a second, until it's told to wait, is granted a turn or hears that the file is stored.

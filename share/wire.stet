@@ -42,7 +42,16 @@ pub data Grant { round: u64, mark: Mark, turn_ms: TurnMs, wanted: [u16; burst_si
 
 pub type Losses = List<Loss> where it.size <= 255
 
-pub data BayReport { bay: Bay, alone: Losses, in_company: Losses }
+pub type Bays = List<Bay> where it.size <= 255
+
+pub data BayReport {
+  bay: Bay,
+  missed_turns: u8,  // of the latest 32
+  alone: Losses,
+  in_company: Losses,
+  conflicts: Bays,
+  suspects: Bays,  // the bays that it's kept from until they've been tested
+}
 
 pub data Malformed {}
 
@@ -114,9 +123,11 @@ fn header(session: Session) -> List<u8> {
 }
 
 fn put_report(edit out: List<u8>, report: BayReport) {
-  out.push(u8(report.bay))
+  out.extend([u8(report.bay), report.missed_turns])
   put_counted(edit out, report.alone.map(loss => u8(loss)))
   put_counted(edit out, report.in_company.map(loss => u8(loss)))
+  put_counted(edit out, report.conflicts.map(bay => u8(bay)))
+  put_counted(edit out, report.suspects.map(bay => u8(bay)))
 }
 
 fn put_counted(edit out: List<u8>, bytes: [u8]) {
@@ -193,13 +204,20 @@ fn read_grant(edit input: Cursor) -> Grant {
 fn read_report(edit input: Cursor) -> BayReport {
   BayReport {
     bay: valid(Bay.of(input.u8())),
+    missed_turns: input.u8(),
     alone: read_losses(edit input),
     in_company: read_losses(edit input),
+    conflicts: read_bays(edit input),
+    suspects: read_bays(edit input),
   }
 }
 
 fn read_losses(edit input: Cursor) -> Losses {
   read_counted(edit input).map(byte => valid(Loss.of(byte)))
+}
+
+fn read_bays(edit input: Cursor) -> Bays {
+  read_counted(edit input).map(byte => valid(Bay.of(byte)))
 }
 
 fn read_counted(edit input: Cursor) -> List<u8> {

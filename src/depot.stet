@@ -99,6 +99,7 @@ pub fn Depot.begin_round(edit self, now: Moment) -> Round? {
 pub fn Depot.end_round(edit self, round: Round, now: Moment) {
   @map.learn(round.measurements(), now)
   for burst in round.bursts {
+    @map.count_turn(burst.bay, was_missed: burst.activity is not :sent)
     edit visit = @visits.get(burst.bay) else panic("a truck stays until its round ends")
     for slot, arrived in burst.arrived {
       if arrived is some(chunk) { visit.upload.put(burst.wanted[slot], chunk) }

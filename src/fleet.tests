@@ -1,5 +1,8 @@
 // These tests run the real server and real trucks together, each on its own simulated machine.
-import server/scenarios { HostProcess, checkpoint, host, kill, main_host, power_loss, start, wait }
+import server/scenarios {
+  CommandResult, HostProcess, checkpoint, host, kill, main_host, power_loss, set_disk_fault, start,
+  wait,
+}
 import /share/terms { Bay }
 import ./air { Air, row_of }
 import ./relay
@@ -98,5 +101,30 @@ test "trucks that drown each other are kept apart, even after a power cut" {
     expect next_trucks.all(process => process.wait_for_exit(20s) == 0)
     expect relay_process.stdout()[..seen].contains("shared")
     expect not relay_process.stdout()[seen..].contains("shared")
+  })
+}
+
+fn bay_table() -> CommandResult {
+  host("office").run_command("bays --depot server:8090", program: "truck")
+}
+
+test "the table shows a conflict and a weak bay that were found while the disk was full" {
+  with_depot(Air { ..row_of(2), weak: Map.of_pairs([(Bay(3), 0.5)]) }, () => {
+    expect bay_table().stdout == "No bay has had a turn yet.\n"
+    _ = host("air").start_command("", program: "air")
+    set_disk_fault(:full)
+    trucks = List.filled_by(3, i => start_truck(i + 1, file_of("t{i}", 3_000_000), via: "air"))
+    wait(6s)
+    for process in trucks { process.signal(:kill) }
+    wait(5s)
+    set_disk_fault(:ok)
+    wait(20s)
+    power_loss()
+    expect bay_table().exit_code == 1
+
+    start([])
+    [_, first, second, third] = bay_table().stdout.lines()[..] else panic("there are three bays")
+    expect first.ends_with("  conflicts with 2") and second.ends_with("  conflicts with 1")
+    expect third.ends_with("  weak by itself")
   })
 }

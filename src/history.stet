@@ -13,7 +13,12 @@ const lossy_turns_between_checks = 8
 // Oldest first.
 pub type Recent = List<Loss> where it.size <= window
 
-pub data History { alone: Recent = [], in_company: Recent = [], lossy_turns_since_alone: Size = 0 }
+pub data History {
+  alone: Recent = [],
+  in_company: Recent = [],
+  lossy_turns_since_alone: Size = 0,
+  missed: u32 = 0,  // a bit for each of the latest 32 turns, set if it went unused or unconfirmed
+}
 
 // Compares with the worst turn alone and not with the average, since a radio that fades now and
 // then has turns that are far worse than its average without anyone's help.
@@ -39,5 +44,7 @@ pub fn History.add_in_company(edit self, loss: Loss) {
   @in_company = with_latest(@in_company, loss)
   if loss >= margin { @lossy_turns_since_alone += 1 }
 }
+
+pub fn History.add_turn(edit self, was_missed: Bool) { @missed = (@missed <<% 1) | u32(was_missed) }
 
 fn with_latest(recent: Recent, loss: Loss) -> Recent { recent.last_items(window - 1) + [loss] }

@@ -1,6 +1,6 @@
 // These tests run the real main on a simulated network, disk and clock.
 import server/scenarios {
-  checkpoint, main_host, send_sigterm, set_disk_fault, udp_connect_to, write_bytes,
+  checkpoint, main_host, send_sigterm, set_disk_fault, udp_connect_to, wait, write_bytes,
 }
 import /share/terms { Bay }
 import ./files { File, file_of }
@@ -66,6 +66,19 @@ fn Client.send(self, grant: Grant, file: File, slots: [Int]) {
 
 test "a new depot has no bays to report" {
   with_server(() => expect connect("office").ask(:ask_bay(0)) == :next_bay(0, none))
+}
+
+test "a truck that never answers is reported as missing its turns" {
+  with_server(() => {
+    expect connect("truck").offer(4, file_of("t1", 10)) == :waiting
+    wait(1m)
+    office = connect("office")
+    expect office.ask(:ask_bay(0)) is :next_bay(0, some(report))
+      and report.bay == 4
+      and report.missed_turns == 8
+      and report.alone == []
+    expect office.ask(:ask_bay(4)) == :next_bay(4, none)
+  })
 }
 
 test "a token is good only for its own address and session" {

@@ -31,6 +31,10 @@ pub fn RadioMap.learn(edit self, turn: [Measurement], now: Moment) {
   if turn is [only] { @learn_alone(only, now) } else { @learn_shared(turn, now) }
 }
 
+pub fn RadioMap.count_turn(edit self, bay: Bay, was_missed: Bool) {
+  @histories.get_or_insert(bay, History {}).add_turn(was_missed)
+}
+
 fn RadioMap.learn_alone(edit self, only: Measurement, now: Moment) {
   var history = @history(only.bay)
   history.add_alone(only.loss)

@@ -1,10 +1,11 @@
 // Runs the rounds. One task does everything, so that turns never overlap, and it uses the disk only
 // between turns, when no truck is sending.
 import /share/terms { Bay, TurnMs }
-import /share/wire { BayReport, Grant, Hello }
+import /share/wire { Grant, Hello }
 import ./archive { Archive }
 import ./depot { Depot }
 import ./gate { Call, Caller, Closed, Gate }
+import ./report
 import ./round { Burst, Round }
 import ./state
 
@@ -164,7 +165,7 @@ fn Station.handle(edit self, call: Call) {
     :answer(number, did_send) => {
       @with_burst(call.caller, number, burst => burst.hear_answer(did_send))
     }
-    :ask_bay(after) => @gate.send(call.caller, :next_bay(after, @report_after(after)))
+    :ask_bay(after) => @gate.send(call.caller, :next_bay(after, report.next_bay(@depot.map, after)))
   }
 }
 
@@ -175,10 +176,4 @@ fn Station.with_burst(edit self, caller: Caller, number: u64, hear: fn(edit Burs
   for edit burst in current.bursts {
     if @callers.get(burst.bay) == caller { hear(edit burst) }
   }
-}
-
-fn Station.report_after(self, after: u8) -> BayReport? {
-  bay = try @depot.map.histories.keys().filter(bay => bay > after).min()
-  history = @depot.map.history(bay)
-  BayReport { bay, alone: history.alone, in_company: history.in_company }
 }

@@ -4,12 +4,14 @@ import io
 import settings
 import sha256 { sha256 }
 import /share/terms { Bay, FileSize, Name, Offer, max_file_size }
+import ./bay_table
 import ./connection
 import ./sender { Job }
 
 // Talks to a depot's server.
 type Command =
   | send(file: cli.File, Send)  // upload a file
+  | bays(Survey)                // show which bays are troublesome
 
 Command is cli.Cli
 
@@ -20,6 +22,10 @@ data Send {
   truck: Name,           // this truck's name
   bay: Bay,              // where it's parked
   leaves_in: Stay,       // how long until it leaves, as in 45m
+}
+
+data Survey {
+  depot: settings.Peer,  // the server, as HOST:PORT
 }
 
 fn send(file: cli.File, options: Send) -> u8 {
@@ -42,10 +48,16 @@ fn send(file: cli.File, options: Send) -> u8 {
   0
 }
 
+fn show_bays(options: Survey) -> u8 {
+  Console.print(bay_table.format(bay_table.fetch(connection.connect(options.depot))).trim_end())
+  0
+}
+
 // The exit code is 2 for a bad option, and 1 for any other failure.
 pub fn main() -> u8 {
   command = cli.read<Command>("truck") catch e { return cli.report(e) }
   match command {
     :send(file, options) => send(file, options)
+    :bays(options) => show_bays(options)
   }
 }

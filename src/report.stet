@@ -1,0 +1,19 @@
+// What the depot tells a caller about its bays.
+import /share/terms { Bay, max_bays }
+import /share/wire { BayReport }
+import ./radio_map { RadioMap }
+
+// Reports on the lowest bay above `after` that has ever had a turn.
+pub fn next_bay(map: RadioMap, after: u8) -> BayReport? {
+  bay = try map.histories.keys().filter(it => it > after).min()
+  history = map.history(bay)
+  everyone = List.filled_by(max_bays, i => Bay(i + 1))
+  BayReport {
+    bay,
+    missed_turns: u8(history.missed.count_ones()),
+    alone: history.alone,
+    in_company: history.in_company,
+    conflicts: everyone.filter(other => map.link(bay, other) is :conflict(_)),
+    suspects: everyone.filter(other => map.link(bay, other) is :suspect(_)),
+  }
+}
