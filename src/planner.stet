@@ -20,7 +20,8 @@ pub fn plan(line: Line, by_departure: [Bay], map: RadioMap, policy: Policy, now:
 
   if line.is_fair_round() { return gather(line.bays(), map, policy.max_group) }
   if line.round % rounds_per_cycle == experiment_round {
-    for bay in by_departure {
+    // In the line's order, so that the bays that send the most don't get all the experiments too.
+    for bay in line.bays() {
       if experiment_for(bay, by_departure, map, policy, now) is some(turn) { return turn }
     }
 
@@ -50,20 +51,19 @@ fn gather(candidates: [Bay], map: RadioMap, max_group: GroupSize) -> Turn {
 
 // Returns the turn that would tell the most about this bay, or none if nothing is in question.
 fn experiment_for(bay: Bay, waiting: [Bay], map: RadioMap, policy: Policy, now: Moment) -> Turn? {
-  if map.history(bay).is_due_a_turn_alone() or waiting.any(other => owes_control(bay, other, map)) {
-    return Turn { mark: :regular, bays: [bay] }
-  }
+  if map.history(bay).is_due_a_turn_alone() { return Turn { mark: :regular, bays: [bay] } }
 
   for other in waiting {
     if other == bay { continue }
     match map.link(bay, other) {
-      :suspect(suspicion) if not suspicion.awaits_control => {
-        return Turn { mark: :trial, bays: [bay, other] }
+      :suspect(suspicion) if suspicion.awaits_control => {
+        return Turn { mark: :regular, bays: [if suspicion.victim == bay { bay } else { other }] }
       }
+      :suspect(_) => return Turn { mark: :trial, bays: [bay, other] }
       :conflict(conflict) if conflict.is_due_a_retest(now, policy.retest_after) => {
         return Turn { mark: :retest, bays: [bay, other] }
       }
-      :untested | :compatible | :suspect(_) | :conflict(_) => {}
+      :untested | :compatible | :conflict(_) => {}
     }
   }
 
@@ -80,10 +80,4 @@ fn survey(waiting: [Bay], map: RadioMap, max_group: GroupSize) -> Turn? {
   }
 
   none
-}
-
-fn owes_control(bay: Bay, other: Bay, map: RadioMap) -> Bool {
-  map.link(bay, other) is :suspect(suspicion)
-    and suspicion.victim == bay
-    and suspicion.awaits_control
 }

@@ -135,3 +135,11 @@ test "in any air, no wait is longer than four rounds for each truck" (
     }
   }
 }
+
+test "weak bays that leave soon don't use up all the experiments" {
+  var air = Air { drowns: [(7, 8), (8, 7)] }
+  for bay in 1..=6 { air.weak[bay] = 0.5 }
+  var yard = Yard(8, air)
+  yard.run(400)
+  expect yard.conflicts() == [(7, 8)]
+}
