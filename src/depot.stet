@@ -21,6 +21,8 @@ pub type Depot {
   pub readonly visits: Map<Bay, Visit> = Map(),
   set_aside: List<Upload> = [],  // unfinished uploads, in case their trucks return, oldest first
 }
+  // Every truck that has been admitted is in line.
+  claim every bay: Bay { @visits.has(bay) == @line.has(bay) }
 
 pub fn Depot.new(policy: Policy, take map: RadioMap) -> Depot { Depot { policy, map } }
 
@@ -30,6 +32,8 @@ pub fn Depot.visit(self, bay: Bay) -> read Visit {
 
 // Puts a truck in line. If it has offered this file before, in any bay, the upload carries on.
 pub fn Depot.admit(edit self, bay: Bay, offer: Offer, leaves: MonotonicTime) fails Refusal {
+  claim if succeeds { @line.has(bay) }
+
   if edit @visits.get(bay) is some(visit) {
     if visit.upload.offer != offer { fail :bay_taken }
     (visit.leaves, visit.silent_turns) = (leaves, 0)
@@ -79,19 +83,42 @@ pub fn Depot.finished_bays(self) -> List<Bay> {
   @line.bays().filter(bay => @visit(bay).upload.is_complete())
 }
 
-// Returns none if no truck is waiting.
+// Returns none if no truck is waiting. Every finished bay must have been freed.
 pub fn Depot.begin_round(edit self, now: Moment) -> Round? {
-  require @finished_bays().is_empty()
+  claim (result is none) == (old @visits).is_empty()
+  claim if result is some(round) {
+    planner.is_safe(round.mark, round.bursts.map(burst => burst.bay), @map)
+  }
 
+  // Only those who had this turn lose their place in line, and they get a new one.
+  claim if result is some(round) {
+    @line.round == old @line.round + 1
+      and @line.keeps_promises(old @line, round.bursts.map(burst => burst.bay))
+      and @line.promises_soon(old @line)
+  }
+
+  // Every other round has a truck that leaves no later than any other.
+  claim if result is some(round) and round.number % 2 == 1 {
+    any burst in round.bursts {
+      @visits.get(burst.bay) is some(favored)
+        and every _, visit in @visits { favored.leaves <= visit.leaves }
+    }
+  }
+
+  prove every bay, _ in @visits { @line.has(bay) }
   if @line.places.is_empty() { return none }
 
   // The sort is stable, so of two trucks that leave together, the one that has waited longer leads.
   by_departure = @line.bays().sorted_by(bay => @visit(bay).leaves)
+  prove every bay, _ in @visits { by_departure.has(bay) }
+  prove every bay in by_departure { @visits[by_departure[0]].leaves <= @visits[bay].leaves }
   turn = planner.plan(@line, by_departure, @map, @policy, now)
   number = @line.round
   @line.advance(turn.bays)
 
   bursts = turn.bays.map(bay => Burst { bay, wanted: @visit(bay).upload.wanted() })
+  prove if number % 2 == 1 { bursts.any(burst => burst.bay == by_departure[0]) }
+  prove every _, visit in @visits { @visits[by_departure[0]].leaves <= visit.leaves }
   Round { number, mark: turn.mark, bursts }
 }
 

@@ -14,9 +14,28 @@ pub data Turn { mark: Mark, bays: List<Bay> }
 
 const experiment_round = 2
 
+// Bays that conflict share a turn only if it's marked as a retest, and has nobody else. Bays that
+// aren't known to be compatible never share a regular one.
+pub spec fn is_safe(mark: Mark, bays: [Bay], map: RadioMap) -> Bool {
+  every a in bays {
+    every b in bays {
+      a == b or match map.link(a, b) {
+        :compatible => true
+        :untested | :suspect(_) => mark is :trial
+        :conflict(_) => mark is :retest and bays.size == 2
+      }
+    }
+  }
+}
+
 // `by_departure` has the bays that are in line, beginning with the one whose truck leaves soonest.
 pub fn plan(line: Line, by_departure: [Bay], map: RadioMap, policy: Policy, now: Moment) -> Turn {
   require not line.places.is_empty() and not by_departure.is_empty()
+  claim is_safe(result.mark, result.bays, map)
+  claim 1 <= result.bays.size <= policy.max_group
+  claim every bay in result.bays { line.has(bay) or by_departure.has(bay) }
+  claim if line.is_fair_round() { result.bays.has(line.places[0].bay) }
+  claim if line.round % 2 == 1 { result.bays.has(by_departure[0]) }
 
   if line.is_fair_round() { return gather(line.bays(), map, policy.max_group) }
   if line.round % rounds_per_cycle == experiment_round {
@@ -34,8 +53,16 @@ pub fn plan(line: Line, by_departure: [Bay], map: RadioMap, policy: Policy, now:
 // Takes the first candidate, and then each that fits. One newcomer may be untested with the others,
 // so that a good turn clears many pairs at once, and a bad one has few suspects.
 fn gather(candidates: [Bay], map: RadioMap, max_group: GroupSize) -> Turn {
+  claim is_safe(result.mark, result.bays, map) and result.bays.size <= max_group
+  claim result.bays.first() == candidates.first()
+    and every bay in result.bays { candidates.has(bay) }
+
   var bays = List<Bay>(), newcomer: Bay? = none
-  for bay in candidates {
+  for i, bay in candidates {
+    invariant is_safe(if newcomer is none { :regular } else { :trial }, bays, map)
+    invariant bays.first() == candidates[..i].first() and bays.size <= max_group
+    invariant every member in bays { candidates.has(member) }
+
     if bays.size == max_group { break }
     if bays.any(member => map.link(member, bay) is :suspect(_) | :conflict(_)) { continue }
     if bays.any(member => member != newcomer and map.link(member, bay) is :untested) {

@@ -26,8 +26,67 @@ pub fn RadioMap.link(self, a: Bay, b: Bay) -> Link { @links.get(pair(a, b)) else
 
 pub fn RadioMap.history(self, bay: Bay) -> History { @histories.get(bay) else History {} }
 
+spec fn RadioMap.link_at(self, key: Pair) -> Link { @links.get(key) else :untested }
+
+spec fn has_bay(turn: [Measurement], bay: Bay) -> Bool { turn.any(it => it.bay == bay) }
+
+// A pair is found to conflict only as its victim sends alone, and only if that bay has lost at
+// least 8 more of 32, in each of three turns with just the other, than now or in any recent turn
+// alone.
+spec fn blames_fairly(before: Link, after: Link, turn: [Measurement], map: RadioMap) -> Bool {
+  if after is :conflict(_) and before is not :conflict(_) {
+    turn is [only]
+      and before is :suspect(suspicion)
+      and suspicion.victim == only.bay
+      and suspicion.strikes >= 3
+      and suspicion.least_loss >= only.loss + 8
+      and every own in map.history(only.bay).alone { suspicion.least_loss >= own + 8 }
+  }
+}
+
+// A suspicion never overstates what happened. Its loss is no more than the victim really had, and
+// it gains at most one strike, in a turn of two bays.
+spec fn records_truly(before: Link, after: Link, turn: [Measurement]) -> Bool {
+  :suspect(now) = after else return true
+  was_heard = any it in turn { it.bay == now.victim and now.least_loss <= it.loss }
+  strike = if turn.size == 2 { 1 } else { 0 }
+  if before is :suspect(was) and was.victim == now.victim {
+    now.least_loss <= was.least_loss
+      and (now.strikes == was.strikes or (now.strikes == was.strikes + strike and was_heard))
+  } else {
+    turn.size >= 2 and was_heard and now.strikes <= strike
+  }
+}
+
+// Only a turn of two bays can clear a conflict.
+spec fn remembers(before: Link, after: Link, turn: [Measurement]) -> Bool {
+  if before is :conflict(_) and after is not :conflict(_) { turn.size == 2 }
+}
+
+// A turn changes only the pairs that were in it, or those of a bay that sent alone.
+spec fn concerns(key: Pair, turn: [Measurement]) -> Bool {
+  if turn is [only] {
+    only.bay == key.0 or only.bay == key.1
+  } else {
+    has_bay(turn, key.0) and has_bay(turn, key.1)
+  }
+}
+
+spec fn RadioMap.follows_from(self, earlier: RadioMap, turn: [Measurement]) -> Bool {
+  every key: Pair {
+    before = earlier.link_at(key)
+    after = @link_at(key)
+    (after == before or concerns(key, turn))
+      and blames_fairly(before, after, turn, self)
+      and records_truly(before, after, turn)
+      and remembers(before, after, turn)
+  }
+}
+
 // Learns from one turn. `turn` must have every bay that sent in it, once each.
 pub fn RadioMap.learn(edit self, turn: [Measurement], now: Moment) {
+  claim @follows_from(old self, turn)
+
   if turn is [only] { @learn_alone(only, now) } else { @learn_shared(turn, now) }
 }
 
@@ -36,9 +95,19 @@ pub fn RadioMap.count_turn(edit self, bay: Bay, was_missed: Bool) {
 }
 
 fn RadioMap.learn_alone(edit self, only: Measurement, now: Moment) {
+  claim @follows_from(old self, [only])
+
   var history = @history(only.bay)
   history.add_alone(only.loss)
   for other in 1..max_bays + 1 {
+    invariant every key: Pair {
+      before = (old self).link_at(key)
+      @link_at(key) == before
+        or ((key.0 == only.bay or key.1 == only.bay)
+          and key.0 + key.1 - only.bay < other
+          and @link_at(key) == before.after_turn_alone(only.bay, history, now))
+    }
+
     if edit @links.get(pair(only.bay, other)) is some(link) {
       link = link.after_turn_alone(only.bay, history, now)
     }
@@ -48,6 +117,9 @@ fn RadioMap.learn_alone(edit self, only: Measurement, now: Moment) {
 }
 
 fn RadioMap.learn_shared(edit self, turn: [Measurement], now: Moment) {
+  require turn.size != 1
+  claim @follows_from(old self, turn)
+
   sides = turn.map(it => {
     Side { bay: it.bay, loss: it.loss, is_drowned: @history(it.bay).is_drowned(it.loss) }
   })
@@ -64,9 +136,21 @@ fn RadioMap.learn_shared(edit self, turn: [Measurement], now: Moment) {
 }
 
 fn RadioMap.learn_group(edit self, sides: [Side]) {
+  claim every key: Pair {
+    is_group_step(key, (old self).link_at(key), @link_at(key), sides)
+  }
+
   suspects = sides.map(side => @suspects_of(side, sides))
   for i, a in sides {
+    invariant every key: Pair {
+      is_group_step(key, (old self).link_at(key), @link_at(key), sides)
+    }
+
     for j, b in sides[..i] {
+      invariant every key: Pair {
+        is_group_step(key, (old self).link_at(key), @link_at(key), sides)
+      }
+
       accuser = if suspects[i].has(b) { a } else if suspects[j].has(a) { b } else { none }
       @links[pair(a.bay, b.bay)] = @link(a.bay, b.bay).after_group_turn(a, b, accuser)
     }
@@ -84,4 +168,18 @@ fn RadioMap.suspects_of(self, victim: Side, sides: [Side]) -> List<Side> {
 
   untested = partners.filter(side => @link(victim.bay, side.bay) is :untested)
   if untested.is_empty() { partners } else { untested }
+}
+
+// All that a turn of three or more can do to a pair.
+spec fn is_group_step(key: Pair, before: Link, after: Link, sides: [Side]) -> Bool {
+  if after == before { return true }
+  before is :untested | :compatible
+    and sides.any(side => side.bay == key.0)
+    and sides.any(side => side.bay == key.1)
+    and match after {
+      :compatible => true
+      :suspect(it) =>
+        it.strikes == 0 and sides.any(side => side.bay == it.victim and side.loss == it.least_loss)
+      :untested | :conflict(_) => false
+    }
 }

@@ -8,6 +8,7 @@ pub type Upload { pub readonly offer: Offer, chunks: List<Chunk?> }
 
 // A file that's just what its truck offered.
 pub type WholeFile { pub readonly offer: Offer, pub readonly bytes: List<u8> }
+  claim @bytes.size == @offer.size and sha256(@bytes) == @offer.sha256
 
 pub fn Upload.new(offer: Offer) -> Upload {
   Upload { offer, chunks: List.filled_by(offer.size.ceil_div(chunk_size), _ => none) }
@@ -38,7 +39,12 @@ pub fn Upload.put(edit self, index: u16, take chunk: Chunk) {
 // Returns none if a chunk is missing, or if they don't add up to the file that was offered.
 pub fn Upload.assemble(self) -> WholeFile? {
   var bytes = List<u8>()
-  for chunk in @chunks { bytes.extend(try chunk) }
+  for index, chunk in @chunks {
+    invariant bytes.size == index * chunk_size
+
+    bytes.extend(try chunk)
+  }
+
   bytes.truncate(@offer.size)
   if sha256(bytes) == @offer.sha256 { WholeFile { offer: @offer, bytes } } else { none }
 }
