@@ -13,7 +13,11 @@ fn Archive.path(self, offer: Offer) -> Path {
   "{@folder}/{offer.truck}_{codec.hex(offer.sha256[..12])}_{offer.name}"
 }
 
-pub fn Archive.save(self, file: WholeFile) { io.save(@path(file.offer), file.bytes) }
+pub fn Archive.save(self, file: WholeFile) {
+  claim if succeeds { io.save(data: file.bytes, durable: true) returned _ }
+
+  io.save(@path(file.offer), file.bytes)
+}
 
 // Returns true if the file is safely here already, as when its truck missed being told so.
 pub fn Archive.holds(self, offer: Offer) -> Bool {

@@ -34,6 +34,14 @@ pub fn Depot.visit(self, bay: Bay) -> read Visit {
 pub fn Depot.admit(edit self, bay: Bay, offer: Offer, leaves: MonotonicTime) fails Refusal {
   claim if succeeds { @line.has(bay) }
 
+  // Nobody loses their place to a newcomer, or by saying hello again.
+  claim every place in old @line.places {
+    @line.places.has(place)
+      or (place.bay != bay
+        and (old @visits).get(place.bay) is some(visit)
+        and visit.upload.offer == offer)
+  }
+
   if edit @visits.get(bay) is some(visit) {
     if visit.upload.offer != offer { fail :bay_taken }
     (visit.leaves, visit.silent_turns) = (leaves, 0)
@@ -122,17 +130,28 @@ pub fn Depot.begin_round(edit self, now: Moment) -> Round? {
   Round { number, mark: turn.mark, bursts }
 }
 
+spec fn Depot.keeps_all_but_the_silent(self, before: Line, round: Round) -> Bool {
+  every place in before.places {
+    @line.places.has(place)
+      or round.bursts.any(it => it.bay == place.bay and it.activity is :unknown)
+  }
+}
+
 // No truck may have been admitted or dismissed since the round began.
 pub fn Depot.end_round(edit self, round: Round, now: Moment) {
+  claim @keeps_all_but_the_silent(old @line, round)
+
   @map.learn(round.measurements(), now)
   for burst in round.bursts {
+    invariant @keeps_all_but_the_silent(old @line, round)
+
     @map.count_turn(burst.bay, was_missed: burst.activity is not :sent)
     edit visit = @visits.get(burst.bay) else panic("a truck stays until its round ends")
     for slot, arrived in burst.arrived {
       if arrived is some(chunk) { visit.upload.put(burst.wanted[slot], chunk) }
     }
 
-    visit.silent_turns = if burst.activity is :unknown { visit.silent_turns + 1 } else { 0 }
+    if burst.activity is :unknown { visit.silent_turns += 1 } else { visit.silent_turns = 0 }
     if visit.silent_turns >= max_silent_turns { @set_aside_upload(burst.bay) }
   }
 }

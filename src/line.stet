@@ -7,7 +7,7 @@ import /share/terms { Bay }
 pub const rounds_per_cycle = 4
 
 // `due` is the round in which, at the latest, this bay's truck will have its turn.
-pub data Place { bay: Bay, due: Size }
+pub data Place { bay: Bay, due: Int }
 
 pub type Line { pub readonly round: Size = 1, pub readonly places: List<Place> = [] }
   // **No truck is ever overdue.**

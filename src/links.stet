@@ -47,12 +47,9 @@ fn Conflict.after_retest(self, was_drowned: Bool, now: Moment) -> Link {
 
 // Two strikes with no control between them count as one, since they may be one long fade.
 fn Suspicion.after_strike(self, victim: Side) -> Link {
-  :suspect(Suspicion {
-    victim: @victim,
-    least_loss: min(@least_loss, victim.loss),
-    strikes: if @awaits_control { @strikes } else { @strikes + 1 },
-    awaits_control: true,
-  })
+  var next = Suspicion { ..self, least_loss: min(@least_loss, victim.loss), awaits_control: true }
+  if not @awaits_control { next.strikes += 1 }
+  :suspect(next)
 }
 
 // After a turn with other bays too. `accuser` is the one of the pair, if either, whose loss is most

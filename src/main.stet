@@ -1,4 +1,6 @@
 // Starts the depot's server, and runs it until it's told to stop.
+must only panic explicitly
+
 import cli
 import io
 import net

@@ -66,6 +66,10 @@ fn Station.save_map(edit self) {
 }
 
 fn Station.admit(edit self, arrival: Arrival) {
+  claim before Gate.send(_, _, body) {
+    body is not :stored or Archive.holds(offer: arrival.hello.offer) returned true
+  }
+
   Arrival { caller, hello, at } = arrival
   is_stored = @archive.holds(hello.offer) catch e {
     Log.line("couldn't look for {hello.offer.name} from {hello.offer.truck}: {e}")
@@ -84,6 +88,8 @@ fn Station.admit(edit self, arrival: Arrival) {
 }
 
 fn Station.deliver(edit self, bay: Bay) {
+  claim before Gate.send(_, _, body) { body is not :stored or Archive.save returned _ }
+
   caller = @caller_in(bay)
   file = @depot.visit(bay).upload.assemble() else {
     @depot.dismiss(bay)

@@ -19,20 +19,18 @@ pub fn Upload.is_complete(self) -> Bool { @chunks.all(chunk => chunk is not none
 // Returns the chunk to send in each slot of a burst. If too few are missing to fill it, they
 // repeat.
 pub fn Upload.wanted(self) -> [u16; burst_size] {
-  require not @is_complete()
-
   var missing = List<u16>()
   for index, chunk in @chunks {
     if missing.size == burst_size { break }
     if chunk is none { missing.push(u16(index)) }
   }
 
+  if missing.is_empty() { panic("a complete upload is given no turn") }
   arrays.filled_by(slot => missing[slot % missing.size])
 }
 
 pub fn Upload.put(edit self, index: u16, take chunk: Chunk) {
-  require index < @chunks.size
-
+  if index >= @chunks.size { panic("only a chunk that was wanted is put") }
   @chunks[index] = chunk
 }
 

@@ -1,4 +1,6 @@
 // The depot's client.
+must only panic explicitly
+
 import cli
 import io
 import settings

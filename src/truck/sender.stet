@@ -69,7 +69,7 @@ fn Sender.say_hello(edit self) {
   seconds = (@job.leaves - Clock.monotonic()).seconds()
 
   // The time may have run out a moment ago.
-  leaves_in_seconds = u32(max(seconds, 0))
+  leaves_in_seconds = u32.of(max(seconds, 0)) else panic("a stay is at most a year")
   @connection.send(:hello(Hello { bay: @job.bay, leaves_in_seconds, offer: @job.offer }))
   @put_off_hello(500ms)
 }
