@@ -69,15 +69,12 @@ pub fn Line.advance(edit self, served: [Bay]) {
   @round += 1
 
   for bay in served {
-    invariant @round == old @round + 1 and @keeps_promises(old self, served)
     invariant every place in @places { (old @places).has(place) }
 
     @leave(bay)
   }
 
   for i, bay in served {
-    invariant @round == old @round + 1
-    invariant @keeps_promises(old self, served) and @promises_soon(old self)
     invariant every place in @places { served.has(place.bay) or (old @places).has(place) }
     invariant every done in served[..i] { @has(done) }
 

@@ -58,10 +58,8 @@ fn gather(candidates: [Bay], map: RadioMap, max_group: GroupSize) -> Turn {
     and every bay in result.bays { candidates.has(bay) }
 
   var bays = List<Bay>(), newcomer: Bay? = none
-  for i, bay in candidates {
+  for bay in candidates {
     invariant is_safe(if newcomer is none { :regular } else { :trial }, bays, map)
-    invariant bays.first() == candidates[..i].first() and bays.size <= max_group
-    invariant every member in bays { candidates.has(member) }
 
     if bays.size == max_group { break }
     if bays.any(member => map.link(member, bay) is :suspect(_) | :conflict(_)) { continue }

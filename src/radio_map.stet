@@ -142,10 +142,6 @@ fn RadioMap.learn_group(edit self, sides: [Side]) {
 
   suspects = sides.map(side => @suspects_of(side, sides))
   for i, a in sides {
-    invariant every key: Pair {
-      is_group_step(key, (old self).link_at(key), @link_at(key), sides)
-    }
-
     for j, b in sides[..i] {
       invariant every key: Pair {
         is_group_step(key, (old self).link_at(key), @link_at(key), sides)
