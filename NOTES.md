@@ -14,3 +14,20 @@
 4. The truck that leaves soonest is favored.
 5. A truck is told that its file is stored only once the whole file is safely on disk, exactly as it
    was offered.
+
+## Other rules
+- Bays are numbered from 1 to 255, and each has one upload at a time. A second waits until it's free.
+- A file is at most 16 MiB, and those under way add up to at most 512 MiB. Past that, a truck waits.
+- A truck's name and a file's are 1 to 100 of `A-Z a-z 0-9 . _ -`, and don't begin with a dot.
+- A file with the same name and new contents is stored beside the old one. One that's still in the
+  folder unchanged is confirmed without being sent again.
+- A truck that's silent for eight of its turns in a row loses its place. If it offers the same file
+  again, from any bay, it carries on, unless the server has restarted or needed the room.
+- Of two trucks that leave together, the one that has waited longer is favored.
+- The client keeps trying until it's time to leave, and then exits with 1.
+- Bays under suspicion are kept apart, except in the turns that test them.
+- A turn teaches nothing about conflicts if one of its trucks is neither heard nor answers the roll call.
+- The map belongs to the bays and not the trucks, and is saved after each turn. If it can't be, turns
+  go on, and saving is tried again every ten seconds.
+- The table calls a bay weak if it has lately lost 25% or more alone, and says that it misses its
+  turns if it missed 12 or more of its last 32. Bays with the most troubles come first.

@@ -1,3 +1,72 @@
 # Trucks That Drown Each Other
 
-A UDP server that collects files from waste collection trucks at a depot whose radios interfere.
+A UDP server that collects files from waste collection trucks at a depot whose radios interfere. It
+grants short turns, learns which bays drown each other, and lets compatible bays send together. A
+client, `truck`, uploads a file or shows which bays are troublesome.
+
+## Running it
+Build the two programs, and start the server:
+
+    stet build -o tmp/depot
+    stet build src/truck/main.stet -o tmp/truck
+    tmp/depot --listen 127.0.0.1:7300 --data data/map --files data/files
+
+In another terminal:
+
+    tmp/truck send SPEC.md --depot 127.0.0.1:7300 --truck t12 --bay 4 --leaves-in 45m
+    tmp/truck bays --depot 127.0.0.1:7300
+
+The file arrives as `data/files/t12_HASH_SPEC.md`. `tmp/depot --help` has the options for the length
+of a turn (100 ms), the size of a group (8) and the time between retests (an hour). There's no
+sign-in, so listen only on the depot's own network.
+
+To watch it learn, run six trucks through simulated bad radios. That takes about 20 seconds, and
+prints a table like this one:
+
+    PROGRAM=tmp/depot BIN=tmp PORT=7301 test/drowning.py
+
+    Bay  Lost alone  In company  Missed  Trouble
+      1          2%          1%       0  conflicts with 2
+      2          2%          4%       0  conflicts with 1
+      3          4%          2%       0  conflicts with 4
+      4           -          1%       0  conflicts with 3
+      6         51%         48%       0  weak by itself
+      5           -          2%       0
+
+## How it works
+- **Turns.** In each round, every truck in the chosen group sends 32 datagrams, with just the chunks
+  that are still missing. One that isn't heard is asked afterward whether it sent, so that a lost
+  grant isn't taken for drowning. PROTOCOL.md has the messages.
+- **Blame** (src/history.stet, src/links.stet, src/radio_map.stet). A bay is *drowned* in a turn if it
+  loses at least 8 datagrams more than in the worst of its last eight turns alone. That only raises a
+  suspicion. The pair conflicts once the bay has been drowned in three turns with just that neighbor,
+  each followed by a good turn alone. Two good retests in a row clear it.
+- **Order** (src/line.stet, src/planner.stet). Of every four rounds, two are led by the truck that
+  leaves soonest and one by the truck that has waited longest. The other goes to a test, if the map
+  needs one, or else to the soonest again. Compatible bays join the leader, with at most one untested
+  newcomer.
+
+src/depot.stet ties those rules together, and src/station.stet runs them on the network and the disk.
+
+## What's proved
+- Bays known to conflict are never planned into one turn, unless it's marked as a retest and has
+  nobody else. A regular turn has only bays that are known to be compatible.
+- A pair is never found to conflict unless one of the two lost at least 8 datagrams more, in each of
+  three turns with just the other, than in a later turn alone and in all of its recent ones.
+- A truck that joins the line, or has had a turn, is promised its next within four rounds for each
+  truck then in line, and no promise is put off or overdue. Another truck's arrival can't cost it its
+  place, and nor can a round in which it was heard or had no turn.
+- Every second round includes a truck that leaves no later than any other.
+- A finished upload is confirmed only after a durable save has succeeded. The size and the SHA-256 of
+  what's saved are checked against the truck's offer each time.
+- Neither program's own code can panic, except at a written `panic` or by overflowing a counter.
+
+## What's only tested
+- That the grants that are sent match the plan, and that losses are counted rightly from what arrives.
+- That real conflicts are found, and that bays which are weak, or fade at random, get nobody blamed.
+  This is statistical: a run of bad luck can blame a pair, until its retests clear it.
+- The protocol, the client, the table, finding that a file is stored already, and that the map and
+  confirmed files outlast crashes, power cuts and a full disk.
+- All 255 bays at once, and the largest file.
+
+The radios in every test are models. It hasn't been tried on real ones.

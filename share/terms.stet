@@ -39,7 +39,7 @@ pub type Name = Text
 pub data Offer { truck: Name, name: Name, size: FileSize, sha256: [u8; 32] }
 
 // Why the depot isn't taking a file for now. The truck can offer it again.
-pub table Refusal | message: Str {
+pub table Refusal | message: Literal {
   bay_taken       | "another upload is under way in that bay"
   busy            | "the depot has no room for the file"
   damaged         | "what arrived doesn't match the file's hash"
