@@ -105,7 +105,8 @@ pub fn Depot.begin_round(edit self, now: Moment) -> Round? {
       and @line.promises_soon(old @line)
   }
 
-  // Every other round has a truck that leaves no later than any other.
+  // Every second round has a truck that leaves no later than any other.
+  claim if result is some(round) { round.number == old @line.round }
   claim if result is some(round) and round.number % 2 == 1 {
     any burst in round.bursts {
       @visits.get(burst.bay) is some(favored)
