@@ -1,12 +1,12 @@
 #!/usr/bin/env python3
 """Runs the built server and six built trucks through a relay that plays bad radios.
 
-Bays 1 and 2 drown each other, bay 4 drowns bay 3, and bay 6 loses 40% even when it's alone.
+Bays 1 and 2 drown each other, bay 4 drowns bay 3, and bay 6 loses half even when it's alone.
 """
 import glob, os, random, select, socket, subprocess, tempfile
 
 DROWNS = {(1, 2), (2, 1), (4, 3)}
-WEAK = {6: 0.4}
+WEAK = {6: 0.5}
 RETEST = 2
 
 program = os.path.abspath(os.environ["PROGRAM"])
