@@ -1,6 +1,5 @@
 // The datagrams that pass between the depot and its clients, and their bytes. PROTOCOL.md describes
 // them.
-import arrays
 import cursor { Cursor }
 import ./terms {
   Bay, Chunk, FileSize, Loss, Mark, Name, Offer, Refusal, Slot, TurnMs, burst_size, chunk_size,
@@ -185,8 +184,8 @@ fn read_hello(edit input: Cursor) -> Hello {
   bay = valid(Bay.of(input.u8()))
   leaves_in_seconds = input.be32()
   size = valid(FileSize.of(input.be32()))
-  hash = input.bytes(32)
-  sha256: [u8; 32] = arrays.filled_by(i => hash[i])
+  var sha256 = [u8(0); 32]
+  for edit byte in sha256 { byte = input.u8() }
   truck = read_name(edit input)
   name = read_name(edit input)
   Hello { bay, leaves_in_seconds, offer: Offer { truck, name, size, sha256 } }

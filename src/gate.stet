@@ -1,6 +1,5 @@
 // The depot's socket. A sender's address can be forged, so a request gets through only with a token
 // that was sent to that address. Any other gets the token, in no more bytes than it had itself.
-import arrays
 import net
 import siphash { siphash }
 import tasks
@@ -20,8 +19,9 @@ pub data Call { caller: Caller, body: RequestBody }
 pub data Closed {}
 
 pub fn open(address: net.Address) -> Gate {
-  secret = Random.bytes(16)
-  Gate { socket: net.listen_udp(address.host, address.port), key: arrays.filled_by(i => secret[i]) }
+  var key = [u8(0); 16]
+  for i, byte in Random.bytes(16) { key[i] = byte }
+  Gate { socket: net.listen_udp(address.host, address.port), key }
 }
 
 // Waits for one datagram. Returns none if none came in time, or if it isn't to be acted on.

@@ -1,5 +1,4 @@
 // One file on its way in, and which of its chunks are still missing.
-import arrays
 import sha256 { sha256 }
 import /share/terms { Chunk, Offer, burst_size, chunk_size }
 
@@ -26,7 +25,10 @@ pub fn Upload.wanted(self) -> [u16; burst_size] {
   }
 
   if missing.is_empty() { panic("a complete upload is given no turn") }
-  arrays.filled_by(slot => missing[slot % missing.size])
+
+  var wanted = [u16(0); burst_size]
+  for slot in 0..burst_size { wanted[slot] = missing[slot % missing.size] }
+  wanted
 }
 
 pub fn Upload.put(edit self, index: u16, take chunk: Chunk) {
