@@ -1,0 +1,11 @@
+import fake_net
+
+with fake_net
+
+fn new_gate() -> Gate {
+  Gate { socket: net.listen_udp("127.0.0.1", 8090), key: [0; 16] }
+}
+
+test "a wait whose time has already run out isn't a failed socket" {
+  expect new_gate().receive(each(-1ms, 0s, 1us, 1ms)) is none
+}
