@@ -3,7 +3,7 @@ import server/scenarios {
   CommandResult, HostProcess, checkpoint, host, kill, main_host, power_loss, set_disk_fault, start,
   wait,
 }
-import /share/terms { Bay }
+import /share/terms { Bay, Offer }
 import ./air { Air, row_of }
 import ./relay
 import ./files { File, file_of }
@@ -23,9 +23,9 @@ fn with_depot(air: Air = Air {}, scene: fn()) {
 
 fn start_truck(bay: Bay, file: File, leaves_in: Str = "10m", via: Str = "server") -> HostProcess {
   machine = host(file.offer.truck)
-  machine.write_file("day.csv", file.bytes)
+  machine.write_file(file.offer.name, file.bytes)
   options = "--truck {file.offer.truck} --bay {bay} --leaves-in {leaves_in}"
-  machine.start_command("send day.csv --depot {via}:8090 {options}", program: "truck")
+  machine.start_command("send {file.offer.name} --depot {via}:8090 {options}", program: "truck")
 }
 
 fn is_stored(file: File) -> Bool {
@@ -71,6 +71,19 @@ test "a truck gives up when it has to leave" {
     kill()
     process = start_truck(1, file_of("t1", 10), leaves_in: "3s")
     expect process.wait_for_exit(2900ms) is none and process.wait_for_exit(200ms) == 1
+  })
+}
+
+test "a truck that runs out of time says that its file is unconfirmed, and can finish later" {
+  with_depot(() => {
+    day = file_of("t1", 3_000_000)
+    file = File { ..day, offer: Offer { ..day.offer, name: "m" } }
+    hurried = start_truck(1, file, leaves_in: "2s")
+    expect hurried.wait_for_exit(3s) == 1
+    expect hurried.stderr() == "truck: it's time to leave, and the depot hasn't confirmed m\n"
+
+    patient = start_truck(1, file, leaves_in: "1m")
+    expect patient.wait_for_exit(1m) == 0 and patient.stdout() == "stored m\n" and is_stored(file)
   })
 }
 
