@@ -27,6 +27,10 @@ data Options is cli.Cli {
 
 // Returns false if the socket failed.
 fn run_until_stopped(edit server: Station) -> Bool {
+  // **The server goes on until it's told to stop, or its socket really fails.**
+  claim result or Udp.receive returned :closed | :malformed
+  claim not result or tasks.Tasks.canceled returned true
+
   tasks.cancel_when(
     () => {
       server.run() catch Closed(_) {}

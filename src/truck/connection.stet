@@ -19,6 +19,8 @@ pub fn Connection.send(self, take body: RequestBody) {
 
 // Waits for one datagram. Returns none if none came in time, or if it isn't for this session.
 pub fn Connection.receive(self, wait: Duration) -> ReplyBody? {
+  claim if fails { Udp.receive returned :closed | :malformed }
+
   var bytes = List<u8>()
   match tasks.limit_waits(wait, () => Udp.receive(@socket, edit bytes, wire.max_datagram_size)) {
     :ok(_, _) => @decode(bytes)

@@ -21,6 +21,16 @@ type Sender {
 
 // Returns true once the depot has stored the file, and false if the truck has to leave first.
 pub fn upload(take connection: Connection, take job: Job) -> Bool {
+  // **A truck gives up only when it's time to leave,** unless its socket really fails, or the depot
+  // asks for a chunk that the file doesn't have.
+  claim if succeeds and not result {
+    any Clock.monotonic returned now { now >= job.leaves }
+  }
+
+  claim if fails {
+    Udp.receive returned :closed | :malformed or chunk_of failed _
+  }
+
   var sender = Sender { connection, job, hello_at: Clock.monotonic() }
   while Clock.monotonic() < sender.job.leaves {
     reply = sender.next_reply() else continue
