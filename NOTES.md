@@ -14,6 +14,8 @@
 4. The truck that leaves soonest is favored.
 5. A truck is told that its file is stored only once the whole file is safely on disk, exactly as it
    was offered.
+6. Neither program gives up, or reports a failed socket, unless its socket has really failed. The
+   server goes on until it's told to stop, and an upload until it's time to leave.
 
 ## Other rules
 - Bays are numbered from 1 to 255, and each has one upload at a time. A second waits until it's free.

@@ -59,6 +59,9 @@ src/depot.stet ties those rules together, and src/station.stet runs them on the 
 - Every second round includes a truck that leaves no later than any other.
 - A finished upload is confirmed only after a durable save has succeeded. The size and the SHA-256 of
   what's saved are checked against the truck's offer each time.
+- Once it's listening, the server's rounds end only if it's told to stop or its socket really fails.
+  Once a truck has a socket, it gives up an upload only when it's time to leave, the socket really
+  fails, or the depot asks for more than the file has.
 - Neither program's own code can panic, except at a written `panic` or by overflowing a counter.
 
 ## What's only tested
@@ -67,6 +70,6 @@ src/depot.stet ties those rules together, and src/station.stet runs them on the 
   This is statistical: a run of bad luck can blame a pair, until its retests clear it.
 - The protocol, the client, the table, finding that a file is stored already, and that the map and
   confirmed files outlast crashes, power cuts and a full disk.
-- All 255 bays at once, and the largest file.
+- All 255 bays at once, the largest file, and uploading and stopping during a flood of datagrams.
 
 The radios in every test are models. It hasn't been tried on real ones.

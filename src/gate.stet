@@ -15,8 +15,7 @@ pub data Caller { peer: net.Peer, session: Session }
 
 pub data Call { caller: Caller, body: RequestBody }
 
-// The server was told to stop, or its socket failed.
-pub data Closed {}
+pub type Closed = told_to_stop | socket_failed
 
 pub fn open(address: net.Address) -> Gate {
   var key = [u8(0); 16]
@@ -30,7 +29,9 @@ pub fn Gate.receive(self, wait: Duration) -> Call? fails Closed {
   match tasks.limit_waits(wait, () => Udp.receive(@socket, edit bytes, wire.max_datagram_size)) {
     :ok(_, peer) => @screen(peer, bytes)
     :refused | :timed_out => none
-    :closed | :canceled | :malformed => fail Closed {}
+    // A wait with no time left is canceled too, so ask whether the task itself was.
+    :canceled => if tasks.is_canceled() { fail :told_to_stop } else { none }
+    :closed | :malformed => fail :socket_failed
   }
 }
 

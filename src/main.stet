@@ -10,7 +10,7 @@ import server/saved_state
 import /share/terms { TurnMs }
 import ./archive { Archive }
 import ./depot { Depot }
-import ./gate { Closed }
+import ./gate
 import ./planner { GroupSize, Policy }
 import ./state { database }
 import ./station { Station }
@@ -33,8 +33,7 @@ fn run_until_stopped(edit server: Station) -> Bool {
 
   tasks.cancel_when(
     () => {
-      server.run() catch Closed(_) {}
-      tasks.is_canceled()
+      server.run() catch reason { reason is :told_to_stop }
     },
     () => { _ = Signal.wait_for_term() },
   )

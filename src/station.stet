@@ -37,7 +37,7 @@ pub fn Station.new(
   Station { gate, archive, depot, turn_ms }
 }
 
-pub fn Station.run(edit self) fails Closed {
+pub fn Station.run(edit self) -> never fails Closed {
   loop {
     @save_map()
     for _, arrival in replace(edit @arrivals, Map()) { @admit(arrival) }

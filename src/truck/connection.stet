@@ -24,8 +24,9 @@ pub fn Connection.receive(self, wait: Duration) -> ReplyBody? {
   var bytes = List<u8>()
   match tasks.limit_waits(wait, () => Udp.receive(@socket, edit bytes, wire.max_datagram_size)) {
     :ok(_, _) => @decode(bytes)
-    :refused | :timed_out => none
-    :closed | :canceled | :malformed => fail error.other("the socket failed")
+    // A wait with no time left is canceled, and nothing else cancels a truck.
+    :refused | :timed_out | :canceled => none
+    :closed | :malformed => fail error.other("the socket failed")
   }
 }
 
