@@ -1,0 +1,168 @@
+// These tests run the real server, with trucks in bays 1 and 2 that lose just what the test says.
+import net
+import tasks
+import server/scenarios { kill, move_clock, power_loss, send_sigterm, start }
+import /share/terms { Bay, Loss, Mark, Offer, burst_size, chunk_size, max_file_size }
+import /share/wire { Grant, Hello, Reply, Request, RequestBody, Session, Token }
+import ./main as server
+
+with scenarios
+
+// They share a socket, and each one's session is its bay.
+type Trucks { socket: net.Socket, tokens: Map<Bay, Token> = Map() }
+
+// What bays 1 and 2 lose in a turn.
+type Losses = [Loss; 2]
+
+data Turn { mark: Mark, bays: List<Bay> }
+
+fn with_trucks(scene: fn(edit Trucks)) {
+  settings = ["--listen", "127.0.0.1:8090", "--data", "data", "--files", "files"]
+  scenarios.run(server.main, settings: settings, () => {
+    :ok(socket) = Udp.connect("127.0.0.1", 8090) else panic("the server is listening")
+    var trucks = Trucks { socket }
+    scene(edit trucks)
+  })
+}
+
+fn Trucks.send(self, bay: Bay, body: RequestBody) {
+  request = Request { session: Session(u64(bay)), token: @tokens.get(bay) else Token(0), body }
+  _ = Udp.write(@socket, request.encode())
+}
+
+fn Trucks.receive(self, wait: Duration) -> Reply? {
+  var bytes = List<u8>()
+  received = tasks.limit_waits(wait, () => Udp.receive(@socket, edit bytes, wire.max_datagram_size))
+  if received is :ok(_, _) { wire.decode_reply(bytes) } else { none }
+}
+
+fn Trucks.park(edit self, bays: [Bay]) {
+  @tokens.clear()
+  for bay in bays {
+    @send(bay, :ask_bay(0))
+    while not @tokens.has(bay) {
+      reply = @receive(1s) else panic("no reply came")
+      if reply.body is :challenge(token) { @tokens[bay] = token }
+    }
+  }
+
+  for bay in bays {
+    offer = Offer { truck: "t{bay}", name: "day", size: max_file_size, sha256: [0; 32] }
+    @send(bay, :hello(Hello { bay, leaves_in_seconds: 7200, offer }))
+  }
+}
+
+fn Trucks.play_turn(self, alone: Losses = [0, 0], together: Losses = [0, 0]) -> Turn {
+  var grants = Map<Bay, Grant>()
+  while @receive(if grants.is_empty() { 1s } else { 10ms }) is some(reply) {
+    if reply.body is :grant(grant) { grants[Bay(Int(u64(reply.session)))] = grant }
+  }
+
+  losses = if grants.size == 1 { alone } else { together }
+  for bay, grant in grants {
+    for slot in losses[bay - 1]..burst_size {
+      @send(bay, :chunk(grant.round, slot, List.filled(chunk_size, u8(0))))
+    }
+
+    @send(bay, :answer(grant.round, true))
+  }
+
+  Turn { mark: grants.values()[0].mark, bays: grants.keys() }
+}
+
+// Plays twelve turns, of which three can go to tests, and counts those that the bays shared before
+// the conflict was cleared. Each has to be marked.
+fn Trucks.count_retests(self, together: Losses = [0, 0]) -> Int {
+  var retests = 0
+  for _ in 0..12 {
+    turn = @play_turn(together: together)
+    if turn.mark is :retest { retests += 1 } else { expect turn.bays.size == 1 or retests == 2 }
+  }
+
+  retests
+}
+
+// Bay 1 loses everything in each turn with bay 2, until they're found to conflict.
+fn Trucks.get_blamed(edit self) {
+  @park([1, 2])
+  for _ in 0..20 { _ = @play_turn(together: [32, 0]) }
+  expect shows_conflict()
+}
+
+fn Trucks.lose_alone(self, bay: Bay, loss: Loss) {
+  var alone: Losses = [0, 0]
+  alone[bay - 1] = loss
+  loop {
+    turn = @play_turn(alone)
+    expect turn.bays.size == 1
+    if turn.bays == [bay] { return }
+  }
+}
+
+fn shows_conflict() -> Bool {
+  :ok(socket) = Udp.connect("127.0.0.1", 8090) else panic("the server is listening")
+  var office = Trucks { socket }
+  loop {
+    office.send(1, :ask_bay(0))
+    match (office.receive(1s) else panic("no reply came")).body {
+      :challenge(token) => office.tokens[1] = token
+      :next_bay(0, some(report)) => return report.conflicts == [2]
+      else => panic("bay 1 has had a turn")
+    }
+  }
+}
+
+test "a pair is retested at once when its drowned bay loses about as much alone" {
+  with_trucks(trucks => {
+    trucks.get_blamed()
+    trucks.lose_alone(1, 25)
+    expect trucks.count_retests() == 2 and not shows_conflict()
+  })
+}
+
+test "a smaller loss alone, or the other bay's, leaves the retest to the hour" {
+  with_trucks(trucks => {
+    trucks.get_blamed()
+    if each(true, false) { trucks.lose_alone(1, 24) } else { trucks.lose_alone(2, 32) }
+    move_clock(59m)
+    expect trucks.count_retests() == 0 and shows_conflict()
+    move_clock(1m)
+    expect trucks.count_retests() == 2 and not shows_conflict()
+  })
+}
+
+test "after a retest that keeps the conflict, the next waits for the hour or another such loss" {
+  with_trucks(trucks => {
+    trucks.get_blamed()
+    trucks.lose_alone(1, 25)
+    expect trucks.count_retests(together: [0, 32]) == 1
+    move_clock(59m)
+    expect trucks.count_retests(together: [0, 32]) == 0 and shows_conflict()
+
+    if each(true, false) { trucks.lose_alone(1, 25) } else { move_clock(1m) }
+    expect trucks.count_retests(together: [0, 32]) == 1 and shows_conflict()
+  })
+}
+
+type Ending = stopped | killed | power_cut
+
+test "a retest that falls due while the other bay is empty outlasts a restart" {
+  with_trucks(trucks => {
+    trucks.get_blamed()
+    kill()
+    start([])
+    trucks.park([1])
+    trucks.lose_alone(1, 25)
+    _ = trucks.play_turn()
+    match each(Ending.all) {
+      :stopped => send_sigterm()
+      :killed => kill()
+      :power_cut => power_loss()
+    }
+
+    start([])
+    expect shows_conflict()
+    trucks.park([1, 2])
+    expect trucks.count_retests() == 2 and not shows_conflict()
+  })
+}
