@@ -98,3 +98,53 @@ test "a retest is due after the interval, or if the clock was set back" {
   expect conflict.is_due_a_retest(noon + 1h, 1h)
   expect conflict.is_due_a_retest(noon - 1s, 1h)
 }
+
+type OneOfPair = Int where 1 <= it <= 2
+type HeavyLoss = Int where 8 <= it <= 32
+
+// Bay 3 is a bystander.
+type Step = alone(OneOfPair, Loss) | bystander(Loss) | retest(Loss, Loss) | half_an_hour
+
+test "a conflict is due a retest just when its hour is up, or the case for it has weakened" (
+  victim: OneOfPair,
+  strikes: [HeavyLoss; 3],
+  steps: List<Step>,
+) {
+  var map = RadioMap {}
+  for loss in strikes {
+    map.hear([(victim, loss), (3 - victim, 0)])
+    map.hear([(victim, 0)])
+  }
+
+  var drownings = strikes.map(loss => Measurement { bay: victim, loss })
+  var since_retest = List<Measurement>(), last_was_good = false, now = noon, tested_at = noon
+  for step in steps {
+    match step {
+      :alone(bay, loss) => {
+        map.learn([Measurement { bay, loss }], now)
+        since_retest.push(Measurement { bay, loss })
+      }
+      :bystander(loss) => map.learn([Measurement { bay: 3, loss }], now)
+      :retest(first, second) => {
+        turn = [Measurement { bay: 1, loss: first }, Measurement { bay: 2, loss: second }]
+        drowned = turn.filter(it => map.history(it.bay).is_drowned(it.loss))
+        map.learn(turn, now)
+        if drowned.is_empty() and last_was_good {
+          expect map.link(1, 2) is :compatible
+          return
+        }
+
+        drownings.extend(drowned)
+        (since_retest, last_was_good, tested_at) = ([], drowned.is_empty(), now)
+      }
+      :half_an_hour => now += 30m
+    }
+
+    lost_as_much_alone = since_retest.any(alone => {
+      drownings.any(shared => shared.bay == alone.bay and shared.loss - alone.loss < 8)
+    })
+
+    is_due = lost_as_much_alone or last_was_good or now - tested_at >= 1h
+    expect map.link(1, 2) is :conflict(conflict) and conflict.is_due_a_retest(now, 1h) == is_due
+  }
+}
