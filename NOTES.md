@@ -6,6 +6,9 @@
 - **How does the server know a truck's bay and departure?** It believes what the truck says.
 - **What if three bays drown each other, though no two of them do?** The spec's map holds pairs, so
   this isn't learned. The operator can limit how many bays share a turn.
+- **Is a retest one of the turns that showed a conflict?** It's taken to be, for each bay that it
+  drowned. So it can lower that bay's least loss, and make either bay's turns alone count. Until
+  then only the bay whose three turns got the pair blamed counts, even if both were drowned in them.
 
 ## Rules that must always hold
 1. Bays known to conflict never share a turn, except in a marked retest.
@@ -16,6 +19,8 @@
    was offered.
 6. Neither program gives up, or reports a failed socket, unless its socket has really failed. The
    server goes on until it's told to stop, and an upload until it's time to leave.
+7. Once a blamed pair's drowned bay has lost just as much alone, the pair doesn't wait for
+   `--retest-after` to be tested again.
 
 ## Other rules
 - Bays are numbered from 1 to 255, and each has one upload at a time. A second waits until it's free.
@@ -28,6 +33,7 @@
 - Of two trucks that leave together, the one that has waited longer is favored.
 - The client keeps trying until it's time to leave, and then exits with 1.
 - Bays under suspicion are kept apart, except in the turns that test them.
+- A conflict that was saved without the losses that it rests on waits for its ordinary retest.
 - A turn teaches nothing about conflicts if one of its trucks is neither heard nor answers the roll call.
 - The map belongs to the bays and not the trucks, and is saved after each turn. If it can't be, turns
   go on, and saving is tried again every ten seconds.

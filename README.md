@@ -40,7 +40,14 @@ prints a table like this one:
 - **Blame** (src/history.stet, src/links.stet, src/radio_map.stet). A bay is *drowned* in a turn if it
   loses at least 8 datagrams more than in the worst of its last eight turns alone. That only raises a
   suspicion. The pair conflicts once the bay has been drowned in three turns with just that neighbor,
-  each followed by a good turn alone. Two good retests in a row clear it.
+  each followed by a good turn alone.
+- **Retests.** A conflict rests on the least that its drowned bay lost in the turns that showed it,
+  which include any retest that drowned it. If that bay later has a turn alone, and that least loss
+  isn't at least 8 more than it lost in this turn, the pair is due a retest at once, even after a
+  restart. Otherwise it's due after `--retest-after`. The pair is kept apart until two good retests
+  in a row clear it. If a retest keeps the conflict, the next waits for `--retest-after`, or for
+  another such turn alone. No rule can always tell bad luck from drowning, so bad luck can still
+  blame a pair for a while.
 - **Order** (src/line.stet, src/planner.stet). Of every four rounds, two are led by the truck that
   leaves soonest and one by the truck that has waited longest. The other goes to a test, if the map
   needs one, or else to the soonest again. Compatible bays join the leader, with at most one untested

@@ -3,8 +3,9 @@
 // A loss in company only raises a suspicion. The pair then takes turns with nobody else, and after
 // each of them the victim takes one alone, as a control. The pair conflicts only if the victim was
 // drowned every time, as judged by controls that came afterward as well as before.
+// That can still be bad luck, so it's retested early if the victim later loses as much alone.
 import /share/terms { Bay, Loss }
-import ./history { History }
+import ./history { History, margin }
 
 pub const strikes_to_convict = 3
 pub const clean_retests_to_clear = 2
@@ -18,7 +19,16 @@ pub data Suspicion {
   awaits_control: Bool,  // whether the victim has yet to send alone since the last of them
 }
 
-pub data Conflict { tested_at: Moment, clean_retests: Size = 0 }
+pub data Conflict {
+  tested_at: Moment,
+  clean_retests: Size = 0,
+  // What it rests on, for each of the pair at most. Earlier releases saved none.
+  evidence: (Evidence?, Evidence?) = (none, none),
+  is_in_doubt: Bool = false,  // whether a turn alone has undercut the evidence since `tested_at`
+}
+
+// The least that a bay lost in the turns that showed it to be drowned.
+pub data Evidence { victim: Bay, least_loss: Loss }
 
 // How one bay fared in a shared turn.
 pub data Side { bay: Bay, loss: Loss, is_drowned: Bool }
@@ -30,7 +40,7 @@ fn suspect(victim: Side, strikes: Size) -> Link {
 // After a turn that the pair had to itself.
 pub fn Link.after_pair_turn(self, a: Side, b: Side, now: Moment) -> Link {
   match self {
-    :conflict(conflict) => conflict.after_retest(a.is_drowned or b.is_drowned, now)
+    :conflict(conflict) => conflict.after_retest(a, b, now)
     :suspect(suspicion) if a.bay == suspicion.victim and a.is_drowned => suspicion.after_strike(a)
     :suspect(suspicion) if b.bay == suspicion.victim and b.is_drowned => suspicion.after_strike(b)
     :untested | :compatible | :suspect(_) => {
@@ -39,10 +49,28 @@ pub fn Link.after_pair_turn(self, a: Side, b: Side, now: Moment) -> Link {
   }
 }
 
-fn Conflict.after_retest(self, was_drowned: Bool, now: Moment) -> Link {
-  clean_retests = if was_drowned { 0 } else { @clean_retests + 1 }
+fn Conflict.after_retest(self, a: Side, b: Side, now: Moment) -> Link {
+  clean_retests = if a.is_drowned or b.is_drowned { 0 } else { @clean_retests + 1 }
   if clean_retests >= clean_retests_to_clear { return :compatible }
-  :conflict(Conflict { tested_at: now, clean_retests })
+  evidence = (@evidence_after(a), @evidence_after(b))
+  :conflict(Conflict { tested_at: now, clean_retests, evidence, is_in_doubt: false })
+}
+
+// A retest that drowns a bay shows the conflict again, whichever bay it was found by.
+fn Conflict.evidence_after(self, side: Side) -> Evidence? {
+  least_loss = match @least_loss(side.bay) {
+    some(least) => if side.is_drowned { min(least, side.loss) } else { least }
+    none => if side.is_drowned { side.loss } else { return none }
+  }
+
+  Evidence { victim: side.bay, least_loss }
+}
+
+// Returns none if the conflict doesn't rest on this bay's losses.
+pub fn Conflict.least_loss(self, bay: Bay) -> Loss? {
+  if @evidence.0 is some(it) and it.victim == bay { return it.least_loss }
+  if @evidence.1 is some(it) and it.victim == bay { return it.least_loss }
+  none
 }
 
 // Two strikes with no control between them count as one, since they may be one long fade.
@@ -61,15 +89,25 @@ pub fn Link.after_group_turn(self, a: Side, b: Side, accuser: Side?) -> Link {
 }
 
 // After a turn that one of the pair had alone, which `history` includes.
-pub fn Link.after_turn_alone(self, bay: Bay, history: History, now: Moment) -> Link {
-  :suspect(suspicion) = self else return self
-  if suspicion.victim != bay { return self }
-  if not history.is_drowned(suspicion.least_loss) { return :untested }
-  if suspicion.strikes >= strikes_to_convict { return :conflict(Conflict { tested_at: now }) }
-  :suspect(Suspicion { ..suspicion, awaits_control: false })
+pub fn Link.after_turn_alone(self, bay: Bay, loss: Loss, history: History, now: Moment) -> Link {
+  match self {
+    :suspect(suspicion) if suspicion.victim == bay => suspicion.after_control(history, now)
+    // Only this turn counts and not the history, or one bad turn would bring retest after retest.
+    :conflict(conflict) if conflict.least_loss(bay) is some(least) and least < loss + margin => {
+      :conflict(Conflict { ..conflict, is_in_doubt: true })
+    }
+    else => self
+  }
+}
+
+fn Suspicion.after_control(self, history: History, now: Moment) -> Link {
+  if not history.is_drowned(@least_loss) { return :untested }
+  if @strikes < strikes_to_convict { return :suspect(Suspicion { ..self, awaits_control: false }) }
+  evidence = Evidence { victim: @victim, least_loss: @least_loss }
+  :conflict(Conflict { tested_at: now, evidence: (evidence, none) })
 }
 
 // A retest that went well is repeated at once. So is one that the clock puts in the future.
 pub fn Conflict.is_due_a_retest(self, now: Moment, interval: Duration) -> Bool {
-  @clean_retests > 0 or now < @tested_at or now - @tested_at >= interval
+  @is_in_doubt or @clean_retests > 0 or now < @tested_at or now - @tested_at >= interval
 }

@@ -105,11 +105,11 @@ fn RadioMap.learn_alone(edit self, only: Measurement, now: Moment) {
       @link_at(key) == before
         or ((key.0 == only.bay or key.1 == only.bay)
           and key.0 + key.1 - only.bay < other
-          and @link_at(key) == before.after_turn_alone(only.bay, history, now))
+          and @link_at(key) == before.after_turn_alone(only.bay, only.loss, history, now))
     }
 
     if edit @links.get(pair(only.bay, other)) is some(link) {
-      link = link.after_turn_alone(only.bay, history, now)
+      link = link.after_turn_alone(only.bay, only.loss, history, now)
     }
   }
 
