@@ -16,9 +16,9 @@ type Losses = [Loss; 2]
 
 data Turn { mark: Mark, bays: List<Bay> }
 
-fn with_trucks(scene: fn(edit Trucks)) {
+fn with_trucks(files: [(Str, [u8])] = [], scene: fn(edit Trucks)) {
   settings = ["--listen", "127.0.0.1:8090", "--data", "data", "--files", "files"]
-  scenarios.run(server.main, settings: settings, () => {
+  scenarios.run(server.main, settings: settings, files: files, () => {
     :ok(socket) = Udp.connect("127.0.0.1", 8090) else panic("the server is listening")
     var trucks = Trucks { socket }
     scene(edit trucks)
@@ -161,6 +161,18 @@ test "a retest that falls due while the other bay is empty outlasts a restart" {
     }
 
     start([])
+    expect shows_conflict()
+    trucks.park([1, 2])
+    expect trucks.count_retests() == 2 and not shows_conflict()
+  })
+}
+
+// The first release saved this on 2027-01-08, when bays 1 and 2 conflicted. The log's padding of
+// zeros is cut off.
+const old_map = embed "old_map/"
+
+test "a conflict that the first release saved is kept, until its ordinary retests clear it" {
+  with_trucks(old_map.map(((name, bytes)) => (name[..], bytes[..])), trucks => {
     expect shows_conflict()
     trucks.park([1, 2])
     expect trucks.count_retests() == 2 and not shows_conflict()
