@@ -60,6 +60,8 @@ src/depot.stet ties those rules together, and src/station.stet runs them on the 
   nobody else. A regular turn has only bays that are known to be compatible.
 - A pair is never found to conflict unless one of the two lost at least 8 datagrams more, in each of
   three turns with just the other, than in a later turn alone and in all of its recent ones.
+- When the bay that got a pair blamed has a turn alone, and its least loss in those three turns
+  isn't at least 8 more, the pair is due a retest, and stays due until it has had one.
 - A truck that joins the line, or has had a turn, is promised its next within four rounds for each
   truck then in line, and no promise is put off or overdue. Another truck's arrival can't cost it its
   place, and nor can a round in which it was heard or had no turn.
@@ -75,8 +77,10 @@ src/depot.stet ties those rules together, and src/station.stet runs them on the 
 - That the grants that are sent match the plan, and that losses are counted rightly from what arrives.
 - That real conflicts are found, and that bays which are weak, or fade at random, get nobody blamed.
   This is statistical: a run of bad luck can blame a pair, until its retests clear it.
-- The protocol, the client, the table, finding that a file is stored already, and that the map and
-  confirmed files outlast crashes, power cuts and a full disk.
+- That a retest which is due gets a turn, that none comes early without cause, and what a retest
+  adds to the losses that a conflict rests on.
+- The protocol, the rest of the client, the table, finding that a file is stored already, and that
+  the map and confirmed files outlast crashes, power cuts and a full disk.
 - All 255 bays at once, the largest file, and uploading and stopping during a flood of datagrams.
 
 The radios in every test are models. It hasn't been tried on real ones.

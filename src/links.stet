@@ -109,5 +109,7 @@ fn Suspicion.after_control(self, history: History, now: Moment) -> Link {
 
 // A retest that went well is repeated at once. So is one that the clock puts in the future.
 pub fn Conflict.is_due_a_retest(self, now: Moment, interval: Duration) -> Bool {
+  claim if @is_in_doubt { result }
+
   @is_in_doubt or @clean_retests > 0 or now < @tested_at or now - @tested_at >= interval
 }

@@ -63,6 +63,22 @@ spec fn remembers(before: Link, after: Link, turn: [Measurement]) -> Bool {
   if before is :conflict(_) and after is not :conflict(_) { turn.size == 2 }
 }
 
+// A conflict begins with the loss that its bay was suspected for, and is put in doubt as soon as
+// that bay loses about as much alone. Only a turn of two bays ends the doubt, and no turn raises or
+// drops a loss that the conflict rests on.
+spec fn reconsiders(key: Pair, before: Link, after: Link, turn: [Measurement]) -> Bool {
+  :conflict(now) = after else return true
+  if before is :suspect(it) { return now.least_loss(it.victim) == it.least_loss }
+  :conflict(was) = before else return true
+  (now.is_in_doubt or not was.is_in_doubt or turn.size == 2) and every bay: Bay {
+    if (bay == key.0 or bay == key.1) and was.least_loss(bay) is some(least) {
+      now.least_loss(bay) is some(kept)
+        and kept <= least
+        and if turn is [only] and only.bay == bay and least < only.loss + 8 { now.is_in_doubt }
+    }
+  }
+}
+
 // A turn changes only the pairs that were in it, or those of a bay that sent alone.
 spec fn concerns(key: Pair, turn: [Measurement]) -> Bool {
   if turn is [only] {
@@ -80,6 +96,7 @@ spec fn RadioMap.follows_from(self, earlier: RadioMap, turn: [Measurement]) -> B
       and blames_fairly(before, after, turn, self)
       and records_truly(before, after, turn)
       and remembers(before, after, turn)
+      and if key.0 < key.1 { reconsiders(key, before, after, turn) }
   }
 }
 
@@ -102,10 +119,11 @@ fn RadioMap.learn_alone(edit self, only: Measurement, now: Moment) {
   for other in 1..max_bays + 1 {
     invariant every key: Pair {
       before = (old self).link_at(key)
-      @link_at(key) == before
-        or ((key.0 == only.bay or key.1 == only.bay)
-          and key.0 + key.1 - only.bay < other
-          and @link_at(key) == before.after_turn_alone(only.bay, only.loss, history, now))
+      is_done = key.0 <= key.1
+        and (key.0 == only.bay or key.1 == only.bay)
+        and key.0 + key.1 - only.bay < other
+      @link_at(key)
+        == if is_done { before.after_turn_alone(only.bay, only.loss, history, now) } else { before }
     }
 
     if edit @links.get(pair(only.bay, other)) is some(link) {
