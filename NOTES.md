@@ -31,7 +31,8 @@
 - A truck that's silent for eight of its turns in a row loses its place. If it offers the same file
   again, from any bay, it carries on, unless the server has restarted or needed the room.
 - Of two trucks that leave together, the one that has waited longer is favored.
-- The client keeps trying until it's time to leave, and then exits with 1.
+- `truck send` keeps trying until it's time to leave, and then exits with 1. `truck bays` has no such
+  time, so after ten tries it says that the depot doesn't answer.
 - Bays under suspicion are kept apart, except in the turns that test them.
 - A conflict that was saved without the losses that it rests on waits for its ordinary retest.
 - A turn teaches nothing about conflicts if one of its trucks is neither heard nor answers the roll call.
