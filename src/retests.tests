@@ -3,8 +3,9 @@ import net
 import tasks
 import server/scenarios { kill, move_clock, power_loss, send_sigterm, start }
 import /share/terms { Bay, Loss, Mark, Offer, burst_size, chunk_size, max_file_size }
-import /share/wire { Grant, Hello, Reply, Request, RequestBody, Session, Token }
+import /share/wire { BayReport, Grant, Hello, Reply, Request, RequestBody, Session, Token }
 import ./main as server
+import ./truck/bay_table
 
 with scenarios
 
@@ -72,10 +73,10 @@ fn Trucks.play_turn(self, alone: Losses = [0, 0], together: Losses = [0, 0]) -> 
 
 // Plays twelve turns, of which three can go to tests, and counts those that the bays shared before
 // the conflict was cleared. Each has to be marked.
-fn Trucks.count_retests(self, together: Losses = [0, 0]) -> Int {
+fn Trucks.count_retests(self, alone: Losses = [0, 0], together: Losses = [0, 0]) -> Int {
   var retests = 0
   for _ in 0..12 {
-    turn = @play_turn(together: together)
+    turn = @play_turn(alone, together)
     if turn.mark is :retest { retests += 1 } else { expect turn.bays.size == 1 or retests == 2 }
   }
 
@@ -99,14 +100,32 @@ fn Trucks.lose_alone(self, bay: Bay, loss: Loss) {
   }
 }
 
-fn shows_conflict() -> Bool {
+// Plays until this bay has had so many turns alone. Any turn that's shared has to be marked.
+fn Trucks.play_alone(self, bay: Bay, turns: Int, alone: Losses, together: Losses) {
+  var left = turns
+  while left > 0 {
+    turn = @play_turn(alone, together)
+    expect turn.bays.size == 1 or turn.mark is :retest
+    if turn.bays == [bay] { left -= 1 }
+  }
+}
+
+// The bays are found to conflict, and then each has at least eight turns alone.
+fn Trucks.settle_in(edit self, alone: Losses = [0, 0]) {
+  @get_blamed()
+  for bay in 1..=2 { @play_alone(bay, 8, alone, together: [32, 0]) }
+}
+
+fn shows_conflict() -> Bool { report_on_bay_1().conflicts == [2] }
+
+fn report_on_bay_1() -> BayReport {
   :ok(socket) = Udp.connect("127.0.0.1", 8090) else panic("the server is listening")
   var office = Trucks { socket }
   loop {
     office.send(1, :ask_bay(0))
     match (office.receive(1s) else panic("no reply came")).body {
       :challenge(token) => office.tokens[1] = token
-      :next_bay(0, some(report)) => return report.conflicts == [2]
+      :next_bay(0, some(report)) => return report
       else => panic("bay 1 has had a turn")
     }
   }
@@ -144,7 +163,91 @@ test "after a retest that keeps the conflict, the next waits for the hour or ano
   })
 }
 
+test "a retest keeps the conflict if a bay loses 8 more than usual, despite one bad turn alone" {
+  with_trucks(trucks => {
+    trucks.settle_in()
+    trucks.lose_alone(1, 25)
+    together: Losses = [each(32, 8), 0]
+    expect trucks.count_retests(together: together) == 1
+    expect trucks.count_retests(together: together) == 0 and shows_conflict()
+  })
+}
+
+test "two retests clear the conflict if a bay loses only 7 more than usual" {
+  with_trucks(trucks => {
+    trucks.settle_in()
+    trucks.lose_alone(1, 25)
+    expect trucks.count_retests(together: [7, 0]) == 2 and not shows_conflict()
+  })
+}
+
+test "four bad turns alone of eight don't excuse a retest" {
+  with_trucks(trucks => {
+    trucks.settle_in()
+    trucks.play_alone(1, 4, alone: [32, 0], together: [32, 0])
+    trucks.play_alone(1, 20, alone: [0, 0], together: [32, 0])
+    expect shows_conflict()
+  })
+}
+
+test "a bay whose radio breaks is called weak, and its conflict goes after five turns alone" {
+  with_trucks(trucks => {
+    trucks.settle_in()
+    trucks.play_alone(1, 5, alone: [32, 0], together: [32, 0])
+    expect shows_conflict()
+    expect trucks.count_retests(alone: [32, 0], together: [32, 0]) == 2
+    expect bay_table.format([report_on_bay_1()]).ends_with("  weak by itself\n")
+  })
+}
+
+test "a retest judges each bay by its own usual loss" {
+  with_trucks(trucks => {
+    trucks.settle_in(alone: [0, 16])
+    trucks.play_alone(1, 1, alone: [25, 16], together: [32, 0])
+    if each(true, false) {
+      expect trucks.count_retests(alone: [0, 16], together: [0, 23]) == 2 and not shows_conflict()
+    } else {
+      expect trucks.count_retests(alone: [0, 16], together: [0, 24]) == 1 and shows_conflict()
+    }
+  })
+}
+
+test "an ordinary retest is judged by the usual loss too" {
+  with_trucks(trucks => {
+    trucks.settle_in()
+    trucks.lose_alone(1, 24)
+    move_clock(1h)
+    expect trucks.count_retests(together: [31, 0]) == 1
+    move_clock(59m)
+    expect trucks.count_retests(together: [31, 0]) == 0 and shows_conflict()
+    move_clock(1m)
+    expect trucks.count_retests(together: [31, 0]) == 1
+  })
+}
+
 type Ending = stopped | killed | power_cut
+
+fn restart(ending: Ending) {
+  match ending {
+    :stopped => send_sigterm()
+    :killed => kill()
+    :power_cut => power_loss()
+  }
+
+  start([])
+}
+
+test "a restart before a retest doesn't change how it's judged" {
+  with_trucks(trucks => {
+    trucks.settle_in()
+    trucks.lose_alone(1, 25)
+    expect trucks.play_turn().mark is :regular
+    restart(each(Ending.all))
+    trucks.park([1, 2])
+    expect trucks.count_retests(together: [32, 0]) == 1
+    expect trucks.count_retests(together: [32, 0]) == 0 and shows_conflict()
+  })
+}
 
 test "a retest that falls due while the other bay is empty outlasts a restart" {
   with_trucks(trucks => {
@@ -154,13 +257,7 @@ test "a retest that falls due while the other bay is empty outlasts a restart" {
     trucks.park([1])
     trucks.lose_alone(1, 25)
     _ = trucks.play_turn()
-    match each(Ending.all) {
-      :stopped => send_sigterm()
-      :killed => kill()
-      :power_cut => power_loss()
-    }
-
-    start([])
+    restart(each(Ending.all))
     expect shows_conflict()
     trucks.park([1, 2])
     expect trucks.count_retests() == 2 and not shows_conflict()
