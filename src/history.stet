@@ -28,6 +28,11 @@ pub fn History.is_drowned(self, loss: Loss) -> Bool {
   loss >= margin and @alone.all(own => loss >= own + margin)
 }
 
+// A loss is 8 or more above the lower middle one just when it's that far above half of them.
+pub spec fn History.is_8_above_usual(self, loss: Int) -> Bool {
+  loss >= 8 and 2 * @alone.count(own => loss >= own + 8) >= @alone.size
+}
+
 // Without this, a radio that had been mended would be excused by its old losses forever.
 pub fn History.is_due_a_turn_alone(self) -> Bool {
   @lossy_turns_since_alone >= lossy_turns_between_checks

@@ -105,6 +105,16 @@ test "a conflict is retested once an hour, and cleared when it's gone" {
   expect yard.conflicts() == []
 }
 
+test "a real conflict stands when its drowned bay also fades now and then" {
+  var yard = Yard(2, Air { drowns: [(2, 1)] }, seed: each(0..5))
+  yard.run(100)
+  yard.air.fading[1] = 0.1
+  for _ in 0..30 {
+    yard.run(10)
+    expect yard.conflicts() == [(1, 2)]
+  }
+}
+
 test "when everyone conflicts, the soonest to leave gets most turns, and nobody starves" {
   var air = Air {}
   for a in 1..=5 {

@@ -58,9 +58,27 @@ spec fn records_truly(before: Link, after: Link, turn: [Measurement]) -> Bool {
   }
 }
 
-// Only a turn of two bays can clear a conflict.
-spec fn remembers(before: Link, after: Link, turn: [Measurement]) -> Bool {
-  if before is :conflict(_) and after is not :conflict(_) { turn.size == 2 }
+// A conflict is cleared by two good retests in a row, and by nothing else. A retest is good if
+// neither bay loses 8 or more above what was its usual loss in `map`.
+spec fn clears_fairly(
+  key: Pair,
+  before: Link,
+  after: Link,
+  turn: [Measurement],
+  map: RadioMap,
+) -> Bool {
+  :conflict(was) = before else return after is not :conflict(_) or stands(after, good_retests: 0)
+  [a, b] = turn else return stands(after, was.clean_retests)
+  if pair(a.bay, b.bay) != key { return stands(after, was.clean_retests) }
+  if map.history(a.bay).is_8_above_usual(a.loss) or map.history(b.bay).is_8_above_usual(b.loss) {
+    return stands(after, good_retests: 0)
+  }
+
+  if was.clean_retests == 0 { stands(after, good_retests: 1) } else { after is :compatible }
+}
+
+spec fn stands(link: Link, good_retests: Int) -> Bool {
+  link is :conflict(it) and it.clean_retests == good_retests
 }
 
 // A conflict begins with the loss that its bay was suspected for, and is put in doubt as soon as
@@ -95,7 +113,7 @@ spec fn RadioMap.follows_from(self, earlier: RadioMap, turn: [Measurement]) -> B
     (after == before or concerns(key, turn))
       and blames_fairly(before, after, turn, self)
       and records_truly(before, after, turn)
-      and remembers(before, after, turn)
+      and clears_fairly(key, before, after, turn, earlier)
       and if key.0 < key.1 { reconsiders(key, before, after, turn) }
   }
 }

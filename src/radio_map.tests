@@ -105,15 +105,27 @@ type HeavyLoss = Int where 8 <= it <= 32
 // Bay 3 is a bystander.
 type Step = alone(OneOfPair, Loss) | bystander(Loss) | retest(Loss, Loss) | half_an_hour
 
-test "a conflict is due a retest just when its hour is up, or the case for it has weakened" (
+// Drops the highest and the lowest of the last eight, until one or two are left.
+fn usual_loss_of(bay: Bay, turns_alone: [Measurement]) -> Loss {
+  var losses = copy turns_alone.filter(it => it.bay == bay).map(it => it.loss).last_items(8)
+  while losses.size > 2 {
+    _ = losses.remove(losses.find_max_by(loss => loss) else panic("there are three"))
+    _ = losses.remove(losses.find_min_by(loss => loss) else panic("there are two"))
+  }
+
+  losses.min() else 0
+}
+
+test "a conflict is due a retest, and is cleared, just when a plain record of its turns says so" (
   victim: OneOfPair,
   strikes: [HeavyLoss; 3],
   steps: List<Step>,
 ) {
-  var map = RadioMap {}
+  var map = RadioMap {}, turns_alone = List<Measurement>()
   for loss in strikes {
     map.hear([(victim, loss), (3 - victim, 0)])
     map.hear([(victim, 0)])
+    turns_alone.push(Measurement { bay: victim, loss: 0 })
   }
 
   var drownings = strikes.map(loss => Measurement { bay: victim, loss })
@@ -122,12 +134,13 @@ test "a conflict is due a retest just when its hour is up, or the case for it ha
     match step {
       :alone(bay, loss) => {
         map.learn([Measurement { bay, loss }], now)
+        turns_alone.push(Measurement { bay, loss })
         since_retest.push(Measurement { bay, loss })
       }
       :bystander(loss) => map.learn([Measurement { bay: 3, loss }], now)
       :retest(first, second) => {
         turn = [Measurement { bay: 1, loss: first }, Measurement { bay: 2, loss: second }]
-        drowned = turn.filter(it => map.history(it.bay).is_drowned(it.loss))
+        drowned = turn.filter(it => it.loss - usual_loss_of(it.bay, turns_alone) >= 8)
         map.learn(turn, now)
         if drowned.is_empty() and last_was_good {
           expect map.link(1, 2) is :compatible
