@@ -5,6 +5,15 @@ test "a bay is drowned when it loses a quarter of a burst more than in its worst
   expect not History {}.is_drowned(7) and History {}.is_drowned(8)
 }
 
+test "a bay's usual loss is the middle one alone, or the lower of two, or else 0" {
+  expect History {}.usual_loss() == 0
+  expect History { alone: [25] }.usual_loss() == 25
+  expect History { alone: [25, 3] }.usual_loss() == 3
+  expect History { alone: [2, 10, 4] }.usual_loss() == 4
+  expect History { alone: [32, 32, 0, 0, 32, 0, 32, 1] }.usual_loss() == 1
+  expect History { alone: [32, 32, 0, 0, 32, 0, 32, 32] }.usual_loss() == 32
+}
+
 test "an old loss is forgotten after eight more turns alone" {
   var history = History {}
   history.add_alone(32)

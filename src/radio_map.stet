@@ -156,19 +156,24 @@ fn RadioMap.learn_shared(edit self, turn: [Measurement], now: Moment) {
   require turn.size != 1
   claim @follows_from(old self, turn)
 
-  sides = turn.map(it => {
-    Side { bay: it.bay, loss: it.loss, is_drowned: @history(it.bay).is_drowned(it.loss) }
-  })
-
-  if sides is [a, b] {
-    @links[pair(a.bay, b.bay)] = @link(a.bay, b.bay).after_pair_turn(a, b, now)
+  if turn is [a, b] {
+    link = @link(a.bay, b.bay)
+    is_retest = link is :conflict(_)
+    @links[pair(a.bay, b.bay)] = link.after_pair_turn(@side(a, is_retest), @side(b, is_retest), now)
   } else {
-    @learn_group(sides)
+    @learn_group(turn.map(it => @side(it, is_retest: false)))
   }
 
   for it in turn {
     @histories.get_or_insert(it.bay, History {}).add_in_company(it.loss)
   }
+}
+
+fn RadioMap.side(self, measurement: Measurement, is_retest: Bool) -> Side {
+  Measurement { bay, loss } = measurement
+  history = @history(bay)
+  is_drowned = if is_retest { history.is_drowned_in_retest(loss) } else { history.is_drowned(loss) }
+  Side { bay, loss, is_drowned }
 }
 
 fn RadioMap.learn_group(edit self, sides: [Side]) {
