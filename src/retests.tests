@@ -275,3 +275,34 @@ test "a conflict that the first release saved is kept, until its ordinary retest
     expect trucks.count_retests() == 2 and not shows_conflict()
   })
 }
+
+// The second release saved this, just after it took a retest in which bay 1 lost 32 for a good one.
+const half_cleared_map = embed "half_cleared_map/"
+const half_cleared_at = Moment.from_seconds(1_799_433_040)
+
+test "a retest that an earlier release judged doesn't count, and is repeated at once" {
+  with_trucks(half_cleared_map.map(((name, bytes)) => (name[..], bytes[..])), trucks => {
+    move_clock(half_cleared_at + 1m - Clock.now())
+    expect shows_conflict()
+    trucks.park([1, 2])
+    if each(true, false) {
+      expect trucks.count_retests() == 2 and not shows_conflict()
+    } else {
+      expect trucks.count_retests(together: [32, 0]) == 1 and shows_conflict()
+    }
+  })
+}
+
+test "a good retest still counts after a restart" {
+  with_trucks(trucks => {
+    trucks.get_blamed()
+    trucks.lose_alone(1, 25)
+    while trucks.play_turn().mark is not :retest {}
+    _ = trucks.play_turn()
+    restart(each(Ending.all))
+    expect shows_conflict()
+    trucks.park([1, 2])
+    expect (trucks.play_turn().mark, trucks.play_turn().mark) == (:regular, :retest)
+    expect trucks.play_turn().bays.size == 2 and not shows_conflict()
+  })
+}
