@@ -4,6 +4,7 @@
 // each of them the victim takes one alone, as a control. The pair conflicts only if the victim was
 // drowned every time, as judged by controls that came afterward as well as before.
 // That can still be bad luck, so it's retested early if the victim later loses as much alone.
+import server/store
 import /share/terms { Bay, Loss }
 import ./history { History, margin }
 
@@ -24,8 +25,28 @@ pub data Conflict {
   clean_retests: Size = 0,
   // What it rests on, for each of the pair at most. Earlier releases saved none.
   evidence: (Evidence?, Evidence?) = (none, none),
-  is_in_doubt: Bool = false,  // whether a turn alone has undercut the evidence since `tested_at`
+  is_in_doubt: Bool = false,  // whether anything has undercut the evidence since `tested_at`
 }
+
+pub Conflict is store.Row {
+  version = 2
+
+  // A bay may have lost everything in a retest that version 1 called clean, so that's done again.
+  fn upgrade(take old: ConflictV1) -> Conflict {
+    is_in_doubt = old.is_in_doubt or old.clean_retests > 0
+    Conflict { tested_at: old.tested_at, clean_retests: 0, evidence: old.evidence, is_in_doubt }
+  }
+}
+
+// Its retests were judged by each bay's worst turn alone.
+data ConflictV1 {
+  tested_at: Moment,
+  clean_retests: Size = 0,
+  evidence: (Evidence?, Evidence?) = (none, none),
+  is_in_doubt: Bool = false,
+}
+
+pub ConflictV1 is store.Row
 
 // The least that a bay lost in the turns that showed it to be drowned.
 pub data Evidence { victim: Bay, least_loss: Loss }
