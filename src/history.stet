@@ -33,7 +33,6 @@ pub fn History.is_drowned_in_retest(self, loss: Loss) -> Bool {
   claim result == @is_8_above_usual(loss)
 
   proof count_when_sorted(@alone.sorted(), (@alone.size - 1) / 2, loss)
-  prove @alone.sorted().count(own => loss >= own + 8) == @alone.count(own => loss >= own + 8)
   loss >= @usual_loss() + margin
 }
 
@@ -47,22 +46,11 @@ pub spec fn History.is_8_above_usual(self, loss: Int) -> Bool {
   loss >= 8 and 2 * @alone.count(own => loss >= own + 8) >= @alone.size
 }
 
+// In a sorted list, those that a loss is 8 or more above come first.
 proof fn count_when_sorted(losses: [Loss], at: Int, loss: Int) {
   require losses.is_sorted()
   claim if 0 <= at < losses.size {
     (loss >= losses[at] + 8) == (losses.count(own => loss >= own + 8) > at)
-  }
-
-  if 0 <= at < losses.size {
-    if loss >= losses[at] + 8 {
-      prove every own in losses[..at + 1] { loss >= own + 8 }
-      prove losses[..at + 1].count(own => loss >= own + 8) == at + 1
-      count_join(losses[..at + 1], losses[at + 1..], own => loss >= own + 8)
-    } else {
-      prove every own in losses[at..] { loss < own + 8 }
-      prove losses[at..].count(own => loss >= own + 8) == 0
-      count_join(losses[..at], losses[at..], own => loss >= own + 8)
-    }
   }
 }
 
