@@ -1,14 +1,7 @@
 # Notes
 
 ## Open questions
-- **Who may upload?** The spec names no sign-in, so there is none. Anyone who can reach the port can
-  upload under any truck's name, occupy bays, fill the disk and read the report.
-- **How does the server know a truck's bay and departure?** It believes what the truck says.
-- **What if three bays drown each other, though no two of them do?** The spec's map holds pairs, so
-  this isn't learned. The operator can limit how many bays share a turn.
-- **Is a retest one of the turns that showed a conflict?** It's taken to be, for each bay that it
-  drowned. So it can lower that bay's least loss, and make either bay's turns alone count. Until
-  then only the bay whose three turns got the pair blamed counts, even if both were drowned in them.
+None.
 
 ## Rules that must always hold
 1. Bays known to conflict never share a turn, except in a marked retest.
@@ -21,8 +14,18 @@
    server goes on until it's told to stop, and an upload until it's time to leave.
 7. Once a blamed pair's drowned bay has lost just as much alone, the pair doesn't wait for
    `--retest-after` to be tested again.
+8. A conflict is cleared only by two retests in a row in which neither bay lost 8 or more above its
+   usual loss.
 
 ## Other rules
+- There's no sign-in. Anyone who can reach the port can upload under any truck's name, occupy bays,
+  fill the disk and read the report.
+- A truck's bay and departure are believed.
+- Only pairs are learned, so three bays that drown each other, though no two of them do, aren't
+  found. The operator can limit how many bays share a turn.
+- A retest is one of the turns that showed a conflict, for each bay that it drowned. So it can lower
+  that bay's least loss, and make either bay's turns alone count. Until then only the bay whose three
+  turns got the pair blamed counts, even if both were drowned in them.
 - Bays are numbered from 1 to 255, and each has one upload at a time. A second waits until it's free.
 - A file is at most 16 MiB, and those under way add up to at most 512 MiB. Past that, a truck waits.
 - A truck's name and a file's are 1 to 100 of `A-Z a-z 0-9 . _ -`, and don't begin with a dot.
@@ -35,6 +38,8 @@
   time, so after ten tries it says that the depot doesn't answer.
 - Bays under suspicion are kept apart, except in the turns that test them.
 - A conflict that was saved without the losses that it rests on waits for its ordinary retest.
+- A good retest that was saved by a release which didn't judge by the usual loss doesn't count toward
+  the two. The pair is due another at once.
 - A turn teaches nothing about conflicts if one of its trucks is neither heard nor answers the roll call.
 - The map belongs to the bays and not the trucks, and is saved after each turn. If it can't be, turns
   go on, and saving is tried again every ten seconds.

@@ -44,10 +44,15 @@ prints a table like this one:
 - **Retests.** A conflict rests on the least that its drowned bay lost in the turns that showed it,
   which include any retest that drowned it. If that bay later has a turn alone, and that least loss
   isn't at least 8 more than it lost in this turn, the pair is due a retest at once, even after a
-  restart. Otherwise it's due after `--retest-after`. The pair is kept apart until two good retests
-  in a row clear it. If a retest keeps the conflict, the next waits for `--retest-after`, or for
-  another such turn alone. No rule can always tell bad luck from drowning, so bad luck can still
-  blame a pair for a while.
+  restart. Otherwise it's due after `--retest-after`. If a retest keeps the conflict, the next waits
+  for `--retest-after`, or for another such turn alone.
+- **Clearing.** A bay's *usual loss* is the middle one, by size, of its last eight turns alone, or of
+  as many as it has had. Of two middle ones it's the lower, and with none it's 0. A retest, early or
+  ordinary, drowns a bay if it loses at least 8 more than its usual loss, and is *good* if it drowns
+  neither. The pair is kept apart until two good retests in a row clear it.
+- **Bad luck** can still keep or clear a conflict wrongly, since no rule can always tell it from
+  drowning. A fade during a retest keeps a conflict that isn't real, and fades in five of a bay's last
+  eight turns alone can clear one that is.
 - **Order** (src/line.stet, src/planner.stet). Of every four rounds, two are led by the truck that
   leaves soonest and one by the truck that has waited longest. The other goes to a test, if the map
   needs one, or else to the soonest again. Compatible bays join the leader, with at most one untested
@@ -62,6 +67,8 @@ src/depot.stet ties those rules together, and src/station.stet runs them on the 
   three turns with just the other, than in a later turn alone and in all of its recent ones.
 - When the bay that got a pair blamed has a turn alone, and its least loss in those three turns
   isn't at least 8 more, the pair is due a retest, and stays due until it has had one.
+- A conflict is cleared by two retests in a row in which neither bay lost 8 or more above its usual
+  loss, and by nothing else. That the usual loss is taken from the right turns is only tested.
 - A truck that joins the line, or has had a turn, is promised its next within four rounds for each
   truck then in line, and no promise is put off or overdue. Another truck's arrival can't cost it its
   place, and nor can a round in which it was heard or had no turn.
@@ -76,9 +83,11 @@ src/depot.stet ties those rules together, and src/station.stet runs them on the 
 ## What's only tested
 - That the grants that are sent match the plan, and that losses are counted rightly from what arrives.
 - That real conflicts are found, and that bays which are weak, or fade at random, get nobody blamed.
-  This is statistical: a run of bad luck can blame a pair, until its retests clear it.
+  This is statistical: a run of bad luck can blame a pair, until its retests clear it. So is the test
+  that a real conflict stands when its drowned bay also fades.
 - That a retest which is due gets a turn, that none comes early without cause, and what a retest
   adds to the losses that a conflict rests on.
+- That maps which earlier releases saved open with their conflicts, and still need two good retests.
 - The protocol, the rest of the client, the table, finding that a file is stored already, and that
   the map and confirmed files outlast crashes, power cuts and a full disk.
 - All 255 bays at once, the largest file, and uploading and stopping during a flood of datagrams.
