@@ -59,18 +59,29 @@ pub fn History.is_due_a_turn_alone(self) -> Bool {
   @lossy_turns_since_alone >= lossy_turns_between_checks
 }
 
+// The newest loss follows the seven before it, or as many as there were.
+pub spec fn is_last_eight(losses: [Loss], earlier: [Loss], newest: Loss) -> Bool {
+  losses == earlier[max(earlier.size - 7, 0)..] + [newest]
+}
+
 pub fn History.add_alone(edit self, loss: Loss) {
-  claim @alone.last() == loss
+  claim is_last_eight(@alone, old @alone, loss)
 
   @alone = with_latest(@alone, loss)
   @lossy_turns_since_alone = 0
 }
 
 pub fn History.add_in_company(edit self, loss: Loss) {
+  claim @alone == old @alone
+
   @in_company = with_latest(@in_company, loss)
   if loss >= margin { @lossy_turns_since_alone += 1 }
 }
 
-pub fn History.add_turn(edit self, was_missed: Bool) { @missed = (@missed <<% 1) | u32(was_missed) }
+pub fn History.add_turn(edit self, was_missed: Bool) {
+  claim @alone == old @alone
+
+  @missed = (@missed <<% 1) | u32(was_missed)
+}
 
 fn with_latest(recent: Recent, loss: Loss) -> Recent { recent.last_items(window - 1) + [loss] }

@@ -1,12 +1,14 @@
 // The map of which bays interfere, as it's learned from the losses of each turn.
 import /share/terms { Bay, Loss, max_bays }
-import ./history { History }
+import ./history { History, is_last_eight }
 import ./links { Link, Side }
 
 // The lower bay comes first.
 pub type Pair = (Bay, Bay)
 
 pub fn pair(a: Bay, b: Bay) -> Pair {
+  claim result == (min(a, b), max(a, b))
+
   if a < b { (a, b) } else { (b, a) }
 }
 
@@ -106,8 +108,20 @@ spec fn concerns(key: Pair, turn: [Measurement]) -> Bool {
   }
 }
 
+// A bay's record has just its last eight turns alone. Neither a turn in company nor another bay's
+// turn changes it.
+spec fn RadioMap.records_turns_alone(self, earlier: RadioMap, turn: [Measurement]) -> Bool {
+  every bay: Bay {
+    if turn is [only] and only.bay == bay {
+      is_last_eight(@history(bay).alone, earlier.history(bay).alone, only.loss)
+    } else {
+      @history(bay).alone == earlier.history(bay).alone
+    }
+  }
+}
+
 spec fn RadioMap.follows_from(self, earlier: RadioMap, turn: [Measurement]) -> Bool {
-  every key: Pair {
+  @records_turns_alone(earlier, turn) and every key: Pair {
     before = earlier.link_at(key)
     after = @link_at(key)
     (after == before or concerns(key, turn))
@@ -126,6 +140,8 @@ pub fn RadioMap.learn(edit self, turn: [Measurement], now: Moment) {
 }
 
 pub fn RadioMap.count_turn(edit self, bay: Bay, was_missed: Bool) {
+  claim identical(@links, old @links) and @records_turns_alone(old self, [])
+
   @histories.get_or_insert(bay, History {}).add_turn(was_missed)
 }
 
