@@ -96,6 +96,7 @@ pub fn Depot.begin_round(edit self, now: Moment) -> Round? {
   claim (result is none) == (old @visits).is_empty()
   claim if result is some(round) {
     planner.is_safe(round.mark, round.bursts.map(burst => burst.bay), @map)
+      and round.has_each_bay_once()
   }
 
   // Only those who had this turn lose their place in line, and they get a new one.

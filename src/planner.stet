@@ -32,6 +32,7 @@ pub spec fn is_safe(mark: Mark, bays: [Bay], map: RadioMap) -> Bool {
 pub fn plan(line: Line, by_departure: [Bay], map: RadioMap, policy: Policy, now: Moment) -> Turn {
   require not line.places.is_empty() and not by_departure.is_empty()
   claim is_safe(result.mark, result.bays, map)
+  claim if by_departure.all_distinct(bay => bay) { result.bays.all_distinct(bay => bay) }
   claim 1 <= result.bays.size <= policy.max_group
   claim every bay in result.bays { line.has(bay) or by_departure.has(bay) }
   claim if line.is_fair_round() { result.bays.has(line.places[0].bay) }
@@ -56,6 +57,7 @@ fn gather(candidates: [Bay], map: RadioMap, max_group: GroupSize) -> Turn {
   claim is_safe(result.mark, result.bays, map) and result.bays.size <= max_group
   claim result.bays.first() == candidates.first()
     and every bay in result.bays { candidates.has(bay) }
+  claim if candidates.all_distinct(bay => bay) { result.bays.all_distinct(bay => bay) }
 
   var bays = List<Bay>(), newcomer: Bay? = none
   for bay in candidates {

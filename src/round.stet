@@ -16,11 +16,24 @@ pub data Burst {
 }
 
 pub fn Burst.hear_chunk(edit self, slot: Slot, take chunk: Chunk) {
+  claim @bay == old @bay and @wanted == old @wanted and @activity is :sent
+  claim every i in 0..burst_size {
+    @arrived[i] == if i == slot { some(old chunk) } else { (old @arrived)[i] }
+  }
+
   @arrived[slot] = chunk
   @activity = :sent
 }
 
 pub fn Burst.hear_answer(edit self, did_send: Bool) {
+  claim self == Burst { ..old self, activity: @activity }
+
+  // An answer can't take back a chunk that was heard, or an earlier answer.
+  claim if old @activity is not :unknown { @activity == old @activity }
+  claim if old @activity is :unknown {
+    @activity is not :unknown and (@activity is :sent) == did_send
+  }
+
   if @activity is :unknown {
     @activity = if did_send { :sent } else { :did_not_send }
   }
@@ -28,9 +41,36 @@ pub fn Burst.hear_answer(edit self, did_send: Bool) {
 
 pub fn Burst.loss(self) -> Loss { @arrived.count(chunk => chunk is none) }
 
+// The bay sent this burst, and its loss is the part of 32 that wasn't heard.
+spec fn Burst.is_measured_as(self, measurement: Measurement) -> Bool {
+  @activity is :sent
+    and measurement.bay == @bay
+    and measurement.loss == 32 - @arrived.count(chunk => chunk is not none)
+}
+
+pub spec fn Round.has_each_bay_once(self) -> Bool { @bursts.all_distinct(burst => burst.bay) }
+
 // Returns the losses of the bays that sent. If it isn't known who they were, the turn shows
 // nothing: a bay that seems to have been alone, or with one partner, may have had more company.
 pub fn Round.measurements(self) -> List<Measurement> {
+  // No loss is made up, so a truck that never got its grant isn't taken to be drowned.
+  claim every measurement in result {
+    any burst in @bursts { burst.is_measured_as(measurement) }
+  }
+
+  // No sender is left out or counted twice, so a bay that seems to have been alone really was.
+  claim if every burst in @bursts { burst.activity is not :unknown } {
+    result.size == @bursts.count(burst => burst.activity is :sent) and every burst in @bursts {
+      if burst.activity is :sent {
+        any measurement in result { burst.is_measured_as(measurement) }
+      }
+    }
+  } else {
+    result.is_empty()
+  }
+
+  claim if @has_each_bay_once() { result.all_distinct(measurement => measurement.bay) }
+
   if @bursts.any(burst => burst.activity is :unknown) { return [] }
 
   senders = @bursts.filter(burst => burst.activity is :sent)
