@@ -142,10 +142,32 @@ spec fn Depot.keeps_all_but_the_silent(self, before: Line, round: Round) -> Bool
 // No truck may have been admitted or dismissed since the round began.
 pub fn Depot.end_round(edit self, round: Round, now: Moment) {
   claim @keeps_all_but_the_silent(old @line, round)
+  claim @map.follows_from(old @map, round.measurements())
+
+  // A pair is blamed only as one of them sends, and every other truck has said that it didn't.
+  claim every a: Bay {
+    every b: Bay {
+      if @map.link(a, b) is :conflict(_) and (old @map).link(a, b) is not :conflict(_) {
+        round.was_sent_by_just([a]) or round.was_sent_by_just([b])
+      }
+    }
+  }
+
+  // A conflict goes only in a round in which just those two bays sent.
+  claim every a: Bay {
+    every b: Bay {
+      if (old @map).link(a, b) is :conflict(_) and @map.link(a, b) is not :conflict(_) {
+        round.was_sent_by_just([a, b])
+      }
+    }
+  }
 
   @map.learn(round.measurements(), now)
+  spec learned = @map
   for burst in round.bursts {
     invariant @keeps_all_but_the_silent(old @line, round)
+    invariant identical(@map.links, learned.links)
+    invariant every bay: Bay { @map.history(bay).alone == learned.history(bay).alone }
 
     @map.count_turn(burst.bay, was_missed: burst.activity is not :sent)
     edit visit = @visits.get(burst.bay) else panic("a truck stays until its round ends")

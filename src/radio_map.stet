@@ -120,7 +120,7 @@ spec fn RadioMap.records_turns_alone(self, earlier: RadioMap, turn: [Measurement
   }
 }
 
-spec fn RadioMap.follows_from(self, earlier: RadioMap, turn: [Measurement]) -> Bool {
+pub spec fn RadioMap.follows_from(self, earlier: RadioMap, turn: [Measurement]) -> Bool {
   @records_turns_alone(earlier, turn) and every key: Pair {
     before = earlier.link_at(key)
     after = @link_at(key)

@@ -48,6 +48,13 @@ spec fn Burst.is_measured_as(self, measurement: Measurement) -> Bool {
     and measurement.loss == 32 - @arrived.count(chunk => chunk is not none)
 }
 
+// These bays sent, and any other that had the turn has said that it didn't.
+pub spec fn Round.was_sent_by_just(self, bays: [Bay]) -> Bool {
+  (every bay in bays {
+    @bursts.any(burst => burst.bay == bay and burst.activity is :sent)
+  }) and every burst in @bursts { bays.has(burst.bay) or burst.activity is :did_not_send }
+}
+
 pub spec fn Round.has_each_bay_once(self) -> Bool { @bursts.all_distinct(burst => burst.bay) }
 
 // Returns the losses of the bays that sent. If it isn't known who they were, the turn shows
