@@ -99,6 +99,26 @@ spec fn reconsiders(key: Pair, before: Link, after: Link, turn: [Measurement]) -
   }
 }
 
+// Two bays are found compatible only in a turn that they shared, in which neither lost 8 more than
+// in its worst turn alone in `map`.
+spec fn trusts_fairly(
+  key: Pair,
+  before: Link,
+  after: Link,
+  turn: [Measurement],
+  map: RadioMap,
+) -> Bool {
+  if after is :compatible and before is not :compatible {
+    turn.size >= 2 and was_heard_well(key.0, turn, map) and was_heard_well(key.1, turn, map)
+  }
+}
+
+spec fn was_heard_well(bay: Bay, turn: [Measurement], map: RadioMap) -> Bool {
+  any it in turn {
+    it.bay == bay and (it.loss < 8 or any own in map.history(bay).alone { it.loss < own + 8 })
+  }
+}
+
 // A turn changes only the pairs that were in it, or those of a bay that sent alone.
 spec fn concerns(key: Pair, turn: [Measurement]) -> Bool {
   if turn is [only] {
@@ -127,6 +147,7 @@ pub spec fn RadioMap.follows_from(self, earlier: RadioMap, turn: [Measurement]) 
     (after == before or concerns(key, turn))
       and blames_fairly(before, after, turn, self)
       and records_truly(before, after, turn)
+      and trusts_fairly(key, before, after, turn, earlier)
       and clears_fairly(key, before, after, turn, earlier)
       and if key.0 < key.1 { reconsiders(key, before, after, turn) }
   }
@@ -230,7 +251,8 @@ spec fn is_group_step(key: Pair, before: Link, after: Link, sides: [Side]) -> Bo
     and sides.any(side => side.bay == key.0)
     and sides.any(side => side.bay == key.1)
     and match after {
-      :compatible => true
+      :compatible =>
+        [key.0, key.1].all(bay => sides.any(side => side.bay == bay and not side.is_drowned))
       :suspect(it) =>
         it.strikes == 0 and sides.any(side => side.bay == it.victim and side.loss == it.least_loss)
       :untested | :conflict(_) => false
