@@ -15,24 +15,28 @@ pub data Burst {
   activity: Activity = :unknown,
 }
 
-pub fn Burst.hear_chunk(edit self, slot: Slot, take chunk: Chunk) {
-  claim @bay == old @bay and @wanted == old @wanted and @activity is :sent
-  claim every i in 0..burst_size {
-    @arrived[i] == if i == slot { some(old chunk) } else { (old @arrived)[i] }
+// The chunk is in its slot and in no other, and shows that the bay sent.
+pub spec fn Burst.follows_chunk(self, was: Burst, slot: Slot, chunk: Chunk) -> Bool {
+  @bay == was.bay and @wanted == was.wanted and @activity is :sent and every i in 0..burst_size {
+    @arrived[i] == if i == slot { some(chunk) } else { was.arrived[i] }
   }
+}
+
+pub fn Burst.hear_chunk(edit self, slot: Slot, take chunk: Chunk) {
+  claim @follows_chunk(old self, slot, old chunk)
 
   @arrived[slot] = chunk
   @activity = :sent
 }
 
-pub fn Burst.hear_answer(edit self, did_send: Bool) {
-  claim self == Burst { ..old self, activity: @activity }
+// The truck is believed, but can't take back a chunk that was heard, or an earlier answer.
+pub spec fn Burst.follows_answer(self, was: Burst, did_send: Bool) -> Bool {
+  if was.activity is not :unknown { return self == was }
+  self == Burst { ..was, activity: if did_send { :sent } else { :did_not_send } }
+}
 
-  // An answer can't take back a chunk that was heard, or an earlier answer.
-  claim if old @activity is not :unknown { @activity == old @activity }
-  claim if old @activity is :unknown {
-    @activity is not :unknown and (@activity is :sent) == did_send
-  }
+pub fn Burst.hear_answer(edit self, did_send: Bool) {
+  claim @follows_answer(old self, did_send)
 
   if @activity is :unknown {
     @activity = if did_send { :sent } else { :did_not_send }
@@ -46,6 +50,20 @@ spec fn Burst.is_measured_as(self, measurement: Measurement) -> Bool {
   @activity is :sent
     and measurement.bay == @bay
     and measurement.loss == 32 - @arrived.count(chunk => chunk is not none)
+}
+
+pub fn Round.has_heard_from(self, bay: Bay) -> Bool {
+  @bursts.any(burst => burst.bay == bay and burst.activity is not :unknown)
+}
+
+// The two differ only in what has been heard.
+pub spec fn Round.has_plan_of(self, other: Round) -> Bool {
+  @number == other.number
+    and @mark == other.mark
+    and @bursts.size == other.bursts.size
+    and every i, burst in @bursts {
+      burst.bay == other.bursts[i].bay and burst.wanted == other.bursts[i].wanted
+    }
 }
 
 // These bays sent, and any other that had the turn has said that it didn't.

@@ -1,7 +1,7 @@
 // Runs the rounds. One task does everything, so that turns never overlap, and it uses the disk only
 // between turns, when no truck is sending.
 import /share/terms { Bay, TurnMs }
-import /share/wire { Grant, Hello }
+import /share/wire { Grant, Hello, RequestBody }
 import ./archive { Archive }
 import ./depot { Depot }
 import ./gate { Call, Caller, Closed, Gate }
@@ -20,9 +20,8 @@ pub type Station {
   archive: Archive,
   depot: Depot,
   turn_ms: TurnMs,
-  callers: Map<Bay, Caller> = Map(),    // who was last admitted to each bay
+  callers: Map<Bay, Caller> = Map(),  // who was last admitted to each bay
   arrivals: Map<Bay, Arrival> = Map(),  // the hellos that wait for the turn to end
-  round: Round? = none,
   unsaved: Set<Bay> = Set(),  // the bays that the map knows more about than the store does
   next_save: MonotonicTime = MonotonicTime.distant_past(),
   reassured_at: MonotonicTime = MonotonicTime.distant_past(),
@@ -129,57 +128,86 @@ fn Station.play(edit self, take round: Round) fails Closed {
     @gate.send(@caller_in(burst.bay), :grant(grant))
   }
 
-  @round = round
   turn = Duration.from_ms(@turn_ms)
-  @listen(turn)
+  @listen(edit round, turn)
 
   // One at a time, so that the answers can't drown each other.
   for bay in bays {
     for _ in 0..roll_call_tries {
-      if @has_heard_from(bay) { break }
+      if round.has_heard_from(bay) { break }
       @gate.send(@caller_in(bay), :roll_call(number))
-      @listen(turn / 4)
+      @listen(edit round, turn / 4)
     }
   }
 
-  @depot.end_round(@round.take() else panic("the round is under way"), Clock.now())
+  @depot.end_round(round, Clock.now())
   @unsaved.extend(bays)
 }
 
-fn Station.has_heard_from(self, bay: Bay) -> Bool {
-  @round is some(round) and round.bursts.any(it => it.bay == bay and it.activity is not :unknown)
-}
+fn Station.listen(edit self, edit round: Round, time: Duration) fails Closed {
+  claim round.has_plan_of(old round)
 
-fn Station.listen(edit self, time: Duration) fails Closed {
+  // Nothing that has arrived is taken for lost.
+  claim after Gate.receive returned some(call) { Station.hear(call: call) called }
+  claim if succeeds {
+    any Gate.backlog returned calls {
+      every call in calls { Station.hear(call: call) called }
+    }
+  }
+
   end = Clock.monotonic() + time
   while Clock.monotonic() < end {
-    if @gate.receive(end - Clock.monotonic()) is some(call) { @handle(call) }
+    call = @gate.receive(end - Clock.monotonic()) else continue
+    @hear(edit round, call)
+    @handle(call)
   }
 
   // If this machine was slow, what's still in the socket's buffer mustn't count as lost.
-  for call in @gate.backlog() { @handle(call) }
+  backlog = @gate.backlog()
+  for done, call in backlog {
+    invariant every heard in backlog[..done] { Station.hear(call: heard) called }
+
+    @hear(edit round, call)
+    @handle(call)
+  }
 }
 
+// Takes the calls that aren't part of a turn.
 fn Station.handle(edit self, call: Call) {
   match call.body {
     :hello(hello) => {
       @arrivals[hello.bay] = Arrival { caller: call.caller, hello, at: Clock.monotonic() }
     }
-    :chunk(number, slot, chunk) => {
-      @with_burst(call.caller, number, burst => burst.hear_chunk(slot, chunk))
-    }
-    :answer(number, did_send) => {
-      @with_burst(call.caller, number, burst => burst.hear_answer(did_send))
-    }
     :ask_bay(after) => @gate.send(call.caller, :next_bay(after, report.next_bay(@depot.map, after)))
+    :chunk(_, _, _) | :answer(_, _) => {}
   }
 }
 
-// Does nothing unless that round is under way, and the caller has a part in it.
-fn Station.with_burst(edit self, caller: Caller, number: u64, hear: fn(edit Burst)) {
-  edit current = @round else return
-  if u64(current.number) != number { return }
-  for edit burst in current.bursts {
-    if @callers.get(burst.bay) == caller { hear(edit burst) }
+// A chunk or an answer counts for its own truck's burst in its own round, and for no other.
+fn Station.hear(self, edit round: Round, call: Call) {
+  claim round.has_plan_of(old round)
+  claim every i, was in old round.bursts {
+    if @callers.get(was.bay) == call.caller {
+      has_heard(round.bursts[i], was, round.number, call.body)
+    } else {
+      round.bursts[i] == was
+    }
+  }
+
+  for edit burst in round.bursts {
+    if @callers.get(burst.bay) != call.caller { continue }
+    match call.body {
+      :chunk(number, slot, chunk) if number == u64(round.number) => burst.hear_chunk(slot, chunk)
+      :answer(number, did_send) if number == u64(round.number) => burst.hear_answer(did_send)
+      else => {}
+    }
+  }
+}
+
+spec fn has_heard(burst: Burst, was: Burst, round: Int, body: RequestBody) -> Bool {
+  match body {
+    :chunk(number, slot, chunk) if number == round => burst.follows_chunk(was, slot, chunk)
+    :answer(number, did_send) if number == round => burst.follows_answer(was, did_send)
+    else => burst == was
   }
 }
