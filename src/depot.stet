@@ -24,7 +24,30 @@ pub type Depot {
   // Every truck that has been admitted is in line.
   claim every bay: Bay { @visits.has(bay) == @line.has(bay) }
 
-pub fn Depot.new(policy: Policy, take map: RadioMap) -> Depot { Depot { policy, map } }
+  // The files under way add up to at most 512 MiB.
+  claim @visits.values().sum(visit => visit.upload.offer.size) <= 512 << 20
+
+  // Nothing but the end of a round changes the map.
+  claim every method except [end_round] { identical(@map, old @map) }
+
+  // Only a round that's played counts toward a promise, and every new promise is for a turn soon.
+  claim every method except [begin_round] { @line.round == old @line.round }
+  claim every method { @line.promises_soon(old @line) }
+
+pub fn Depot.new(policy: Policy, take map: RadioMap) -> Depot {
+  claim identical(result.map, old map) and result.visits.is_empty()
+
+  Depot { policy, map }
+}
+
+// That bay is free, and the other trucks keep their uploads, their order and their promises.
+pub spec fn Depot.has_freed_just(self, bay: Bay, earlier: Depot) -> Bool {
+  @line.places == earlier.line.places.filter(place => place.bay != bay)
+    and not @visits.has(bay)
+    and every other: Bay {
+      other == bay or @visits.get(other) == earlier.visits.get(other)
+    }
+}
 
 pub fn Depot.visit(self, bay: Bay) -> read Visit {
   @visits.get(bay) else panic("every bay in line has a truck")
@@ -33,6 +56,24 @@ pub fn Depot.visit(self, bay: Bay) -> read Visit {
 // Puts a truck in line. If it has offered this file before, in any bay, the upload carries on.
 pub fn Depot.admit(edit self, bay: Bay, offer: Offer, leaves: MonotonicTime) fails Refusal {
   claim if succeeds { @line.has(bay) }
+  claim every at: Bay {
+    if @visits.get(at) is some(visit) {
+      if succeeds and at == bay {
+        visit.upload.offer == offer and visit.leaves == leaves and visit.silent_turns == 0
+      } else {
+        (old @visits).get(at) == visit
+      }
+    }
+  }
+
+  // A truck is refused only if another is in its bay, or if there's no room for its file.
+  claim (fails Refusal.bay_taken)
+    == ((old @visits).get(bay) is some(it) and it.upload.offer != offer)
+  claim if fails {
+    @line == old @line
+      and (fails Refusal.bay_taken
+        or @visits.values().sum(visit => visit.upload.offer.size) + offer.size > 512 << 20)
+  }
 
   // Nobody loses their place to a newcomer, or by saying hello again.
   claim every place in old @line.places {
@@ -50,6 +91,9 @@ pub fn Depot.admit(edit self, bay: Bay, offer: Offer, leaves: MonotonicTime) fai
 
   if @visits.keys().first_where(it => @visit(it).upload.offer == offer) is some(former_bay) {
     @set_aside_upload(former_bay)
+
+    // A truck that moves has just freed the room that it needs.
+    prove @bytes_under_way() + offer.size <= max_held_bytes
   }
 
   if @bytes_under_way() + offer.size > max_held_bytes { fail :busy }
@@ -65,12 +109,18 @@ pub fn Depot.admit(edit self, bay: Bay, offer: Offer, leaves: MonotonicTime) fai
 
 // Frees a bay, and forgets its upload.
 pub fn Depot.dismiss(edit self, bay: Bay) {
+  claim @has_freed_just(bay, old self)
+
   _ = @visits.swap_remove(bay)
   @line.leave(bay)
 }
 
 // Frees a bay, and keeps its upload for as long as there's room.
 pub fn Depot.set_aside_upload(edit self, bay: Bay) {
+  claim @has_freed_just(bay, old self)
+  claim @bytes_under_way()
+    == (old self).bytes_under_way() - ((old @visits).get(bay)?.upload.offer.size else 0)
+
   if @visits.swap_remove(bay) is some(visit) { @set_aside.push(visit.upload) }
   @line.leave(bay)
   @trim_set_aside()
@@ -93,7 +143,7 @@ pub fn Depot.finished_bays(self) -> List<Bay> {
 
 // Returns none if no truck is waiting. Every finished bay must have been freed.
 pub fn Depot.begin_round(edit self, now: Moment) -> Round? {
-  claim (result is none) == (old @visits).is_empty()
+  claim (result is none) == (old @visits).is_empty() and identical(@visits, old @visits)
   claim if result is some(round) {
     planner.is_safe(round.mark, round.bursts.map(burst => burst.bay), @map)
       and round.has_each_bay_once()
@@ -132,16 +182,48 @@ pub fn Depot.begin_round(edit self, now: Moment) -> Round? {
   Round { number, mark: turn.mark, bursts }
 }
 
-spec fn Depot.keeps_all_but_the_silent(self, before: Line, round: Round) -> Bool {
-  every place in before.places {
+// A truck loses its place only if it was silent in this turn, and in the seven before.
+spec fn Depot.keeps_all_but_the_silent(self, earlier: Depot, bursts: [Burst]) -> Bool {
+  every place in earlier.line.places {
     @line.places.has(place)
-      or round.bursts.any(it => it.bay == place.bay and it.activity is :unknown)
+      or (bursts.any(it => it.bay == place.bay and it.activity is :unknown)
+        and earlier.visits.get(place.bay) is some(visit)
+        and visit.silent_turns >= 7)
+  }
+}
+
+// No truck is new, and none has another file or another time to leave.
+spec fn Depot.has_same_trucks(self, earlier: Depot) -> Bool {
+  every bay: Bay {
+    if @visits.get(bay) is some(visit) {
+      earlier.visits.get(bay) is some(was)
+        and visit.upload.offer == was.upload.offer
+        and visit.leaves == was.leaves
+    }
+  }
+}
+
+// Each truck's count is of its silent turns in a row.
+spec fn Depot.counts_silence(self, earlier: Depot, bursts: [Burst]) -> Bool {
+  every bay: Bay {
+    if @visits.get(bay) is some(visit) {
+      earlier.visits.get(bay) is some(was)
+        and (bursts.any(it => it.bay == bay) or visit.silent_turns == was.silent_turns)
+        and every burst in bursts {
+          if burst.bay == bay {
+            visit.silent_turns == if burst.activity is :unknown { was.silent_turns + 1 } else { 0 }
+          }
+        }
+    }
   }
 }
 
 // No truck may have been admitted or dismissed since the round began.
 pub fn Depot.end_round(edit self, round: Round, now: Moment) {
-  claim @keeps_all_but_the_silent(old @line, round)
+  proved require round.has_each_bay_once()
+  claim @keeps_all_but_the_silent(old self, round.bursts)
+    and @counts_silence(old self, round.bursts)
+  claim @has_same_trucks(old self)
   claim @map.follows_from(old @map, round.measurements())
 
   // A pair is blamed only as one of them sends, and every other truck has said that it didn't.
@@ -164,11 +246,16 @@ pub fn Depot.end_round(edit self, round: Round, now: Moment) {
 
   @map.learn(round.measurements(), now)
   spec learned = @map
-  for burst in round.bursts {
-    invariant @keeps_all_but_the_silent(old @line, round)
+  for done, burst in round.bursts {
+    invariant @keeps_all_but_the_silent(old self, round.bursts[..done])
+    invariant @counts_silence(old self, round.bursts[..done])
+    invariant @has_same_trucks(old self)
+    invariant @line.round == old @line.round
+      and every place in @line.places { (old @line.places).has(place) }
     invariant identical(@map.links, learned.links)
     invariant every bay: Bay { @map.history(bay).alone == learned.history(bay).alone }
 
+    prove every it in round.bursts[..done] { it.bay != burst.bay }
     @map.count_turn(burst.bay, was_missed: burst.activity is not :sent)
     edit visit = @visits.get(burst.bay) else panic("a truck stays until its round ends")
     for slot, arrived in burst.arrived {

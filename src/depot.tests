@@ -1,4 +1,5 @@
 import ./files { File, file_of }
+import ./links { Conflict, Link }
 
 const noon = Moment.from_seconds(1_800_000_000)
 
@@ -103,4 +104,36 @@ test "uploads that were set aside make room for new ones, but those under way do
   }
 
   expect depot.set_aside.size == 255
+}
+
+type OtherBay = Int where 2 <= it <= 6
+type Visitor = Int where 0 <= it <= 5
+type Event = arrives(OtherBay, Visitor) | is_dismissed(OtherBay) | is_set_aside(OtherBay) | nothing
+
+test "a truck gets its turns, however those that conflict with it come and go" (
+  events: List<Event>,
+) {
+  var conflicts = Map<(Bay, Bay), Link>()
+  for other in 2..=6 {
+    conflicts[(1, other)] = :conflict(Conflict { tested_at: noon })
+  }
+
+  var depot = Depot(Policy { max_group: 2, retest_after: 1h }, RadioMap(Map(), conflicts))
+  for bay in 2..=6 { depot.park(bay, file_of("t{bay - 1}", 10).offer, 1m) }
+  depot.park(1, file_of("patient", 10).offer, 10h)
+
+  var waited = 0
+  for round in 0..60 {
+    match events.get(round % max(events.size, 1)) else :nothing {
+      :arrives(bay, visitor) => depot.park(bay, file_of("t{visitor}", 10).offer, 1m) catch _ {}
+      :is_dismissed(bay) => depot.dismiss(bay)
+      :is_set_aside(bay) => depot.set_aside_upload(bay)
+      :nothing => {}
+    }
+
+    // The others are silent, so they also lose their bays that way.
+    played = depot.play(burst => if burst.bay == 1 { burst.hear_answer(false) })
+    waited = if played.bursts.any(burst => burst.bay == 1) { 0 } else { waited + 1 }
+    expect waited < 4 * 6
+  }
 }

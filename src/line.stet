@@ -54,6 +54,7 @@ pub fn Line.join(edit self, bay: Bay) {
 
 pub fn Line.leave(edit self, bay: Bay) {
   claim @round == old @round and @keeps_promises(old self, [bay]) and @promises_soon(old self)
+  claim @places == (old @places).filter(place => place.bay != bay)
   claim every other: Bay { @has(other) == (other != bay and (old self).has(other)) }
 
   if @places.find_where(place => place.bay == bay) is some(at) { _ = @places.remove(at) }
@@ -61,7 +62,7 @@ pub fn Line.leave(edit self, bay: Bay) {
 
 // Ends the round, and sends the bays that had its turn to the back.
 pub fn Line.advance(edit self, served: [Bay]) {
-  require if @is_fair_round() and @places.first() is some(front) { served.has(front.bay) }
+  proved require if @is_fair_round() and @places.first() is some(front) { served.has(front.bay) }
   claim @round == old @round + 1 and @keeps_promises(old self, served) and @promises_soon(old self)
   claim every bay: Bay { @has(bay) == (served.has(bay) or (old self).has(bay)) }
 

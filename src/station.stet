@@ -120,6 +120,8 @@ fn Station.caller_in(self, bay: Bay) -> Caller {
 // ## A turn
 
 fn Station.play(edit self, take round: Round) fails Closed {
+  proved require round.has_each_bay_once()
+
   number = u64(round.number)
   bays = round.bursts.map(burst => burst.bay)
   if round.mark is :retest { Log.line("round {number} is a retest of bays {bays}") }
