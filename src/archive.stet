@@ -14,17 +14,34 @@ fn Archive.path(self, offer: Offer) -> Path {
 }
 
 pub fn Archive.save(self, file: WholeFile) {
-  claim if succeeds { io.save(data: file.bytes, durable: true) returned _ }
+  claim if succeeds {
+    io.save(path: @path(file.offer), data: file.bytes, durable: true) returned _
+  }
+
+  claim never uses files except [files.read, io.save]
+  claim io.save.calls.size <= 1
 
   io.save(@path(file.offer), file.bytes)
 }
 
 // Returns true if the file is safely here already, as when its truck missed being told so.
 pub fn Archive.holds(self, offer: Offer) -> Bool {
+  claim if succeeds { result == @has_read_back(offer) }
+  claim if succeeds and result { io.sync_parent(@path(offer)) returned _ }
+  claim never uses files except [files.read, io.sync_parent]
+
   path = @path(offer)
   if io.stat(path)?.size != offer.size or sha256(io.read(path)) != offer.sha256 { return false }
 
   // An earlier run may have been killed before it made the name durable.
   io.sync_parent(path)
   true
+}
+
+// The file under this offer's own name was found to have its size and its hash.
+spec fn Archive.has_read_back(self, offer: Offer) -> Bool {
+  (any io.stat(path) returned some(stat) { path == @path(offer) and stat.size == offer.size })
+    and any io.read(path, _) returned bytes {
+      path == @path(offer) and sha256(bytes) == offer.sha256
+    }
 }

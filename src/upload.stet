@@ -38,6 +38,8 @@ pub fn Upload.put(edit self, index: u16, take chunk: Chunk) {
 
 // Returns none if a chunk is missing, or if they don't add up to the file that was offered.
 pub fn Upload.assemble(self) -> WholeFile? {
+  claim if result is some(file) { file.offer == @offer }
+
   var bytes = List<u8>()
   for index, chunk in @chunks {
     invariant bytes.size == index * chunk_size
