@@ -57,7 +57,27 @@ fn Gate.screen(self, peer: net.Peer, bytes: [u8]) -> Call? {
   none
 }
 
+pub fn Gate.send(self, caller: Caller, body: ReplyBody) {
+  // That has a function of its own, so that main can say who may call it.
+  proved require body is not :stored
+  claim before Gate.reply(_, to, sent) { to == caller and sent == body }
+
+  @reply(caller, body)
+}
+
+// Tells a truck that its file is stored.
+pub fn Gate.confirm(self, caller: Caller) {
+  claim before Gate.reply(_, to, _) { to == caller }
+
+  @reply(caller, :stored)
+}
+
 // A datagram that can't be sent is like one that's lost, which the protocol allows for.
-pub fn Gate.send(self, caller: Caller, take body: ReplyBody) {
+fn Gate.reply(self, caller: Caller, body: ReplyBody) {
+  claim Udp.reply called
+  claim before Udp.reply(_, peer, bytes) {
+    peer == caller.peer and bytes == Reply { session: caller.session, body }.encode()
+  }
+
   _ = Udp.reply(@socket, caller.peer, Reply { session: caller.session, body }.encode())
 }

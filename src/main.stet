@@ -10,10 +10,14 @@ import server/saved_state
 import /share/terms { TurnMs }
 import ./archive { Archive }
 import ./depot { Depot }
-import ./gate
+import ./gate { Gate }
 import ./planner { GroupSize, Policy }
 import ./state { database }
 import ./station { Station }
+
+// Only these functions send anything, and only the station's two that check the disk say "stored".
+claim never uses Udp.reply except [Gate.send, Gate.confirm]
+claim never uses Gate.confirm except [Station.admit, Station.deliver]
 
 // Collects files from the trucks at a depot.
 data Options is cli.Cli {

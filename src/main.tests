@@ -133,6 +133,22 @@ test "a lost chunk is asked for again, and the whole file is stored" {
   })
 }
 
+test "only the truck whose file was stored is told so" {
+  with_server(() => {
+    (first, second) = (connect("first"), connect("second"))
+    file = file_of("t1", 10)
+    expect first.offer(4, file) == :waiting
+    grant = first.next_grant()
+
+    // It has the same contents, and asks for the bay as the first truck finishes.
+    second.tell(:hello(Hello { bay: 4, leaves_in_seconds: 600, offer: file_of("t2", 10).offer }))
+    first.send(grant, file, [0])
+    expect first.next() == :stored
+    expect second.next() == :refused(:bay_taken) and second.next() is none
+    expect second.offer(4, file_of("t2", 10)) == :waiting
+  })
+}
+
 test "a file that was damaged at the depot is collected again" {
   with_server(() => {
     file = file_of("t1", 2500)

@@ -20,12 +20,20 @@ pub type Station {
   archive: Archive,
   depot: Depot,
   turn_ms: TurnMs,
-  callers: Map<Bay, Caller> = Map(),  // who was last admitted to each bay
+  admitted: Map<Bay, Arrival> = Map(),  // the latest that was let into each bay
   arrivals: Map<Bay, Arrival> = Map(),  // the hellos that wait for the turn to end
   unsaved: Set<Bay> = Set(),  // the bays that the map knows more about than the store does
   next_save: MonotonicTime = MonotonicTime.distant_past(),
   reassured_at: MonotonicTime = MonotonicTime.distant_past(),
 }
+  // The file that's collected in a bay is the one that its caller offered.
+  claim every bay: Bay {
+    if @depot.visits.get(bay) is some(visit) {
+      @admitted.get(bay) is some(it)
+        and it.hello.bay == bay
+        and it.hello.offer == visit.upload.offer
+    }
+  }
 
 pub fn Station.new(
   take gate: Gate,
@@ -33,6 +41,8 @@ pub fn Station.new(
   take depot: Depot,
   turn_ms: TurnMs,
 ) -> Station {
+  proved require depot.visits.is_empty()
+
   Station { gate, archive, depot, turn_ms }
 }
 
@@ -65,8 +75,12 @@ fn Station.save_map(edit self) {
 }
 
 fn Station.admit(edit self, arrival: Arrival) {
-  claim before Gate.send(_, _, body) {
-    body is not :stored or Archive.holds(offer: arrival.hello.offer) returned true
+  claim before Gate.confirm(_, caller) {
+    caller == arrival.caller and Archive.holds(offer: arrival.hello.offer) returned true
+  }
+
+  claim every bay: Bay {
+    @admitted.get(bay) == (old @admitted).get(bay) or @admitted.get(bay) == arrival
   }
 
   Arrival { caller, hello, at } = arrival
@@ -75,19 +89,23 @@ fn Station.admit(edit self, arrival: Arrival) {
     return @gate.send(caller, :refused(:not_saved))
   }
 
-  if is_stored { return @gate.send(caller, :stored) }
+  if is_stored { return @gate.confirm(caller) }
 
   leaves = at + Duration.from_seconds(hello.leaves_in_seconds)
   @depot.admit(hello.bay, hello.offer, leaves) catch refusal {
     return @gate.send(caller, :refused(refusal))
   }
 
-  @callers[hello.bay] = caller
+  @admitted[hello.bay] = arrival
   @gate.send(caller, :waiting)
 }
 
 fn Station.deliver(edit self, bay: Bay) {
-  claim before Gate.send(_, _, body) { body is not :stored or Archive.save returned _ }
+  claim before Gate.confirm(_, caller) {
+    (old @admitted).get(bay) is some(arrival)
+      and caller == arrival.caller
+      and any Archive.save(_, file) returned _ { file.offer == arrival.hello.offer }
+  }
 
   caller = @caller_in(bay)
   file = @depot.visit(bay).upload.assemble() else {
@@ -103,7 +121,7 @@ fn Station.deliver(edit self, bay: Bay) {
 
   Log.line("stored {file.offer.name} from {file.offer.truck} in bay {bay}")
   @depot.dismiss(bay)
-  @gate.send(caller, :stored)
+  @gate.confirm(caller)
 }
 
 // A truck that hears nothing says hello again, which would be noise in someone else's turn.
@@ -114,7 +132,7 @@ fn Station.reassure_those_waiting(edit self) {
 }
 
 fn Station.caller_in(self, bay: Bay) -> Caller {
-  @callers.get(bay) else panic("a truck's caller is noted when it's admitted")
+  @admitted.get(bay)?.caller else panic("a truck's caller is noted when it's admitted")
 }
 
 // ## A turn
@@ -176,6 +194,12 @@ fn Station.listen(edit self, edit round: Round, time: Duration) fails Closed {
 
 // Takes the calls that aren't part of a turn.
 fn Station.handle(edit self, call: Call) {
+  // An offer is put down to the caller who made it.
+  claim every bay, arrival in @arrivals {
+    (old @arrivals).get(bay) == arrival
+      or (arrival.caller == call.caller and call.body is :hello(hello) and arrival.hello == hello)
+  }
+
   match call.body {
     :hello(hello) => {
       @arrivals[hello.bay] = Arrival { caller: call.caller, hello, at: Clock.monotonic() }
@@ -189,7 +213,7 @@ fn Station.handle(edit self, call: Call) {
 fn Station.hear(self, edit round: Round, call: Call) {
   claim round.has_plan_of(old round)
   claim every i, was in old round.bursts {
-    if @callers.get(was.bay) == call.caller {
+    if @admitted.get(was.bay)?.caller == call.caller {
       has_heard(round.bursts[i], was, round.number, call.body)
     } else {
       round.bursts[i] == was
@@ -197,7 +221,7 @@ fn Station.hear(self, edit round: Round, call: Call) {
   }
 
   for edit burst in round.bursts {
-    if @callers.get(burst.bay) != call.caller { continue }
+    if @admitted.get(burst.bay)?.caller != call.caller { continue }
     match call.body {
       :chunk(number, slot, chunk) if number == u64(round.number) => burst.hear_chunk(slot, chunk)
       :answer(number, did_send) if number == u64(round.number) => burst.hear_answer(did_send)
