@@ -31,6 +31,8 @@ None.
 - A truck's name and a file's are 1 to 100 of `A-Z a-z 0-9 . _ -`, and don't begin with a dot.
 - A file with the same name and new contents is stored beside the old one. One that's still in the
   folder unchanged is confirmed without being sent again.
+- If two different files' trucks, hashes and names spell the same path, the one that's stored stays,
+  and the other's truck is told that it couldn't be saved.
 - A truck that's silent for eight of its turns in a row loses its place. If it offers the same file
   again, from any bay, it carries on, unless the server has restarted or needed the room.
 - Of two trucks that leave together, the one that has waited longer is favored.

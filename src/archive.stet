@@ -1,8 +1,9 @@
 // The folder of collected files.
 import codec
+import error
 import io
 import sha256 { sha256 }
-import /share/terms { Offer }
+import /share/terms { Offer, max_file_size }
 import ./upload { WholeFile }
 
 pub data Archive { folder: Path }
@@ -10,8 +11,10 @@ pub data Archive { folder: Path }
 // The name has part of the hash, so that today's records don't replace yesterday's of the same
 // name.
 fn Archive.path(self, offer: Offer) -> Path {
-  "{@folder}/{offer.truck}_{codec.hex(offer.sha256[..12])}_{offer.name}"
+  "{@folder}/{offer.truck}{hash_part(offer.sha256)}{offer.name}"
 }
+
+fn hash_part(hash: [u8; 32]) -> Text { "_{codec.hex(hash[..12])}_" }
 
 pub fn Archive.save(self, file: WholeFile) {
   claim if succeeds {
@@ -21,7 +24,18 @@ pub fn Archive.save(self, file: WholeFile) {
   claim never uses files except [files.read, io.save]
   claim io.save.calls.size <= 1
 
+  if @is_taken(file.offer) { fail error.other("another stored file has the same path") }
   io.save(@path(file.offer), file.bytes)
+}
+
+// A name may have a hash in it too, so two offers can spell one path. A file whose own hash is in
+// its path was stored whole, and mustn't be replaced as a damaged one is.
+fn Archive.is_taken(self, offer: Offer) -> Bool {
+  path = @path(offer)
+  stat = io.stat(path) else return false
+  if stat.size > max_file_size { return false }
+  hash = sha256(io.read(path))
+  hash != offer.sha256 and path.display().contains(hash_part(hash))
 }
 
 // Returns true if the file is safely here already, as when its truck missed being told so.

@@ -1,8 +1,9 @@
 // These tests run the real main on a simulated network, disk and clock.
+import codec
 import server/scenarios {
   checkpoint, main_host, send_sigterm, set_disk_fault, udp_connect_to, wait, write_bytes,
 }
-import /share/terms { Bay }
+import /share/terms { Bay, Offer }
 import ./files { File, file_of }
 import /share/wire { Grant, Hello, ReplyBody, Request, RequestBody, Session, Token }
 
@@ -149,6 +150,25 @@ test "only the truck whose file was stored is told so" {
   })
 }
 
+test "a stored file isn't replaced by another whose names spell the same path" {
+  with_server(() => {
+    (one, other) = (file_of("t1", 10), file_of("t1", 11))
+    (one_hash, other_hash) =
+      (codec.hex(one.offer.sha256)[..24], codec.hex(other.offer.sha256)[..24])
+    first = File { ..one, offer: Offer { ..one.offer, name: "{other_hash}_day.csv" } }
+    second = File { ..other, offer: Offer { ..other.offer, truck: "t1_{one_hash}" } }
+    expect first.stored_path() == second.stored_path()
+
+    truck = connect("truck")
+    for (file, reply) in [(first, ReplyBody.stored), (second, ReplyBody.refused(:not_saved))] {
+      expect truck.offer(4, file) == :waiting
+      truck.send(truck.next_grant(), file, [0])
+      expect truck.next() == reply
+      expect main_host().read_file_bytes(first.stored_path()) == first.bytes
+    }
+  })
+}
+
 test "a file that was damaged at the depot is collected again" {
   with_server(() => {
     file = file_of("t1", 2500)
@@ -156,7 +176,11 @@ test "a file that was damaged at the depot is collected again" {
       file.stored_path(),
       file.bytes[..2499] + if each(true, false) { [~file.bytes[2499]] } else { [] },
     )
-    expect connect("truck").offer(4, file) == :waiting
+    truck = connect("truck")
+    expect truck.offer(4, file) == :waiting
+    truck.send(truck.next_grant(), file, [0, 1, 2])
+    expect truck.next() == :stored
+    expect main_host().read_file_bytes(file.stored_path()) == file.bytes
   })
 }
 
