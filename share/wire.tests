@@ -55,3 +55,29 @@ test "a chunk reads back, unless its slot is out of range" {
   bytes[29] = 32
   expect decode_request(bytes) is none
 }
+
+fn hex_after_header(body: ReplyBody) -> Text {
+  hex = codec.hex(Reply { session: Session(1), body }.encode())
+  hex.strip_prefix("54444f310000000000000001") else panic("every reply has the header")
+}
+
+// A round trip would pass if both sides changed together, though trucks in the field haven't.
+test "a grant has the bytes that PROTOCOL.md gives" {
+  (mark, code) = each((Mark.regular, "00"), (Mark.trial, "01"), (Mark.retest, "02"))
+  var wanted = [u16(0); burst_size]
+  (wanted[0], wanted[31]) = (0x0102, 0x0304)
+  expect hex_after_header(:grant(Grant { round: 5, mark, turn_ms: 100, wanted }))
+    == "670000000000000005{code}00640102{"0000".repeat(30)}0304"
+}
+
+test hex_after_header {
+  :challenge(Token(2)) => "740000000000000002"
+  :waiting             => "77"
+  :roll_call(5)        => "720000000000000005"
+  :stored              => "73"
+  :refused(:bay_taken) => "6e00"
+  :refused(:busy)      => "6e01"
+  :refused(:damaged)   => "6e02"
+  :refused(:not_saved) => "6e03"
+  :next_bay(4, none)   => "6204"
+}

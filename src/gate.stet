@@ -4,7 +4,7 @@ import net
 import siphash { siphash }
 import tasks
 import /share/terms { burst_size, max_bays }
-import /share/wire { Reply, ReplyBody, RequestBody, Session, Token }
+import /share/wire { Grant, Reply, ReplyBody, RequestBody, Session, Token }
 
 // The most that one turn can bring. Without a limit, a flood could keep the turn from ending.
 const max_backlog = max_bays * burst_size
@@ -58,11 +58,18 @@ fn Gate.screen(self, peer: net.Peer, bytes: [u8]) -> Call? {
 }
 
 pub fn Gate.send(self, caller: Caller, body: ReplyBody) {
-  // That has a function of its own, so that main can say who may call it.
-  proved require body is not :stored
+  // Those have functions of their own, so that main can say who may call them.
+  proved require body is not :grant(_) | :stored
   claim before Gate.reply(_, to, sent) { to == caller and sent == body }
 
   @reply(caller, body)
+}
+
+pub fn Gate.grant(self, caller: Caller, grant: Grant) {
+  claim Gate.reply called
+  claim before Gate.reply(_, to, body) { to == caller and body == :grant(grant) }
+
+  @reply(caller, :grant(grant))
 }
 
 // Tells a truck that its file is stored.

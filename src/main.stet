@@ -15,8 +15,10 @@ import ./planner { GroupSize, Policy }
 import ./state { database }
 import ./station { Station }
 
-// Only these functions send anything, and only the station's two that check the disk say "stored".
-claim never uses Udp.reply except [Gate.send, Gate.confirm]
+// Each of the replies that a rule is about comes only from the functions that claim that rule.
+claim never uses Udp.reply except [Gate.send, Gate.grant, Gate.confirm]
+claim never uses Gate.grant except [Station.play]
+claim never uses Station.play except [Station.run]
 claim never uses Gate.confirm except [Station.admit, Station.deliver]
 
 // Collects files from the trucks at a depot.

@@ -47,6 +47,19 @@ pub fn Station.new(
 }
 
 pub fn Station.run(edit self) -> never fails Closed {
+  // Each round that's planned is played, once and as it was planned, before the next is planned.
+  claim before Station.play(_, round) {
+    last Depot.begin_round returned some(planned) and round == planned
+  }
+
+  claim before Station.play(_, _) {
+    after Station.play returned _ { Depot.begin_round called }
+  }
+
+  claim before Depot.begin_round(_, _) {
+    after Depot.begin_round returned some(_) { Station.play returned _ }
+  }
+
   loop {
     @save_map()
     for _, arrival in replace(edit @arrivals, Map()) { @admit(arrival) }
@@ -140,12 +153,27 @@ fn Station.caller_in(self, bay: Bay) -> Caller {
 fn Station.play(edit self, take round: Round) fails Closed {
   proved require round.has_each_bay_once()
 
+  // **The trucks in the plan are granted the turn, with its mark, and nobody else is.**
+  claim before Gate.grant(_, caller, grant) {
+    any burst in (old round).bursts { (old self).is_grant_for(burst, old round, caller, grant) }
+  }
+
+  claim every burst in (old round).bursts {
+    any Gate.grant(_, caller, grant) returned _ {
+      (old self).is_grant_for(burst, old round, caller, grant)
+    }
+  }
+
+  // The depot learns from that same round, once it's over.
+  claim if succeeds { Depot.end_round.calls.size == 1 }
+  claim before Depot.end_round(_, heard, _) { is_as_heard(heard) and heard.has_plan_of(old round) }
+
   number = u64(round.number)
   bays = round.bursts.map(burst => burst.bay)
   if round.mark is :retest { Log.line("round {number} is a retest of bays {bays}") }
   for burst in round.bursts {
     grant = Grant { round: number, mark: round.mark, turn_ms: @turn_ms, wanted: burst.wanted }
-    @gate.send(@caller_in(burst.bay), :grant(grant))
+    @gate.grant(@caller_in(burst.bay), grant)
   }
 
   turn = Duration.from_ms(@turn_ms)
@@ -153,7 +181,11 @@ fn Station.play(edit self, take round: Round) fails Closed {
 
   // One at a time, so that the answers can't drown each other.
   for bay in bays {
+    invariant is_as_heard(round)
+
     for _ in 0..roll_call_tries {
+      invariant is_as_heard(round)
+
       if round.has_heard_from(bay) { break }
       @gate.send(@caller_in(bay), :roll_call(number))
       @listen(edit round, turn / 4)
@@ -162,6 +194,24 @@ fn Station.play(edit self, take round: Round) fails Closed {
 
   @depot.end_round(round, Clock.now())
   @unsaved.extend(bays)
+}
+
+spec fn Station.is_grant_for(
+  self,
+  burst: Burst,
+  round: Round,
+  caller: Caller,
+  grant: Grant,
+) -> Bool {
+  @admitted.get(burst.bay)?.caller == caller
+    and grant.round == round.number
+    and grant.mark == round.mark
+    and grant.wanted == burst.wanted
+    and grant.turn_ms == @turn_ms
+}
+
+spec fn is_as_heard(round: Round) -> Bool {
+  last Station.listen(_, listened, _) returned _ and round == listened
 }
 
 fn Station.listen(edit self, edit round: Round, time: Duration) fails Closed {
