@@ -20,24 +20,70 @@ pub State is saved_state.Stored {
 
 pub const database = saved_state.Database<State>.new()
 
+spec fn State.history(self, bay: Bay) -> History { @histories.row(bay) else History {} }
+
+spec fn State.link(self, a: Bay, b: Bay) -> Link { @links.row(pair(a, b)) else :untested }
+
+// The rows say just what the map does of this bay, and of each pair that it's in.
+spec fn State.matches(self, map: RadioMap, bay: Bay) -> Bool {
+  @history(bay) == map.history(bay)
+    and every other: Bay { @link(bay, other) == map.link(bay, other) }
+}
+
 pub fn load_map() -> RadioMap {
+  claim any saved_state.Database<State>.state returned state {
+    every bay: Bay { state.matches(result, bay) }
+  }
+
   state = database.state()
   RadioMap(Map.of_pairs(state.histories.all().to_list()), Map.of_pairs(state.links.all().to_list()))
 }
 
 // Saves all that the map has on these bays, and logs each conflict that has come or gone.
 pub fn save_map(map: RadioMap, bays: [Bay]) {
-  database.change(rules.no_caller(), (state, tx) => {
-    for bay in bays {
-      if state.histories.get(bay) != map.history(bay) { state.histories.put(bay, map.history(bay)) }
-      for other in 1..=max_bays {
-        state.put_link(edit tx, pair(bay, other), map.link(bay, other))
+  claim if succeeds {
+    saved_state.Database.change returned _
+      and any State.put_bays(state, _, _, _) returned _ {
+        every bay in bays { state.matches(map, bay) }
       }
+  }
+
+  database.change(rules.no_caller(), (state, tx) => state.put_bays(edit tx, map, bays))
+}
+
+fn State.put_bays(edit self, edit tx: saved_state.Tx, map: RadioMap, bays: [Bay]) {
+  claim every bay in bays { @matches(map, bay) }
+  claim @keeps_all_but(bays, old self)
+
+  for done, bay in bays {
+    invariant every it in bays[..done] { @matches(map, it) }
+    invariant @keeps_all_but(bays, old self)
+
+    if @histories.get(bay) != map.history(bay) { @histories.put(bay, map.history(bay)) }
+    for other in 1..max_bays + 1 {
+      invariant every it in bays[..done] { @matches(map, it) }
+      invariant @keeps_all_but(bays, old self)
+      invariant @history(bay) == map.history(bay)
+      invariant every it: Bay {
+        if it < other { @link(bay, it) == map.link(bay, it) }
+      }
+
+      @put_link(edit tx, pair(bay, other), map.link(bay, other))
     }
-  })
+  }
+}
+
+spec fn State.keeps_all_but(self, bays: [Bay], earlier: State) -> Bool {
+  every a: Bay {
+    bays.has(a)
+      or (@history(a) == earlier.history(a)
+        and every b: Bay { bays.has(b) or @link(a, b) == earlier.link(a, b) })
+  }
 }
 
 fn State.put_link(edit self, edit tx: saved_state.Tx, key: Pair, link: Link) {
+  claim (@links.row(key) else :untested) == link and @links.differs_only_at(old @links, key)
+
   saved = @links.get(key) else :untested
   if saved == link { return }
 
