@@ -225,6 +225,7 @@ pub fn Depot.end_round(edit self, round: Round, now: Moment) {
     and @counts_silence(old self, round.bursts)
   claim @has_same_trucks(old self)
   claim @map.follows_from(old @map, round.measurements())
+  claim @map.differs_only_at(old @map, round.bursts.map(burst => burst.bay))
 
   // A pair is blamed only as one of them sends, and every other truck has said that it didn't.
   claim every a: Bay {
@@ -246,17 +247,21 @@ pub fn Depot.end_round(edit self, round: Round, now: Moment) {
 
   @map.learn(round.measurements(), now)
   spec learned = @map
+  spec bays = round.bursts.map(burst => burst.bay)
   for done, burst in round.bursts {
     invariant @keeps_all_but_the_silent(old self, round.bursts[..done])
     invariant @counts_silence(old self, round.bursts[..done])
     invariant @has_same_trucks(old self)
     invariant @line.round == old @line.round
       and every place in @line.places { (old @line.places).has(place) }
+    invariant @map.differs_only_at(old @map, bays)
     invariant identical(@map.links, learned.links)
     invariant every bay: Bay { @map.history(bay).alone == learned.history(bay).alone }
 
     prove every it in round.bursts[..done] { it.bay != burst.bay }
+    spec uncounted = @map
     @map.count_turn(burst.bay, was_missed: burst.activity is not :sent)
+    proof radio_map.differences_add_up(old @map, uncounted, @map, bays, [burst.bay], bays)
     edit visit = @visits.get(burst.bay) else panic("a truck stays until its round ends")
     for slot, arrived in burst.arrived {
       if arrived is some(chunk) { visit.upload.put(burst.wanted[slot], chunk) }

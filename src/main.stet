@@ -48,6 +48,11 @@ fn run_until_stopped(edit server: Station) -> Bool {
 // The exit code is 2 for a bad option, 3 if the data is in use, 4 if it's damaged, and 1 for any
 // other failure.
 pub fn main() -> u8 {
+  // The rounds begin with the map that was saved.
+  claim before Station.new(_, _, yard, _) {
+    any state.load_map returned map { identical(yard.map, map) }
+  }
+
   options = cli.read<Options>("depot")
   _serving = serving.begin()
   with saved_state.Store = database.open_in(options.data.path()) {

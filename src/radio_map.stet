@@ -30,6 +30,28 @@ pub fn RadioMap.history(self, bay: Bay) -> History { @histories.get(bay) else Hi
 
 spec fn RadioMap.link_at(self, key: Pair) -> Link { @links.get(key) else :untested }
 
+// The two agree on every other bay, and on every pair of other bays.
+pub spec fn RadioMap.differs_only_at(self, earlier: RadioMap, bays: [Bay]) -> Bool {
+  every a: Bay {
+    bays.has(a)
+      or (@history(a) == earlier.history(a)
+        and every b: Bay { bays.has(b) or @link(a, b) == earlier.link(a, b) })
+  }
+}
+
+pub proof fn differences_add_up(
+  first: RadioMap,
+  second: RadioMap,
+  third: RadioMap,
+  earlier: [Bay],
+  later: [Bay],
+  both: [Bay],
+) {
+  require second.differs_only_at(first, earlier), third.differs_only_at(second, later)
+  require every bay in earlier { both.has(bay) }, every bay in later { both.has(bay) }
+  claim third.differs_only_at(first, both)
+}
+
 spec fn has_bay(turn: [Measurement], bay: Bay) -> Bool { turn.any(it => it.bay == bay) }
 
 // A pair is found to conflict only as its victim sends alone, and only if that bay has lost at
@@ -155,19 +177,20 @@ pub spec fn RadioMap.follows_from(self, earlier: RadioMap, turn: [Measurement]) 
 
 // Learns from one turn. `turn` must have every bay that sent in it, once each.
 pub fn RadioMap.learn(edit self, turn: [Measurement], now: Moment) {
-  claim @follows_from(old self, turn)
+  claim @follows_from(old self, turn) and @differs_only_at(old self, turn.map(it => it.bay))
 
   if turn is [only] { @learn_alone(only, now) } else { @learn_shared(turn, now) }
 }
 
 pub fn RadioMap.count_turn(edit self, bay: Bay, was_missed: Bool) {
   claim identical(@links, old @links) and @records_turns_alone(old self, [])
+  claim @differs_only_at(old self, [bay])
 
   @histories.get_or_insert(bay, History {}).add_turn(was_missed)
 }
 
 fn RadioMap.learn_alone(edit self, only: Measurement, now: Moment) {
-  claim @follows_from(old self, [only])
+  claim @follows_from(old self, [only]) and @differs_only_at(old self, [only.bay])
 
   var history = @history(only.bay)
   history.add_alone(only.loss)
@@ -192,6 +215,9 @@ fn RadioMap.learn_alone(edit self, only: Measurement, now: Moment) {
 fn RadioMap.learn_shared(edit self, turn: [Measurement], now: Moment) {
   require turn.size != 1
   claim @follows_from(old self, turn)
+  claim every bay: Bay {
+    has_bay(turn, bay) or @history(bay) == (old self).history(bay)
+  }
 
   if turn is [a, b] {
     link = @link(a.bay, b.bay)

@@ -5,6 +5,7 @@ import /share/wire { Grant, Hello, RequestBody }
 import ./archive { Archive }
 import ./depot { Depot }
 import ./gate { Call, Caller, Closed, Gate }
+import ./radio_map { RadioMap }
 import ./report
 import ./round { Burst, Round }
 import ./state
@@ -23,6 +24,7 @@ pub type Station {
   admitted: Map<Bay, Arrival> = Map(),  // the latest that was let into each bay
   arrivals: Map<Bay, Arrival> = Map(),  // the hellos that wait for the turn to end
   unsaved: Set<Bay> = Set(),  // the bays that the map knows more about than the store does
+  saved: ProofOnly<RadioMap>,  // the map as it was last saved, or loaded
   next_save: MonotonicTime = MonotonicTime.distant_past(),
   reassured_at: MonotonicTime = MonotonicTime.distant_past(),
 }
@@ -35,6 +37,9 @@ pub type Station {
     }
   }
 
+  // Whatever has been learned since the last save is on the list for the next.
+  claim @depot.map.differs_only_at(@saved, @unsaved.keys())
+
 pub fn Station.new(
   take gate: Gate,
   archive: Archive,
@@ -43,7 +48,7 @@ pub fn Station.new(
 ) -> Station {
   proved require depot.visits.is_empty()
 
-  Station { gate, archive, depot, turn_ms }
+  Station { gate, archive, depot, turn_ms, saved: proof_only(depot.map) }
 }
 
 pub fn Station.run(edit self) -> never fails Closed {
@@ -58,6 +63,11 @@ pub fn Station.run(edit self) -> never fails Closed {
 
   claim before Depot.begin_round(_, _) {
     after Depot.begin_round returned some(_) { Station.play returned _ }
+  }
+
+  // No turn is granted until the map has had its chance to be saved.
+  claim before Station.play(_, _) {
+    after Station.play returned _ { Station.save_map called }
   }
 
   loop {
@@ -77,6 +87,19 @@ pub fn Station.run(edit self) -> never fails Closed {
 
 // If this fails, turns go on by the map that's in memory.
 fn Station.save_map(edit self) {
+  claim identical(@depot, old @depot)
+
+  // The map counts as saved only once it has been, for every bay on the list.
+  claim identical(@saved, old @saved) or any state.save_map(map, bays) returned _ {
+    identical(map, @saved) and every bay in old @unsaved { bays.has(bay) }
+  }
+
+  // A save is put off only by one that failed.
+  claim @unsaved.is_empty()
+    or state.save_map failed _
+    or any Clock.monotonic returned now { now < old @next_save }
+  claim @next_save == old @next_save or state.save_map failed _
+
   if @unsaved.is_empty() or Clock.monotonic() < @next_save { return }
   state.save_map(@depot.map, @unsaved.keys()) catch e {
     Log.line("couldn't save the map: {e}")
@@ -85,6 +108,7 @@ fn Station.save_map(edit self) {
   }
 
   @unsaved.clear()
+  @saved = proof_only(@depot.map)
 }
 
 fn Station.admit(edit self, arrival: Arrival) {
@@ -192,8 +216,18 @@ fn Station.play(edit self, take round: Round) fails Closed {
     }
   }
 
+  spec was = self
+  prove round.bursts.map(burst => burst.bay) == bays
   @depot.end_round(round, Clock.now())
   @unsaved.extend(bays)
+  proof radio_map.differences_add_up(
+    @saved,
+    was.depot.map,
+    @depot.map,
+    was.unsaved.keys(),
+    bays,
+    @unsaved.keys(),
+  )
 }
 
 spec fn Station.is_grant_for(
