@@ -132,5 +132,10 @@ fn Suspicion.after_control(self, history: History, now: Moment) -> Link {
 pub fn Conflict.is_due_a_retest(self, now: Moment, interval: Duration) -> Bool {
   claim if @is_in_doubt { result }
 
+  // Nothing else brings a retest before its time.
+  claim if not @is_in_doubt and @clean_retests == 0 and @tested_at <= now {
+    result == (now - @tested_at >= interval)
+  }
+
   @is_in_doubt or @clean_retests > 0 or now < @tested_at or now - @tested_at >= interval
 }

@@ -28,6 +28,15 @@ pub spec fn is_safe(mark: Mark, bays: [Bay], map: RadioMap) -> Bool {
   }
 }
 
+spec fn is_due(a: Bay, b: Bay, map: RadioMap, policy: Policy, now: Moment) -> Bool {
+  map.link(a, b) is :conflict(it) and it.is_due_a_retest(now, policy.retest_after)
+}
+
+// A retest, a turn alone, or a turn of two bays under suspicion.
+spec fn Turn.is_experiment(self, map: RadioMap) -> Bool {
+  @mark is :retest or @bays.size == 1 or (@bays is [a, b] and map.link(a, b) is :suspect(_))
+}
+
 // `by_departure` has the bays that are in line, beginning with the one whose truck leaves soonest.
 pub fn plan(line: Line, by_departure: [Bay], map: RadioMap, policy: Policy, now: Moment) -> Turn {
   require not line.places.is_empty() and not by_departure.is_empty()
@@ -37,6 +46,18 @@ pub fn plan(line: Line, by_departure: [Bay], map: RadioMap, policy: Policy, now:
   claim every bay in result.bays { line.has(bay) or by_departure.has(bay) }
   claim if line.is_fair_round() { result.bays.has(line.places[0].bay) }
   claim if line.round % 2 == 1 { result.bays.has(by_departure[0]) }
+
+  // The mark can't be used to put a conflicting pair together before it's due.
+  claim if result.mark is :retest { result.bays is [a, b] and is_due(a, b, map, policy, now) }
+
+  // While a waiting pair is due a retest, every fourth round goes to that or to another experiment.
+  claim if line.round % 4 == 2 {
+    every a in line.bays() {
+      every b in by_departure {
+        a == b or not is_due(a, b, map, policy, now) or result.is_experiment(map)
+      }
+    }
+  }
 
   if line.is_fair_round() { return gather(line.bays(), map, policy.max_group) }
   if line.round % rounds_per_cycle == experiment_round {
@@ -78,6 +99,10 @@ fn gather(candidates: [Bay], map: RadioMap, max_group: GroupSize) -> Turn {
 
 // Returns the turn that would tell the most about this bay, or none if nothing is in question.
 fn experiment_for(bay: Bay, waiting: [Bay], map: RadioMap, policy: Policy, now: Moment) -> Turn? {
+  claim if result is none {
+    every other in waiting { other == bay or not is_due(bay, other, map, policy, now) }
+  }
+
   if map.history(bay).is_due_a_turn_alone() { return Turn { mark: :regular, bays: [bay] } }
 
   for other in waiting {

@@ -153,3 +153,19 @@ test "weak bays that leave soon don't use up all the experiments" {
   yard.run(400)
   expect yard.conflicts() == [(7, 8)]
 }
+
+test "a retest that's due gets its turn, though weak or fading bays need experiments too" {
+  (a, b) = each((1, 2), (1, 12), (11, 12))
+  var yard = Yard(12, Air { drowns: [(a, b), (b, a)] })
+  yard.run(200)
+  expect yard.conflicts() == [(a, b)]
+
+  for bay in [3, 5, 7] { yard.air.weak[bay] = 0.5 }
+  for bay in [4, 6, 8] { yard.air.fading[bay] = 0.1 }
+  yard.run(200)
+  for bay in [a, b] { yard.map.learn([Measurement { bay, loss: 32 }], yard.now) }
+
+  // That's a minute, where the ordinary retest is an hour away.
+  yard.run(600)
+  expect yard.turns.any(turn => turn.mark is :retest and turn.bays.sorted() == [a, b])
+}
