@@ -1,5 +1,5 @@
 // The depot's state and its rules. Nothing here waits or touches the network.
-import /share/terms { Bay, Offer, Refusal, max_bays }
+import /share/terms { Bay, Offer, Refusal, chunk_size, max_bays }
 import ./line { Line }
 import ./planner { Policy }
 import ./radio_map { RadioMap }
@@ -50,7 +50,9 @@ pub spec fn Depot.has_freed_just(self, bay: Bay, earlier: Depot) -> Bool {
 }
 
 pub fn Depot.visit(self, bay: Bay) -> read Visit {
-  @visits.get(bay) else panic("every bay in line has a truck")
+  proved require @visits.has(bay)
+
+  @visits[bay]
 }
 
 // Puts a truck in line. If it has offered this file before, in any bay, the upload carries on.
@@ -136,17 +138,34 @@ fn Depot.trim_set_aside(edit self) {
   }
 }
 
-// The bays that have nothing more to send. Each has to be freed before the next round begins.
-pub fn Depot.finished_bays(self) -> List<Bay> {
-  @line.bays().filter(bay => @visit(bay).upload.is_complete())
+pub fn Depot.is_finished(self, bay: Bay) -> Bool {
+  @visits.get(bay) is some(visit) and visit.upload.is_complete()
 }
 
-// Returns none if no truck is waiting. Every finished bay must have been freed.
+// The bays that have nothing more to send. Each has to be freed before the next round begins.
+pub fn Depot.finished_bays(self) -> List<Bay> {
+  claim every bay: Bay { result.has(bay) == @is_finished(bay) }
+  claim result.all_distinct(bay => bay)
+
+  prove @line.bays().all_distinct(bay => bay)
+  prove every bay: Bay { @line.bays().has(bay) == @visits.has(bay) }
+  @line.bays().filter(bay => @is_finished(bay))
+}
+
+// The burst is of a truck that's here, and asks for nothing past the end of its file.
+pub spec fn Depot.can_take(self, burst: Burst) -> Bool {
+  @visits.get(burst.bay) is some(visit)
+    and every index in burst.wanted { Int(index) * chunk_size < visit.upload.offer.size }
+}
+
+// Returns none if no truck is waiting.
 pub fn Depot.begin_round(edit self, now: Moment) -> Round? {
+  proved require every bay: Bay { not @is_finished(bay) }
   claim (result is none) == (old @visits).is_empty() and identical(@visits, old @visits)
   claim if result is some(round) {
     planner.is_safe(round.mark, round.bursts.map(burst => burst.bay), @map)
       and round.has_each_bay_once()
+      and every burst in round.bursts { @can_take(burst) }
   }
 
   // Only those who had this turn lose their place in line, and they get a new one.
@@ -220,7 +239,7 @@ spec fn Depot.counts_silence(self, earlier: Depot, bursts: [Burst]) -> Bool {
 
 // No truck may have been admitted or dismissed since the round began.
 pub fn Depot.end_round(edit self, round: Round, now: Moment) {
-  proved require round.has_each_bay_once()
+  proved require round.has_each_bay_once() and every burst in round.bursts { @can_take(burst) }
   claim @keeps_all_but_the_silent(old self, round.bursts)
     and @counts_silence(old self, round.bursts)
   claim @has_same_trucks(old self)
@@ -252,6 +271,7 @@ pub fn Depot.end_round(edit self, round: Round, now: Moment) {
     invariant @keeps_all_but_the_silent(old self, round.bursts[..done])
     invariant @counts_silence(old self, round.bursts[..done])
     invariant @has_same_trucks(old self)
+    invariant every it in round.bursts[done..] { @visits.has(it.bay) }
     invariant @line.round == old @line.round
       and every place in @line.places { (old @line.places).has(place) }
     invariant @map.differs_only_at(old @map, bays)
@@ -262,7 +282,7 @@ pub fn Depot.end_round(edit self, round: Round, now: Moment) {
     spec uncounted = @map
     @map.count_turn(burst.bay, was_missed: burst.activity is not :sent)
     proof radio_map.differences_add_up(old @map, uncounted, @map, bays, [burst.bay], bays)
-    edit visit = @visits.get(burst.bay) else panic("a truck stays until its round ends")
+    edit visit = @visits[burst.bay]
     for slot, arrived in burst.arrived {
       if arrived is some(chunk) { visit.upload.put(burst.wanted[slot], chunk) }
     }

@@ -73,7 +73,13 @@ pub fn Station.run(edit self) -> never fails Closed {
   loop {
     @save_map()
     for _, arrival in replace(edit @arrivals, Map()) { @admit(arrival) }
-    for bay in @depot.finished_bays() { @deliver(bay) }
+    finished = @depot.finished_bays()
+    for done, bay in finished {
+      invariant every it: Bay { @depot.is_finished(it) == finished[done..].has(it) }
+
+      @deliver(bay)
+    }
+
     @reassure_those_waiting()
 
     match @depot.begin_round(Clock.now()) {
@@ -138,6 +144,10 @@ fn Station.admit(edit self, arrival: Arrival) {
 }
 
 fn Station.deliver(edit self, bay: Bay) {
+  // A truck isn't sent away before it has finished, and takes nobody with it.
+  proved require @depot.is_finished(bay)
+  claim @depot.has_freed_just(bay, old @depot)
+
   claim before Gate.confirm(_, caller) {
     (old @admitted).get(bay) is some(arrival)
       and caller == arrival.caller
@@ -169,13 +179,16 @@ fn Station.reassure_those_waiting(edit self) {
 }
 
 fn Station.caller_in(self, bay: Bay) -> Caller {
-  @admitted.get(bay)?.caller else panic("a truck's caller is noted when it's admitted")
+  proved require @admitted.has(bay)
+
+  @admitted[bay].caller
 }
 
 // ## A turn
 
 fn Station.play(edit self, take round: Round) fails Closed {
   proved require round.has_each_bay_once()
+    and every burst in round.bursts { @depot.can_take(burst) }
 
   // **The trucks in the plan are granted the turn, with its mark, and nobody else is.**
   claim before Gate.grant(_, caller, grant) {

@@ -15,24 +15,38 @@ pub fn Upload.new(offer: Offer) -> Upload {
 
 pub fn Upload.is_complete(self) -> Bool { @chunks.all(chunk => chunk is not none) }
 
+pub spec fn Upload.is_missing(self, index: Int) -> Bool {
+  0 <= index < @chunks.size and @chunks[index] is none
+}
+
 // Returns the chunk to send in each slot of a burst. If too few are missing to fill it, they
 // repeat.
 pub fn Upload.wanted(self) -> [u16; burst_size] {
+  proved require not @is_complete()
+  claim every index in result { @is_missing(index) }
+
   var missing = List<u16>()
   for index, chunk in @chunks {
+    invariant every it in missing { @is_missing(it) }
+    invariant not missing.is_empty() or every it in @chunks[..index] { it is not none }
+
     if missing.size == burst_size { break }
     if chunk is none { missing.push(u16(index)) }
   }
 
-  if missing.is_empty() { panic("a complete upload is given no turn") }
-
   var wanted = [u16(0); burst_size]
-  for slot in 0..burst_size { wanted[slot] = missing[slot % missing.size] }
+  for slot in 0..burst_size {
+    invariant every done in 0..slot { @is_missing(wanted[done]) }
+
+    wanted[slot] = missing[slot % missing.size]
+  }
+
   wanted
 }
 
 pub fn Upload.put(edit self, index: u16, take chunk: Chunk) {
-  if index >= @chunks.size { panic("only a chunk that was wanted is put") }
+  proved require Int(index) * chunk_size < @offer.size
+
   @chunks[index] = chunk
 }
 
