@@ -70,6 +70,12 @@ pub fn Station.run(edit self) -> never fails Closed {
     after Station.play returned _ { Station.save_map called }
   }
 
+  // Nothing else sends a truck away, ends a round or touches a stored file.
+  claim never uses Depot.dismiss except [Station.deliver]
+  claim never uses Depot.set_aside_upload except [Station.deliver, Depot.admit, Depot.end_round]
+  claim never uses Depot.end_round except [Station.play]
+  claim never uses files except [Archive.save, Archive.holds, state.save_map]
+
   loop {
     @save_map()
     for _, arrival in replace(edit @arrivals, Map()) { @admit(arrival) }
@@ -120,6 +126,11 @@ fn Station.save_map(edit self) {
 fn Station.admit(edit self, arrival: Arrival) {
   claim before Gate.confirm(_, caller) {
     caller == arrival.caller and Archive.holds(offer: arrival.hello.offer) returned true
+  }
+
+  // A truck is ranked by the time that it said it leaves.
+  claim before Depot.admit(_, _, _, leaves) {
+    leaves == arrival.at + 1s * arrival.hello.leaves_in_seconds
   }
 
   claim every bay: Bay {
