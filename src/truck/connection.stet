@@ -38,6 +38,10 @@ pub fn Connection.receive_now(self) -> ReplyBody? {
 }
 
 fn Connection.decode(self, bytes: [u8]) -> ReplyBody? {
+  claim if result is some(body) {
+    wire.decode_reply(bytes) is some(reply) and reply.session == @session and reply.body == body
+  }
+
   reply = try wire.decode_reply(bytes)
   if reply.session == @session { reply.body } else { none }
 }

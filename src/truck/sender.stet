@@ -31,6 +31,9 @@ pub fn upload(take connection: Connection, take job: Job) -> Bool {
     Udp.receive returned :closed | :malformed or chunk_of failed _
   }
 
+  // **It takes the file for stored only on the depot's word, in this upload's own session.**
+  claim if succeeds and result { Connection.decode returned some(:stored) }
+
   var sender = Sender { connection, job, hello_at: Clock.monotonic() }
   while Clock.monotonic() < sender.job.leaves {
     reply = sender.next_reply() else continue
@@ -44,6 +47,12 @@ pub fn upload(take connection: Connection, take job: Job) -> Bool {
 // Catches up on replies before it sends anything. If this program was held up, a later one may show
 // that its turn is over.
 fn Sender.next_reply(edit self) -> ReplyBody? {
+  claim if succeeds and result is some(:stored) { Connection.decode returned some(:stored) }
+
+  // It sends a burst only for the grant that it holds, which is then used up.
+  claim before Sender.send_burst(_, grant) { old @grant == grant }
+  claim not Sender.send_burst called or @grant is none
+
   if @connection.receive_now() is some(reply) { return reply }
   if @grant.take() is some(grant) { @send_burst(grant) }
   if Clock.monotonic() >= @hello_at { @say_hello() }
@@ -51,6 +60,28 @@ fn Sender.next_reply(edit self) -> ReplyBody? {
 }
 
 fn Sender.handle(edit self, reply: ReplyBody) {
+  // A grant that comes late or twice isn't used, since the turn may be another bay's by then.
+  claim if @grant is some(grant) {
+    old @grant == grant or (reply == :grant(grant) and grant.round > old @latest_round)
+  }
+
+  claim if reply is :challenge(token) and token != old @connection.token {
+    @grant is none
+  } else {
+    @latest_round >= old @latest_round
+  }
+
+  claim if reply is :grant(grant) { @latest_round >= grant.round }
+
+  // It answers a roll call truly, and doesn't send for that round afterward.
+  claim before Connection.send(_, body) {
+    reply is :roll_call(round) and body == :answer(round, old @sent_round == round)
+  }
+
+  claim if reply is :roll_call(round) and Connection.send called {
+    @grant is none and @latest_round == round
+  }
+
   match reply {
     :challenge(token) => if token != @connection.token {
       @connection.token = token
@@ -91,6 +122,23 @@ fn Sender.put_off_hello(edit self, at_least: Duration) {
 
 // The last quarter of the turn is left for the network's delay.
 fn Sender.send_burst(edit self, grant: Grant) {
+  claim @sent_round == grant.round
+
+  // Each chunk is the one that its slot asks for, and none is sent once the turn is over.
+  claim before Connection.send(_, body) {
+    body is :chunk(round, slot, bytes)
+      and round == grant.round
+      and last chunk_of(_, index) returned chunk
+      and index == grant.wanted[slot]
+      and chunk == bytes
+  }
+
+  claim before Connection.send(_, _) {
+    last Clock.monotonic returned now
+      and Clock.monotonic.calls.first()?.result is some(start)
+      and now - start < 1ms * grant.turn_ms
+  }
+
   @sent_round = grant.round
   start = Clock.monotonic()
   turn = Duration.from_ms(grant.turn_ms)
