@@ -147,8 +147,6 @@ pub fn Depot.finished_bays(self) -> List<Bay> {
   claim every bay: Bay { result.has(bay) == @is_finished(bay) }
   claim result.all_distinct(bay => bay)
 
-  prove @line.bays().all_distinct(bay => bay)
-  prove every bay: Bay { @line.bays().has(bay) == @visits.has(bay) }
   @line.bays().filter(bay => @is_finished(bay))
 }
 

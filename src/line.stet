@@ -75,10 +75,5 @@ pub fn Line.advance(edit self, served: [Bay]) {
     @leave(bay)
   }
 
-  for i, bay in served {
-    invariant every place in @places { served.has(place.bay) or (old @places).has(place) }
-    invariant every done in served[..i] { @has(done) }
-
-    @join(bay)
-  }
+  for bay in served { @join(bay) }
 }

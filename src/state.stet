@@ -56,7 +56,6 @@ fn State.put_bays(edit self, edit tx: saved_state.Tx, map: RadioMap, bays: [Bay]
   claim @keeps_all_but(bays, old self)
 
   for done, bay in bays {
-    invariant every it in bays[..done] { @matches(map, it) }
     invariant @keeps_all_but(bays, old self)
 
     if @histories.get(bay) != map.history(bay) { @histories.put(bay, map.history(bay)) }

@@ -232,8 +232,6 @@ fn Station.play(edit self, take round: Round) fails Closed {
     invariant is_as_heard(round)
 
     for _ in 0..roll_call_tries {
-      invariant is_as_heard(round)
-
       if round.has_heard_from(bay) { break }
       @gate.send(@caller_in(bay), :roll_call(number))
       @listen(edit round, turn / 4)

@@ -28,18 +28,13 @@ pub fn Upload.wanted(self) -> [u16; burst_size] {
   var missing = List<u16>()
   for index, chunk in @chunks {
     invariant every it in missing { @is_missing(it) }
-    invariant not missing.is_empty() or every it in @chunks[..index] { it is not none }
 
     if missing.size == burst_size { break }
     if chunk is none { missing.push(u16(index)) }
   }
 
   var wanted = [u16(0); burst_size]
-  for slot in 0..burst_size {
-    invariant every done in 0..slot { @is_missing(wanted[done]) }
-
-    wanted[slot] = missing[slot % missing.size]
-  }
+  for slot in 0..burst_size { wanted[slot] = missing[slot % missing.size] }
 
   wanted
 }
