@@ -212,6 +212,11 @@ fn Station.play(edit self, take round: Round) fails Closed {
     }
   }
 
+  // The whole turn is waited out after its last grant, so the next can't overlap it.
+  claim if succeeds {
+    after Gate.grant returned _ { Station.listen(time: 1ms * old @turn_ms) returned _ }
+  }
+
   // The depot learns from that same round, once it's over.
   claim if succeeds { Depot.end_round.calls.size == 1 }
   claim before Depot.end_round(_, heard, _) { is_as_heard(heard) and heard.has_plan_of(old round) }
@@ -272,6 +277,11 @@ spec fn is_as_heard(round: Round) -> Bool {
 
 fn Station.listen(edit self, edit round: Round, time: Duration) fails Closed {
   claim round.has_plan_of(old round)
+  claim if succeeds {
+    any Clock.monotonic returned start {
+      any Clock.monotonic returned now { now >= start + time }
+    }
+  }
 
   // Nothing that has arrived is taken for lost.
   claim after Gate.receive returned some(call) { Station.hear(call: call) called }
