@@ -61,35 +61,71 @@ prints a table like this one:
 src/depot.stet ties those rules together, and src/station.stet runs them on the network and the disk.
 
 ## What's proved
-- Bays known to conflict are never planned into one turn, unless it's marked as a retest and has
-  nobody else. A regular turn has only bays that are known to be compatible.
+The proofs about the server begin with the requests that it has decoded and let in, and end with
+the replies that it encodes and the calls that it makes to save.
+
+**Turns**
+- Bays known to conflict are never planned into one turn, unless it's marked as a retest, has nobody
+  else, and is due. A regular turn has only bays that are known to be compatible.
+- The trucks in the plan are sent a grant with its mark, and nobody else is. The next turn isn't
+  granted until this one's time is up.
+- `truck send` sends only for a grant, ignores one for a round that it knows to be past, stops when
+  the turn's time is up by its own clock, and answers a roll call truly.
+
+**Learning**
+- A chunk or an answer counts only for its own truck's burst, in its own round. Each bay that sent
+  is measured once, by how many of its 32 datagrams weren't heard, and no other bay is. If it isn't
+  known who sent, nobody is measured. Only the end of a round changes the map, by those measurements.
+- A bay's record has just its last eight turns alone, and nothing else changes it.
 - A pair is never found to conflict unless one of the two lost at least 8 datagrams more, in each of
   three turns with just the other, than in a later turn alone and in all of its recent ones.
+- A pair is found compatible only in a turn that it shared, in which neither bay lost 8 or more
+  above its worst recent turn alone.
 - When the bay that got a pair blamed has a turn alone, and its least loss in those three turns
-  isn't at least 8 more, the pair is due a retest, and stays due until it has had one.
+  isn't at least 8 more, the pair is due a retest, and stays due until it has had one. While both
+  trucks wait, every fourth round goes to a test, though it may be another pair's or a turn alone.
 - A conflict is cleared by two retests in a row in which neither bay lost 8 or more above its usual
-  loss, and by nothing else. That the usual loss is taken from the right turns is only tested.
+  loss, and by nothing else.
+
+**Waiting**
 - A truck that joins the line, or has had a turn, is promised its next within four rounds for each
-  truck then in line, and no promise is put off or overdue. Another truck's arrival can't cost it its
-  place, and nor can a round in which it was heard or had no turn.
-- Every second round includes a truck that leaves no later than any other.
-- A finished upload is confirmed only after a durable save has succeeded. The size and the SHA-256 of
-  what's saved are checked against the truck's offer each time.
+  truck then in line, and no promise is put off or overdue.
+- A truck loses its place only by finishing, moving to another bay, or being silent for eight turns
+  in a row. The others keep their places when it does, and when a truck arrives or is refused.
+- The line refuses a truck only if another upload has its bay, or its file would take those under
+  way past 512 MiB.
+- Every second round includes a truck that leaves no later than any other, by what their hellos said.
+
+**Saving**
+- A caller is told "stored" only after the file that it offered has been saved durably under that
+  offer's path, or has been found there and its folder synced. The file's size and SHA-256 are
+  checked against the offer each time. `truck send` takes a file for stored only on that reply, in
+  its own session.
+- Whatever a turn teaches is saved before the next is granted, unless a save has failed. It's then
+  part of each later save, until one succeeds. A save puts just what the map says in the store's
+  rows, and the server starts with just what the rows say. The store is trusted to keep them. A
+  conflict that couldn't be saved is forgotten at a restart, and has to be found again.
+
+**Carrying on**
 - Once it's listening, the server's rounds end only if it's told to stop or its socket really fails.
   Once a truck has a socket, it gives up an upload only when it's time to leave, the socket really
-  fails, or the depot asks for more than the file has.
-- Neither program's own code can panic, except at a written `panic` or by overflowing a counter.
+  fails, or the depot asks for more than the file has. The depot plans no such request.
+- Neither program's own code can panic, except by overflowing a counter, or at one of the three
+  `panic` calls that are written in the truck's.
 
 ## What's only tested
-- That the grants that are sent match the plan, and that losses are counted rightly from what arrives.
 - That real conflicts are found, and that bays which are weak, or fade at random, get nobody blamed.
   This is statistical: a run of bad luck can blame a pair, until its retests clear it. So is the test
   that a real conflict stands when its drowned bay also fades.
-- That a retest which is due gets a turn, that none comes early without cause, and what a retest
-  adds to the losses that a conflict rests on.
-- That maps which earlier releases saved open with their conflicts, and still need two good retests.
-- The protocol, the rest of the client, the table, finding that a file is stored already, and that
-  the map and confirmed files outlast crashes, power cuts and a full disk.
+- That a retest which is due gets a turn, which has no bound (see NOTES.md). That no pair is put in
+  doubt without cause, and what a retest adds to the losses that a conflict rests on.
+- That a hello leads to a place in line, that an unheard truck gets a roll call, and that uploads
+  finish and are confirmed.
+- The messages' bytes, the tokens, the rest of the client and the table.
+- How a file's path is spelled, and that a stored file isn't replaced by another with the same path.
+- That the map and confirmed files outlast crashes, power cuts and a full disk, and that maps which
+  earlier releases saved open with their conflicts, and still need two good retests.
 - All 255 bays at once, the largest file, and uploading and stopping during a flood of datagrams.
 
-The radios in every test are models. It hasn't been tried on real ones.
+The radios in every test are models. It hasn't been tried on real ones. A grant that the network
+holds up can still make a truck send during a later turn, which no proof here rules out.
