@@ -166,6 +166,21 @@ pub fn Depot.begin_round(edit self, now: Moment) -> Round? {
       and every burst in round.bursts { @can_take(burst) }
   }
 
+  // The turn is the planner's choice among all the trucks that wait, so its claims hold here too.
+  claim before planner.plan(line, waiting, map, policy, at) {
+    line == old @line
+      and identical(map, old @map)
+      and policy == old @policy
+      and at == now
+      and every bay, _ in old @visits { waiting.has(bay) }
+  }
+
+  claim if result is some(round) {
+    any planner.plan returned turn {
+      round.mark == turn.mark and round.bursts.map(burst => burst.bay) == turn.bays
+    }
+  }
+
   // Only those who had this turn lose their place in line, and they get a new one.
   claim if result is some(round) {
     @line.round == old @line.round + 1

@@ -40,6 +40,11 @@ pub type Station {
   // Whatever has been learned since the last save is on the list for the next.
   claim @depot.map.differs_only_at(@saved, @unsaved.keys())
 
+  // Nothing else can call the map saved, or put off its saving.
+  claim every method except [run, save_map] {
+    identical(@saved, old @saved) and @next_save == old @next_save
+  }
+
 pub fn Station.new(
   take gate: Gate,
   archive: Archive,
@@ -47,6 +52,8 @@ pub fn Station.new(
   turn_ms: TurnMs,
 ) -> Station {
   proved require depot.visits.is_empty()
+  claim identical(result.saved, (old depot).map)
+    and result.next_save == MonotonicTime.distant_past()
 
   Station { gate, archive, depot, turn_ms, saved: proof_only(depot.map) }
 }
