@@ -62,7 +62,6 @@ fn State.put_bays(edit self, edit tx: saved_state.Tx, map: RadioMap, bays: [Bay]
     for other in 1..max_bays + 1 {
       invariant every it in bays[..done] { @matches(map, it) }
       invariant @keeps_all_but(bays, old self)
-      invariant @history(bay) == map.history(bay)
       invariant every it: Bay {
         if it < other { @link(bay, it) == map.link(bay, it) }
       }
