@@ -74,6 +74,25 @@ test "a truck gives up when it has to leave" {
   })
 }
 
+test "a truck that starts before it can reach the depot keeps trying" {
+  with_depot(() => {
+    file = file_of("t1", 2000)
+    for _ in 0..3 { Udp.connect.answer_next(:refused(:unreachable)) }
+    expect start_truck(1, file).wait_for_exit(5s) == 0 and is_stored(file)
+  })
+}
+
+test "a truck that never reaches the depot says why, and gives up when it has to leave" {
+  with_depot(() => {
+    for _ in 0..100 { Udp.connect.answer_next(:refused(:no_such_host)) }
+    process = start_truck(1, file_of("t1", 10), leaves_in: "3s")
+    expect process.wait_for_exit(2900ms) is none and process.wait_for_exit(200ms) == 1
+    expect process.stderr().lines() is [why, ending]
+      and why.starts_with("trying again, since the depot can't be reached: ")
+      and ending == "truck: it's time to leave, and the depot hasn't confirmed day.csv"
+  })
+}
+
 test "a truck that runs out of time says that its file is unconfirmed, and can finish later" {
   with_depot(() => {
     day = file_of("t1", 3_000_000)
