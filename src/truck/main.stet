@@ -31,6 +31,9 @@ data Survey {
 }
 
 fn send(file: cli.File, options: Send) -> u8 {
+  // Once the file has been read, nothing fails but the upload, which claims when it may.
+  claim if fails { io.read failed _ or sender.upload failed _ }
+
   leaves = Clock.monotonic() + options.leaves_in
   (before, after_slash) = file.text().cut_last('/')
   name = Name.of(after_slash else before) else return io.report(
