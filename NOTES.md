@@ -40,8 +40,9 @@
 - A truck that's silent for eight of its turns in a row loses its place. If it offers the same file
   again, from any bay, it carries on, unless the server has restarted or needed the room.
 - Of two trucks that leave together, the one that has waited longer is favored.
-- `truck send` keeps trying until it's time to leave, and then exits with 1. `truck bays` has no such
-  time, so after ten tries it says that the depot doesn't answer.
+- `truck send` keeps trying until it's time to leave, even with no route to the depot or no address
+  for its name, and then exits with 1. `truck bays` has no such time, so it says at once that the
+  depot can't be reached, or after ten tries that it doesn't answer.
 - Bays under suspicion are kept apart, except in the turns that test them.
 - A conflict that was saved without the losses that it rests on waits for its ordinary retest.
 - A good retest that was saved by a release which didn't judge by the usual loss doesn't count toward

@@ -108,7 +108,7 @@ the replies that it encodes and the calls that it makes to save.
 
 **Carrying on**
 - Once it's listening, the server's rounds end only if it's told to stop or its socket really fails.
-  Once a truck has a socket, it gives up an upload only when it's time to leave, the socket really
+  Once a truck has read its file, it gives up only when it's time to leave, its socket really
   fails, or the depot asks for more than the file has. The depot plans no such request.
 - Neither program's own code can panic, except by overflowing a counter, or at one of the three
   `panic` calls that are written in the truck's.

@@ -84,7 +84,7 @@ test "a truck that starts before it can reach the depot keeps trying" {
 
 test "a truck that never reaches the depot says why, and gives up when it has to leave" {
   with_depot(() => {
-    for _ in 0..100 { Udp.connect.answer_next(:refused(:no_such_host)) }
+    for _ in 0..3 { Udp.connect.answer_next(:refused(:no_such_host)) }
     process = start_truck(1, file_of("t1", 10), leaves_in: "3s")
     expect process.wait_for_exit(2900ms) is none and process.wait_for_exit(200ms) == 1
     expect process.stderr().lines() is [why, ending]

@@ -8,7 +8,12 @@ import /share/wire { ReplyBody, Request, RequestBody, Session, Token }
 pub type Connection { socket: net.Socket, session: Session, pub token: Token = Token(0) }
 
 pub fn connect(depot: settings.Peer) -> Connection {
-  :ok(socket) = Udp.connect(depot.host, depot.port) else fail error.other("can't reach the depot")
+  socket = match Udp.connect(depot.host, depot.port) {
+    :ok(socket) => socket
+    :refused(reason) => fail error.other("the depot can't be reached: {reason}")
+    else => fail error.other("the depot can't be reached")
+  }
+
   Connection { socket, session: Session(Random.bytes(8).be64(0) else panic("there are 8 bytes")) }
 }
 

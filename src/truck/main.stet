@@ -45,7 +45,7 @@ fn send(file: cli.File, options: Send) -> u8 {
   size = FileSize.of(bytes.size) else panic("a larger file isn't read")
   offer = Offer { truck: options.truck, name, size, sha256: sha256(bytes) }
   job = Job { bay: options.bay, offer, bytes, leaves }
-  if not sender.upload(connection.connect(options.depot), job) {
+  if not sender.upload(options.depot, job) {
     return io.report(1, "truck: it's time to leave, and the depot hasn't confirmed {name}")
   }
 

@@ -1,11 +1,15 @@
 // A truck's side of an upload.
 import error
+import settings
+import tasks
 import /share/terms { Bay, Chunk, Offer, Refusal, burst_size, chunk_size }
 import /share/wire { Grant, Hello, ReplyBody }
-import ./connection { Connection }
+import ./connection { Connection, connect }
 
 // A truck in line hears from the depot more often than this.
 const max_silence = 5s
+
+const connect_interval = 1s
 
 pub data Job { bay: Bay, offer: Offer, bytes: List<u8>, leaves: MonotonicTime }
 
@@ -20,7 +24,7 @@ type Sender {
 }
 
 // Returns true once the depot has stored the file, and false if the truck has to leave first.
-pub fn upload(take connection: Connection, take job: Job) -> Bool {
+pub fn upload(depot: settings.Peer, take job: Job) -> Bool {
   // **A truck gives up only when it's time to leave,** unless its socket really fails, or the depot
   // asks for a chunk that the file doesn't have.
   claim if succeeds and not result {
@@ -34,6 +38,7 @@ pub fn upload(take connection: Connection, take job: Job) -> Bool {
   // **It takes the file for stored only on the depot's word, in this upload's own session.**
   claim if succeeds and result { Connection.decode returned some(:stored) }
 
+  connection = connect_before(job.leaves, depot) else return false
   var sender = Sender { connection, job, hello_at: Clock.monotonic() }
   while Clock.monotonic() < sender.job.leaves {
     reply = sender.next_reply() else continue
@@ -42,6 +47,25 @@ pub fn upload(take connection: Connection, take job: Job) -> Bool {
   }
 
   false
+}
+
+// A truck that has just pulled in may not have joined the depot's network yet.
+fn connect_before(leaves: MonotonicTime, depot: settings.Peer) -> Connection? {
+  claim if result is none {
+    any Clock.monotonic returned now { now >= leaves }
+  }
+
+  var has_said_why = false
+  while Clock.monotonic() < leaves {
+    return tasks.limit_waits(leaves - Clock.monotonic(), () => connect(depot)) catch e {
+      if not has_said_why { Log.line("trying again, since {e}") }
+      has_said_why = true
+      _ = Timer.sleep(min(connect_interval, leaves - Clock.monotonic()))
+      continue
+    }
+  }
+
+  none
 }
 
 // Catches up on replies before it sends anything. If this program was held up, a later one may show
