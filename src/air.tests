@@ -3,9 +3,10 @@ import random { Rng }
 import /share/terms { Bay }
 
 pub data Air {
-  drowns: List<(Bay, Bay)> = [],  // the first bay drowns the second
-  weak: Map<Bay, F64> = Map(),    // the share of its datagrams that a bay always loses
-  fading: Map<Bay, F64> = Map(),  // the share of its turns in which a bay loses everything
+  drowns: List<(Bay, Bay)> = [],     // the first bay drowns the second
+  weak: Map<Bay, F64> = Map(),       // the share of its datagrams that a bay always loses
+  fading: Map<Bay, F64> = Map(),     // the share of its turns in which a bay loses everything
+  late: Map<Bay, Duration> = Map(),  // how long the depot's replies take to reach a bay
 }
 
 // Each bay and the next drown each other, as along a wall.

@@ -160,3 +160,16 @@ test "the table shows a conflict and a weak bay that were found while the disk w
     expect third.ends_with("  weak by itself")
   })
 }
+
+test "a truck whose grants come late doesn't send in its neighbor's turns, and isn't called weak" {
+  with_depot(Air { ..row_of(2), late: Map.of_pairs([(Bay(1), 70ms)]) }, () => {
+    relay_process = host("air").start_command("", program: "air")
+    files = [file_of("t1", 700_000), file_of("t2", 700_001)]
+    trucks = List.filled_by(2, i => start_truck(i + 1, files[i], via: "air"))
+    expect trucks.all(process => process.wait_for_exit(20s) == 0) and files.all(is_stored)
+    expect not relay_process.stdout().contains("overran")
+
+    [_, first, second] = bay_table().stdout.lines()[..] else panic("there are two bays")
+    expect first.ends_with("  conflicts with 2") and second.ends_with("  conflicts with 1")
+  })
+}
