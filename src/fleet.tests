@@ -173,3 +173,28 @@ test "a truck whose grants come late doesn't send in its neighbor's turns, and i
     expect first.ends_with("  conflicts with 2") and second.ends_with("  conflicts with 1")
   })
 }
+
+// The simulated network adds a little, which brings the longest to about one turn.
+type LatenessMs = Int where 0 <= it <= 95
+
+type Tenths = Int where 0 <= it <= 10
+
+test "if grants are up to a turn late, no truck overruns, and lateness isn't taken for loss" (
+  lateness: [LatenessMs; 3],
+  weak_bay_loses_tenths: Tenths,
+) {
+  var air = Air { weak: Map.of_pairs([(Bay(1), 0.0), (Bay(2), 0.0)]) }
+  air.weak[3] = F64(weak_bay_loses_tenths) / 10.0
+  for i, ms in lateness { air.late[i + 1] = 1ms * ms }
+  with_depot(air, () => {
+    relay_process = host("air").start_command("", program: "air")
+    for bay in 1..=3 { _ = start_truck(bay, file_of("t{bay}", 200_000), via: "air") }
+    wait(2s)
+    expect not relay_process.stdout().contains("overran")
+
+    rows = bay_table().stdout.lines().map(line => line.words().map(word => "{word}"))
+    for bay in ["1", "2"] {
+      expect rows.any(row => row[0] == bay and row[1..3].all(lost => lost == "0%" or lost == "-"))
+    }
+  })
+}
