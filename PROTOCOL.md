@@ -34,7 +34,9 @@ those that it's kept from while a suspicion is tested.
 ## What a truck does
 1. It says hello about once a second, until it's told to wait, is granted a turn or hears that the file is stored.
 2. On a grant, it sends the 32 chunks in order, with slots from 0 to 31, spread evenly over the first
-   three quarters of the turn. It sends nothing once the turn is over.
+   three quarters of the turn. It sends nothing once the turn is over, counting from when it began.
+   The depot works out that end from the first chunk that it hears, and waits for it or for slot 31
+   before it grants another turn.
 3. It ignores a grant for a round that's no later than one that it has already been granted or asked about.
 4. A new token means that the server has restarted, and counts rounds from 1 again.
 5. If it hears nothing for five seconds, it goes back to saying hello.

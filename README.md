@@ -36,7 +36,8 @@ prints a table like this one:
 ## How it works
 - **Turns.** In each round, every truck in the chosen group sends 32 datagrams, with just the chunks
   that are still missing. One that isn't heard is asked afterward whether it sent, so that a lost
-  grant isn't taken for drowning. PROTOCOL.md has the messages.
+  grant isn't taken for drowning. One that's heard to have begun late is waited for. PROTOCOL.md has
+  the messages.
 - **Blame** (src/history.stet, src/links.stet, src/radio_map.stet). A bay is *drowned* in a turn if it
   loses at least 8 datagrams more than in the worst of its last eight turns alone. That only raises a
   suspicion. The pair conflicts once the bay has been drowned in three turns with just that neighbor,
@@ -121,11 +122,14 @@ the replies that it encodes and the calls that it makes to save.
   doubt without cause, and what a retest adds to the losses that a conflict rests on.
 - That a hello leads to a place in line, that an unheard truck gets a roll call, and that uploads
   finish and are confirmed.
+- That a truck whose grants are up to a turn late doesn't send in the next turn, and that its
+  lateness isn't counted as loss.
 - The messages' bytes, the tokens, the rest of the client and the table.
 - How a file's path is spelled, and that a stored file isn't replaced by another with the same path.
 - That the map and confirmed files outlast crashes, power cuts and a full disk, and that maps which
   earlier releases saved open with their conflicts, and still need two good retests.
 - All 255 bays at once, the largest file, and uploading and stopping during a flood of datagrams.
 
-The radios in every test are models. It hasn't been tried on real ones. A grant that the network
-holds up can still make a truck send during a later turn, which no proof here rules out.
+The radios in every test are models. It hasn't been tried on real ones. A grant that's held up for
+longer than a turn can still make a truck send during a later one, so set `--turn-ms` above the
+network's longest round trip.

@@ -20,6 +20,9 @@ pub type Mark = regular | trial | retest
 
 pub type TurnMs = Int where 10 <= it <= 2000
 
+// How far into its turn a truck sends this slot. The last quarter is left for the network's delay.
+pub fn time_of_slot(slot: Slot, turn: Duration) -> Duration { turn * 3 / 4 * slot / burst_size }
+
 pub const chunk_size = 1024
 pub const max_file_size = 16 << 20
 

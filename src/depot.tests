@@ -20,7 +20,9 @@ fn Depot.play(edit self, act: fn(edit Burst)) -> Round {
 }
 
 fn Burst.hear_all(edit self, file: File) {
-  for slot in 0..terms.burst_size { @hear_chunk(slot, file.chunk(@wanted[slot])) }
+  for slot in 0..terms.burst_size {
+    @hear_chunk(slot, file.chunk(@wanted[slot]), Clock.monotonic())
+  }
 }
 
 test "a file is collected over several rounds" {

@@ -200,6 +200,25 @@ test "a chunk counts only in its own round, and from the truck that was granted 
   })
 }
 
+test "a truck can't keep its turn going by sending its first chunk again and again" {
+  with_server(() => {
+    truck = connect("truck")
+    file = file_of("t1", 100_000)
+    expect truck.offer(4, file) == :waiting
+    grant = truck.next_grant()
+    granted_at = Clock.monotonic()
+
+    // The turn is 2 seconds, and this truck begins after 1.5.
+    for _ in 0..2 {
+      wait(1500ms)
+      truck.send(grant, file, [0])
+    }
+
+    expect truck.next_grant().round == 2
+    expect 3300ms <= Clock.monotonic() - granted_at <= 3700ms
+  })
+}
+
 test "a file that doesn't match its hash is refused" {
   with_server(() => {
     truck = connect("truck")

@@ -30,7 +30,7 @@ fn play_day(edit yard: Depot, air: Air, day: Int, edit rng: random.Rng) -> Int {
     senders = round.bursts.map(burst => burst.bay)
     for edit burst in round.bursts {
       for slot, has_arrived in air.carry(burst.bay, senders, edit rng) {
-        if has_arrived { burst.hear_chunk(slot, chunk) }
+        if has_arrived { burst.hear_chunk(slot, chunk, Clock.monotonic()) }
       }
 
       burst.hear_answer(true)

@@ -13,6 +13,7 @@ pub data Burst {
   wanted: [u16; burst_size],
   arrived: [Chunk?; burst_size] = [none; burst_size],
   activity: Activity = :unknown,
+  stops_by: MonotonicTime? = none,  // when its truck's own turn ends, by the first chunk heard
 }
 
 // The chunk is in its slot and in no other, and shows that the bay sent.
@@ -22,11 +23,19 @@ pub spec fn Burst.follows_chunk(self, was: Burst, slot: Slot, chunk: Chunk) -> B
   }
 }
 
-pub fn Burst.hear_chunk(edit self, slot: Slot, take chunk: Chunk) {
+// Only the first chunk says when the truck stops, so that no truck can keep a turn going.
+pub fn Burst.hear_chunk(edit self, slot: Slot, take chunk: Chunk, stops_by: MonotonicTime) {
   claim @follows_chunk(old self, slot, old chunk)
+  claim @stops_by == (old @stops_by else stops_by)
 
   @arrived[slot] = chunk
   @activity = :sent
+  @stops_by = @stops_by else stops_by
+}
+
+// Returns none if no chunk has been heard, or if the last one has.
+pub fn Burst.sending_until(self) -> MonotonicTime? {
+  if @arrived[burst_size - 1] is none { @stops_by } else { none }
 }
 
 // The truck is believed, but can't take back a chunk that was heard, or an earlier answer.
@@ -54,6 +63,20 @@ spec fn Burst.is_measured_as(self, measurement: Measurement) -> Bool {
 
 pub fn Round.has_heard_from(self, bay: Bay) -> Bool {
   @bursts.any(burst => burst.bay == bay and burst.activity is not :unknown)
+}
+
+// How long it may be until every burst that has been heard is over. Returns none if they all are.
+pub fn Round.time_left_on_air(self, now: MonotonicTime) -> Duration? {
+  claim (result is none) == @is_quiet_by(now)
+
+  end = try @bursts.filter_map(burst => burst.sending_until()).max()
+  if now < end { end - now } else { none }
+}
+
+pub spec fn Round.is_quiet_by(self, now: MonotonicTime) -> Bool {
+  every burst in @bursts {
+    if burst.sending_until() is some(end) { end <= now }
+  }
 }
 
 // The two differ only in what has been heard.

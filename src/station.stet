@@ -1,6 +1,6 @@
 // Runs the rounds. One task does everything, so that turns never overlap, and it uses the disk only
 // between turns, when no truck is sending.
-import /share/terms { Bay, TurnMs }
+import /share/terms { Bay, TurnMs, time_of_slot }
 import /share/wire { Grant, Hello, RequestBody }
 import ./archive { Archive }
 import ./depot { Depot }
@@ -224,6 +224,11 @@ fn Station.play(edit self, take round: Round) fails Closed {
     after Gate.grant returned _ { Station.listen(time: 1ms * old @turn_ms) returned _ }
   }
 
+  // So is the rest of each burst that was heard, though its truck may have begun late.
+  claim before Depot.end_round(_, heard, _) {
+    any Clock.monotonic returned now { heard.is_quiet_by(now) }
+  }
+
   // The depot learns from that same round, once it's over.
   claim if succeeds { Depot.end_round.calls.size == 1 }
   claim before Depot.end_round(_, heard, _) { is_as_heard(heard) and heard.has_plan_of(old round) }
@@ -248,6 +253,13 @@ fn Station.play(edit self, take round: Round) fails Closed {
       @gate.send(@caller_in(bay), :roll_call(number))
       @listen(edit round, turn / 4)
     }
+  }
+
+  // A truck whose grant came late mustn't drown the next turn, or have its last chunks called lost.
+  while round.time_left_on_air(Clock.monotonic()) is some(left) {
+    invariant is_as_heard(round)
+
+    @listen(edit round, min(left, turn / 4))
   }
 
   spec was = self
@@ -346,7 +358,10 @@ fn Station.hear(self, edit round: Round, call: Call) {
   for edit burst in round.bursts {
     if @admitted.get(burst.bay)?.caller != call.caller { continue }
     match call.body {
-      :chunk(number, slot, chunk) if number == u64(round.number) => burst.hear_chunk(slot, chunk)
+      :chunk(number, slot, chunk) if number == u64(round.number) => {
+        turn = Duration.from_ms(@turn_ms)
+        burst.hear_chunk(slot, chunk, stops_by: Clock.monotonic() - time_of_slot(slot, turn) + turn)
+      }
       :answer(number, did_send) if number == u64(round.number) => burst.hear_answer(did_send)
       else => {}
     }

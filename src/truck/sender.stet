@@ -2,7 +2,7 @@
 import error
 import settings
 import tasks
-import /share/terms { Bay, Chunk, Offer, Refusal, burst_size, chunk_size }
+import /share/terms { Bay, Chunk, Offer, Refusal, chunk_size, time_of_slot }
 import /share/wire { Grant, Hello, ReplyBody }
 import ./connection { Connection, connect }
 
@@ -144,7 +144,6 @@ fn Sender.put_off_hello(edit self, at_least: Duration) {
   @hello_at = Clock.monotonic() + at_least + Duration.from_ms(Random.below(1000))
 }
 
-// The last quarter of the turn is left for the network's delay.
 fn Sender.send_burst(edit self, grant: Grant) {
   claim @sent_round == grant.round
 
@@ -167,7 +166,7 @@ fn Sender.send_burst(edit self, grant: Grant) {
   start = Clock.monotonic()
   turn = Duration.from_ms(grant.turn_ms)
   for slot, index in grant.wanted {
-    _ = Timer.sleep(start + turn * 3 / 4 * slot / burst_size - Clock.monotonic())
+    _ = Timer.sleep(start + time_of_slot(slot, turn) - Clock.monotonic())
     if Clock.monotonic() - start >= turn { return }
     @connection.send(:chunk(grant.round, slot, chunk_of(@job.bytes, index)))
   }
