@@ -3,6 +3,8 @@
 import random
 import ./air { Air, row_of }
 import ./radio_map { Measurement }
+import ./report
+import ./truck/bay_table
 
 const policy = Policy { max_group: 8, retest_after: 1h }
 
@@ -88,6 +90,21 @@ test "a bay that turns weak gets nobody blamed, and is still found out once it's
   yard.air = Air { drowns: [(3, 2)] }
   yard.run(300)
   expect yard.conflicts() == [(2, 3)]
+}
+
+fn Yard.is_called_weak(self, bay: Bay) -> Bool {
+  found = report.next_bay(@map, u8(bay - 1)) else panic("it has had a turn")
+  bay_table.format([found]).contains("weak by itself")
+}
+
+test "a bay isn't called weak for good because of one bad spell" {
+  var yard = Yard(3, Air { weak: Map.of_pairs([(Bay(2), 1.0)]) })
+  yard.run(8)
+  expect yard.is_called_weak(2)
+
+  yard.air = Air {}
+  yard.run(1000)
+  expect not yard.is_called_weak(2)
 }
 
 test "a conflict is retested once an hour, and cleared when it's gone" {
