@@ -107,6 +107,37 @@ test "a bay isn't called weak for good because of one bad spell" {
   expect not yard.is_called_weak(2)
 }
 
+type Radio = good | loses_half | dead | fades
+
+fn air_with(radios: [Radio]) -> Air {
+  var air = Air {}
+  for i, radio in radios {
+    match radio {
+      :good => {}
+      :loses_half => air.weak[i + 1] = 0.5
+      :dead => air.weak[i + 1] = 1.0
+      :fades => air.fading[i + 1] = 0.3
+    }
+  }
+
+  air
+}
+
+test "whatever the radios were like before, the table soon calls just the weak ones weak" (
+  before: [Radio; 4],
+  rounds_before: u8,
+  after: [Radio; 4],
+) {
+  var yard = Yard(4, air_with(before))
+  yard.run(rounds_before)
+  yard.air = air_with(after)
+  yard.run(300)
+  for i, radio in after {
+    // One that fades may be on either side of the line.
+    if radio is not :fades { expect yard.is_called_weak(i + 1) == (radio is not :good) }
+  }
+}
+
 test "a conflict is retested once an hour, and cleared when it's gone" {
   var yard = Yard(2, row_of(2))
   yard.run(100)
