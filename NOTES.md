@@ -50,5 +50,7 @@
 - A turn teaches nothing about conflicts if one of its trucks is neither heard nor answers the roll call.
 - The map belongs to the bays and not the trucks, and is saved after each turn. If it can't be, turns
   go on, and saving is tried again every ten seconds.
-- The table calls a bay weak if it has lately lost 25% or more alone, and says that it misses its
-  turns if it missed 12 or more of its last 32. Bays with the most troubles come first.
+- The table calls a bay weak if it lost 25% or more in its last eight turns alone, and says that it
+  misses its turns if it missed 12 or more of its last 32. Bays with the most troubles come first.
+- A weak bay that loses fewer than 8 datagrams in each of 32 turns in a row is given turns alone,
+  until it's no longer weak or loses 8 again.

@@ -124,6 +124,7 @@ the replies that it encodes and the calls that it makes to save.
   finish and are confirmed.
 - That a truck whose grants are up to a turn late doesn't send in the next turn, and that its
   lateness isn't counted as loss.
+- That the table stops calling a bay weak once its radio is mended.
 - The messages' bytes, the tokens, the rest of the client and the table.
 - How a file's path is spelled, and that a stored file isn't replaced by another with the same path.
 - That the map and confirmed files outlast crashes, power cuts and a full disk, and that maps which

@@ -14,6 +14,17 @@ pub type Slot = Int where 0 <= it < burst_size
 // How many datagrams of one burst didn't arrive.
 pub type Loss = Int where 0 <= it <= burst_size
 
+pub fn percent_lost(losses: [Loss]) -> Int? {
+  if losses.is_empty() { none } else { 100 * losses.sum() / (losses.size * burst_size) }
+}
+
+const weak_percent = 25
+
+// Judges a bay by its latest turns alone.
+pub fn is_weak(alone: [Loss]) -> Bool {
+  percent_lost(alone) is some(percent) and percent >= weak_percent
+}
+
 // What kind of turn it is. In a regular one, every pair of bays is known to be compatible. A trial
 // has a pair that's untested or under suspicion, and a retest is of two bays that conflict.
 pub type Mark = regular | trial | retest

@@ -1,5 +1,5 @@
 // What one bay has lost lately, and when a loss in company is more than the bay's own weakness.
-import /share/terms { Loss, burst_size }
+import /share/terms { Loss, burst_size, is_weak }
 
 // How many of a bay's latest turns are remembered, of those alone and of those in company.
 pub const window = 8
@@ -10,6 +10,10 @@ pub const margin = burst_size / 4
 // A bay that keeps losing in company is measured alone again after this many such turns.
 const lossy_turns_between_checks = 8
 
+// So is a weak one, after this many turns in a row without a marked loss. With fewer, a radio that
+// fades would often lose its fades from its record, and then get its neighbors blamed for the next.
+const good_turns_to_seem_mended = 32
+
 // Oldest first.
 pub type Recent = List<Loss> where it.size <= window
 
@@ -18,6 +22,7 @@ pub data History {
   in_company: Recent = [],
   lossy_turns_since_alone: Size = 0,
   missed: u32 = 0,  // a bit for each of the latest 32 turns, set if it went unused or unconfirmed
+  good_turns_in_a_row: Size = 0,  // alone or in company
 }
 
 // Compares with the worst turn alone and not with the average, since a radio that fades now and
@@ -54,9 +59,11 @@ proof fn count_when_sorted(losses: [Loss], at: Int, loss: Int) {
   }
 }
 
-// Without this, a radio that had been mended would be excused by its old losses forever.
+// Without this, a radio that had been mended would be excused by its old losses, and called weak,
+// forever.
 pub fn History.is_due_a_turn_alone(self) -> Bool {
   @lossy_turns_since_alone >= lossy_turns_between_checks
+    or (@good_turns_in_a_row >= good_turns_to_seem_mended and is_weak(@alone))
 }
 
 // The newest loss follows the seven before it, or as many as there were.
@@ -69,6 +76,7 @@ pub fn History.add_alone(edit self, loss: Loss) {
 
   @alone = with_latest(@alone, loss)
   @lossy_turns_since_alone = 0
+  @count_good_turns(loss)
 }
 
 pub fn History.add_in_company(edit self, loss: Loss) {
@@ -76,6 +84,11 @@ pub fn History.add_in_company(edit self, loss: Loss) {
 
   @in_company = with_latest(@in_company, loss)
   if loss >= margin { @lossy_turns_since_alone += 1 }
+  @count_good_turns(loss)
+}
+
+fn History.count_good_turns(edit self, loss: Loss) {
+  if loss < margin { @good_turns_in_a_row += 1 } else { @good_turns_in_a_row = 0 }
 }
 
 pub fn History.add_turn(edit self, was_missed: Bool) {

@@ -33,3 +33,20 @@ test "a bay that keeps losing in company is due a turn alone" {
   history.add_alone(8)
   expect not history.is_due_a_turn_alone()
 }
+
+test "a weak bay is due turns alone after 32 good turns in a row, until it's no longer weak" {
+  var history = History { alone: [32, 32] }
+  for _ in 0..31 { history.add_in_company(7) }
+  history.add_in_company(8)
+  for _ in 0..32 {
+    expect not history.is_due_a_turn_alone()
+    history.add_in_company(7)
+  }
+
+  for _ in 0..7 {
+    expect history.is_due_a_turn_alone()
+    history.add_alone(0)
+  }
+
+  expect not history.is_due_a_turn_alone()
+}

@@ -1,14 +1,12 @@
 // Shows the depot's bays, with the most troublesome first.
 import error
 import unicode
-import /share/terms { Bay, Loss, burst_size }
+import /share/terms { Bay, Loss, is_weak, percent_lost }
 import /share/wire { BayReport }
 import ./connection { Connection }
 
 const max_tries = 10
 const reply_wait = 500ms
-
-const weak_percent = 25
 
 // A truck that drives off misses eight, which isn't its bay's fault.
 const too_many_missed_turns = 12
@@ -60,27 +58,19 @@ pub fn format(reports: [BayReport]) -> Text {
   unicode.format_table(rows, [:right, :right, :right, :right, :left])
 }
 
-fn percent_lost(losses: [Loss]) -> Int? {
-  if losses.is_empty() { none } else { 100 * losses.sum() / (losses.size * burst_size) }
-}
-
 fn percent_text(losses: [Loss]) -> Text {
   if percent_lost(losses) is some(percent) { "{percent}%" } else { "-" }
-}
-
-fn is_weak(report: BayReport) -> Bool {
-  percent_lost(report.alone) is some(percent) and percent >= weak_percent
 }
 
 fn misses_turns(report: BayReport) -> Bool { report.missed_turns >= too_many_missed_turns }
 
 fn trouble_count(report: BayReport) -> Int {
-  report.conflicts.size + Int(is_weak(report)) + Int(misses_turns(report))
+  report.conflicts.size + Int(is_weak(report.alone)) + Int(misses_turns(report))
 }
 
 fn troubles(report: BayReport) -> List<Text> {
   var found = List<Text>()
-  if is_weak(report) { found.push("weak by itself") }
+  if is_weak(report.alone) { found.push("weak by itself") }
   if misses_turns(report) { found.push("misses its turns") }
   if not report.conflicts.is_empty() { found.push("conflicts with {listed(report.conflicts)}") }
   if not report.suspects.is_empty() { found.push("being tested with {listed(report.suspects)}") }
