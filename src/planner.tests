@@ -202,6 +202,24 @@ test "weak bays that leave soon don't use up all the experiments" {
   expect yard.conflicts() == [(7, 8)]
 }
 
+test "a mended bay is measured again, though it shares every turn with three that are dead" {
+  var yard = Yard(4, air_with([:good, :good, :good, :fades]))
+  yard.run(14)
+  expect yard.is_called_weak(4)
+
+  yard.air = air_with([:dead, :dead, :dead, :good])
+  yard.run(300)
+  expect not yard.is_called_weak(4)
+}
+
+test "a drowned bay that once faded is rescued, though three weak bays leave before it" {
+  var yard = Yard(5, Air { ..air_with([:loses_half, :loses_half, :loses_half]), drowns: [(4, 5)] })
+  for bay in 1..=3 { yard.map.learn([Measurement { bay, loss: 20 }], yard.now) }
+  yard.map.learn([Measurement { bay: 5, loss: 32 }], yard.now)
+  yard.run(1000)
+  expect yard.conflicts() == [(4, 5)]
+}
+
 test "a retest that's due gets its turn, though weak or fading bays need experiments too" {
   (a, b) = each((1, 2), (1, 12), (11, 12))
   var yard = Yard(12, Air { drowns: [(a, b), (b, a)] })
