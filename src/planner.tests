@@ -220,6 +220,23 @@ test "a drowned bay that once faded is rescued, though three weak bays leave bef
   expect yard.conflicts() == [(4, 5)]
 }
 
+test "in any air, a bay that's due a turn alone has it within four rounds for each truck" (
+  radios: [Radio; 6],
+  drowns: List<(SmallBay, SmallBay)>,
+  seed: u8,
+) {
+  air = Air { ..air_with(radios), drowns: drowns.map(((a, b)) => (Bay(a), Bay(b))) }
+  var yard = Yard(6, air, seed), waits = [0; 6]
+  for _ in 0..150 {
+    yard.run(1)
+    for i, bay in yard.bays {
+      is_waiting = yard.map.history(bay).is_due_a_turn_alone() and yard.turns[0].bays != [bay]
+      waits[i] = if is_waiting { waits[i] + 1 } else { 0 }
+      expect waits[i] <= 4 * 6
+    }
+  }
+}
+
 test "a retest that's due gets its turn, though weak or fading bays need experiments too" {
   (a, b) = each((1, 2), (1, 12), (11, 12))
   var yard = Yard(12, Air { drowns: [(a, b), (b, a)] })
