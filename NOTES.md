@@ -2,10 +2,9 @@
 
 ## Open questions
 - Should a retest that's due early go ahead of other tests? It waits its turn among them, as an
-  ordinary one does, and that wait has no bound. In simulations of 40 busy bays it waited up to 21
-  rounds when three others faded one turn in ten, about 1,000 when ten did, and about 6,300 (over ten
-  minutes) when all did. Putting it first would tighten rule 7, but could hold up the finding of
-  new conflicts.
+  ordinary one does, and that wait has no bound. In simulations of 40 busy bays it waited under 100
+  rounds, even when all the others faded one turn in ten. Putting it first would tighten rule 7, but
+  could hold up the finding of new conflicts.
 
 ## Rules that must always hold
 1. Bays known to conflict never share a turn, except in a marked retest.

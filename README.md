@@ -56,8 +56,8 @@ prints a table like this one:
   eight turns alone can clear one that is.
 - **Order** (src/line.stet, src/planner.stet). Of every four rounds, two are led by the truck that
   leaves soonest and one by the truck that has waited longest. The other goes to a test, if the map
-  needs one, or else to the soonest again. Compatible bays join the leader, with at most one untested
-  newcomer.
+  needs one, or else to the soonest again. The bays have first call on that test in rotation.
+  Compatible bays join the leader, with at most one untested newcomer.
 
 src/depot.stet ties those rules together, and src/station.stet runs them on the network and the disk.
 
@@ -124,7 +124,8 @@ the replies that it encodes and the calls that it makes to save.
   finish and are confirmed.
 - That a truck whose grants are up to a turn late doesn't send in the next turn, and that its
   lateness isn't counted as loss.
-- That the table stops calling a bay weak once its radio is mended.
+- That a bay which is due a turn alone gets it within four rounds for each truck, while the same
+  trucks wait, and that the table stops calling a bay weak once its radio is mended.
 - The messages' bytes, the tokens, the rest of the client and the table.
 - How a file's path is spelled, and that a stored file isn't replaced by another with the same path.
 - That the map and confirmed files outlast crashes, power cuts and a full disk, and that maps which

@@ -61,15 +61,35 @@ pub fn plan(line: Line, by_departure: [Bay], map: RadioMap, policy: Policy, now:
 
   if line.is_fair_round() { return gather(line.bays(), map, policy.max_group) }
   if line.round % rounds_per_cycle == experiment_round {
-    // In the line's order, so that the bays that send the most don't get all the experiments too.
-    for bay in line.bays() {
+    rotation = in_rotation(line)
+    for done, bay in rotation {
+      invariant every a in rotation[..done] {
+        every b in by_departure { a == b or not is_due(a, b, map, policy, now) }
+      }
+
       if experiment_for(bay, by_departure, map, policy, now) is some(turn) { return turn }
+    }
+
+    prove every a in line.bays() {
+      every b in by_departure { a == b or not is_due(a, b, map, policy, now) }
     }
 
     if survey(by_departure, map, policy.max_group) is some(turn) { return turn }
   }
 
   gather(by_departure, map, policy.max_group)
+}
+
+// Each bay in turn has first call on the experiment, so that a few can't take them all. The line's
+// order wouldn't do, since bays that share every turn never change places in it.
+fn in_rotation(line: Line) -> List<Bay> {
+  require not line.places.is_empty()
+  claim every bay in result { line.has(bay) }
+  claim every bay in line.bays() { result.has(bay) }
+
+  bays = line.bays().sorted()
+  first = line.round / rounds_per_cycle % bays.size
+  bays[first..] + bays[..first]
 }
 
 // Takes the first candidate, and then each that fits. One newcomer may be untested with the others,

@@ -203,8 +203,9 @@ test "weak bays that leave soon don't use up all the experiments" {
 }
 
 test "a mended bay is measured again, though it shares every turn with three that are dead" {
-  var yard = Yard(4, air_with([:good, :good, :good, :fades]))
+  var yard = Yard(4, Air {})
   yard.run(14)
+  yard.map.learn([Measurement { bay: 4, loss: 32 }], yard.now)
   expect yard.is_called_weak(4)
 
   yard.air = air_with([:dead, :dead, :dead, :good])
