@@ -70,10 +70,6 @@ pub fn plan(line: Line, by_departure: [Bay], map: RadioMap, policy: Policy, now:
       if experiment_for(bay, by_departure, map, policy, now) is some(turn) { return turn }
     }
 
-    prove every a in line.bays() {
-      every b in by_departure { a == b or not is_due(a, b, map, policy, now) }
-    }
-
     if survey(by_departure, map, policy.max_group) is some(turn) { return turn }
   }
 

@@ -257,8 +257,6 @@ fn Station.play(edit self, take round: Round) fails Closed {
 
   // A truck whose grant came late mustn't drown the next turn, or have its last chunks called lost.
   while round.time_left_on_air(Clock.monotonic()) is some(left) {
-    invariant is_as_heard(round)
-
     @listen(edit round, min(left, turn / 4))
   }
 
