@@ -1,6 +1,21 @@
 # Notes
 
 ## Open questions
+- Should a truck that leaves soon take room from one that leaves later? Rules 3 and 4 begin only once
+  a truck is in line. With 32 files of 16 MiB under way, a truck with 1 KB and 30 seconds left without
+  a turn, though the others had an hour. Making room would throw away part of another's upload.
+- Should a very weak bay be judged by the share that gets through? One that loses 70% alone can't
+  lose 8 more of 32, so a neighbor that drowns it completely is called compatible. Its file took 207
+  rounds, of which only its 21 alone were any use. A smaller margin would risk rule 2.
+- Should a grant say when it expires? One that's held up for longer than a turn can make a truck send
+  in a conflicting bay's turn, and at 200 ms that truck uploads nothing. A longer `--turn-ms` cures
+  both. Ruling out the first would take a shared clock, and a change to the protocol.
+- Should the server save its map once more as it stops? If a save has failed in the last ten seconds,
+  what it has learned since the last good one is lost, even if the disk has recovered.
+- Should the server make `--files` again if it's moved away? Until someone does, every truck is told
+  that its file couldn't be saved. Making it could hide a disk that's no longer mounted.
+- Should strangers be held off? There's no sign-in, and 255 hellos for a stored file of 16 MiB hold up
+  all turns for over three seconds, since it's read and hashed for each.
 - Should a retest that's due early go ahead of other tests? It waits its turn among them, as an
   ordinary one does, and that wait has no bound. In simulations of 40 busy bays it waited under 100
   rounds, even when all the others faded one turn in ten. Putting it first would tighten rule 7, but
@@ -38,7 +53,8 @@
   and the other's truck is told that it couldn't be saved.
 - A truck that's silent for eight of its turns in a row loses its place. If it offers the same file
   again, from any bay, it carries on, unless the server has restarted or needed the room.
-- Of two trucks that leave together, the one that has waited longer is favored.
+- A hello gives its departure in whole seconds from now, so of two trucks that leave within a second
+  of each other, either may be the one that's favored.
 - `truck send` keeps trying until it's time to leave, even with no route to the depot or no address
   for its name, and then exits with 1. `truck bays` has no such time, so it says at once that the
   depot can't be reached, or after ten tries that it doesn't answer.

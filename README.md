@@ -71,7 +71,7 @@ the replies that it encodes and the calls that it makes to save.
 - The trucks in the plan are sent a grant with its mark, and nobody else is. The next turn isn't
   granted until this one's time is up.
 - `truck send` sends only for a grant, ignores one for a round that it knows to be past, stops when
-  the turn's time is up by its own clock, and answers a roll call truly.
+  the turn's time is up by its own clock, and tells a roll call whether it began that round's burst.
 
 **Learning**
 - A chunk or an answer counts only for its own truck's burst, in its own round. Each bay that sent
@@ -94,7 +94,7 @@ the replies that it encodes and the calls that it makes to save.
 - A truck loses its place only by finishing, moving to another bay, or being silent for eight turns
   in a row. The others keep their places when it does, and when a truck arrives or is refused.
 - The line refuses a truck only if another upload has its bay, or its file would take those under
-  way past 512 MiB.
+  way past 512 MiB. One that's refused is promised nothing, however soon it leaves.
 - Every second round includes a truck that leaves no later than any other, by what their hellos said.
 
 **Saving**
@@ -117,7 +117,8 @@ the replies that it encodes and the calls that it makes to save.
 ## What's only tested
 - That real conflicts are found, and that bays which are weak, or fade at random, get nobody blamed.
   This is statistical: a run of bad luck can blame a pair, until its retests clear it. So is the test
-  that a real conflict stands when its drowned bay also fades.
+  that a real conflict stands when its drowned bay also fades. A conflict isn't found if its drowned
+  bay loses about 70% or more by itself.
 - That a retest which is due gets a turn, which has no bound (see NOTES.md). That no pair is put in
   doubt without cause, and what a retest adds to the losses that a conflict rests on.
 - That a hello leads to a place in line, that an unheard truck gets a roll call, and that uploads
