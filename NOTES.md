@@ -1,25 +1,7 @@
 # Notes
 
 ## Open questions
-- Should a truck that leaves soon take room from one that leaves later? Rules 3 and 4 begin only once
-  a truck is in line. With 32 files of 16 MiB under way, a truck with 1 KB and 30 seconds left without
-  a turn, though the others had an hour. Making room would throw away part of another's upload.
-- Should a very weak bay be judged by the share that gets through? One that loses 70% alone can't
-  lose 8 more of 32, so a neighbor that drowns it completely is called compatible. Its file took 207
-  rounds, of which only its 21 alone were any use. A smaller margin would risk rule 2.
-- Should a grant say when it expires? One that's held up for longer than a turn can make a truck send
-  in a conflicting bay's turn, and at 200 ms that truck uploads nothing. A longer `--turn-ms` cures
-  both. Ruling out the first would take a shared clock, and a change to the protocol.
-- Should the server save its map once more as it stops? If a save has failed in the last ten seconds,
-  what it has learned since the last good one is lost, even if the disk has recovered.
-- Should the server make `--files` again if it's moved away? Until someone does, every truck is told
-  that its file couldn't be saved. Making it could hide a disk that's no longer mounted.
-- Should strangers be held off? There's no sign-in, and 255 hellos for a stored file of 16 MiB hold up
-  all turns for over three seconds, since it's read and hashed for each.
-- Should a retest that's due early go ahead of other tests? It waits its turn among them, as an
-  ordinary one does, and that wait has no bound. In simulations of 40 busy bays it waited under 100
-  rounds, even when all the others faded one turn in ten. Putting it first would tighten rule 7, but
-  could hold up the finding of new conflicts.
+None.
 
 ## Rules that must always hold
 1. Bays known to conflict never share a turn, except in a marked retest.

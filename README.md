@@ -61,6 +61,29 @@ prints a table like this one:
 
 src/depot.stet ties those rules together, and src/station.stet runs them on the network and the disk.
 
+## Limits
+- **A full depot makes no room for an urgent truck.** With 512 MiB under way, a truck is refused
+  however soon it leaves, and can leave without a turn. Keep files small, or have the trucks with
+  large files and time to spare start later.
+- **A very weak bay's conflicts aren't found.** One that loses about 70% alone can't lose 8 more of
+  32, so a neighbor that drowns it is called compatible, and its uploads are slow. `truck bays` calls
+  it weak by itself. Mend its radio or park elsewhere, and until then use `--max-group 1`.
+- **A grant doesn't say when it expires.** One that's held up for longer than a turn can make a truck
+  send in a conflicting bay's turn, or upload nothing. Set `--turn-ms` above the network's longest
+  round trip.
+- **The map isn't saved once more at a stop.** If a save has failed in the last ten seconds, what was
+  learned since the last good one is lost, and has to be found again. After mending the disk, wait
+  twenty seconds, and see that "couldn't save" is no longer logged, before you stop the server.
+- **`--files` isn't made again if it's moved away,** since that could hide a disk that's no longer
+  mounted. Every truck is told that its file couldn't be saved. Put the folder back, or make a new
+  one. To collect the files, move them and leave the folder.
+- **Strangers aren't held off.** There's no sign-in, and 255 hellos for a stored file of 16 MiB hold
+  up all turns for over three seconds, since it's read and hashed for each. Listen only on the depot's
+  own network, or keep others from the port with a firewall.
+- **A retest that's due waits among the other tests,** even if it's due early, and that wait has no
+  bound. In simulations of 40 busy bays it was under 100 rounds. The pair still has its turns apart
+  meanwhile. To hurry it, upload from just those two bays at a quiet time.
+
 ## What's proved
 The proofs about the server begin with the requests that it has decoded and let in, and end with
 the replies that it encodes and the calls that it makes to save.
@@ -119,7 +142,7 @@ the replies that it encodes and the calls that it makes to save.
   This is statistical: a run of bad luck can blame a pair, until its retests clear it. So is the test
   that a real conflict stands when its drowned bay also fades. A conflict isn't found if its drowned
   bay loses about 70% or more by itself.
-- That a retest which is due gets a turn, which has no bound (see NOTES.md). That no pair is put in
+- That a retest which is due gets a turn, which has no bound (see Limits). That no pair is put in
   doubt without cause, and what a retest adds to the losses that a conflict rests on.
 - That a hello leads to a place in line, that an unheard truck gets a roll call, and that uploads
   finish and are confirmed.
@@ -133,6 +156,4 @@ the replies that it encodes and the calls that it makes to save.
   earlier releases saved open with their conflicts, and still need two good retests.
 - All 255 bays at once, the largest file, and uploading and stopping during a flood of datagrams.
 
-The radios in every test are models. It hasn't been tried on real ones. A grant that's held up for
-longer than a turn can still make a truck send during a later one, so set `--turn-ms` above the
-network's longest round trip.
+The radios in every test are models. It hasn't been tried on real ones.
