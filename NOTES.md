@@ -16,10 +16,15 @@ None.
    `--retest-after` to be tested again.
 8. A conflict is cleared only by two retests in a row in which neither bay lost 8 or more above its
    usual loss.
+9. An owed file stays listed until it's safely stored or written off, through kills and power cuts,
+   unless the disk refused its record.
+10. A file isn't listed as owed once it's stored, even if the server is killed just then, so long as
+    it stays in the folder.
+11. Listing and writing off never change who gets a turn, what's known of the bays, or any stored file.
 
 ## Other rules
 - There's no sign-in. Anyone who can reach the port can upload under any truck's name, occupy bays,
-  fill the disk and read the report.
+  fill the disk and the list of owed files, read the reports and write files off.
 - A truck's bay and departure are believed.
 - Only pairs are learned, so three bays that drown each other, though no two of them do, aren't
   found. The operator can limit how many bays share a turn.
@@ -51,3 +56,19 @@ None.
   misses its turns if it missed 12 or more of its last 32. Bays with the most troubles come first.
 - A weak bay that loses fewer than 8 datagrams in each of 32 turns in a row is given turns alone,
   until it's no longer weak or loses 8 again.
+- A file is its truck, name, size and hash. It's owed from when its truck is first told to wait or is
+  refused, until it's stored or written off. One that's offered again after a write-off is owed again.
+- That a file is owed is saved before its truck is answered. If it can't be, uploads go on, and saving
+  is tried again every ten seconds, and whenever another file becomes owed or is stored.
+- A stored file that's offered again while the folder can't be synced is refused, but isn't owed, by
+  rule 10. If it can't even be read, the depot can't tell, so it's owed until the depot can read it.
+- A file that's owed throughout a listing appears in it exactly once.
+- Departures are kept by the depot's clock, to the microsecond, and one has passed from its very moment.
+- A truck's files count against `nothing received` from when the depot saved them, even if it was
+  killed just then. Confirming a file doesn't count, and nor does one that an earlier release stored
+  or that someone copied into the folder.
+- A line of the fleet file that has only spaces is blank. One with spaces around a name is refused.
+- A write-off removes only rows that are `left unfinished`, and waits for the turn under way to end.
+  The depot remembers its answer, so a request that's repeated gets the same one and removes no more.
+- If a write-off can't be saved, its files stay owed. A disk that reported a failure may still have
+  kept it, so they can be gone if the server stops before its next good save.
