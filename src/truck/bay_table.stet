@@ -5,9 +5,6 @@ import /share/terms { Bay, Loss, is_weak, percent_lost }
 import /share/wire { BayReport }
 import ./connection { Connection }
 
-const max_tries = 10
-const reply_wait = 500ms
-
 // A truck that drives off misses eight, which isn't its bay's fault.
 const too_many_missed_turns = 12
 
@@ -23,22 +20,10 @@ pub fn fetch(take connection: Connection) -> List<BayReport> {
 }
 
 fn ask(edit connection: Connection, after: u8) -> BayReport? {
-  for _ in 0..max_tries {
-    connection.send(:ask_bay(after))
-    end = Clock.monotonic() + reply_wait
-    while Clock.monotonic() < end {
-      match connection.receive(end - Clock.monotonic()) {
-        some(:next_bay(asked, report)) if asked == after => return report
-        some(:challenge(token)) => {
-          connection.token = token
-          break
-        }
-        else => {}
-      }
-    }
-  }
-
-  fail error.other("the depot doesn't answer")
+  connection.ask(:ask_bay(after), reply => match reply {
+    :next_bay(asked, report) if asked == after => some(report)
+    else => none
+  })
 }
 
 pub fn format(reports: [BayReport]) -> Text {

@@ -5,6 +5,9 @@ import settings
 import tasks
 import /share/wire { ReplyBody, Request, RequestBody, Session, Token }
 
+const max_tries = 10
+const reply_wait = 500ms
+
 pub type Connection { socket: net.Socket, session: Session, pub token: Token = Token(0) }
 
 pub fn connect(depot: settings.Peer) -> Connection {
@@ -20,6 +23,32 @@ pub fn connect(depot: settings.Peer) -> Connection {
 // A datagram that can't be sent is like one that's lost, which the protocol allows for.
 pub fn Connection.send(self, take body: RequestBody) {
   _ = Udp.write(@socket, Request { session: @session, token: @token, body }.encode())
+}
+
+// Sends a request until a reply comes that `pick` finds its answer in.
+pub fn Connection.ask<T: Owned>(edit self, body: RequestBody, pick: fn(ReplyBody) -> T?) -> T {
+  for _ in 0..max_tries {
+    @send(copy body)
+    if @wait_for(reply_wait, pick) is some(answer) { return answer }
+  }
+
+  fail error.other("the depot doesn't answer")
+}
+
+// Returns none if no such reply comes in time, or if the request has to be sent with a new token.
+fn Connection.wait_for<T: Owned>(edit self, wait: Duration, pick: fn(ReplyBody) -> T?) -> T? {
+  end = Clock.monotonic() + wait
+  while Clock.monotonic() < end {
+    reply = @receive(end - Clock.monotonic()) else continue
+    if reply is :challenge(token) {
+      @token = token
+      return none
+    }
+
+    if pick(reply) is some(answer) { return answer }
+  }
+
+  none
 }
 
 // Waits for one datagram. Returns none if none came in time, or if it isn't for this session.
