@@ -52,6 +52,8 @@ pub type Name = Text
 // A file that a truck wants to upload.
 pub data Offer { truck: Name, name: Name, size: FileSize, sha256: [u8; 32] }
 
+pub Offer is Ordered
+
 // Why the depot isn't taking a file for now. The truck can offer it again.
 pub table Refusal | message: Literal {
   bay_taken       | "another upload is under way in that bay"
@@ -59,3 +61,10 @@ pub table Refusal | message: Literal {
   damaged         | "what arrived doesn't match the file's hash"
   not_saved       | "the depot couldn't save the file"
 }
+
+pub type Percent = Int where 0 <= it <= 100
+
+// How things stand with a file that's owed.
+pub type Status = in_line | left_unfinished | refused(Refusal) | out_of_touch
+
+pub data OwedRow { offer: Offer, bay: Bay, leaves: Moment, received: Percent, status: Status }

@@ -1,5 +1,5 @@
 // The depot's state and its rules. Nothing here waits or touches the network.
-import /share/terms { Bay, Offer, Refusal, chunk_size, max_bays }
+import /share/terms { Bay, Offer, Percent, Refusal, chunk_size, max_bays }
 import ./line { Line }
 import ./planner { Policy }
 import ./radio_map { RadioMap }
@@ -53,6 +53,19 @@ pub fn Depot.visit(self, bay: Bay) -> read Visit {
   proved require @visits.has(bay)
 
   @visits[bay]
+}
+
+pub fn Depot.is_in_line(self, offer: Offer) -> Bool {
+  @visits.any((_, visit) => visit.upload.offer == offer)
+}
+
+// How much of this file is held, whether it's under way or has been set aside.
+pub fn Depot.percent_received(self, offer: Offer) -> Percent {
+  for _, visit in @visits {
+    if visit.upload.offer == offer { return visit.upload.percent_received() }
+  }
+
+  @set_aside.first_where(upload => upload.offer == offer)?.percent_received() else 0
 }
 
 // Puts a truck in line. If it has offered this file before, in any bay, the upload carries on.

@@ -1,6 +1,6 @@
 // One file on its way in, and which of its chunks are still missing.
 import sha256 { sha256 }
-import /share/terms { Chunk, Offer, burst_size, chunk_size }
+import /share/terms { Chunk, Offer, Percent, burst_size, chunk_size }
 
 pub type Upload { pub readonly offer: Offer, chunks: List<Chunk?> }
   where chunks.size == offer.size.ceil_div(chunk_size)
@@ -14,6 +14,14 @@ pub fn Upload.new(offer: Offer) -> Upload {
 }
 
 pub fn Upload.is_complete(self) -> Bool { @chunks.all(chunk => chunk is not none) }
+
+pub fn Upload.percent_received(self) -> Percent {
+  if @chunks.is_empty() {
+    0
+  } else {
+    100 * @chunks.count(chunk => chunk is not none) / @chunks.size
+  }
+}
 
 pub spec fn Upload.is_missing(self, index: Int) -> Bool {
   0 <= index < @chunks.size and @chunks[index] is none
