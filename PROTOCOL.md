@@ -13,6 +13,7 @@ a random session for each upload, and starts with any token.
 | `C` chunk | `u64` round, `u8` slot, 1,024 bytes | One datagram of a burst. The file's last chunk is padded with zeros |
 | `A` answer | `u64` round, `u8` 1 or 0 | Says whether the truck sent a burst in that round |
 | `B` ask | `u8` bay | Asks for the report on the next bay after this one, starting from 0 |
+| `O` ask what's owed | an *after* | Asks for up to 16 pages of the owed files that come after this one |
 
 ## Replies
 A reply begins with `TDO1`, the client's `u64` session and a letter for its kind.
@@ -26,10 +27,19 @@ A reply begins with `TDO1`, the client's `u64` session and a letter for its kind
 | `s` stored | | The whole file is on disk |
 | `n` refused | `u8` reason | 0 the bay is taken, 1 no room, 2 wrong hash, 3 couldn't save. Say hello again later |
 | `b` bay | `u8` the bay that was asked with, and then a report unless there are no more bays | |
+| `o` owed | an *after*, the *time* now, a `u8` count, and that many rows | The next three owed files. A page with fewer is the last |
 
 A report is a `u8` bay, a `u8` count of the turns that it missed among its latest 32, and four lists:
 its latest losses alone, its latest in company (each out of 32), the bays that it conflicts with, and
 those that it's kept from while a suspicion is tested.
+
+A *file* is the last four fields of a hello. An *after* is a `u8` 0 for the start, or 1 and a file. A
+*time* is an `i64` of microseconds since 1970, by the depot's clock. A row is a file, a `u8` bay, the
+time that its truck leaves, a `u8` percentage received and a `u8` state: 0 in line, 1 left unfinished,
+2 out of touch, or 3 plus the reason for a refusal.
+
+Owed files come in order of truck, name, size and hash. A client takes only the page that comes after
+the last file that it has, so a page that's lost, late or repeated can't skip a file or list it twice.
 
 ## What a truck does
 1. It says hello about once a second, until it's told to wait, is granted a turn or hears that the file is stored.

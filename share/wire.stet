@@ -2,7 +2,8 @@
 // them.
 import cursor { Cursor }
 import ./terms {
-  Bay, Chunk, FileSize, Loss, Mark, Name, Offer, Refusal, Slot, TurnMs, burst_size, chunk_size,
+  Bay, Chunk, FileSize, Loss, Mark, Name, Offer, OwedRow, Percent, Refusal, Slot, Status, TurnMs,
+  burst_size, chunk_size,
 }
 
 const magic = "TDO1"
@@ -22,6 +23,7 @@ pub type RequestBody =
   | chunk(round: u64, slot: Slot, bytes: Chunk)
   | answer(round: u64, did_send: Bool)
   | ask_bay(after: u8)
+  | ask_owed(after: Offer?)
 
 pub data Hello { bay: Bay, leaves_in_seconds: u32, offer: Offer }
 
@@ -35,6 +37,7 @@ pub type ReplyBody =
   | stored
   | refused(Refusal)
   | next_bay(after: u8, report: BayReport?)
+  | owed(Page)
 
 // `wanted` has the index of the chunk to send in each slot.
 pub data Grant { round: u64, mark: Mark, turn_ms: TurnMs, wanted: [u16; burst_size] }
@@ -52,6 +55,20 @@ pub data BayReport {
   suspects: Bays,  // the bays that it's kept from until they've been tested
 }
 
+// As many as fit in a datagram, under the longest names.
+pub const rows_per_page = 3
+
+// One request brings this many, so that a long listing takes few round trips.
+pub const pages_per_ask = 16
+
+pub type PageRows = List<OwedRow> where it.size <= rows_per_page
+
+// The owed files that come next after this one, as they stood at `now` by the depot's clock.
+pub data Page { after: Offer?, now: Moment, rows: PageRows }
+
+// Returns what the next page comes after, or none if this one ends the listing.
+pub fn Page.continues_after(self) -> Offer? { @rows.get(rows_per_page - 1)?.offer }
+
 pub data Malformed {}
 
 // ## Writing
@@ -63,10 +80,7 @@ pub fn Request.encode(self) -> List<u8> {
     :hello(hello) => {
       out.extend(['H', u8(hello.bay)])
       out.put_be32(hello.leaves_in_seconds)
-      out.put_be32(u32(hello.offer.size))
-      out.extend(hello.offer.sha256)
-      put_counted(edit out, hello.offer.truck)
-      put_counted(edit out, hello.offer.name)
+      put_offer(edit out, hello.offer)
     }
     :chunk(round, slot, bytes) => {
       out.push('C')
@@ -80,6 +94,10 @@ pub fn Request.encode(self) -> List<u8> {
       out.push(u8(did_send))
     }
     :ask_bay(after) => out.extend(['B', after])
+    :ask_owed(after) => {
+      out.push('O')
+      put_after(edit out, after)
+    }
   }
 
   out
@@ -110,6 +128,10 @@ pub fn Reply.encode(self) -> List<u8> {
       out.extend(['b', after])
       if report is some(found) { put_report(edit out, found) }
     }
+    :owed(page) => {
+      out.push('o')
+      put_page(edit out, page)
+    }
   }
 
   out
@@ -119,6 +141,42 @@ fn header(session: Session) -> List<u8> {
   var out = copy magic.bytes
   out.put_be64(u64(session))
   out
+}
+
+fn put_offer(edit out: List<u8>, offer: Offer) {
+  out.put_be32(u32(offer.size))
+  out.extend(offer.sha256)
+  put_counted(edit out, offer.truck)
+  put_counted(edit out, offer.name)
+}
+
+fn put_after(edit out: List<u8>, after: Offer?) {
+  out.push(u8(after is not none))
+  if after is some(offer) { put_offer(edit out, offer) }
+}
+
+fn put_moment(edit out: List<u8>, moment: Moment) { out.put_be64(u64.wrap(moment.micros())) }
+
+fn put_page(edit out: List<u8>, page: Page) {
+  put_after(edit out, page.after)
+  put_moment(edit out, page.now)
+  out.push(u8(page.rows.size))
+  for row in page.rows {
+    put_offer(edit out, row.offer)
+    out.push(u8(row.bay))
+    put_moment(edit out, row.leaves)
+    out.push(u8(row.received))
+    out.push(code_of(row.status))
+  }
+}
+
+fn code_of(status: Status) -> u8 {
+  match status {
+    :in_line => 0
+    :left_unfinished => 1
+    :out_of_touch => 2
+    :refused(refusal) => u8(3 + Int(refusal))
+  }
 }
 
 fn put_report(edit out: List<u8>, report: BayReport) {
@@ -158,6 +216,7 @@ fn read_request(edit input: Cursor) -> Request {
     'C' => :chunk(input.be64(), valid(Slot.of(input.u8())), copy input.bytes(chunk_size))
     'A' => :answer(input.be64(), read_choice(edit input, [false, true]))
     'B' => :ask_bay(input.u8())
+    'O' => :ask_owed(read_after(edit input))
     else => fail Malformed {}
   }
 
@@ -174,6 +233,7 @@ fn read_reply(edit input: Cursor) -> Reply {
     's' => :stored
     'n' => :refused(read_choice(edit input, Refusal.all))
     'b' => :next_bay(input.u8(), if input.is_at_end() { none } else { read_report(edit input) })
+    'o' => :owed(read_page(edit input))
     else => fail Malformed {}
   }
 
@@ -183,12 +243,50 @@ fn read_reply(edit input: Cursor) -> Reply {
 fn read_hello(edit input: Cursor) -> Hello {
   bay = valid(Bay.of(input.u8()))
   leaves_in_seconds = input.be32()
+  Hello { bay, leaves_in_seconds, offer: read_offer(edit input) }
+}
+
+fn read_offer(edit input: Cursor) -> Offer {
   size = valid(FileSize.of(input.be32()))
   var sha256 = [u8(0); 32]
   for edit byte in sha256 { byte = input.u8() }
   truck = read_name(edit input)
   name = read_name(edit input)
-  Hello { bay, leaves_in_seconds, offer: Offer { truck, name, size, sha256 } }
+  Offer { truck, name, size, sha256 }
+}
+
+fn read_after(edit input: Cursor) -> Offer? {
+  if read_choice(edit input, [false, true]) { read_offer(edit input) } else { none }
+}
+
+fn read_moment(edit input: Cursor) -> Moment {
+  valid(Moment.checked_from_micros(Int.wrap(input.be64())))
+}
+
+fn read_page(edit input: Cursor) -> Page {
+  after = read_after(edit input)
+  now = read_moment(edit input)
+  var rows = List<OwedRow>()
+  for _ in 0..input.u8() {
+    rows.push(OwedRow {
+      offer: read_offer(edit input),
+      bay: valid(Bay.of(input.u8())),
+      leaves: read_moment(edit input),
+      received: valid(Percent.of(input.u8())),
+      status: read_status(edit input),
+    })
+  }
+
+  Page { after, now, rows: valid(PageRows.of(rows)) }
+}
+
+fn read_status(edit input: Cursor) -> Status {
+  match input.u8() {
+    0 => :in_line
+    1 => :left_unfinished
+    2 => :out_of_touch
+    code => :refused(valid(Refusal.all.get(Int(code) - 3)))
+  }
 }
 
 fn read_grant(edit input: Cursor) -> Grant {

@@ -70,6 +70,27 @@ test "a grant has the bytes that PROTOCOL.md gives" {
     == "670000000000000005{code}00640102{"0000".repeat(30)}0304"
 }
 
+test "a page has the bytes that PROTOCOL.md gives" {
+  (status, code) = each(
+    (Status.in_line, "00"),
+    (Status.left_unfinished, "01"),
+    (Status.out_of_touch, "02"),
+    (Status.refused(:not_saved), "06"),
+  )
+  offer = Offer { truck: "t1", name: "a", size: 0x0102, sha256: [9; 32] }
+  row = OwedRow { offer, bay: 3, leaves: Moment.epoch() - 1us, received: 32, status }
+  file = "00000102{"09".repeat(32)}0274310161"
+  expect hex_after_header(:owed(Page { after: offer, now: Moment.epoch() + 5us, rows: [row] }))
+    == "6f01{file}000000000000000501{file}03ffffffffffffffff20{code}"
+}
+
+test "a full page fits in a datagram under the longest names" {
+  offer = Offer { truck: "t".repeat(100), name: "n".repeat(100), size: 1, sha256: [9; 32] }
+  row = OwedRow { offer, bay: 3, leaves: Moment.epoch(), received: 0, status: :in_line }
+  page = Page { after: offer, now: Moment.epoch(), rows: List.filled(rows_per_page, row) }
+  expect Reply { session: Session(1), body: :owed(page) }.encode().size <= max_datagram_size
+}
+
 test hex_after_header {
   :challenge(Token(2)) => "740000000000000002"
   :waiting             => "77"

@@ -3,7 +3,7 @@ import codec
 import server/scenarios {
   checkpoint, main_host, send_sigterm, set_disk_fault, udp_connect_to, wait, write_bytes,
 }
-import /share/terms { Bay, Offer }
+import /share/terms { Bay, Offer, Status }
 import ./files { File, file_of }
 import /share/wire { Grant, Hello, ReplyBody, Request, RequestBody, Session, Token }
 
@@ -63,6 +63,12 @@ fn Client.send(self, grant: Grant, file: File, slots: [Int]) {
   for slot in slots {
     @tell(:chunk(grant.round, slot, file.chunk(grant.wanted[slot])))
   }
+}
+
+// The states of the first few files that are owed.
+fn Client.owed_states(self) -> List<Status> {
+  :owed(page) = @ask(:ask_owed(none)) else panic("that isn't a page")
+  page.rows.map(row => row.status)
 }
 
 test "a new depot has no bays to report" {
@@ -243,5 +249,26 @@ test "a file that met a full disk is saved later, without being sent again" {
     expect truck.offer(4, file) == :waiting
     expect truck.next() == :stored
     expect main_host().read_file_bytes(file.stored_path()) == file.bytes
+  })
+}
+
+test "a file is owed from its first answer until it's stored, and shows its last refusal" {
+  with_server(() => {
+    (truck, office) = (connect("truck"), connect("office"))
+    file = file_of("t1", 10)
+    expect office.owed_states() == []
+    expect truck.offer(4, file) == :waiting and office.owed_states() == [:in_line]
+
+    truck.send(truck.next_grant(), file_of("t1", 11), [0])
+    expect truck.next() == :refused(:damaged) and office.owed_states() == [:refused(:damaged)]
+
+    expect truck.offer(4, file) == :waiting
+    set_disk_fault(:full)
+    truck.send(truck.next_grant(), file, [0])
+    expect truck.next() == :refused(:not_saved) and office.owed_states() == [:refused(:not_saved)]
+
+    set_disk_fault(:ok)
+    expect truck.offer(4, file) == :waiting
+    expect truck.next() == :stored and office.owed_states() == []
   })
 }

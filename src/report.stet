@@ -1,6 +1,8 @@
-// What the depot tells a caller about its bays.
-import /share/terms { Bay, max_bays }
-import /share/wire { BayReport }
+// What the depot tells a caller about its bays, and the files that are owed.
+import /share/terms { Bay, Offer, OwedRow, max_bays }
+import /share/wire { BayReport, Page, rows_per_page }
+import ./depot { Depot }
+import ./ledger { Ledger }
 import ./radio_map { RadioMap }
 
 // Reports on the lowest bay above `after` that has ever had a turn.
@@ -16,4 +18,14 @@ pub fn next_bay(map: RadioMap, after: u8) -> BayReport? {
     conflicts: everyone.filter(other => map.link(bay, other) is :conflict(_)),
     suspects: everyone.filter(other => map.link(bay, other) is :suspect(_)),
   }
+}
+
+pub fn owed_page(ledger: Ledger, depot: Depot, after: Offer?, now: Moment) -> Page {
+  var rows = List<OwedRow>()
+  while rows.size < rows_per_page {
+    row = ledger.next_row(rows.last()?.offer else after, depot, now) else break
+    rows.push(row)
+  }
+
+  Page { after, now, rows }
 }

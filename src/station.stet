@@ -1,10 +1,11 @@
 // Runs the rounds. One task does everything, so that turns never overlap, and it uses the disk only
 // between turns, when no truck is sending.
-import /share/terms { Bay, TurnMs, time_of_slot }
-import /share/wire { Grant, Hello, RequestBody }
+import /share/terms { Bay, Offer, Refusal, TurnMs, time_of_slot }
+import /share/wire { Grant, Hello, RequestBody, pages_per_ask }
 import ./archive { Archive }
 import ./depot { Depot }
 import ./gate { Call, Caller, Closed, Gate }
+import ./ledger { Ledger }
 import ./radio_map { RadioMap }
 import ./report
 import ./round { Burst, Round }
@@ -20,6 +21,7 @@ pub type Station {
   gate: Gate,
   archive: Archive,
   depot: Depot,
+  ledger: Ledger = Ledger.new(),
   turn_ms: TurnMs,
   admitted: Map<Bay, Arrival> = Map(),  // the latest that was let into each bay
   arrivals: Map<Bay, Arrival> = Map(),  // the hellos that wait for the turn to end
@@ -147,18 +149,31 @@ fn Station.admit(edit self, arrival: Arrival) {
   Arrival { caller, hello, at } = arrival
   is_stored = @archive.holds(hello.offer) catch e {
     Log.line("couldn't look for {hello.offer.name} from {hello.offer.truck}: {e}")
+    @owe(arrival, :not_saved)
     return @gate.send(caller, :refused(:not_saved))
   }
 
-  if is_stored { return @gate.confirm(caller) }
+  if is_stored {
+    @ledger.settle(hello.offer)
+    return @gate.confirm(caller)
+  }
 
   leaves = at + Duration.from_seconds(hello.leaves_in_seconds)
   @depot.admit(hello.bay, hello.offer, leaves) catch refusal {
+    @owe(arrival, refusal)
     return @gate.send(caller, :refused(refusal))
   }
 
   @admitted[hello.bay] = arrival
+  @owe(arrival, none)
   @gate.send(caller, :waiting)
+}
+
+// The departure is kept by the wall clock, which goes on while the server is down.
+fn Station.owe(edit self, arrival: Arrival, refusal: Refusal?) {
+  heard_at = Clock.now() - (Clock.monotonic() - arrival.at)
+  leaves = heard_at + Duration.from_seconds(arrival.hello.leaves_in_seconds)
+  @ledger.owe(arrival.hello.offer, arrival.hello.bay, leaves, refusal)
 }
 
 fn Station.deliver(edit self, bay: Bay) {
@@ -174,17 +189,20 @@ fn Station.deliver(edit self, bay: Bay) {
 
   caller = @caller_in(bay)
   file = @depot.visit(bay).upload.assemble() else {
+    @ledger.refuse(@depot.visit(bay).upload.offer, :damaged)
     @depot.dismiss(bay)
     return @gate.send(caller, :refused(:damaged))
   }
 
   @archive.save(file) catch e {
     Log.line("couldn't save {file.offer.name} from {file.offer.truck}: {e}")
+    @ledger.refuse(file.offer, :not_saved)
     @depot.set_aside_upload(bay)
     return @gate.send(caller, :refused(:not_saved))
   }
 
   Log.line("stored {file.offer.name} from {file.offer.truck} in bay {bay}")
+  @ledger.settle(file.offer)
   @depot.dismiss(bay)
   @gate.confirm(caller)
 }
@@ -338,7 +356,18 @@ fn Station.handle(edit self, call: Call) {
       @arrivals[hello.bay] = Arrival { caller: call.caller, hello, at: Clock.monotonic() }
     }
     :ask_bay(after) => @gate.send(call.caller, :next_bay(after, report.next_bay(@depot.map, after)))
+    :ask_owed(after) => @list_owed(call.caller, after)
     :chunk(_, _, _) | :answer(_, _) => {}
+  }
+}
+
+fn Station.list_owed(self, caller: Caller, take first_after: Offer?) {
+  var after = first_after
+  for _ in 0..pages_per_ask {
+    page = report.owed_page(@ledger, @depot, after, Clock.now())
+    after = page.continues_after()
+    @gate.send(caller, :owed(page))
+    if after is none { return }
   }
 }
 
