@@ -36,7 +36,7 @@ pub fn Connection.ask<T: Owned>(edit self, body: RequestBody, pick: fn(ReplyBody
 }
 
 // Returns none if no such reply comes in time, or if the request has to be sent with a new token.
-fn Connection.wait_for<T: Owned>(edit self, wait: Duration, pick: fn(ReplyBody) -> T?) -> T? {
+pub fn Connection.wait_for<T: Owned>(edit self, wait: Duration, pick: fn(ReplyBody) -> T?) -> T? {
   end = Clock.monotonic() + wait
   while Clock.monotonic() < end {
     reply = @receive(end - Clock.monotonic()) else continue

@@ -8,12 +8,14 @@ import sha256 { sha256 }
 import /share/terms { Bay, FileSize, Name, Offer, max_file_size }
 import ./bay_table
 import ./connection
+import ./owed_table
 import ./sender { Job }
 
 // Talks to a depot's server.
 type Command =
   | send(file: cli.File, Send)  // upload a file
   | bays(Survey)                // show which bays are troublesome
+  | owed(Survey)                // show whose files are still owed
 
 Command is cli.Cli
 
@@ -58,11 +60,19 @@ fn show_bays(options: Survey) -> u8 {
   0
 }
 
-// The exit code is 2 for a bad option, and 1 for any other failure.
+fn show_owed(options: Survey) -> u8 {
+  var depot = connection.connect(options.depot)
+  listed = owed_table.fetch(edit depot)
+  Console.print(owed_table.format(listed).trim_end())
+  if listed.any(it => it.row.status is :left_unfinished) { 3 } else { 0 }
+}
+
+// The exit code is 2 for a bad option, 3 if a file is overdue, and 1 for any other failure.
 pub fn main() -> u8 {
   command = cli.read<Command>("truck") catch e { return cli.report(e) }
   match command {
     :send(file, options) => send(file, options)
     :bays(options) => show_bays(options)
+    :owed(options) => show_owed(options)
   }
 }

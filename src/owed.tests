@@ -1,0 +1,74 @@
+// These tests run `truck owed` against the real server.
+import tasks
+import server/scenarios { host, kill, move_clock, wait }
+import /share/terms { Offer, max_file_size }
+import ./files { File, file_of }
+import ./office { Radio, named, offer, office, owed, send, with_office }
+
+with scenarios
+
+test "nothing is owed at first, once a file is sent, or once it's confirmed again" {
+  with_office(() => {
+    expect office("owed").stdout == "nothing is owed\n" and owed() == (0, [])
+    for _ in 0..2 {
+      expect send(file_of("t12", 50_000)) == 0 and owed() == (0, [])
+    }
+  })
+}
+
+// t7 gets one burst through, and drives off.
+fn leave_unfinished(file: File) {
+  var t7 = Radio()
+  expect t7.offer(3, file, 150) == :waiting
+  hello_at = Clock.monotonic()
+  t7.send_burst(file)
+  t7.answer_roll_calls(until: hello_at + 10s)
+  expect owed() == (0, ["t7, day.csv, 3, 32%, in 2m, in line"])
+
+  wait(2s)
+  expect owed() == (0, ["t7, day.csv, 3, 32%, in 2m, out of touch"])
+  wait(hello_at + 160.5s - Clock.monotonic())
+  expect owed() == (3, ["t7, day.csv, 3, 32%, 10s ago, left unfinished"])
+}
+
+test "a truck is in line, then out of touch, and then has left unfinished" {
+  with_office(() => leave_unfinished(file_of("t7", 102_400)))
+}
+
+test "a file that's refused for its bay is owed, and comes first if it leaves first" {
+  with_office(() => {
+    expect offer(4, file_of("t1", 10), 1830) == :waiting
+    expect offer(4, named("t2", "bins.csv", 10), 630) == :refused(:bay_taken)
+    expect owed()
+      == (0, ["t2, bins.csv, 4, 0%, in 10m, bay taken", "t1, day.csv, 4, 0%, in 30m, in line"])
+  })
+}
+
+test "a file that there's no room for is owed" {
+  with_office(() => {
+    _ = tasks.map_index(32, i => {
+      large = Offer { truck: "t1", name: "n{i}", size: max_file_size, sha256: [0; 32] }
+      offer(i + 1, File { offer: large, bytes: [] }, 7200)
+    })
+
+    expect offer(33, file_of("t2", 1), 90) == :refused(:busy)
+    expect owed().1.size == 33 and owed().1[0] == "t2, day.csv, 33, 0%, in 1m, no room"
+  })
+}
+
+test "the table goes by the depot's clock, and not the office's" {
+  with_office(() => {
+    expect offer(4, file_of("t1", 10), 630) == :waiting
+    host("office").move_clock(each(-5h, 5h))
+    expect owed() == (0, ["t1, day.csv, 4, 0%, in 10m, in line"])
+  })
+}
+
+test "a depot that doesn't answer gets no table, and the same words as for its bays" {
+  with_office(() => {
+    kill()
+    result = office("owed")
+    expect result == office("bays")
+    expect result.exit_code == 1 and result.stdout == ""
+  })
+}
