@@ -6,20 +6,37 @@ import ./depot { Depot }
 // What a file's latest answered hello said.
 pub data Debt { bay: Bay, leaves: Moment }
 
+// What a truck is told, if its file isn't stored.
+pub type Answer = waiting | refused(Refusal)
+
 pub type Ledger {
   // These are in order of file, which no hello changes, so that a listing can't lose its place.
   pub readonly debts: SortedMap<Offer, Debt> = SortedMap.new(),
   refusals: Map<Offer, Refusal> = Map(),  // of the files whose last answer was one
+  pub readonly unsaved: Set<Offer> = Set(),  // the files whose records the store may lack
+  pub readonly has_news: Bool = false,  // whether a file has come or gone since a save was tried
 }
 
-pub fn Ledger.new() -> Ledger { Ledger {} }
+pub fn Ledger.new(debts: [(Offer, Debt)] = []) -> Ledger {
+  var ledger = Ledger {}
+  for (offer, debt) in debts { _ = ledger.debts.put(offer, debt) }
+  ledger
+}
 
-// Records a hello and its answer, which is to wait unless there's a refusal.
-pub fn Ledger.owe(edit self, offer: Offer, bay: Bay, leaves: Moment, refusal: Refusal?) {
-  _ = @debts.put(offer, Debt { bay, leaves })
-  match refusal {
-    some(reason) => @refuse(offer, reason)
-    none => _ = @refusals.swap_remove(offer)
+pub fn Ledger.mark_saved(edit self) {
+  @unsaved.clear()
+  @has_news = false
+}
+
+pub fn Ledger.mark_save_failed(edit self) { @has_news = false }
+
+// Records a hello and its answer.
+pub fn Ledger.owe(edit self, offer: Offer, bay: Bay, leaves: Moment, answer: Answer) {
+  if @debts.put(offer, Debt { bay, leaves }) is none { @has_news = true }
+  @unsaved.add(offer)
+  match answer {
+    :refused(refusal) => @refuse(offer, refusal)
+    :waiting => _ = @refusals.swap_remove(offer)
   }
 }
 
@@ -29,8 +46,10 @@ pub fn Ledger.refuse(edit self, offer: Offer, refusal: Refusal) {
 
 // The file is safely in the folder.
 pub fn Ledger.settle(edit self, offer: Offer) {
-  _ = @debts.remove(offer)
+  if @debts.remove(offer) is none { return }
   _ = @refusals.swap_remove(offer)
+  @unsaved.add(offer)
+  @has_news = true
 }
 
 fn Ledger.status(self, offer: Offer, debt: Debt, depot: Depot, now: Moment) -> Status {

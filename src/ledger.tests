@@ -11,11 +11,11 @@ fn empty_depot() -> Depot {
 test "a file's state is the first that applies" {
   offer = file_of("t1", 10).offer
   var ledger = Ledger(), depot = empty_depot()
-  ledger.owe(offer, 3, noon, :busy)
+  ledger.owe(offer, 3, noon, :refused(:busy))
   expect ledger.next_row(none, depot, noon - 1us)?.status == :refused(:busy)
   expect ledger.next_row(none, depot, noon)?.status == :left_unfinished
 
-  ledger.owe(offer, 3, noon, none)
+  ledger.owe(offer, 3, noon, :waiting)
   expect ledger.next_row(none, depot, noon - 1us)?.status == :out_of_touch
 
   depot.admit(3, offer, Clock.monotonic())
@@ -27,7 +27,7 @@ test "what's received is rounded down, and counts for as long as the depot holds
   (size, percent) = each((0, 0), (1, 100), (32 * 1024 + 1, 96), (102_400, 32), (16 << 20, 0))
   file = file_of("t1", size)
   var ledger = Ledger(), depot = empty_depot()
-  ledger.owe(file.offer, 3, noon, none)
+  ledger.owe(file.offer, 3, noon, :waiting)
   depot.admit(3, file.offer, Clock.monotonic())
   expect ledger.next_row(none, depot, noon)?.received == 0
 
@@ -65,11 +65,11 @@ test "a file that's owed throughout a listing is in it once, whatever else comes
   between_rows: List<List<Change>>,
 ) {
   var ledger = Ledger(), listed = List<Offer>(), throughout = Set.of(at_first)
-  for number in at_first { ledger.owe(numbered(number), 1, noon, none) }
+  for number in at_first { ledger.owe(numbered(number), 1, noon, :waiting) }
   while ledger.next_row(listed.last(), empty_depot(), noon) is some(row) {
     for change in between_rows.get(listed.size) else [] {
       match change {
-        :offered(number, minutes) => ledger.owe(numbered(number), 2, noon + 1m * minutes, none)
+        :offered(number, minutes) => ledger.owe(numbered(number), 2, noon + 1m * minutes, :waiting)
         :stored(number) => {
           ledger.settle(numbered(number))
           _ = throughout.swap_remove(number)

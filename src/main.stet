@@ -49,7 +49,7 @@ fn run_until_stopped(edit server: Station) -> Bool {
 // other failure.
 pub fn main() -> u8 {
   // The rounds begin with the map that was saved.
-  claim before Station.new(_, _, yard, _) {
+  claim before Station.new(_, _, yard, _, _) {
     any state.load_map returned map { identical(yard.map, map) }
   }
 
@@ -60,7 +60,9 @@ pub fn main() -> u8 {
     io.make_folders(folder)
     policy = Policy { max_group: options.max_group, retest_after: options.retest_after }
     yard = Depot(policy, state.load_map())
-    var server = Station(gate.open(options.listen), Archive { folder }, yard, options.turn_ms)
+    ledger = state.load_ledger()
+    var server =
+      Station(gate.open(options.listen), Archive { folder }, yard, ledger, options.turn_ms)
     Console.line("listening on {options.listen}")
     was_told_to_stop = database.upkeep().run(() => run_until_stopped(edit server))
     if was_told_to_stop { 0 } else { io.report(1, "depot: the socket failed") }

@@ -1,6 +1,9 @@
 // These tests run `truck owed` against the real server.
 import tasks
-import server/scenarios { host, kill, move_clock, wait }
+import server/scenarios {
+  DiskFault, checkpoint, host, kill, move_clock, power_loss, send_sigterm, set_disk_fault, start,
+  wait,
+}
 import /share/terms { Offer, max_file_size }
 import ./files { File, file_of }
 import ./office { Radio, named, offer, office, owed, send, with_office }
@@ -31,8 +34,18 @@ fn leave_unfinished(file: File) {
   expect owed() == (3, ["t7, day.csv, 3, 32%, 10s ago, left unfinished"])
 }
 
-test "a truck is in line, then out of touch, and then has left unfinished" {
-  with_office(() => leave_unfinished(file_of("t7", 102_400)))
+test "a truck leaves unfinished, and its file is owed through a restart, and when it comes back" {
+  with_office(() => {
+    file = file_of("t7", 102_400)
+    leave_unfinished(file)
+    kill()
+    wait(3h, jumps: 1)
+    start([])
+    expect owed() == (3, ["t7, day.csv, 3, 0%, 3h ago, left unfinished"])
+
+    expect offer(5, file, 90 * 60) == :waiting
+    expect owed() == (0, ["t7, day.csv, 5, 0%, in 1h, in line"])
+  })
 }
 
 test "a file that's refused for its bay is owed, and comes first if it leaves first" {
@@ -41,6 +54,71 @@ test "a file that's refused for its bay is owed, and comes first if it leaves fi
     expect offer(4, named("t2", "bins.csv", 10), 630) == :refused(:bay_taken)
     expect owed()
       == (0, ["t2, bins.csv, 4, 0%, in 10m, bay taken", "t1, day.csv, 4, 0%, in 30m, in line"])
+  })
+}
+
+test "a file is saved as owed before its truck is answered, however slow the disk" {
+  with_office(() => {
+    set_disk_fault(:slow(50ms))
+    expect offer(4, file_of("t1", 10), 1830) == :waiting
+    expect offer(4, named("t2", "bins.csv", 10), 630) == :refused(:bay_taken)
+    if each(true, false) { kill() } else { power_loss() }
+    start([])
+    expect owed()
+      == (
+        0,
+        ["t2, bins.csv, 4, 0%, in 10m, out of touch", "t1, day.csv, 4, 0%, in 30m, out of touch"],
+      )
+  })
+}
+
+test "a truck that's answered as the server stops has its file saved as owed" {
+  with_office(() => {
+    set_disk_fault(:slow(50ms), optional: true)
+    var t1 = Radio(), t2 = Radio()
+    expect t1.offer(1, file_of("t1", 10), 630) == :waiting
+    (answer, _) = tasks.all(
+      () => t2.offer(2, file_of("t2", 10), 630),
+      () => {
+        wait(20ms * each(0..20))
+        send_sigterm()
+      },
+    )
+
+    start([])
+    expect answer is none or (answer == :waiting and owed().1.size == 2)
+  })
+}
+
+test "if what's owed can't be saved, uploads go on, and it's saved later" {
+  with_office(() => {
+    file = file_of("t1", 102_400)
+    set_disk_fault(each(DiskFault.full, DiskFault.error))
+    since = checkpoint()
+    var t1 = Radio()
+    expect t1.offer(3, file, 630) == :waiting
+    t1.send_burst(file)
+    for _ in 0..5 { expect offer(3, file, 630) == :waiting }
+    expect owed() == (0, ["t1, day.csv, 3, 32%, in 10m, in line"])
+    expect since.log_lines().count(line => line.contains("couldn't save what's owed")) == 1
+
+    set_disk_fault(:ok)
+    wait(20s)
+    power_loss()
+    start([])
+    expect owed() == (0, ["t1, day.csv, 3, 0%, in 10m, out of touch"])
+  })
+}
+
+test "a new file doesn't wait for the retry of a save that failed" {
+  with_office(() => {
+    set_disk_fault(:full)
+    expect offer(1, file_of("t1", 10), 630) == :waiting
+    set_disk_fault(:ok)
+    expect offer(2, file_of("t2", 10), 630) == :waiting
+    power_loss()
+    start([])
+    expect owed().1.size == 2
   })
 }
 

@@ -47,7 +47,9 @@ fn Trucks.park(edit self, bays: [Bay]) {
     }
   }
 
-  for bay in bays {
+  // The first hello is saved before the next is heard. Those that follow it are heard together, so
+  // the departures tie, and neither bay is favored.
+  for bay in bays + bays {
     offer = Offer { truck: "t{bay}", name: "day", size: max_file_size, sha256: [0; 32] }
     @send(bay, :hello(Hello { bay, leaves_in_seconds: 7200, offer }))
   }

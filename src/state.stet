@@ -2,14 +2,16 @@
 import server/rules
 import server/saved_state
 import server/store
-import /share/terms { Bay, max_bays }
+import /share/terms { Bay, Offer, max_bays }
 import ./history { History }
+import ./ledger { Debt, Ledger }
 import ./links { Link }
 import ./radio_map { Pair, RadioMap, pair }
 
 pub type State {
   histories: store.Table<Bay, History> = store.Table(),
   links: store.Table<Pair, Link> = store.Table(),
+  debts: store.Table<Offer, Debt> = store.Table(),
 }
 
 pub State is store.Tables
@@ -19,6 +21,8 @@ pub State is saved_state.Stored {
 }
 
 pub const database = saved_state.Database<State>.new()
+
+// ## The map
 
 spec fn State.history(self, bay: Bay) -> History { @histories.row(bay) else History {} }
 
@@ -90,5 +94,23 @@ fn State.put_link(edit self, edit tx: saved_state.Tx, key: Pair, link: Link) {
     (false, true) => tx.log_after_commit("bays {key.0} and {key.1} conflict")
     (true, false) => tx.log_after_commit("bays {key.0} and {key.1} no longer conflict")
     else => {}
+  }
+}
+
+// ## The ledger
+
+pub fn load_ledger() -> Ledger { Ledger(database.state().debts.all().to_list()) }
+
+// A stop mustn't cancel this, since a truck may still be answered after it.
+pub fn save_ledger(ledger: Ledger) {
+  as_cleanup(() => database.change(rules.no_caller(), (state, _) => state.put_unsaved(ledger)))
+}
+
+fn State.put_unsaved(edit self, ledger: Ledger) {
+  for offer in ledger.unsaved {
+    match ledger.debts.get(offer) {
+      some(debt) => @debts.put(offer, debt)
+      none => @debts.remove(offer)
+    }
   }
 }

@@ -1,11 +1,11 @@
 // Runs the rounds. One task does everything, so that turns never overlap, and it uses the disk only
 // between turns, when no truck is sending.
-import /share/terms { Bay, Offer, Refusal, TurnMs, time_of_slot }
+import /share/terms { Bay, Offer, TurnMs, time_of_slot }
 import /share/wire { Grant, Hello, RequestBody, pages_per_ask }
 import ./archive { Archive }
 import ./depot { Depot }
 import ./gate { Call, Caller, Closed, Gate }
-import ./ledger { Ledger }
+import ./ledger { Answer, Ledger }
 import ./radio_map { RadioMap }
 import ./report
 import ./round { Burst, Round }
@@ -21,13 +21,14 @@ pub type Station {
   gate: Gate,
   archive: Archive,
   depot: Depot,
-  ledger: Ledger = Ledger.new(),
+  ledger: Ledger,
   turn_ms: TurnMs,
   admitted: Map<Bay, Arrival> = Map(),  // the latest that was let into each bay
   arrivals: Map<Bay, Arrival> = Map(),  // the hellos that wait for the turn to end
   unsaved: Set<Bay> = Set(),  // the bays that the map knows more about than the store does
   saved: ProofOnly<RadioMap>,  // the map as it was last saved, or loaded
   next_save: MonotonicTime = MonotonicTime.distant_past(),
+  next_ledger_save: MonotonicTime = MonotonicTime.distant_past(),
   reassured_at: MonotonicTime = MonotonicTime.distant_past(),
 }
   // The file that's collected in a bay is the one that its caller offered.
@@ -51,13 +52,14 @@ pub fn Station.new(
   take gate: Gate,
   archive: Archive,
   take depot: Depot,
+  take ledger: Ledger,
   turn_ms: TurnMs,
 ) -> Station {
   proved require depot.visits.is_empty()
   claim identical(result.saved, (old depot).map)
     and result.next_save == MonotonicTime.distant_past()
 
-  Station { gate, archive, depot, turn_ms, saved: proof_only(depot.map) }
+  Station { gate, archive, depot, ledger, turn_ms, saved: proof_only(depot.map) }
 }
 
 pub fn Station.run(edit self) -> never fails Closed {
@@ -83,11 +85,11 @@ pub fn Station.run(edit self) -> never fails Closed {
   claim never uses Depot.dismiss except [Station.deliver]
   claim never uses Depot.set_aside_upload except [Station.deliver, Depot.admit, Depot.end_round]
   claim never uses Depot.end_round except [Station.play]
-  claim never uses files except [Archive.save, Archive.holds, state.save_map]
+  claim never uses files except [Archive.save, Archive.holds, state.save_map, state.save_ledger]
 
   loop {
     @save_map()
-    for _, arrival in replace(edit @arrivals, Map()) { @admit(arrival) }
+    @answer_hellos()
     finished = @depot.finished_bays()
     for done, bay in finished {
       invariant every it: Bay { @depot.is_finished(it) == finished[done..].has(it) }
@@ -95,6 +97,7 @@ pub fn Station.run(edit self) -> never fails Closed {
       @deliver(bay)
     }
 
+    @save_ledger()
     @reassure_those_waiting()
 
     match @depot.begin_round(Clock.now()) {
@@ -132,7 +135,37 @@ fn Station.save_map(edit self) {
   @saved = proof_only(@depot.map)
 }
 
-fn Station.admit(edit self, arrival: Arrival) {
+// If this fails, uploads go on. A file that has just come or gone doesn't wait for the next retry,
+// since the disk may have recovered.
+fn Station.save_ledger(edit self) {
+  if @ledger.unsaved.is_empty() { return }
+  if not @ledger.has_news and Clock.monotonic() < @next_ledger_save { return }
+  state.save_ledger(@ledger) catch e {
+    Log.line("couldn't save what's owed: {e}")
+    @ledger.mark_save_failed()
+    @next_ledger_save = Clock.monotonic() + save_retry_interval
+    return
+  }
+
+  @ledger.mark_saved()
+  @next_ledger_save = MonotonicTime.distant_past()
+}
+
+// One save does for all the hellos of a turn, and comes before any is told to wait or is refused.
+fn Station.answer_hellos(edit self) {
+  var answers = List<(Caller, Answer)>()
+  for _, arrival in replace(edit @arrivals, Map()) {
+    if @admit(arrival) is some(answer) { answers.push((arrival.caller, answer)) }
+  }
+
+  @save_ledger()
+  for (caller, answer) in answers {
+    @gate.send(caller, if answer is :refused(refusal) { :refused(refusal) } else { :waiting })
+  }
+}
+
+// Returns none if the file is here already, and its truck has been told so.
+fn Station.admit(edit self, arrival: Arrival) -> Answer? {
   claim before Gate.confirm(_, caller) {
     caller == arrival.caller and Archive.holds(offer: arrival.hello.offer) returned true
   }
@@ -149,31 +182,30 @@ fn Station.admit(edit self, arrival: Arrival) {
   Arrival { caller, hello, at } = arrival
   is_stored = @archive.holds(hello.offer) catch e {
     Log.line("couldn't look for {hello.offer.name} from {hello.offer.truck}: {e}")
-    @owe(arrival, :not_saved)
-    return @gate.send(caller, :refused(:not_saved))
+    return @owe(arrival, :refused(:not_saved))
   }
 
   if is_stored {
     @ledger.settle(hello.offer)
-    return @gate.confirm(caller)
+    @gate.confirm(caller)
+    return none
   }
 
   leaves = at + Duration.from_seconds(hello.leaves_in_seconds)
   @depot.admit(hello.bay, hello.offer, leaves) catch refusal {
-    @owe(arrival, refusal)
-    return @gate.send(caller, :refused(refusal))
+    return @owe(arrival, :refused(refusal))
   }
 
   @admitted[hello.bay] = arrival
-  @owe(arrival, none)
-  @gate.send(caller, :waiting)
+  @owe(arrival, :waiting)
 }
 
 // The departure is kept by the wall clock, which goes on while the server is down.
-fn Station.owe(edit self, arrival: Arrival, refusal: Refusal?) {
+fn Station.owe(edit self, arrival: Arrival, answer: Answer) -> Answer {
   heard_at = Clock.now() - (Clock.monotonic() - arrival.at)
   leaves = heard_at + Duration.from_seconds(arrival.hello.leaves_in_seconds)
-  @ledger.owe(arrival.hello.offer, arrival.hello.bay, leaves, refusal)
+  @ledger.owe(arrival.hello.offer, arrival.hello.bay, leaves, answer)
+  answer
 }
 
 fn Station.deliver(edit self, bay: Bay) {
