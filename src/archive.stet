@@ -44,12 +44,20 @@ pub fn Archive.holds(self, offer: Offer) -> Bool {
   claim if succeeds and result { io.sync_parent(@path(offer)) returned _ }
   claim never uses files except [files.read, io.sync_parent]
 
-  path = @path(offer)
-  if io.stat(path)?.size != offer.size or sha256(io.read(path)) != offer.sha256 { return false }
+  if not @has_copy(offer) { return false }
 
   // An earlier run may have been killed before it made the name durable.
-  io.sync_parent(path)
+  io.sync_parent(@path(offer))
   true
+}
+
+// Returns true if the whole file is in the folder, though it may not outlast a power cut.
+pub fn Archive.has_copy(self, offer: Offer) -> Bool {
+  claim if succeeds { result == @has_read_back(offer) }
+  claim never uses files except [files.read]
+
+  path = @path(offer)
+  io.stat(path)?.size == offer.size and sha256(io.read(path)) == offer.sha256
 }
 
 // The file under this offer's own name was found to have its size and its hash.

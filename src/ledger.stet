@@ -13,13 +13,19 @@ pub type Ledger {
   // These are in order of file, which no hello changes, so that a listing can't lose its place.
   pub readonly debts: SortedMap<Offer, Debt> = SortedMap.new(),
   refusals: Map<Offer, Refusal> = Map(),  // of the files whose last answer was one
+  pub readonly in_doubt: Set<Offer> = Set(),  // the owed files that may be in the folder after all
   pub readonly unsaved: Set<Offer> = Set(),  // the files whose records the store may lack
   pub readonly has_news: Bool = false,  // whether a file has come or gone since a save was tried
 }
 
+// The last run may have been killed just as it stored any of these.
 pub fn Ledger.new(debts: [(Offer, Debt)] = []) -> Ledger {
   var ledger = Ledger {}
-  for (offer, debt) in debts { _ = ledger.debts.put(offer, debt) }
+  for (offer, debt) in debts {
+    _ = ledger.debts.put(offer, debt)
+    ledger.in_doubt.add(offer)
+  }
+
   ledger
 }
 
@@ -41,13 +47,20 @@ pub fn Ledger.owe(edit self, offer: Offer, bay: Bay, leaves: Moment, answer: Ans
 }
 
 pub fn Ledger.refuse(edit self, offer: Offer, refusal: Refusal) {
-  if @debts.has(offer) { @refusals[offer] = refusal }
+  if not @debts.has(offer) { return }
+  @refusals[offer] = refusal
+
+  // A disk that fails can hide a file, or keep one that it says it couldn't save.
+  if refusal is :not_saved { @in_doubt.add(offer) }
 }
+
+pub fn Ledger.mark_missing(edit self, offer: Offer) { _ = @in_doubt.swap_remove(offer) }
 
 // The file is safely in the folder.
 pub fn Ledger.settle(edit self, offer: Offer) {
   if @debts.remove(offer) is none { return }
   _ = @refusals.swap_remove(offer)
+  _ = @in_doubt.swap_remove(offer)
   @unsaved.add(offer)
   @has_news = true
 }

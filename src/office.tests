@@ -2,7 +2,7 @@
 // hand.
 import net
 import tasks
-import server/scenarios { CommandResult, host }
+import server/scenarios { CommandResult, host, kill, main_host, set_disk_fault, wait }
 import /share/terms { Bay, Name, Offer }
 import /share/wire { Hello, ReplyBody, Request, RequestBody, Session, Token }
 import ./files { File, file_of }
@@ -108,4 +108,12 @@ pub fn Radio.answer_roll_calls(self, until: MonotonicTime) {
       @send(:answer(round, true))
     }
   }
+}
+
+// Kills the server after the file has reached the folder, and before anything else is saved.
+pub fn kill_once_in_folder(file: File) {
+  set_disk_fault(:slow(50ms))
+  while main_host().read_file_bytes(file.stored_path()) is none { wait(10ms) }
+  kill()
+  set_disk_fault(:ok)
 }

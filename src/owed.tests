@@ -1,12 +1,12 @@
 // These tests run `truck owed` against the real server.
 import tasks
 import server/scenarios {
-  DiskFault, checkpoint, host, kill, move_clock, power_loss, send_sigterm, set_disk_fault, start,
-  wait,
+  DiskFault, checkpoint, host, kill, main_host, move_clock, power_loss, remove_file, send_sigterm,
+  set_disk_fault, start, stored_rows, wait,
 }
 import /share/terms { Offer, max_file_size }
 import ./files { File, file_of }
-import ./office { Radio, named, offer, office, owed, send, with_office }
+import ./office { kill_once_in_folder, Radio, named, offer, office, owed, send, with_office }
 
 with scenarios
 
@@ -43,8 +43,16 @@ test "a truck leaves unfinished, and its file is owed through a restart, and whe
     start([])
     expect owed() == (3, ["t7, day.csv, 3, 0%, 3h ago, left unfinished"])
 
-    expect offer(5, file, 90 * 60) == :waiting
+    var t7 = Radio()
+    expect t7.offer(5, file, 90 * 60) == :waiting
+    t7.send_burst(file)
     expect owed() == (0, ["t7, day.csv, 5, 0%, in 1h, in line"])
+
+    for _ in 0..3 { t7.send_burst(file) }
+    kill_once_in_folder(file)
+    expect t7.receive(1s) is none and stored_rows("debts").size == 1
+    start([])
+    expect owed() == (0, [])
   })
 }
 
@@ -148,5 +156,84 @@ test "a depot that doesn't answer gets no table, and the same words as for its b
     result = office("owed")
     expect result == office("bays")
     expect result.exit_code == 1 and result.stdout == ""
+  })
+}
+
+test "a stored file isn't owed for being refused while the folder can't be synced" {
+  with_office(() => {
+    file = file_of("t1", 10)
+    expect send(file) == 0
+    wait(1s)
+    set_disk_fault(:error)
+    expect offer(1, file, 630) == :refused(:not_saved) and owed() == (0, [])
+  })
+}
+
+test "a stored file that can't be read is owed only until it can, though its truck has gone" {
+  with_office(() => {
+    file = file_of("t1", 10)
+    expect send(file) == 0
+    main_host().edit_disk(disk => disk.denied.push(file.stored_path()))
+    expect offer(1, file, 630) == :refused(:not_saved)
+    expect owed() == (0, ["t1, day.csv, 1, 0%, in 10m, couldn't save"])
+
+    main_host().edit_disk(disk => disk.denied.clear())
+    wait(20s)
+    expect owed() == (0, [])
+  })
+}
+
+test "a damaged copy in the folder doesn't settle a file" {
+  with_office(() => {
+    file = file_of("t1", 10)
+    expect offer(1, file, 630) == :waiting
+    kill()
+    main_host().write_file(file.stored_path(), "0123456789")
+    start([])
+    expect owed() == (0, ["t1, day.csv, 1, 0%, in 10m, out of touch"])
+  })
+}
+
+test "a stored file that's taken from the folder stays settled" {
+  with_office(() => {
+    file = file_of("t1", 10)
+    expect send(file) == 0
+    wait(1s)
+    remove_file(file.stored_path())
+    power_loss()
+    start([])
+    expect owed() == (0, [])
+  })
+}
+
+test "whatever fails, an owed file is listed just until it's in the folder" {
+  with_office(() => {
+    file = file_of("t1", 2000)
+    expect offer(1, file, 630) == :waiting
+    wait(2s)
+    _ = simulate(() => send(file, leaves_in: "1s"))
+    if each(true, false) {
+      power_loss()
+      start([])
+    }
+
+    wait(20s)
+    is_in_folder = main_host().read_file_bytes(file.stored_path()) == file.bytes
+    expect owed().1.size == Int(not is_in_folder)
+  })
+}
+
+test "through any kill or power cut, a file whose truck was answered is listed" {
+  with_office(() => {
+    answers = simulate(only: [:crash, :power_loss], () => {
+      tasks.map_index(3, i => offer(1 + i / 2, file_of("t{i}", 10), 630))
+    })
+
+    power_loss()
+    start([])
+    (_, rows) = owed()
+    for i, answer in answers {
+      expect answer is none or rows.any(row => row.starts_with("t{i},"))
+    }
   })
 }

@@ -29,6 +29,7 @@ pub type Station {
   saved: ProofOnly<RadioMap>,  // the map as it was last saved, or loaded
   next_save: MonotonicTime = MonotonicTime.distant_past(),
   next_ledger_save: MonotonicTime = MonotonicTime.distant_past(),
+  next_folder_check: MonotonicTime = MonotonicTime.distant_past(),
   reassured_at: MonotonicTime = MonotonicTime.distant_past(),
 }
   // The file that's collected in a bay is the one that its caller offered.
@@ -85,10 +86,17 @@ pub fn Station.run(edit self) -> never fails Closed {
   claim never uses Depot.dismiss except [Station.deliver]
   claim never uses Depot.set_aside_upload except [Station.deliver, Depot.admit, Depot.end_round]
   claim never uses Depot.end_round except [Station.play]
-  claim never uses files except [Archive.save, Archive.holds, state.save_map, state.save_ledger]
+  claim never uses files except [
+    Archive.save,
+    Archive.holds,
+    Archive.has_copy,
+    state.save_map,
+    state.save_ledger,
+  ]
 
   loop {
     @save_map()
+    @check_folder()
     @answer_hellos()
     finished = @depot.finished_bays()
     for done, bay in finished {
@@ -151,6 +159,24 @@ fn Station.save_ledger(edit self) {
   @next_ledger_save = MonotonicTime.distant_past()
 }
 
+// Settles the files that reached the folder without the ledger's knowing. The first check comes
+// before any request is heard.
+fn Station.check_folder(edit self) {
+  if @ledger.in_doubt.is_empty() or Clock.monotonic() < @next_folder_check { return }
+  var has_said_why = false
+  for offer in @ledger.in_doubt.keys() {
+    is_stored = @archive.holds(offer) catch e {
+      if not has_said_why { Log.line("couldn't look for the files that are owed: {e}") }
+      has_said_why = true
+      continue
+    }
+
+    if is_stored { @ledger.settle(offer) } else { @ledger.mark_missing(offer) }
+  }
+
+  if has_said_why { @next_folder_check = Clock.monotonic() + save_retry_interval }
+}
+
 // One save does for all the hellos of a turn, and comes before any is told to wait or is refused.
 fn Station.answer_hellos(edit self) {
   var answers = List<(Caller, Answer)>()
@@ -182,7 +208,11 @@ fn Station.admit(edit self, arrival: Arrival) -> Answer? {
   Arrival { caller, hello, at } = arrival
   is_stored = @archive.holds(hello.offer) catch e {
     Log.line("couldn't look for {hello.offer.name} from {hello.offer.truck}: {e}")
-    return @owe(arrival, :refused(:not_saved))
+    return if @was_stored_before(hello.offer) {
+      :refused(:not_saved)
+    } else {
+      @owe(arrival, :refused(:not_saved))
+    }
   }
 
   if is_stored {
@@ -198,6 +228,12 @@ fn Station.admit(edit self, arrival: Arrival) -> Answer? {
 
   @admitted[hello.bay] = arrival
   @owe(arrival, :waiting)
+}
+
+// A folder that can't be synced now doesn't make a file that's stored there owed again. If it can't
+// even be read, the file is owed until it can.
+fn Station.was_stored_before(self, offer: Offer) -> Bool {
+  not @ledger.debts.has(offer) and (@archive.has_copy(offer) catch _ { false })
 }
 
 // The departure is kept by the wall clock, which goes on while the server is down.
