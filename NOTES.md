@@ -65,8 +65,7 @@ None.
 - A file that's owed throughout a listing appears in it exactly once.
 - Departures are kept by the depot's clock, to the microsecond, and one has passed from its very moment.
 - A truck's files count against `nothing received` from when the depot saved them, even if it was
-  killed just then. Confirming a file doesn't count, and nor does one that an earlier release stored
-  or that someone copied into the folder.
+  killed just then. Confirming a file doesn't count, and nor does one that an earlier release stored.
 - A line of the fleet file that has only spaces is blank. One with spaces around a name is refused.
 - A write-off removes only rows that are `left unfinished`, and waits for the turn under way to end.
   The depot remembers its answer, so a request that's repeated gets the same one and removes no more.

@@ -14,6 +14,7 @@ a random session for each upload, and starts with any token.
 | `A` answer | `u64` round, `u8` 1 or 0 | Says whether the truck sent a burst in that round |
 | `B` ask | `u8` bay | Asks for the report on the next bay after this one, starting from 0 |
 | `O` ask what's owed | an *after* | Asks for up to 16 pages of the owed files that come after this one |
+| `L` ask of a truck | `list` truck | Asks when that truck last had a file stored |
 
 ## Replies
 A reply begins with `TDO1`, the client's `u64` session and a letter for its kind.
@@ -28,6 +29,7 @@ A reply begins with `TDO1`, the client's `u64` session and a letter for its kind
 | `n` refused | `u8` reason | 0 the bay is taken, 1 no room, 2 wrong hash, 3 couldn't save. Say hello again later |
 | `b` bay | `u8` the bay that was asked with, and then a report unless there are no more bays | |
 | `o` owed | an *after*, the *time* now, a `u8` count, and that many rows | The next three owed files. A page with fewer is the last |
+| `l` last stored | `list` truck, and then an `i64` unless it has had no file stored | How many microseconds ago that was |
 
 A report is a `u8` bay, a `u8` count of the turns that it missed among its latest 32, and four lists:
 its latest losses alone, its latest in company (each out of 32), the bays that it conflicts with, and

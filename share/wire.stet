@@ -24,6 +24,7 @@ pub type RequestBody =
   | answer(round: u64, did_send: Bool)
   | ask_bay(after: u8)
   | ask_owed(after: Offer?)
+  | ask_truck(Name)
 
 pub data Hello { bay: Bay, leaves_in_seconds: u32, offer: Offer }
 
@@ -38,6 +39,7 @@ pub type ReplyBody =
   | refused(Refusal)
   | next_bay(after: u8, report: BayReport?)
   | owed(Page)
+  | last_stored(truck: Name, age: Duration?)
 
 // `wanted` has the index of the chunk to send in each slot.
 pub data Grant { round: u64, mark: Mark, turn_ms: TurnMs, wanted: [u16; burst_size] }
@@ -98,6 +100,10 @@ pub fn Request.encode(self) -> List<u8> {
       out.push('O')
       put_after(edit out, after)
     }
+    :ask_truck(truck) => {
+      out.push('L')
+      put_counted(edit out, truck)
+    }
   }
 
   out
@@ -131,6 +137,11 @@ pub fn Reply.encode(self) -> List<u8> {
     :owed(page) => {
       out.push('o')
       put_page(edit out, page)
+    }
+    :last_stored(truck, age) => {
+      out.push('l')
+      put_counted(edit out, truck)
+      if age is some(time) { out.put_be64(u64.wrap(time.micros())) }
     }
   }
 
@@ -217,6 +228,7 @@ fn read_request(edit input: Cursor) -> Request {
     'A' => :answer(input.be64(), read_choice(edit input, [false, true]))
     'B' => :ask_bay(input.u8())
     'O' => :ask_owed(read_after(edit input))
+    'L' => :ask_truck(read_name(edit input))
     else => fail Malformed {}
   }
 
@@ -234,6 +246,7 @@ fn read_reply(edit input: Cursor) -> Reply {
     'n' => :refused(read_choice(edit input, Refusal.all))
     'b' => :next_bay(input.u8(), if input.is_at_end() { none } else { read_report(edit input) })
     'o' => :owed(read_page(edit input))
+    'l' => :last_stored(read_name(edit input), read_age(edit input))
     else => fail Malformed {}
   }
 
@@ -261,6 +274,10 @@ fn read_after(edit input: Cursor) -> Offer? {
 
 fn read_moment(edit input: Cursor) -> Moment {
   valid(Moment.checked_from_micros(Int.wrap(input.be64())))
+}
+
+fn read_age(edit input: Cursor) -> Duration? {
+  if input.is_at_end() { none } else { valid(Duration.checked_from_micros(Int.wrap(input.be64()))) }
 }
 
 fn read_page(edit input: Cursor) -> Page {

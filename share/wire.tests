@@ -92,13 +92,15 @@ test "a full page fits in a datagram under the longest names" {
 }
 
 test hex_after_header {
-  :challenge(Token(2)) => "740000000000000002"
-  :waiting             => "77"
-  :roll_call(5)        => "720000000000000005"
-  :stored              => "73"
-  :refused(:bay_taken) => "6e00"
-  :refused(:busy)      => "6e01"
-  :refused(:damaged)   => "6e02"
-  :refused(:not_saved) => "6e03"
-  :next_bay(4, none)   => "6204"
+  :challenge(Token(2))    => "740000000000000002"
+  :waiting                => "77"
+  :roll_call(5)           => "720000000000000005"
+  :stored                 => "73"
+  :refused(:bay_taken)    => "6e00"
+  :refused(:busy)         => "6e01"
+  :refused(:damaged)      => "6e02"
+  :refused(:not_saved)    => "6e03"
+  :next_bay(4, none)      => "6204"
+  :last_stored("a", none) => "6c0161"
+  :last_stored("a", 5us)  => "6c01610000000000000005"
 }

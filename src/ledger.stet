@@ -1,10 +1,14 @@
 // The files that trucks still owe. Nothing here waits or touches the disk.
 import sorted { SortedMap }
-import /share/terms { Bay, Offer, OwedRow, Refusal, Status }
+import /share/terms { Bay, Name, Offer, OwedRow, Refusal, Status }
 import ./depot { Depot }
 
-// What a file's latest answered hello said.
-pub data Debt { bay: Bay, leaves: Moment }
+// The bay and the departure are from the file's latest answered hello.
+pub data Debt {
+  bay: Bay,
+  leaves: Moment,
+  saving_at: Moment? = none,  // when the depot last began to write it to the folder
+}
 
 // What a truck is told, if its file isn't stored.
 pub type Answer = waiting | refused(Refusal)
@@ -12,6 +16,7 @@ pub type Answer = waiting | refused(Refusal)
 pub type Ledger {
   // These are in order of file, which no hello changes, so that a listing can't lose its place.
   pub readonly debts: SortedMap<Offer, Debt> = SortedMap.new(),
+  pub readonly last_stored: Map<Name, Moment> = Map(),  // by truck
   refusals: Map<Offer, Refusal> = Map(),  // of the files whose last answer was one
   pub readonly in_doubt: Set<Offer> = Set(),  // the owed files that may be in the folder after all
   pub readonly unsaved: Set<Offer> = Set(),  // the files whose records the store may lack
@@ -19,8 +24,11 @@ pub type Ledger {
 }
 
 // The last run may have been killed just as it stored any of these.
-pub fn Ledger.new(debts: [(Offer, Debt)] = []) -> Ledger {
-  var ledger = Ledger {}
+pub fn Ledger.new(
+  debts: [(Offer, Debt)] = [],
+  take last_stored: Map<Name, Moment> = Map(),
+) -> Ledger {
+  var ledger = Ledger { last_stored }
   for (offer, debt) in debts {
     _ = ledger.debts.put(offer, debt)
     ledger.in_doubt.add(offer)
@@ -38,7 +46,8 @@ pub fn Ledger.mark_save_failed(edit self) { @has_news = false }
 
 // Records a hello and its answer.
 pub fn Ledger.owe(edit self, offer: Offer, bay: Bay, leaves: Moment, answer: Answer) {
-  if @debts.put(offer, Debt { bay, leaves }) is none { @has_news = true }
+  debt = Debt { bay, leaves, saving_at: @debts.get(offer)?.saving_at }
+  if @debts.put(offer, debt) is none { @has_news = true }
   @unsaved.add(offer)
   match answer {
     :refused(refusal) => @refuse(offer, refusal)
@@ -56,9 +65,20 @@ pub fn Ledger.refuse(edit self, offer: Offer, refusal: Refusal) {
 
 pub fn Ledger.mark_missing(edit self, offer: Offer) { _ = @in_doubt.swap_remove(offer) }
 
-// The file is safely in the folder.
+pub fn Ledger.begin_saving(edit self, offer: Offer, now: Moment) {
+  edit debt = @debts.get(offer) else return
+  debt.saving_at = now
+  @unsaved.add(offer)
+  @has_news = true
+}
+
+// The file is safely in the folder. It counts as stored only if the depot wrote it there.
 pub fn Ledger.settle(edit self, offer: Offer) {
-  if @debts.remove(offer) is none { return }
+  debt = @debts.remove(offer) else return
+  if debt.saving_at is some(at) {
+    @last_stored[offer.truck] = max(at, @last_stored.get(offer.truck) else at)
+  }
+
   _ = @refusals.swap_remove(offer)
   _ = @in_doubt.swap_remove(offer)
   @unsaved.add(offer)

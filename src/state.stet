@@ -2,7 +2,7 @@
 import server/rules
 import server/saved_state
 import server/store
-import /share/terms { Bay, Offer, max_bays }
+import /share/terms { Bay, Name, Offer, max_bays }
 import ./history { History }
 import ./ledger { Debt, Ledger }
 import ./links { Link }
@@ -12,6 +12,7 @@ pub type State {
   histories: store.Table<Bay, History> = store.Table(),
   links: store.Table<Pair, Link> = store.Table(),
   debts: store.Table<Offer, Debt> = store.Table(),
+  last_stored: store.Table<Name, Moment> = store.Table(),
 }
 
 pub State is store.Tables
@@ -99,7 +100,10 @@ fn State.put_link(edit self, edit tx: saved_state.Tx, key: Pair, link: Link) {
 
 // ## The ledger
 
-pub fn load_ledger() -> Ledger { Ledger(database.state().debts.all().to_list()) }
+pub fn load_ledger() -> Ledger {
+  state = database.state()
+  Ledger(state.debts.all().to_list(), Map.of_pairs(state.last_stored.all().to_list()))
+}
 
 // A stop mustn't cancel this, since a truck may still be answered after it.
 pub fn save_ledger(ledger: Ledger) {
@@ -112,5 +116,7 @@ fn State.put_unsaved(edit self, ledger: Ledger) {
       some(debt) => @debts.put(offer, debt)
       none => @debts.remove(offer)
     }
+
+    if ledger.last_stored.get(offer.truck) is some(at) { @last_stored.put(offer.truck, at) }
   }
 }

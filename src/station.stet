@@ -262,6 +262,9 @@ fn Station.deliver(edit self, bay: Bay) {
     return @gate.send(caller, :refused(:damaged))
   }
 
+  // If the server is killed now, the next run knows from this that it stored the file, and when.
+  @ledger.begin_saving(file.offer, Clock.now())
+  @save_ledger()
   @archive.save(file) catch e {
     Log.line("couldn't save {file.offer.name} from {file.offer.truck}: {e}")
     @ledger.refuse(file.offer, :not_saved)
@@ -425,6 +428,10 @@ fn Station.handle(edit self, call: Call) {
     }
     :ask_bay(after) => @gate.send(call.caller, :next_bay(after, report.next_bay(@depot.map, after)))
     :ask_owed(after) => @list_owed(call.caller, after)
+    :ask_truck(truck) => {
+      age = @ledger.last_stored.get(truck).map(at => Clock.now() - at)
+      @gate.send(call.caller, :last_stored(truck, age))
+    }
     :chunk(_, _, _) | :answer(_, _) => {}
   }
 }

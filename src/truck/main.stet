@@ -8,6 +8,7 @@ import sha256 { sha256 }
 import /share/terms { Bay, FileSize, Name, Offer, max_file_size }
 import ./bay_table
 import ./connection
+import ./fleet
 import ./owed_table
 import ./sender { Job }
 
@@ -15,7 +16,7 @@ import ./sender { Job }
 type Command =
   | send(file: cli.File, Send)  // upload a file
   | bays(Survey)                // show which bays are troublesome
-  | owed(Survey)                // show whose files are still owed
+  | owed(Audit)                 // show whose files are still owed
 
 Command is cli.Cli
 
@@ -30,6 +31,14 @@ data Send {
 
 data Survey {
   depot: settings.Peer,  // the server, as HOST:PORT
+}
+
+const default_since = 24h
+
+data Audit {
+  depot: settings.Peer,  // the server, as HOST:PORT
+  fleet: cli.File?,      // the trucks that are expected, one on each line
+  since: Duration?,      // how lately each must have had a file stored, if not 24h
 }
 
 fn send(file: cli.File, options: Send) -> u8 {
@@ -60,11 +69,25 @@ fn show_bays(options: Survey) -> u8 {
   0
 }
 
-fn show_owed(options: Survey) -> u8 {
+fn show_owed(options: Audit) -> u8 {
+  if options.fleet is none and options.since is not none {
+    return io.report(2, "truck: --since needs --fleet")
+  }
+
+  var expected = Set<Name>()
+  if options.fleet is some(file) {
+    expected = fleet.parse(io.read(file.path())) catch e { return io.report(2, "truck: {e}") }
+  }
+
   var depot = connection.connect(options.depot)
   listed = owed_table.fetch(edit depot)
-  Console.print(owed_table.format(listed).trim_end())
-  if listed.any(it => it.row.status is :left_unfinished) { 3 } else { 0 }
+
+  // This comes second, so that a file which is stored meanwhile is seen by one or the other.
+  for it in listed { _ = expected.swap_remove(it.row.offer.truck) }
+  unheard = fleet.stored_nothing(edit depot, expected, options.since else default_since)
+  Console.print(owed_table.format(listed, unheard).trim_end())
+  has_left_unfinished = listed.any(it => it.row.status is :left_unfinished)
+  if has_left_unfinished or not unheard.is_empty() { 3 } else { 0 }
 }
 
 // The exit code is 2 for a bad option, 3 if a file is overdue, and 1 for any other failure.

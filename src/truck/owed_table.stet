@@ -1,6 +1,6 @@
 // Shows the files that are owed, with the earliest departure first.
 import unicode
-import /share/terms { Offer, OwedRow, Status }
+import /share/terms { Name, Offer, OwedRow, Status }
 import /share/wire { Page, ReplyBody, pages_per_ask }
 import ./connection { Connection }
 
@@ -27,8 +27,9 @@ fn page_after(after: Offer?, reply: ReplyBody) -> Page? {
   if reply is :owed(page) and page.after == after { page } else { none }
 }
 
-pub fn format(listed: [Listed]) -> Text {
-  if listed.is_empty() { return "nothing is owed\n" }
+// `unheard` has the trucks that nothing was received from.
+pub fn format(listed: [Listed], unheard: [Name] = []) -> Text {
+  if listed.is_empty() and unheard.is_empty() { return "nothing is owed\n" }
 
   var rows: List<List<Text>> = [["Truck", "File", "Bay", "Received", "Leaves", "State"]]
   for Listed { row, at } in listed.sorted_by(it => rank(it.row)) {
@@ -41,6 +42,8 @@ pub fn format(listed: [Listed]) -> Text {
       state_text(row.status),
     ])
   }
+
+  for truck in unheard.sorted() { rows.push([truck, "-", "-", "-", "-", "nothing received"]) }
 
   unicode.format_table(rows, [:left, :left, :right, :right, :right, :left])
 }
