@@ -5,7 +5,7 @@ bits. A `list` is a `u8` count followed by that many bytes. A malformed datagram
 
 ## Requests
 A request begins with `TDO1`, a `u64` session, a `u64` token and a letter for its kind. A client picks
-a random session for each upload, and starts with any token.
+a random session for each upload or command, and starts with any token.
 
 | Kind | Fields | Meaning |
 |-|-|-|
@@ -15,6 +15,7 @@ a random session for each upload, and starts with any token.
 | `B` ask | `u8` bay | Asks for the report on the next bay after this one, starting from 0 |
 | `O` ask what's owed | an *after* | Asks for up to 16 pages of the owed files that come after this one |
 | `L` ask of a truck | `list` truck | Asks when that truck last had a file stored |
+| `W` write off | `list` truck, `list` file name | Removes those of its files that were left unfinished. A repeat in the same session gets the same outcome |
 
 ## Replies
 A reply begins with `TDO1`, the client's `u64` session and a letter for its kind.
@@ -22,7 +23,7 @@ A reply begins with `TDO1`, the client's `u64` session and a letter for its kind
 | Kind | Fields | Meaning |
 |-|-|-|
 | `t` challenge | `u64` token | The request had the wrong token. Send it again with this one |
-| `w` waiting | | The truck is in line. This is repeated about every two seconds |
+| `w` waiting | | The truck is in line. This is repeated about every two seconds. To a write-off, it says that the outcome will follow |
 | `g` grant | `u64` round, `u8` mark, `u16` milliseconds, 32 × `u16` chunk index | A turn. The mark is 0 for regular, 1 for a trial and 2 for a retest |
 | `r` roll call | `u64` round | Nothing was heard from the truck in its turn. It has to answer |
 | `s` stored | | The whole file is on disk |
@@ -30,6 +31,7 @@ A reply begins with `TDO1`, the client's `u64` session and a letter for its kind
 | `b` bay | `u8` the bay that was asked with, and then a report unless there are no more bays | |
 | `o` owed | an *after*, the *time* now, a `u8` count, and that many rows | The next three owed files. A page with fewer is the last |
 | `l` last stored | `list` truck, and then an `i64` unless it has had no file stored | How many microseconds ago that was |
+| `x` outcome | a `u64`, unless the write-off couldn't be saved | How many files were written off |
 
 A report is a `u8` bay, a `u8` count of the turns that it missed among its latest 32, and four lists:
 its latest losses alone, its latest in company (each out of 32), the bays that it conflicts with, and

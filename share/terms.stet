@@ -68,3 +68,6 @@ pub type Percent = Int where 0 <= it <= 100
 pub type Status = in_line | left_unfinished | refused(Refusal) | out_of_touch
 
 pub data OwedRow { offer: Offer, bay: Bay, leaves: Moment, received: Percent, status: Status }
+
+// How a write-off ended, and how many files it removed.
+pub type Outcome = wrote_off(Size) | not_saved

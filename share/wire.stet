@@ -2,8 +2,8 @@
 // them.
 import cursor { Cursor }
 import ./terms {
-  Bay, Chunk, FileSize, Loss, Mark, Name, Offer, OwedRow, Percent, Refusal, Slot, Status, TurnMs,
-  burst_size, chunk_size,
+  Bay, Chunk, FileSize, Loss, Mark, Name, Offer, Outcome, OwedRow, Percent, Refusal, Slot, Status,
+  TurnMs, burst_size, chunk_size,
 }
 
 const magic = "TDO1"
@@ -25,6 +25,7 @@ pub type RequestBody =
   | ask_bay(after: u8)
   | ask_owed(after: Offer?)
   | ask_truck(Name)
+  | write_off(truck: Name, name: Name)
 
 pub data Hello { bay: Bay, leaves_in_seconds: u32, offer: Offer }
 
@@ -40,6 +41,7 @@ pub type ReplyBody =
   | next_bay(after: u8, report: BayReport?)
   | owed(Page)
   | last_stored(truck: Name, age: Duration?)
+  | outcome(Outcome)
 
 // `wanted` has the index of the chunk to send in each slot.
 pub data Grant { round: u64, mark: Mark, turn_ms: TurnMs, wanted: [u16; burst_size] }
@@ -104,6 +106,11 @@ pub fn Request.encode(self) -> List<u8> {
       out.push('L')
       put_counted(edit out, truck)
     }
+    :write_off(truck, name) => {
+      out.push('W')
+      put_counted(edit out, truck)
+      put_counted(edit out, name)
+    }
   }
 
   out
@@ -142,6 +149,10 @@ pub fn Reply.encode(self) -> List<u8> {
       out.push('l')
       put_counted(edit out, truck)
       if age is some(time) { out.put_be64(u64.wrap(time.micros())) }
+    }
+    :outcome(outcome) => {
+      out.push('x')
+      if outcome is :wrote_off(count) { out.put_be64(u64(count)) }
     }
   }
 
@@ -229,6 +240,7 @@ fn read_request(edit input: Cursor) -> Request {
     'B' => :ask_bay(input.u8())
     'O' => :ask_owed(read_after(edit input))
     'L' => :ask_truck(read_name(edit input))
+    'W' => :write_off(read_name(edit input), read_name(edit input))
     else => fail Malformed {}
   }
 
@@ -247,6 +259,7 @@ fn read_reply(edit input: Cursor) -> Reply {
     'b' => :next_bay(input.u8(), if input.is_at_end() { none } else { read_report(edit input) })
     'o' => :owed(read_page(edit input))
     'l' => :last_stored(read_name(edit input), read_age(edit input))
+    'x' => :outcome(read_outcome(edit input))
     else => fail Malformed {}
   }
 
@@ -278,6 +291,10 @@ fn read_moment(edit input: Cursor) -> Moment {
 
 fn read_age(edit input: Cursor) -> Duration? {
   if input.is_at_end() { none } else { valid(Duration.checked_from_micros(Int.wrap(input.be64()))) }
+}
+
+fn read_outcome(edit input: Cursor) -> Outcome {
+  if input.is_at_end() { :not_saved } else { :wrote_off(valid(Size.of(input.be64()))) }
 }
 
 fn read_page(edit input: Cursor) -> Page {

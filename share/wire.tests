@@ -103,4 +103,6 @@ test hex_after_header {
   :next_bay(4, none)      => "6204"
   :last_stored("a", none) => "6c0161"
   :last_stored("a", 5us)  => "6c01610000000000000005"
+  :outcome(:wrote_off(2)) => "780000000000000002"
+  :outcome(:not_saved)    => "78"
 }

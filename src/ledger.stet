@@ -1,6 +1,7 @@
 // The files that trucks still owe. Nothing here waits or touches the disk.
 import sorted { SortedMap }
-import /share/terms { Bay, Name, Offer, OwedRow, Refusal, Status }
+import /share/terms { Bay, Name, Offer, Outcome, OwedRow, Refusal, Status }
+import /share/wire { Session }
 import ./depot { Depot }
 
 // The bay and the departure are from the file's latest answered hello.
@@ -13,13 +14,20 @@ pub data Debt {
 // What a truck is told, if its file isn't stored.
 pub type Answer = waiting | refused(Refusal)
 
+// A request to write files off. One that's repeated has the same session.
+pub data WriteOff { session: Session, truck: Name, name: Name }
+
+pub WriteOff is Ordered
+
 pub type Ledger {
   // These are in order of file, which no hello changes, so that a listing can't lose its place.
   pub readonly debts: SortedMap<Offer, Debt> = SortedMap.new(),
   pub readonly last_stored: Map<Name, Moment> = Map(),  // by truck
+  pub readonly outcomes: Map<WriteOff, Outcome> = Map(),
   refusals: Map<Offer, Refusal> = Map(),  // of the files whose last answer was one
   pub readonly in_doubt: Set<Offer> = Set(),  // the owed files that may be in the folder after all
   pub readonly unsaved: Set<Offer> = Set(),  // the files whose records the store may lack
+  pub readonly failed_write_offs: Set<WriteOff> = Set(),  // those since the last good save
   pub readonly has_news: Bool = false,  // whether a file has come or gone since a save was tried
 }
 
@@ -27,8 +35,9 @@ pub type Ledger {
 pub fn Ledger.new(
   debts: [(Offer, Debt)] = [],
   take last_stored: Map<Name, Moment> = Map(),
+  take outcomes: Map<WriteOff, Outcome> = Map(),
 ) -> Ledger {
-  var ledger = Ledger { last_stored }
+  var ledger = Ledger { last_stored, outcomes }
   for (offer, debt) in debts {
     _ = ledger.debts.put(offer, debt)
     ledger.in_doubt.add(offer)
@@ -39,6 +48,7 @@ pub fn Ledger.new(
 
 pub fn Ledger.mark_saved(edit self) {
   @unsaved.clear()
+  @failed_write_offs.clear()
   @has_news = false
 }
 
@@ -74,15 +84,41 @@ pub fn Ledger.begin_saving(edit self, offer: Offer, now: Moment) {
 
 // The file is safely in the folder. It counts as stored only if the depot wrote it there.
 pub fn Ledger.settle(edit self, offer: Offer) {
-  debt = @debts.remove(offer) else return
+  debt = @debts.get(offer) else return
   if debt.saving_at is some(at) {
     @last_stored[offer.truck] = max(at, @last_stored.get(offer.truck) else at)
   }
 
+  @forget(offer)
+}
+
+fn Ledger.forget(edit self, offer: Offer) {
+  _ = @debts.remove(offer)
   _ = @refusals.swap_remove(offer)
   _ = @in_doubt.swap_remove(offer)
   @unsaved.add(offer)
   @has_news = true
+}
+
+// The files that this write-off would remove.
+pub fn Ledger.left_unfinished(self, order: WriteOff, depot: Depot, now: Moment) -> List<Offer> {
+  @debts.iter().filter_map((offer, debt) => {
+    is_named = offer.truck == order.truck and offer.name == order.name
+    if is_named and @status(offer, debt, depot, now) is :left_unfinished { offer } else { none }
+  })
+}
+
+pub fn Ledger.write_off(edit self, order: WriteOff, files: [Offer]) {
+  for offer in files { @forget(offer) }
+  @outcomes[order] = :wrote_off(files.size)
+}
+
+// The store may have kept the write-off though it failed, so the next save undoes it.
+pub fn Ledger.fail_write_off(edit self, order: WriteOff, files: [Offer]) {
+  @unsaved.extend(files)
+  @failed_write_offs.add(order)
+  @has_news = true
+  @outcomes[order] = :not_saved
 }
 
 fn Ledger.status(self, offer: Offer, debt: Debt, depot: Depot, now: Moment) -> Status {

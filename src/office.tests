@@ -1,24 +1,60 @@
 // Helpers for scenes that run the real server and the office's commands, with trucks played by
 // hand.
 import net
+import random
 import tasks
 import server/scenarios { CommandResult, host, kill, main_host, set_disk_fault, wait }
 import /share/terms { Bay, Name, Offer }
-import /share/wire { Hello, ReplyBody, Request, RequestBody, Session, Token }
+import /share/wire { Grant, Hello, ReplyBody, Request, RequestBody, Session, Token }
 import ./files { File, file_of }
 import ./main as server
 import ./truck/main as truck
 
-pub fn with_office(options: [Str] = [], files: [(Str, [u8])] = [], scene: fn()) {
+pub fn with_office(
+  options: [Str] = [],
+  files: [(Str, [u8])] = [],
+  fault: Fault = :repeats,
+  scene: fn(),
+) {
   var settings: List<Str> = ["--listen", "0.0.0.0:8090", "--data", "data", "--files", "files"]
   settings.extend(options)
   scenarios.run(
     server.main,
     settings: settings,
     files: files,
-    other_programs: _ => truck.main(),
+    other_programs: program => if program == "link" { run_link(fault) } else { truck.main() },
     scene,
   )
+}
+
+// What a bad link between the office and the depot does.
+pub type Fault = loses_first_replies | repeats | loses_at_random
+
+// Commands go through it with `via: "link"`.
+pub fn start_link() { _ = host("link").start_command("", program: "link") }
+
+fn run_link(fault: Fault) -> u8 {
+  :ok(socket) = Udp.listen("0.0.0.0", 8090) else return 1
+  var client: net.Peer? = none, seen = Set<List<u8>>(), is_first_try = false, rng = random.new(1)
+  loop {
+    var bytes = List<u8>()
+    :ok(_, peer) = Udp.receive(socket, edit bytes, wire.max_datagram_size) else return 0
+    is_request = wire.decode_request(bytes) is not none
+    if is_request { (client, is_first_try) = (peer, seen.add(bytes)) }
+    copies = match fault {
+      :loses_first_replies => Int(is_request or not is_first_try)
+      :repeats => 2
+      :loses_at_random => Int(rng.chance(0.9)) + Int(rng.chance(0.1))
+    }
+
+    for _ in 0..copies {
+      if is_request {
+        _ = Udp.send(socket, "server", 8090, bytes)
+      } else if client is some(to) {
+        _ = Udp.reply(socket, to, bytes)
+      }
+    }
+  }
 }
 
 pub fn office(command: Str, via: Str = "server") -> CommandResult {
@@ -93,13 +129,15 @@ pub fn offer(bay: Bay, file: File, leaves_in_seconds: u32) -> ReplyBody? {
   radio.offer(bay, file, leaves_in_seconds)
 }
 
-// Sends the whole of the next burst that's granted.
-pub fn Radio.send_burst(self, file: File) {
-  while @receive(30s) is some(reply) {
-    :grant(grant) = reply else continue
-    for slot, index in grant.wanted { @send(:chunk(grant.round, slot, file.chunk(index))) }
-    return
+pub fn Radio.next_grant(self) -> Grant {
+  loop {
+    if (@receive(30s) else panic("no grant came")) is :grant(grant) { return grant }
   }
+}
+
+pub fn Radio.send_burst(self, file: File) {
+  grant = @next_grant()
+  for slot, index in grant.wanted { @send(:chunk(grant.round, slot, file.chunk(index))) }
 }
 
 pub fn Radio.answer_roll_calls(self, until: MonotonicTime) {

@@ -60,8 +60,15 @@ test "a file that's refused for its bay is owed, and comes first if it leaves fi
   with_office(() => {
     expect offer(4, file_of("t1", 10), 1830) == :waiting
     expect offer(4, named("t2", "bins.csv", 10), 630) == :refused(:bay_taken)
-    expect owed()
-      == (0, ["t2, bins.csv, 4, 0%, in 10m, bay taken", "t1, day.csv, 4, 0%, in 30m, in line"])
+    rows: List<Text> = [
+      "t2, bins.csv, 4, 0%, in 10m, bay taken",
+      "t1, day.csv, 4, 0%, in 30m, in line",
+    ]
+    expect owed() == (0, rows)
+    for file in ["--truck t1 --file day.csv", "--truck t2 --file bins.csv"] {
+      result = office("write-off {file}")
+      expect result.exit_code == 1 and result.stdout == "wrote off 0\n" and owed() == (0, rows)
+    }
   })
 }
 

@@ -2,9 +2,9 @@
 import server/rules
 import server/saved_state
 import server/store
-import /share/terms { Bay, Name, Offer, max_bays }
+import /share/terms { Bay, Name, Offer, Outcome, max_bays }
 import ./history { History }
-import ./ledger { Debt, Ledger }
+import ./ledger { Debt, Ledger, WriteOff }
 import ./links { Link }
 import ./radio_map { Pair, RadioMap, pair }
 
@@ -13,6 +13,7 @@ pub type State {
   links: store.Table<Pair, Link> = store.Table(),
   debts: store.Table<Offer, Debt> = store.Table(),
   last_stored: store.Table<Name, Moment> = store.Table(),
+  write_offs: store.Table<WriteOff, Outcome> = store.Table(),
 }
 
 pub State is store.Tables
@@ -102,7 +103,11 @@ fn State.put_link(edit self, edit tx: saved_state.Tx, key: Pair, link: Link) {
 
 pub fn load_ledger() -> Ledger {
   state = database.state()
-  Ledger(state.debts.all().to_list(), Map.of_pairs(state.last_stored.all().to_list()))
+  Ledger(
+    state.debts.all().to_list(),
+    Map.of_pairs(state.last_stored.all().to_list()),
+    Map.of_pairs(state.write_offs.all().to_list()),
+  )
 }
 
 // A stop mustn't cancel this, since a truck may still be answered after it.
@@ -119,4 +124,16 @@ fn State.put_unsaved(edit self, ledger: Ledger) {
 
     if ledger.last_stored.get(offer.truck) is some(at) { @last_stored.put(offer.truck, at) }
   }
+
+  for order in ledger.failed_write_offs { @write_offs.remove(order) }
+}
+
+// The outcome is saved too, in case its reply is lost and the server restarts.
+pub fn save_write_off(order: WriteOff, files: [Offer]) {
+  database.change(rules.no_caller(), (state, _) => state.put_write_off(order, files))
+}
+
+fn State.put_write_off(edit self, order: WriteOff, files: [Offer]) {
+  for offer in files { @debts.remove(offer) }
+  @write_offs.put(order, :wrote_off(files.size))
 }

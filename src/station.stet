@@ -1,11 +1,12 @@
 // Runs the rounds. One task does everything, so that turns never overlap, and it uses the disk only
 // between turns, when no truck is sending.
-import /share/terms { Bay, Offer, TurnMs, time_of_slot }
+import codec
+import /share/terms { Bay, Offer, Outcome, TurnMs, time_of_slot }
 import /share/wire { Grant, Hello, RequestBody, pages_per_ask }
 import ./archive { Archive }
 import ./depot { Depot }
 import ./gate { Call, Caller, Closed, Gate }
-import ./ledger { Answer, Ledger }
+import ./ledger { Answer, Ledger, WriteOff }
 import ./radio_map { RadioMap }
 import ./report
 import ./round { Burst, Round }
@@ -25,6 +26,7 @@ pub type Station {
   turn_ms: TurnMs,
   admitted: Map<Bay, Arrival> = Map(),  // the latest that was let into each bay
   arrivals: Map<Bay, Arrival> = Map(),  // the hellos that wait for the turn to end
+  write_offs: Map<WriteOff, Caller> = Map(),  // and the write-offs that do
   unsaved: Set<Bay> = Set(),  // the bays that the map knows more about than the store does
   saved: ProofOnly<RadioMap>,  // the map as it was last saved, or loaded
   next_save: MonotonicTime = MonotonicTime.distant_past(),
@@ -92,6 +94,7 @@ pub fn Station.run(edit self) -> never fails Closed {
     Archive.has_copy,
     state.save_map,
     state.save_ledger,
+    state.save_write_off,
   ]
 
   loop {
@@ -103,6 +106,11 @@ pub fn Station.run(edit self) -> never fails Closed {
       invariant every it: Bay { @depot.is_finished(it) == finished[done..].has(it) }
 
       @deliver(bay)
+    }
+
+    for order, caller in replace(edit @write_offs, Map()) {
+      outcome = @write_off(order)
+      @gate.send(caller, :outcome(outcome))
     }
 
     @save_ledger()
@@ -278,6 +286,25 @@ fn Station.deliver(edit self, bay: Bay) {
   @gate.confirm(caller)
 }
 
+fn Station.write_off(edit self, order: WriteOff) -> Outcome {
+  if @ledger.outcomes.get(order) is some(earlier) { return earlier }
+  files = @ledger.left_unfinished(order, @depot, Clock.now())
+  if not files.is_empty() {
+    state.save_write_off(order, files) catch e {
+      Log.line("couldn't save the write-off of {order.name} from {order.truck}: {e}")
+      @ledger.fail_write_off(order, files)
+      return :not_saved
+    }
+  }
+
+  @ledger.write_off(order, files)
+  for file in files {
+    Log.line("wrote off {file.name} from {file.truck}, with hash {codec.hex(file.sha256)}")
+  }
+
+  :wrote_off(files.size)
+}
+
 // A truck that hears nothing says hello again, which would be noise in someone else's turn.
 fn Station.reassure_those_waiting(edit self) {
   if Clock.monotonic() - @reassured_at < reassurance_interval { return }
@@ -431,6 +458,11 @@ fn Station.handle(edit self, call: Call) {
     :ask_truck(truck) => {
       age = @ledger.last_stored.get(truck).map(at => Clock.now() - at)
       @gate.send(call.caller, :last_stored(truck, age))
+    }
+    :write_off(truck, name) => {
+      // It needs the disk. A turn can outlast the office's patience, so say that it's in hand.
+      @write_offs[WriteOff { session: call.caller.session, truck, name }] = call.caller
+      @gate.send(call.caller, :waiting)
     }
     :chunk(_, _, _) | :answer(_, _) => {}
   }

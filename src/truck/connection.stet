@@ -6,7 +6,7 @@ import tasks
 import /share/wire { ReplyBody, Request, RequestBody, Session, Token }
 
 const max_tries = 10
-const reply_wait = 500ms
+pub const reply_wait = 500ms
 
 pub type Connection { socket: net.Socket, session: Session, pub token: Token = Token(0) }
 

@@ -5,9 +5,10 @@ import cli
 import io
 import settings
 import sha256 { sha256 }
-import /share/terms { Bay, FileSize, Name, Offer, max_file_size }
+import /share/terms { Bay, FileSize, Name, Offer, Outcome, max_file_size }
+import /share/wire { ReplyBody }
 import ./bay_table
-import ./connection
+import ./connection { reply_wait }
 import ./fleet
 import ./owed_table
 import ./sender { Job }
@@ -17,6 +18,7 @@ type Command =
   | send(file: cli.File, Send)  // upload a file
   | bays(Survey)                // show which bays are troublesome
   | owed(Audit)                 // show whose files are still owed
+  | write_off(Unfinished)       // stop expecting a file that was left unfinished
 
 Command is cli.Cli
 
@@ -39,6 +41,12 @@ data Audit {
   depot: settings.Peer,  // the server, as HOST:PORT
   fleet: cli.File?,      // the trucks that are expected, one on each line
   since: Duration?,      // how lately each must have had a file stored, if not 24h
+}
+
+data Unfinished {
+  depot: settings.Peer,  // the server, as HOST:PORT
+  truck: Name,           // the truck that left
+  file: Name,            // the file's name
 }
 
 fn send(file: cli.File, options: Send) -> u8 {
@@ -90,6 +98,31 @@ fn show_owed(options: Audit) -> u8 {
   if has_left_unfinished or not unheard.is_empty() { 3 } else { 0 }
 }
 
+fn write_off(options: Unfinished) -> u8 {
+  :wrote_off(count) = ask_to_write_off(options)
+    else return io.report(1, "truck: the depot couldn't save the write-off")
+  Console.print("wrote off {count}")
+  if count > 0 { 0 } else { 1 }
+}
+
+// The depot does it between turns, so this goes on for as long as it's told to wait.
+fn ask_to_write_off(options: Unfinished) -> Outcome {
+  var depot = connection.connect(options.depot)
+  loop {
+    reply = depot.ask(:write_off(options.truck, options.file), reply => {
+      if reply is :waiting | :outcome(_) { some(reply) } else { none }
+    })
+
+    if (outcome_in(reply) else depot.wait_for(reply_wait, outcome_in)) is some(outcome) {
+      return outcome
+    }
+  }
+}
+
+fn outcome_in(reply: ReplyBody) -> Outcome? {
+  if reply is :outcome(outcome) { outcome } else { none }
+}
+
 // The exit code is 2 for a bad option, 3 if a file is overdue, and 1 for any other failure.
 pub fn main() -> u8 {
   command = cli.read<Command>("truck") catch e { return cli.report(e) }
@@ -97,5 +130,6 @@ pub fn main() -> u8 {
     :send(file, options) => send(file, options)
     :bays(options) => show_bays(options)
     :owed(options) => show_owed(options)
+    :write_off(options) => write_off(options)
   }
 }

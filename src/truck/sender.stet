@@ -126,7 +126,7 @@ fn Sender.handle(edit self, reply: ReplyBody) {
       @refusal = refusal
       @put_off_hello(500ms)
     }
-    :stored | :next_bay(_, _) | :owed(_) | :last_stored(_, _) => {}
+    :stored | :next_bay(_, _) | :owed(_) | :last_stored(_, _) | :outcome(_) => {}
   }
 }
 
