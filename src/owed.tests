@@ -244,3 +244,19 @@ test "through any kill or power cut, a file whose truck was answered is listed" 
     }
   })
 }
+
+// The last release without a ledger saved this, when bays 1 and 2 conflicted. The log's padding of
+// zeros is cut off.
+const map_before_ledger = embed "map_before_ledger/"
+
+test "data from before the ledger opens with its conflict, and with nothing owed" {
+  with_office(files: map_before_ledger.map(((name, bytes)) => (name[..], bytes[..])), () => {
+    expect office("bays").stdout.contains("conflicts with 2") and owed() == (0, [])
+    expect send(file_of("t1", 50_000)) == 0
+    expect offer(3, file_of("t3", 10), 630) == :waiting
+    kill()
+    start([])
+    expect office("bays").stdout.contains("conflicts with 2")
+    expect owed() == (0, ["t3, day.csv, 3, 0%, in 10m, out of touch"])
+  })
+}
