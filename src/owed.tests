@@ -6,7 +6,9 @@ import server/scenarios {
 }
 import /share/terms { Offer, max_file_size }
 import ./files { File, file_of }
-import ./office { kill_once_in_folder, Radio, named, offer, office, owed, send, with_office }
+import ./office {
+  Fault, start_link, kill_once_in_folder, Radio, named, offer, office, owed, send, with_office,
+}
 
 with scenarios
 
@@ -258,5 +260,17 @@ test "data from before the ledger opens with its conflict, and with nothing owed
     start([])
     expect office("bays").stdout.contains("conflicts with 2")
     expect owed() == (0, ["t3, day.csv, 3, 0%, in 10m, out of touch"])
+  })
+}
+
+// Three fill a page, and 48 an answer.
+test "each file is listed once, over a link that loses or repeats datagrams" {
+  count = each(3, 48, 49, 100)
+  with_office(fault: each(Fault.all), () => {
+    start_link()
+    _ = tasks.map_index(count, i => offer(i + 1, named("t1", "n{i}", 10), u32(600 + 60 * i)))
+    (code, rows) = owed(via: "link")
+    expect code == 0 and rows.size == count
+    for i, row in rows { expect row.starts_with("t1, n{i}, ") }
   })
 }
