@@ -247,8 +247,8 @@ test "through any kill or power cut, a file whose truck was answered is listed" 
   })
 }
 
-// The last release without a ledger saved this, when bays 1 and 2 conflicted. The log's padding of
-// zeros is cut off.
+// The last release without a ledger saved this, when bays 1 and 2 conflicted. What follows the
+// log's end is cut off.
 const map_before_ledger = embed "map_before_ledger/"
 
 test "data from before the ledger opens with its conflict, and with nothing owed" {

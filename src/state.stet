@@ -102,6 +102,14 @@ fn State.put_link(edit self, edit tx: saved_state.Tx, key: Pair, link: Link) {
 // ## The ledger
 
 pub fn load_ledger() -> Ledger {
+  claim any saved_state.Database<State>.state returned state {
+    every offer: Offer { result.debts.get(offer) == state.debts.row(offer) }
+  }
+
+  claim every offer: Offer {
+    if result.debts.has(offer) { result.in_doubt.has(offer) }
+  }
+
   state = database.state()
   Ledger(
     state.debts.all().to_list(),
@@ -110,12 +118,26 @@ pub fn load_ledger() -> Ledger {
   )
 }
 
+spec fn State.has_unsaved_of(self, ledger: Ledger) -> Bool {
+  every offer in ledger.unsaved { @debts.row(offer) == ledger.debts.get(offer) }
+}
+
 // A stop mustn't cancel this, since a truck may still be answered after it.
 pub fn save_ledger(ledger: Ledger) {
+  claim if succeeds {
+    saved_state.Database.change returned _
+      and any State.put_unsaved(state, _) returned _ { state.has_unsaved_of(ledger) }
+  }
+
   as_cleanup(() => database.change(rules.no_caller(), (state, _) => state.put_unsaved(ledger)))
 }
 
 fn State.put_unsaved(edit self, ledger: Ledger) {
+  claim every offer: Offer {
+    @debts.row(offer)
+      == if ledger.unsaved.has(offer) { ledger.debts.get(offer) } else { (old @debts).row(offer) }
+  }
+
   for offer in ledger.unsaved {
     match ledger.debts.get(offer) {
       some(debt) => @debts.put(offer, debt)
@@ -130,10 +152,23 @@ fn State.put_unsaved(edit self, ledger: Ledger) {
 
 // The outcome is saved too, in case its reply is lost and the server restarts.
 pub fn save_write_off(order: WriteOff, files: [Offer]) {
+  claim if succeeds {
+    saved_state.Database.change returned _
+      and any State.put_write_off(state, _, _) returned _ {
+        every offer in files { state.debts.row(offer) is none }
+      }
+  }
+
   database.change(rules.no_caller(), (state, _) => state.put_write_off(order, files))
 }
 
 fn State.put_write_off(edit self, order: WriteOff, files: [Offer]) {
+  claim every offer: Offer {
+    @debts.row(offer) == if files.has(offer) { none } else { (old @debts).row(offer) }
+  }
+
+  claim identical(@histories, old @histories) and identical(@links, old @links)
+
   for offer in files { @debts.remove(offer) }
   @write_offs.put(order, :wrote_off(files.size))
 }
