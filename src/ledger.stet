@@ -192,7 +192,7 @@ fn Ledger.status(self, offer: Offer, debt: Debt, depot: Depot, now: Moment) -> S
   if @refusals.get(offer) is some(refusal) { :refused(refusal) } else { :out_of_touch }
 }
 
-spec fn is_past(offer: Offer, after: Offer?) -> Bool {
+pub spec fn is_past(offer: Offer, after: Offer?) -> Bool {
   if after is some(earlier) { earlier < offer }
 }
 

@@ -97,6 +97,17 @@ pub fn Station.run(edit self) -> never fails Closed {
     state.save_write_off,
   ]
 
+  // **An owed file is dropped only by those that claim when it may be.**
+  claim never uses Ledger.settle except [Station.check_folder, Station.admit, Station.deliver]
+  claim never uses Ledger.write_off except [Station.write_off]
+  claim never uses Ledger.forget except [Ledger.settle, Ledger.write_off]
+  claim never uses Ledger.mark_saved except [Station.save_ledger]
+  claim never uses Ledger.mark_save_failed except [Station.save_ledger]
+  claim never uses Station.admit except [Station.answer_hellos]
+
+  // No request is heard until the files from the last run have been looked for.
+  claim before Gate.receive(_, _) { Station.check_folder called }
+
   loop {
     @save_map()
     @check_folder()
@@ -154,6 +165,14 @@ fn Station.save_map(edit self) {
 // If this fails, uploads go on. A file that has just come or gone doesn't wait for the next retry,
 // since the disk may have recovered.
 fn Station.save_ledger(edit self) {
+  claim before state.save_ledger(ledger) { identical(ledger, old @ledger) }
+  claim before Ledger.mark_saved(_) { state.save_ledger returned _ }
+
+  // A file that has just become owed is always offered to the disk.
+  claim if old @ledger.has_news and not (old @ledger).unsaved.is_empty() {
+    state.save_ledger called
+  }
+
   if @ledger.unsaved.is_empty() { return }
   if not @ledger.has_news and Clock.monotonic() < @next_ledger_save { return }
   state.save_ledger(@ledger) catch e {
@@ -170,6 +189,12 @@ fn Station.save_ledger(edit self) {
 // Settles the files that reached the folder without the ledger's knowing. The first check comes
 // before any request is heard.
 fn Station.check_folder(edit self) {
+  claim before Ledger.settle(_, settled) { Archive.holds(offer: settled) returned true }
+  claim before Ledger.mark_missing(_, missing) { Archive.holds(offer: missing) returned false }
+  claim every Archive.holds(_, offer) returned is_stored {
+    not (is_stored and @ledger.debts.has(offer))
+  }
+
   if @ledger.in_doubt.is_empty() or Clock.monotonic() < @next_folder_check { return }
   var has_said_why = false
   for offer in @ledger.in_doubt.keys() {
@@ -187,6 +212,10 @@ fn Station.check_folder(edit self) {
 
 // One save does for all the hellos of a turn, and comes before any is told to wait or is refused.
 fn Station.answer_hellos(edit self) {
+  claim before Gate.send(_, _, _) {
+    after Station.admit returned _ { Station.save_ledger called }
+  }
+
   var answers = List<(Caller, Answer)>()
   for _, arrival in replace(edit @arrivals, Map()) {
     if @admit(arrival) is some(answer) { answers.push((arrival.caller, answer)) }
@@ -200,6 +229,16 @@ fn Station.answer_hellos(edit self) {
 
 // Returns none if the file is here already, and its truck has been told so.
 fn Station.admit(edit self, arrival: Arrival) -> Answer? {
+  // A truck that's told to wait or is refused owes its file, unless that's in the folder already.
+  claim Gate.send never called
+  claim if result is some(answer) {
+    (@ledger.debts.get(arrival.hello.offer) is some(debt) and debt.bay == arrival.hello.bay)
+      or (answer == :refused(:not_saved)
+        and Archive.has_copy(offer: arrival.hello.offer) returned true)
+  }
+
+  claim before Ledger.settle(_, settled) { Archive.holds(offer: settled) returned true }
+  claim if Gate.confirm called { not @ledger.debts.has(arrival.hello.offer) }
   claim before Gate.confirm(_, caller) {
     caller == arrival.caller and Archive.holds(offer: arrival.hello.offer) returned true
   }
@@ -263,6 +302,12 @@ fn Station.deliver(edit self, bay: Bay) {
       and any Archive.save(_, file) returned _ { file.offer == arrival.hello.offer }
   }
 
+  claim before Ledger.settle(_, settled) {
+    any Archive.save(_, file) returned _ { file.offer == settled }
+  }
+
+  claim every Archive.save(_, file) returned _ { not @ledger.debts.has(file.offer) }
+
   caller = @caller_in(bay)
   file = @depot.visit(bay).upload.assemble() else {
     @ledger.refuse(@depot.visit(bay).upload.offer, :damaged)
@@ -287,6 +332,29 @@ fn Station.deliver(edit self, bay: Bay) {
 }
 
 fn Station.write_off(edit self, order: WriteOff) -> Outcome {
+  // **It changes nothing of the turns, the map or the folder.**
+  claim identical(@depot, old @depot)
+    and identical(@admitted, old @admitted)
+    and identical(@arrivals, old @arrivals)
+  claim never uses files except [state.save_write_off]
+
+  // It removes just the files that were left unfinished, and only once that's saved.
+  claim before Ledger.write_off(_, _, removed) {
+    last Ledger.left_unfinished(order: order) returned found
+      and removed == found
+      and (removed.is_empty() or state.save_write_off(files: removed) returned _)
+  }
+
+  claim before state.save_write_off(_, removed) {
+    last Ledger.left_unfinished(order: order) returned found and removed == found
+  }
+
+  // A repeat gets the same outcome, and removes nothing.
+  claim @ledger.outcomes.get(order) == result
+  claim if (old @ledger).outcomes.has(order) {
+    identical(@ledger, old @ledger) and state.save_write_off never called
+  }
+
   if @ledger.outcomes.get(order) is some(earlier) { return earlier }
   files = @ledger.left_unfinished(order, @depot, Clock.now())
   if not files.is_empty() {
@@ -448,6 +516,11 @@ fn Station.handle(edit self, call: Call) {
     (old @arrivals).get(bay) == arrival
       or (arrival.caller == call.caller and call.body is :hello(hello) and arrival.hello == hello)
   }
+
+  // No request changes the turns, the map or the ledger as it's heard, or touches the disk.
+  claim identical(@depot, old @depot) and identical(@ledger, old @ledger)
+  claim call.body is :hello(_) or identical(@arrivals, old @arrivals)
+  claim never uses files
 
   match call.body {
     :hello(hello) => {
