@@ -2,7 +2,7 @@
 
 A UDP server that collects files from waste collection trucks at a depot whose radios interfere. It
 grants short turns, learns which bays drown each other, and lets compatible bays send together. A
-client, `truck`, uploads a file or shows which bays are troublesome.
+client, `truck`, uploads a file, shows which bays are troublesome, or lists the files still owed.
 
 ## Running it
 Build the two programs, and start the server:
@@ -33,6 +33,38 @@ prints a table like this one:
       6         51%         48%       0  weak by itself
       5           -          2%       0
 
+## What's still owed
+A file is owed from when the depot first tells its truck to wait, or refuses it, until it's stored or
+written off. A newer file of the same name doesn't settle an older one.
+
+    tmp/truck owed --depot 127.0.0.1:7300 --fleet fleet.txt
+
+    Truck  File      Bay  Received  Leaves  State
+    t7     day.csv     3       32%  3h ago  left unfinished
+    t2     bins.csv    4        0%  in 10m  bay taken
+    t1     day.csv     4       80%  in 30m  in line
+    t4     -           -         -       -  nothing received
+
+The earliest departure comes first. *Bay* and *Leaves* are from the file's latest answered hello, and
+*Received* is what the depot holds now, which a restart loses. *State* is the first that applies:
+
+| State | Meaning |
+|-|-|
+| `in line` | The file is getting its turns |
+| `left unfinished` | Its departure has passed |
+| `bay taken`, `no room`, `damaged`, `couldn't save` | That refusal was its last answer since the server started |
+| `out of touch` | None of those |
+
+`--fleet` is optional, and names a file with one expected truck on each line. A truck that has no row,
+and has had no file stored within `--since` (24h), gets a row that says `nothing received`. The exit
+code is 3 if any row says that or `left unfinished`, 2 for a bad option or fleet file, 1 if the depot
+doesn't answer, and otherwise 0.
+
+    tmp/truck write-off --depot 127.0.0.1:7300 --truck t7 --file day.csv
+
+That removes t7's rows for day.csv which are `left unfinished`, and prints how many there were. It
+exits with 1 if there were none, or if it couldn't be saved. The server logs each one.
+
 ## How it works
 - **Turns.** In each round, every truck in the chosen group sends 32 datagrams, with just the chunks
   that are still missing. One that isn't heard is asked afterward whether it sent, so that a lost
@@ -59,7 +91,8 @@ prints a table like this one:
   needs one, or else to the soonest again. The bays have first call on that test in rotation.
   Compatible bays join the leader, with at most one untested newcomer.
 
-src/depot.stet ties those rules together, and src/station.stet runs them on the network and the disk.
+src/depot.stet ties those rules together, src/ledger.stet keeps what's owed, and src/station.stet
+runs both on the network and the disk.
 
 ## Limits
 - **A full depot makes no room for an urgent truck.** With 512 MiB under way, a truck is refused
@@ -72,17 +105,21 @@ src/depot.stet ties those rules together, and src/station.stet runs them on the 
   send in a conflicting bay's turn, or upload nothing. Set `--turn-ms` above the network's longest
   round trip.
 - **The map isn't saved once more at a stop.** If a save has failed in the last ten seconds, what was
-  learned since the last good one is lost, and has to be found again. After mending the disk, wait
-  twenty seconds, and see that "couldn't save" is no longer logged, before you stop the server.
+  learned since the last good one is lost, and has to be found again. So is the record of an owed file
+  that the disk refused. After mending the disk, wait twenty seconds, and see that "couldn't save" is
+  no longer logged, before you stop the server.
 - **`--files` isn't made again if it's moved away,** since that could hide a disk that's no longer
   mounted. Every truck is told that its file couldn't be saved. Put the folder back, or make a new
   one. To collect the files, move them and leave the folder.
 - **Strangers aren't held off.** There's no sign-in, and 255 hellos for a stored file of 16 MiB hold
-  up all turns for over three seconds, since it's read and hashed for each. Listen only on the depot's
-  own network, or keep others from the port with a firewall.
+  up all turns for over three seconds, since it's read and hashed for each. Anyone can also add owed
+  files, or write them off, and the depot remembers each without limit. Listen only on the depot's own
+  network, or keep others from the port with a firewall.
 - **A retest that's due waits among the other tests,** even if it's due early, and that wait has no
   bound. In simulations of 40 busy bays it was under 100 rounds. The pair still has its turns apart
   meanwhile. To hurry it, upload from just those two bays at a quiet time.
+- **Earlier releases can't open this one's `--data`.** Copy the folder before you upgrade, if you may
+  want to go back.
 
 ## What's proved
 The proofs about the server begin with the requests that it has decoded and let in, and end with
@@ -130,6 +167,20 @@ the replies that it encodes and the calls that it makes to save.
   rows, and the server starts with just what the rows say. The store is trusted to keep them. A
   conflict that couldn't be saved is forgotten at a restart, and has to be found again.
 
+**What's owed**
+- A truck whose hello is answered with a wait or a refusal has its file in the ledger, unless it's
+  refused while a whole copy is in the folder. Saving a newly owed file is tried before that answer.
+- A file leaves the ledger only once it has been saved durably, or found in the folder and synced, or
+  written off. One that's saved or found does leave, and takes no other with it.
+- A change to an owed file's record is part of each save until one succeeds, and the server starts
+  with just the owed files that the store's rows have. The store is trusted to keep them.
+- A page of the listing has only owed files, in order, and skips none between its start and its end.
+- A write-off removes just the files of that truck and name whose departure has passed and that aren't
+  in line, and only once that's saved. While the server runs, a repeat gets the same outcome and
+  removes nothing.
+- Answering a request for a listing, or carrying out a write-off, doesn't change the line, the uploads
+  or the map, and touches no file but the store's.
+
 **Carrying on**
 - Once it's listening, the server's rounds end only if it's told to stop or its socket really fails.
   Once a truck has read its file, it gives up only when it's time to leave, its socket really
@@ -154,6 +205,11 @@ the replies that it encodes and the calls that it makes to save.
 - How a file's path is spelled, and that a stored file isn't replaced by another with the same path.
 - That the map and confirmed files outlast crashes, power cuts and a full disk, and that maps which
   earlier releases saved open with their conflicts, and still need two good retests.
+- That owed files outlast kills and power cuts, that a failed save is tried again, and that a file
+  which reached the folder just as the server was killed is found when it starts.
+- That `truck owed` joins the pages so that each file appears once, and lists 10,000 within ten
+  seconds. Its departures, percentages, states, order and exit codes, and all of `--fleet`.
+- That a write-off's outcome is the same after a lost reply or a restart, and that it's logged.
 - All 255 bays at once, the largest file, and uploading and stopping during a flood of datagrams.
 
 The radios in every test are models. It hasn't been tried on real ones.

@@ -24,7 +24,7 @@ claim never uses Gate.confirm except [Station.admit, Station.deliver]
 // Collects files from the trucks at a depot.
 data Options is cli.Cli {
   listen: net.Address,          // where trucks call, as HOST:PORT
-  data: cli.File,               // the folder for what has been learned about the bays
+  data: cli.File,               // the folder for what's known of the bays, and what's owed
   files: cli.File,              // the folder for the trucks' files
   turn_ms: TurnMs = 100,        // how long a turn lasts
   max_group: GroupSize = 8,     // how many bays may share a turn
