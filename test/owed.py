@@ -83,6 +83,18 @@ def list_during_uploads():
     assert set(codes) == {0}
 
 
+def list_with_fleet():
+    """The trucks that owe files are expected, and as many again that never called."""
+    absent = [f"{i}".rjust(100, "a") for i in range(FILES // 2)]
+    with open("fleet", "w") as file:
+        file.write("\n".join([name for name, _ in names] + absent))
+    result = subprocess.run([truck, "owed", "--depot", address, "--fleet", "fleet"],
+                            capture_output=True, text=True)
+    last_rows = [line.split() for line in result.stdout.splitlines()[1 + FILES:]]
+    assert result.returncode == 3
+    assert last_rows == [[name, *"----", "nothing", "received"] for name in sorted(absent)]
+
+
 def stop_halfway_through_listing(server):
     link = socket.socket(socket.AF_INET, socket.SOCK_DGRAM)
     link.bind(("127.0.0.1", 0))
@@ -107,6 +119,7 @@ try:
 
     server = start_server()
     list_during_uploads()
+    list_with_fleet()
     written_off = subprocess.run([truck, "write-off", "--depot", address, "--truck", names[-1][0],
                                   "--file", names[-1][1]], capture_output=True, text=True)
     assert written_off.returncode == 0 and written_off.stdout == "wrote off 1\n"
