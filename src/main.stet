@@ -48,9 +48,10 @@ fn run_until_stopped(edit server: Station) -> Bool {
 // The exit code is 2 for a bad option, 3 if the data is in use, 4 if it's damaged, and 1 for any
 // other failure.
 pub fn main() -> u8 {
-  // The rounds begin with the map that was saved.
-  claim before Station.new(_, _, yard, _, _) {
-    any state.load_map returned map { identical(yard.map, map) }
+  // The rounds begin with the map and the ledger that were saved.
+  claim before Station.new(_, _, yard, owed, _) {
+    (any state.load_map returned map { identical(yard.map, map) })
+      and any state.load_ledger returned loaded { identical(owed, loaded) }
   }
 
   options = cli.read<Options>("depot")

@@ -60,6 +60,7 @@ pub fn save_map(map: RadioMap, bays: [Bay]) {
 fn State.put_bays(edit self, edit tx: saved_state.Tx, map: RadioMap, bays: [Bay]) {
   claim every bay in bays { @matches(map, bay) }
   claim @keeps_all_but(bays, old self)
+  claim identical(@debts, old @debts)
 
   for done, bay in bays {
     invariant @keeps_all_but(bays, old self)
@@ -137,6 +138,8 @@ fn State.put_unsaved(edit self, ledger: Ledger) {
     @debts.row(offer)
       == if ledger.unsaved.has(offer) { ledger.debts.get(offer) } else { (old @debts).row(offer) }
   }
+
+  claim identical(@histories, old @histories) and identical(@links, old @links)
 
   for offer in ledger.unsaved {
     match ledger.debts.get(offer) {

@@ -61,6 +61,7 @@ pub fn Station.new(
   proved require depot.visits.is_empty()
   claim identical(result.saved, (old depot).map)
     and result.next_save == MonotonicTime.distant_past()
+  claim identical(result.ledger, old ledger)
 
   Station { gate, archive, depot, ledger, turn_ms, saved: proof_only(depot.map) }
 }
@@ -120,7 +121,7 @@ pub fn Station.run(edit self) -> never fails Closed {
     }
 
     for order, caller in replace(edit @write_offs, Map()) {
-      outcome = @write_off(order)
+      outcome = @write_off(order, Clock.now())
       @gate.send(caller, :outcome(outcome))
     }
 
@@ -238,7 +239,7 @@ fn Station.admit(edit self, arrival: Arrival) -> Answer? {
   }
 
   claim before Ledger.settle(_, settled) { Archive.holds(offer: settled) returned true }
-  claim if Gate.confirm called { not @ledger.debts.has(arrival.hello.offer) }
+  claim if Archive.holds returned true { not @ledger.debts.has(arrival.hello.offer) }
   claim before Gate.confirm(_, caller) {
     caller == arrival.caller and Archive.holds(offer: arrival.hello.offer) returned true
   }
@@ -331,7 +332,7 @@ fn Station.deliver(edit self, bay: Bay) {
   @gate.confirm(caller)
 }
 
-fn Station.write_off(edit self, order: WriteOff) -> Outcome {
+fn Station.write_off(edit self, order: WriteOff, now: Moment) -> Outcome {
   // **It changes nothing of the turns, the map or the folder.**
   claim identical(@depot, old @depot)
     and identical(@admitted, old @admitted)
@@ -339,6 +340,7 @@ fn Station.write_off(edit self, order: WriteOff) -> Outcome {
   claim never uses files except [state.save_write_off]
 
   // It removes just the files that were left unfinished, and only once that's saved.
+  claim before Ledger.left_unfinished(_, _, yard, at) { identical(yard, old @depot) and at == now }
   claim before Ledger.write_off(_, _, removed) {
     last Ledger.left_unfinished(order: order) returned found
       and removed == found
@@ -356,7 +358,7 @@ fn Station.write_off(edit self, order: WriteOff) -> Outcome {
   }
 
   if @ledger.outcomes.get(order) is some(earlier) { return earlier }
-  files = @ledger.left_unfinished(order, @depot, Clock.now())
+  files = @ledger.left_unfinished(order, @depot, now)
   if not files.is_empty() {
     state.save_write_off(order, files) catch e {
       Log.line("couldn't save the write-off of {order.name} from {order.truck}: {e}")
