@@ -87,6 +87,7 @@ test "through any kill or power cut, a file that's in the folder counts for its 
     expect_trucks("t1\n")
     file = file_of("t1", 2000)
     _ = simulate(only: [:crash, :power_loss], () => send(file, leaves_in: "1s"))
+    wait(2s)  // A truck that died may have left its turn still going.
     is_in_folder = main_host().read_file_bytes(file.stored_path()) == file.bytes
     expect (owed("--fleet fleet") == (0, [])) == is_in_folder
   })
