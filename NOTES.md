@@ -1,7 +1,14 @@
 # Notes
 
 ## Open questions
-None.
+- **Should a truck that's past its departure stay ahead of one on last call?** A last call is to get
+  "every round that it can be given", but rule 4 favors the truck that leaves soonest, which the overdue
+  one is. So that truck still leads every second round. If the two conflict, the one on last call is
+  sure of only one round in four.
+- **Is a truck on last call if it's still in line, but its latest hello was refused,** as when it asks
+  for another bay that's taken? It's in line, and yet "a truck that's refused" isn't on last call. For
+  now a refusal can end a last call but never brings one on: the departure that was refused and the one
+  that it's in line by must both be near enough.
 
 ## Rules that must always hold
 1. Bays known to conflict never share a turn, except in a marked retest.
@@ -21,6 +28,8 @@ None.
 10. A file isn't listed as owed once it's stored, even if the server is killed just then, so long as
     it stays in the folder.
 11. Listing and writing off never change who gets a turn, what's known of the bays, or any stored file.
+12. While no truck is on last call, turns are chosen just as they are without `--last-call`.
+13. A truck is on last call only within `--last-call` before its departure.
 
 ## Other rules
 - There's no sign-in. Anyone who can reach the port can upload under any truck's name, occupy bays,
@@ -50,6 +59,15 @@ None.
 - A good retest that was saved by a release which didn't judge by the usual loss doesn't count toward
   the two. The pair is due another at once.
 - A turn teaches nothing about conflicts if one of its trucks is neither heard nor answers the roll call.
+- A last call yields to rules 1, 3 and 4. The truck that has waited longest still leads every fourth
+  round, and the one that leaves soonest every second. Trucks on last call come next.
+- Trucks on last call are kept from bays under suspicion too, and their turn has one untested newcomer
+  at most. That can be any of its bays, if it lets one more of them in.
+- No round goes to a test while a truck is on last call. A retest that's due, even by rule 7, waits for
+  the last calls to end, but not for `--retest-after`.
+- An upload's last call is logged if it wasn't on last call as the round before began. So moving to
+  another bay doesn't log it again, but a restart of the server does.
+- In the log, a truck's name or a file's is in quotes if it's longer than 63 characters.
 - The map belongs to the bays and not the trucks, and is saved after each turn. If it can't be, turns
   go on, and saving is tried again every ten seconds.
 - The table calls a bay weak if it lost 25% or more in its last eight turns alone, and says that it
