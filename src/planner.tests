@@ -1,6 +1,8 @@
 // These tests run the planner and the map against a model of the air, with trucks that never
 // finish. A lower bay's truck leaves sooner.
+import codec
 import random
+import sha256 { sha256 }
 import ./air { Air, row_of }
 import ./radio_map { Measurement }
 import ./report
@@ -62,6 +64,12 @@ test "a row of bays is mapped, and then nobody is drowned" {
     expect turn.mark is :regular and turn.bays.size >= 3
     expect turn.bays.all(a => turn.bays.all(b => not yard.air.conflict(a, b)))
   }
+}
+
+test "the turns that map a row of bays are those of the release before `--last-call`" {
+  var yard = Yard(20, Air { ..row_of(20), weak: Map.of_pairs([(Bay(5), 0.5)]) })
+  yard.run(1000)
+  expect codec.hex(sha256("{yard.turns}")[..8]) == "299b3ecabefadba8"
 }
 
 test "a bay that drowns another without being drowned is found" {
