@@ -180,7 +180,7 @@ pub fn Depot.begin_round(edit self, now: Moment) -> Round? {
   }
 
   // The turn is the planner's choice among all the trucks that wait, so its claims hold here too.
-  claim before planner.plan(line, waiting, map, policy, at) {
+  claim before planner.plan(line, waiting, _, map, policy, at) {
     line == old @line
       and identical(map, old @map)
       and policy == old @policy
@@ -217,7 +217,7 @@ pub fn Depot.begin_round(edit self, now: Moment) -> Round? {
   by_departure = @line.bays().sorted_by(bay => @visit(bay).leaves)
   prove every bay, _ in @visits { by_departure.has(bay) }
   prove every bay in by_departure { @visits[by_departure[0]].leaves <= @visits[bay].leaves }
-  turn = planner.plan(@line, by_departure, @map, @policy, now)
+  turn = planner.plan(@line, by_departure, [], @map, @policy, now)
   number = @line.round
   @line.advance(turn.bays)
 

@@ -1,7 +1,8 @@
 // Chooses who sends in each round.
 //
 // Of every four rounds, two are led by the truck that leaves soonest, one by the truck at the front
-// of the line, and one goes to an experiment, if the map needs any.
+// of the line, and one goes to an experiment, if the map needs any. Trucks on last call come right
+// after the leader, and take the experiment's round for themselves.
 import /share/terms { Bay, Mark, max_bays }
 import ./line { Line, rounds_per_cycle }
 import ./radio_map { RadioMap }
@@ -38,8 +39,18 @@ spec fn Turn.is_experiment(self, map: RadioMap) -> Bool {
 }
 
 // `by_departure` has the bays that are in line, beginning with the one whose truck leaves soonest.
-pub fn plan(line: Line, by_departure: [Bay], map: RadioMap, policy: Policy, now: Moment) -> Turn {
+// `last_call` has those of them that are on last call, in the same order.
+pub fn plan(
+  line: Line,
+  by_departure: [Bay],
+  last_call: [Bay],
+  map: RadioMap,
+  policy: Policy,
+  now: Moment,
+) -> Turn {
   require not line.places.is_empty() and not by_departure.is_empty()
+  proved require last_call.all_distinct(bay => bay)
+    and every bay in last_call { by_departure.has(bay) }
   claim is_safe(result.mark, result.bays, map)
   claim if by_departure.all_distinct(bay => bay) { result.bays.all_distinct(bay => bay) }
   claim 1 <= result.bays.size <= policy.max_group
@@ -50,13 +61,23 @@ pub fn plan(line: Line, by_departure: [Bay], map: RadioMap, policy: Policy, now:
   // The mark can't be used to put a conflicting pair together before it's due.
   claim if result.mark is :retest { result.bays is [a, b] and is_due(a, b, map, policy, now) }
 
-  // While a waiting pair is due a retest, every fourth round goes to that or to another experiment.
-  claim if line.round % 4 == 2 {
+  // While a waiting pair is due a retest and no truck is on last call, every fourth round goes to
+  // that or to another experiment.
+  claim if line.round % 4 == 2 and last_call.is_empty() {
     every a in line.bays() {
       every b in by_departure {
         a == b or not is_due(a, b, map, policy, now) or result.is_experiment(map)
       }
     }
+  }
+
+  if not last_call.is_empty() {
+    return gather(
+      in_last_call_order(line, by_departure, last_call),
+      map,
+      policy.max_group,
+      last_call,
+    )
   }
 
   if line.is_fair_round() { return gather(line.bays(), map, policy.max_group) }
@@ -76,6 +97,17 @@ pub fn plan(line: Line, by_departure: [Bay], map: RadioMap, policy: Policy, now:
   gather(by_departure, map, policy.max_group)
 }
 
+// The usual leader keeps its round, or trucks on last call could starve the front of the line, or
+// one that's already overdue.
+fn in_last_call_order(line: Line, by_departure: [Bay], last_call: [Bay]) -> List<Bay> {
+  require not line.places.is_empty() and not by_departure.is_empty() and not last_call.is_empty()
+
+  usual = if line.is_fair_round() { line.bays() } else { copy by_departure }
+  leader = if line.round % rounds_per_cycle == experiment_round { last_call[0] } else { usual[0] }
+  first = [leader] + last_call.filter(bay => bay != leader)
+  first + usual.filter(bay => not first.has(bay))
+}
+
 // Each bay in turn has first call on the experiment, so that a few can't take them all. The line's
 // order wouldn't do, since bays that share every turn never change places in it.
 fn in_rotation(line: Line) -> List<Bay> {
@@ -89,8 +121,9 @@ fn in_rotation(line: Line) -> List<Bay> {
 }
 
 // Takes the first candidate, and then each that fits. One newcomer may be untested with the others,
-// so that a good turn clears many pairs at once, and a bad one has few suspects.
-fn gather(candidates: [Bay], map: RadioMap, max_group: GroupSize) -> Turn {
+// so that a good turn clears many pairs at once, and a bad one has few suspects. To let in a
+// truck on last call, another member can become that newcomer.
+fn gather(candidates: [Bay], map: RadioMap, max_group: GroupSize, last_call: [Bay] = []) -> Turn {
   claim is_safe(result.mark, result.bays, map) and result.bays.size <= max_group
   claim result.bays.first() == candidates.first()
     and every bay in result.bays { candidates.has(bay) }
@@ -102,15 +135,29 @@ fn gather(candidates: [Bay], map: RadioMap, max_group: GroupSize) -> Turn {
 
     if bays.size == max_group { break }
     if bays.any(member => map.link(member, bay) is :suspect(_) | :conflict(_)) { continue }
-    if bays.any(member => member != newcomer and map.link(member, bay) is :untested) {
-      if newcomer is not none { continue }
-      newcomer = bay
+    stranger = bays.first_where(member => member != newcomer and map.link(member, bay) is :untested)
+    if stranger is some(other) {
+      if newcomer is some(former) {
+        if not last_call.has(bay) { continue }
+        rest = bays.filter(member => member != other)
+        if not is_known_to_fit(former, rest, map) or not is_known_to_fit(bay, rest, map) {
+          continue
+        }
+
+        newcomer = other
+      } else {
+        newcomer = bay
+      }
     }
 
     bays.push(bay)
   }
 
   Turn { mark: if newcomer is none { :regular } else { :trial }, bays }
+}
+
+fn is_known_to_fit(bay: Bay, group: [Bay], map: RadioMap) -> Bool {
+  group.all(member => member == bay or map.link(member, bay) is :compatible)
 }
 
 // Returns the turn that would tell the most about this bay, or none if nothing is in question.

@@ -4,6 +4,7 @@ import codec
 import random
 import sha256 { sha256 }
 import ./air { Air, row_of }
+import ./links { Conflict, Suspicion }
 import ./radio_map { Measurement }
 import ./report
 import ./truck/bay_table
@@ -14,6 +15,7 @@ type Yard {
   air: Air,
   rng: random.Rng,
   bays: List<Bay>,
+  last_call: List<Bay> = [],
   line: Line = Line.new(),
   map: RadioMap = RadioMap.new(Map(), Map()),
   now: Moment = Moment.epoch(),
@@ -30,7 +32,7 @@ fn Yard.new(bays: Bay, take air: Air, seed: Int = 1) -> Yard {
 fn Yard.run(edit self, rounds: Int) {
   @turns.clear()
   for _ in 0..rounds {
-    turn = plan(@line, @bays, @map, policy, @now)
+    turn = plan(@line, @bays, @last_call, @map, policy, @now)
     expect 1 <= turn.bays.size <= 8
     has_conflict = turn.bays.any(a => turn.bays.any(b => @map.link(a, b) is :conflict(_)))
     expect has_conflict == (turn.mark is :retest)
@@ -260,4 +262,107 @@ test "a retest that's due gets its turn, though weak or fading bays need experim
   // That's a minute, where the ordinary retest is an hour away.
   yard.run(600)
   expect yard.turns.any(turn => turn.mark is :retest and turn.bays.sorted() == [a, b])
+}
+
+test "a truck on last call that conflicts with the rest yields only the fair rounds" {
+  var yard = Yard(4, Air { drowns: [(1, 2), (1, 3), (1, 4)] })
+  yard.run(200)
+  yard.last_call = [1]
+  yard.now += 1h
+  yard.run(120)
+  expect yard.turns_of(1) == 90 and yard.turns.all(turn => turn.mark is :regular)
+  expect [2, 3, 4].all(bay => yard.turns_of(bay) == 30)
+
+  // The retests that fell due meanwhile don't wait for another hour.
+  yard.last_call = []
+  yard.run(16)
+  expect yard.turns.count(turn => turn.mark is :retest) == 3
+}
+
+test "a truck that's overdue still leads every second round, ahead of one on last call" {
+  var yard = Yard(2, row_of(2))
+  yard.run(100)
+  yard.last_call = [2]
+  yard.run(8)
+  expect yard.turns.map(turn => turn.bays[0]) == [1, 2, 1, 2, 1, 2, 1, 2]
+}
+
+test "trucks on last call keep their rounds when an untested bay comes to the front of the line" {
+  var yard = Yard(3, Air {})
+  yard.run(8)
+  yard.last_call = [1, 2, 3]
+  for bay in 4..=20 {
+    yard.bays.push(bay)
+    yard.line.join(bay)
+  }
+
+  yard.run(100)
+  expect [1, 2, 3].all(bay => yard.turns_of(bay) == 100)
+}
+
+test "in any air, trucks on last call make no wait longer than four rounds for each truck" (
+  drowns: List<(SmallBay, SmallBay)>,
+  is_on_last_call: [Bool; 6],
+  seed: u8,
+) {
+  var yard = Yard(6, Air { drowns: drowns.map(((a, b)) => (Bay(a), Bay(b))) }, seed)
+  yard.last_call = yard.bays.filter(bay => is_on_last_call[bay - 1])
+  yard.run(60)
+  for start in 0..=36 {
+    for bay in yard.bays {
+      expect yard.turns[start..start + 24].any(turn => turn.bays.has(bay))
+    }
+  }
+}
+
+// The group isn't too large, and all its pairs are compatible, but for one bay's untested ones.
+fn can_share(bays: [Bay], map: RadioMap, max_group: Int) -> Bool {
+  bays.size <= max_group and bays.any(newcomer => {
+    bays.all(a => bays.all(b => {
+      link = map.link(a, b)
+      a == b or link is :compatible or (link is :untested and [a, b].has(newcomer))
+    }))
+  })
+}
+
+type Known = untested | compatible | suspect | conflict
+type SmallGroup = Int where 2 <= it <= 6
+type Cycle = Int where 0 <= it < 8
+
+test "on any map, each truck on last call is chosen if it can share with those chosen before it" (
+  known: List<(SmallBay, SmallBay, Known)>,
+  is_on_last_call: [Bool; 6],
+  max_group: SmallGroup,
+  rounds_before: Cycle,
+) {
+  var yard = Yard(6, Air {}), links = Map<(Bay, Bay), links.Link>()
+  for _ in 0..rounds_before { yard.line.advance([yard.line.places[0].bay]) }
+  for a in 1..=6 {
+    for b in a + 1..=6 { links[(a, b)] = :compatible }
+  }
+
+  for (a, b, it) in known {
+    links[radio_map.pair(a, b)] = match it {
+      :untested => :untested
+      :compatible => :compatible
+      :suspect => :suspect(Suspicion { victim: a, least_loss: 9, strikes: 1, awaits_control: true })
+      :conflict => :conflict(Conflict { tested_at: yard.now, is_in_doubt: true })
+    }
+  }
+
+  map = RadioMap(Map(), links)
+  last_call = yard.bays.filter(bay => is_on_last_call[bay - 1])
+  if last_call.is_empty() { return }
+  var chosen: List<Bay> = match yard.line.round % 4 {
+    0 => [yard.line.places[0].bay]
+    2 => []
+    else => [1]
+  }
+
+  for bay in last_call {
+    if not chosen.has(bay) and can_share(chosen + [bay], map, max_group) { chosen.push(bay) }
+  }
+
+  turn = plan(yard.line, yard.bays, last_call, map, Policy { ..policy, max_group }, yard.now)
+  expect turn.bays.first_items(chosen.size) == chosen and can_share(turn.bays, map, max_group)
 }
