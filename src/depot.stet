@@ -169,8 +169,13 @@ pub spec fn Depot.can_take(self, burst: Burst) -> Bool {
     and every index in burst.wanted { Int(index) * chunk_size < visit.upload.offer.size }
 }
 
-// Returns none if no truck is waiting.
-pub fn Depot.begin_round(edit self, now: Moment) -> Round? {
+pub fn Depot.is_on_last_call(self, bay: Bay, now: MonotonicTime) -> Bool {
+  @visits.get(bay) is some(visit) and 0s < visit.leaves - now <= @policy.last_call
+}
+
+// Returns none if no truck is waiting. Retests go by the wall clock, and departures by the steady
+// one.
+pub fn Depot.begin_round(edit self, now: Moment, steady_now: MonotonicTime) -> Round? {
   proved require every bay: Bay { not @is_finished(bay) }
   claim (result is none) == (old @visits).is_empty() and identical(@visits, old @visits)
   claim if result is some(round) {
@@ -217,7 +222,8 @@ pub fn Depot.begin_round(edit self, now: Moment) -> Round? {
   by_departure = @line.bays().sorted_by(bay => @visit(bay).leaves)
   prove every bay, _ in @visits { by_departure.has(bay) }
   prove every bay in by_departure { @visits[by_departure[0]].leaves <= @visits[bay].leaves }
-  turn = planner.plan(@line, by_departure, [], @map, @policy, now)
+  last_call = by_departure.filter(bay => @is_on_last_call(bay, steady_now))
+  turn = planner.plan(@line, by_departure, last_call, @map, @policy, now)
   number = @line.round
   @line.advance(turn.bays)
 

@@ -13,7 +13,7 @@ fn Depot.park(edit self, bay: Bay, offer: Offer, leaves_in: Duration = 1h) {
 
 // Plays one round, in which `act` says what's heard from each bay.
 fn Depot.play(edit self, act: fn(edit Burst)) -> Round {
-  var round = @begin_round(noon) else panic("a truck is waiting")
+  var round = @begin_round(noon, Clock.monotonic()) else panic("a truck is waiting")
   for edit burst in round.bursts { act(edit burst) }
   @end_round(round, noon)
   round
@@ -27,7 +27,7 @@ fn Burst.hear_all(edit self, file: File) {
 
 test "a file is collected over several rounds" {
   var depot = empty_depot()
-  expect depot.begin_round(noon) is none
+  expect depot.begin_round(noon, Clock.monotonic()) is none
   file = file_of("t1", 70_000)
   depot.park(3, file.offer)
   for _ in 0..3 { _ = depot.play(burst => burst.hear_all(file)) }
@@ -58,7 +58,7 @@ test "a silent truck loses its bay after eight turns, and carries on when it ret
     _ = depot.play(_ => {})
   }
 
-  expect depot.begin_round(noon) is none
+  expect depot.begin_round(noon, Clock.monotonic()) is none
   expect depot.map.history(1).alone == [0]
   depot.park(2, file.offer)
   expect depot.play(_ => {}).bursts[0].wanted[0] == 32
@@ -138,4 +138,28 @@ test "a truck gets its turns, however those that conflict with it come and go" (
     waited = if played.bursts.any(burst => burst.bay == 1) { 0 } else { waited + 1 }
     expect waited < 4 * 6
   }
+}
+
+test "a last call begins just that long before the departure, and ends at its very moment" {
+  var depot =
+    Depot(Policy { max_group: 8, retest_after: 1h, last_call: 5m }, RadioMap(Map(), Map()))
+  leaves = Clock.monotonic() + 1h
+  depot.admit(1, file_of("t1", 10).offer, leaves)
+  lefts = [5m + 1us, 5m, 1us, 0s, -1us]
+  expect lefts.map(left => depot.is_on_last_call(1, leaves - left))
+    == [false, true, true, false, false]
+
+  depot.set_aside_upload(1)
+  expect not depot.is_on_last_call(1, leaves - 1m)
+}
+
+test "of several on last call, the soonest is chosen first, and then the one that has waited longer" {
+  var depot =
+    Depot(Policy { max_group: 2, retest_after: 1h, last_call: 5m }, RadioMap(Map(), Map()))
+  for bay, minutes in Map.of_pairs([(1, 60), (2, 4), (3, 4), (4, 3)]) {
+    depot.park(bay, file_of("t{bay}", 10).offer, 1m * minutes)
+  }
+
+  rounds = List.filled_by(4, _ => depot.play(_ => {}).bursts.map(burst => burst.bay))
+  expect rounds == [[4, 2], [4, 3], [4, 2], [1, 4]]
 }

@@ -4,10 +4,11 @@ import codec
 import net
 import sha256 { sha256 }
 import tasks
-import server/scenarios { checkpoint }
+import server/scenarios { checkpoint, move_clock, run_command }
 import /share/terms { Bay, FileSize, Offer, chunk_size, max_file_size }
 import /share/wire { Hello, Reply, ReplyBody, Request, RequestBody, Session, Token }
-import ./office { with_office }
+import ./main as server
+import ./office { owed, with_office }
 
 with scenarios
 
@@ -15,6 +16,7 @@ type Trucks {
   socket: net.Socket,
   tokens: Map<Int, Token> = Map(),
   answers: Map<Int, ReplyBody> = Map(),  // the latest that each truck has had, apart from grants
+  began: MonotonicTime = MonotonicTime.distant_past(),  // when the latest round did
 }
 
 // The trucks that were granted a round, in the order in which they were chosen.
@@ -71,13 +73,20 @@ fn Trucks.play_round(edit self) -> Round {
   var grants = Map<Int, u64>()
   while @receive(if grants.is_empty() { 5s } else { 10ms }) is some(reply) {
     truck = Int(u64(reply.session))
-    if reply.body is :grant(it) { grants[truck] = it.round } else { @answers[truck] = reply.body }
+    if reply.body is :grant(grant) {
+      (grants[truck], @began) = (grant.round, Clock.monotonic())
+    } else {
+      @answers[truck] = reply.body
+    }
   }
 
   for truck, round in grants {
     for slot in 0..terms.burst_size {
       @send(truck, :chunk(round, slot, List.filled(chunk_size, u8(0))))
     }
+
+    // The simulated socket holds only so many datagrams.
+    _ = Timer.sleep(1ms)
   }
 
   grants.keys()
@@ -109,13 +118,127 @@ fn Trucks.play_until_stored(edit self) -> List<Round> {
 
 fn fingerprint(rounds: [Round]) -> Text { codec.hex(sha256("{rounds}")[..8]) }
 
+const five_minutes: List<Str> = ["--last-call", "5m"]
+
+fn all_have_t7(rounds: [Round]) -> Bool { rounds.all(round => round.has(7)) }
+
+// Returns the rounds that begin before that time, and the one after them.
+fn Trucks.play_until(edit self, end: MonotonicTime) -> (List<Round>, Round) {
+  var rounds = List<Round>()
+  loop {
+    round = @play_round()
+    if @began >= end { return (rounds, round) }
+    rounds.push(round)
+  }
+}
+
+test "a truck on last call is in each of the 100 rounds that its file needs" {
+  with_trucks(five_minutes, trucks => {
+    trucks.park_crowd()
+    trucks.say_hello(7, 240s, real_file(7, 3_276_800))
+    var rounds = trucks.play(50)
+    expect owed().1[0] == "t7, day.csv, 7, 49%, in 3m, in line"
+
+    // The wall clock has no say in it.
+    move_clock(1h)
+    rounds += trucks.play_until_stored()
+    expect rounds.size == 100 and all_have_t7(rounds)
+  })
+}
+
 test "without a last call, the truck that leaves soonest sits rounds out" {
-  with_trucks([], trucks => {
+  with_trucks(if each(true, false) { [] } else { ["--last-call", "0s"] }, trucks => {
     trucks.park_crowd()
     trucks.say_hello(7, 240s, real_file(7, 3_276_800))
     rounds = trucks.play_until_stored()
 
     // These are the rounds of the release before `--last-call`.
     expect rounds.size == 128 and fingerprint(rounds) == "955893283c3d2a22"
+  })
+}
+
+// Plays the same scene with no `--last-call`.
+fn usual_rounds(scene: fn(edit Trucks) -> List<Round>) -> List<Round> {
+  var rounds = List<Round>()
+  with_trucks([], trucks => { rounds = scene(edit trucks) })
+  rounds
+}
+
+fn Trucks.first_ten_seconds_of_310(edit self) -> (List<Round>, Round) {
+  @park_crowd()
+  @say_hello(7, 310s, real_file(7, max_file_size))
+  @play_until(Clock.monotonic() + 10s)
+}
+
+test "a last call begins when the departure comes near enough" {
+  usual = usual_rounds(trucks => trucks.first_ten_seconds_of_310().0)
+  with_trucks(five_minutes, trucks => {
+    (before, next) = trucks.first_ten_seconds_of_310()
+    expect before == usual and not all_have_t7(usual)
+    expect next.has(7) and all_have_t7(trucks.play_until_stored())
+  })
+}
+
+test "a last call follows the truck's latest hello" {
+  with_trucks(five_minutes, trucks => {
+    trucks.park_crowd()
+    for leaves_in in [240s, 200s, 3h, 200s] {
+      trucks.say_hello(7, leaves_in)
+      expect all_have_t7(trucks.play(20)) == (leaves_in != 3h)
+    }
+  })
+}
+
+test "a last call ends at the departure, and the truck is then just the one that leaves soonest" {
+  with_trucks(five_minutes, trucks => {
+    trucks.park_crowd()
+    trucks.say_hello(7, 3s)
+    (before, _) = trucks.play_until(Clock.monotonic() + 3s)
+    expect before.size > 25 and all_have_t7(before)
+
+    after = trucks.play(40)
+    expect not all_have_t7(after) and after.chunks(2).all(two => two.any(round => round[0] == 7))
+  })
+}
+
+test "three trucks on last call share each turn of four with one other" {
+  with_trucks(five_minutes + ["--max-group", "4"], trucks => {
+    for truck in 1..=12 { trucks.say_hello(truck, 2h) }
+    var met = Set<(Int, Int)>()
+    while met.size < 12 * 12 {
+      round = trucks.play_round()
+      for a in round { met.extend(round.map(b => (a, b))) }
+    }
+
+    for (truck, leaves_in) in [(11, 240s), (7, 220s), (3, 200s)] {
+      trucks.say_hello(truck, leaves_in)
+    }
+
+    rounds = trucks.play(100)
+    expect rounds.all(round => round.size == 4 and [3, 7, 11].all(truck => round.has(truck)))
+    expect Set.of(rounds.flat_map(round => round)).size == 12
+  })
+}
+
+fn Trucks.rounds_after_t99_is_refused(edit self) -> List<Round> {
+  @park_crowd()
+  @say_hello(99, 60s, bay: 4)
+  rounds = @play(40)
+  expect @answers.get(99) == :refused(:bay_taken)
+  rounds
+}
+
+test "a truck that's refused isn't on last call, and nor is the one in its bay" {
+  usual = usual_rounds(trucks => trucks.rounds_after_t99_is_refused())
+  with_trucks(five_minutes, trucks => expect trucks.rounds_after_t99_is_refused() == usual)
+}
+
+test "a last call that isn't a length of time is refused before the server listens" {
+  scenarios.run(server.main, autostart: false, () => {
+    result = run_command(
+      "--listen 0.0.0.0:8090 --data data --files files --last-call {each("soon", "-1m")}"
+    )
+    expect result.exit_code == 2 and result.stdout == ""
+    expect result.stderr.contains("--last-call has to be a length of time")
   })
 }

@@ -32,7 +32,7 @@ test "what's received is rounded down, and counts for as long as the depot holds
   expect ledger.next_row(none, depot, noon)?.received == 0
 
   if size > 0 {
-    var round = depot.begin_round(noon) else panic("a truck is waiting")
+    var round = depot.begin_round(noon, Clock.monotonic()) else panic("a truck is waiting")
     for slot, index in copy round.bursts[0].wanted {
       round.bursts[0].hear_chunk(slot, file.chunk(index), Clock.monotonic())
     }

@@ -29,6 +29,7 @@ data Options is cli.Cli {
   turn_ms: TurnMs = 100,        // how long a turn lasts
   max_group: GroupSize = 8,     // how many bays may share a turn
   retest_after: Duration = 1h,  // how long until a conflict is tested again
+  last_call: Duration = 0s,     // how long before it leaves a truck gets every round that it can
 }
 
 // Returns false if the socket failed.
@@ -59,7 +60,12 @@ pub fn main() -> u8 {
   with saved_state.Store = database.open_in(options.data.path()) {
     folder = options.files.path()
     io.make_folders(folder)
-    policy = Policy { max_group: options.max_group, retest_after: options.retest_after }
+    policy = Policy {
+      max_group: options.max_group,
+      retest_after: options.retest_after,
+      last_call: options.last_call,
+    }
+
     yard = Depot(policy, state.load_map())
     ledger = state.load_ledger()
     var server =

@@ -25,7 +25,7 @@ fn play_day(edit yard: Depot, air: Air, day: Int, edit rng: random.Rng) -> Int {
   chunk = List.filled(chunk_size, u8(0))
   evening = Moment.epoch() + 24h * day
   var rounds = 0
-  while yard.begin_round(evening) is some(begun) {
+  while yard.begin_round(evening, Clock.monotonic()) is some(begun) {
     var round = copy begun
     senders = round.bursts.map(burst => burst.bay)
     for edit burst in round.bursts {

@@ -9,7 +9,7 @@ import ./radio_map { RadioMap }
 
 pub type GroupSize = Int where 2 <= it <= max_bays
 
-pub data Policy { max_group: GroupSize, retest_after: Duration }
+pub data Policy { max_group: GroupSize, retest_after: Duration, last_call: Duration = 0s }
 
 pub data Turn { mark: Mark, bays: List<Bay> }
 

@@ -76,7 +76,7 @@ pub fn Station.run(edit self) -> never fails Closed {
     after Station.play returned _ { Depot.begin_round called }
   }
 
-  claim before Depot.begin_round(_, _) {
+  claim before Depot.begin_round(_, _, _) {
     after Depot.begin_round returned some(_) { Station.play returned _ }
   }
 
@@ -128,7 +128,7 @@ pub fn Station.run(edit self) -> never fails Closed {
     @save_ledger()
     @reassure_those_waiting()
 
-    match @depot.begin_round(Clock.now()) {
+    match @depot.begin_round(Clock.now(), Clock.monotonic()) {
       some(round) => @play(round)
       none => if @gate.receive(save_retry_interval) is some(call) { @handle(call) }
     }
