@@ -4,7 +4,7 @@ import codec
 import net
 import sha256 { sha256 }
 import tasks
-import server/scenarios { checkpoint, move_clock, run_command }
+import server/scenarios { move_clock, run_command, server_log, wait }
 import /share/terms { Bay, FileSize, Offer, chunk_size, max_file_size }
 import /share/wire { Hello, Reply, ReplyBody, Request, RequestBody, Session, Token }
 import ./main as server
@@ -120,6 +120,10 @@ fn fingerprint(rounds: [Round]) -> Text { codec.hex(sha256("{rounds}")[..8]) }
 
 const five_minutes: List<Str> = ["--last-call", "5m"]
 
+const t7_called = "last call for day.csv from t7 in bay 7"
+
+fn last_calls() -> List<Text> { server_log(0).filter(line => line.contains("last call")) }
+
 fn all_have_t7(rounds: [Round]) -> Bool { rounds.all(round => round.has(7)) }
 
 // Returns the rounds that begin before that time, and the one after them.
@@ -142,7 +146,7 @@ test "a truck on last call is in each of the 100 rounds that its file needs" {
     // The wall clock has no say in it.
     move_clock(1h)
     rounds += trucks.play_until_stored()
-    expect rounds.size == 100 and all_have_t7(rounds)
+    expect rounds.size == 100 and all_have_t7(rounds) and last_calls() == [t7_called]
   })
 }
 
@@ -154,6 +158,7 @@ test "without a last call, the truck that leaves soonest sits rounds out" {
 
     // These are the rounds of the release before `--last-call`.
     expect rounds.size == 128 and fingerprint(rounds) == "955893283c3d2a22"
+    expect last_calls() == []
   })
 }
 
@@ -167,7 +172,11 @@ fn usual_rounds(scene: fn(edit Trucks) -> List<Round>) -> List<Round> {
 fn Trucks.first_ten_seconds_of_310(edit self) -> (List<Round>, Round) {
   @park_crowd()
   @say_hello(7, 310s, real_file(7, max_file_size))
-  @play_until(Clock.monotonic() + 10s)
+  end = Clock.monotonic() + 10s
+  (early, next) = @play_until(end - 200ms)
+  expect last_calls() == []
+  (late, after) = @play_until(end)
+  (early + [next] + late, after)
 }
 
 test "a last call begins when the departure comes near enough" {
@@ -175,16 +184,18 @@ test "a last call begins when the departure comes near enough" {
   with_trucks(five_minutes, trucks => {
     (before, next) = trucks.first_ten_seconds_of_310()
     expect before == usual and not all_have_t7(usual)
-    expect next.has(7) and all_have_t7(trucks.play_until_stored())
+    expect next.has(7) and last_calls() == [t7_called]
+    expect all_have_t7(trucks.play_until_stored()) and last_calls() == [t7_called]
   })
 }
 
 test "a last call follows the truck's latest hello" {
   with_trucks(five_minutes, trucks => {
     trucks.park_crowd()
-    for leaves_in in [240s, 200s, 3h, 200s] {
+    for (leaves_in, lines) in [(240s, 1), (200s, 1), (3h, 1), (200s, 2)] {
       trucks.say_hello(7, leaves_in)
       expect all_have_t7(trucks.play(20)) == (leaves_in != 3h)
+      expect last_calls().size == lines and last_calls().all(line => line == t7_called)
     }
   })
 }
@@ -224,13 +235,31 @@ fn Trucks.rounds_after_t99_is_refused(edit self) -> List<Round> {
   @park_crowd()
   @say_hello(99, 60s, bay: 4)
   rounds = @play(40)
-  expect @answers.get(99) == :refused(:bay_taken)
+  expect @answers.get(99) == :refused(:bay_taken) and last_calls() == []
   rounds
 }
 
 test "a truck that's refused isn't on last call, and nor is the one in its bay" {
   usual = usual_rounds(trucks => trucks.rounds_after_t99_is_refused())
   with_trucks(five_minutes, trucks => expect trucks.rounds_after_t99_is_refused() == usual)
+}
+
+test "a last call is logged for each upload, and again if it loses its place but not if it moves" {
+  with_trucks(five_minutes, trucks => {
+    trucks.say_hello(7, 240s)
+    _ = trucks.play(2)
+    trucks.say_hello(7, 240s, bay: 8)
+    _ = trucks.play(2)
+    expect last_calls() == [t7_called]
+
+    wait(10s)
+    trucks.say_hello(7, 200s, bay: 9)
+    wait(10s)
+    trucks.say_hello(7, 200s, Offer { ..large_file(7), name: "bins.csv" }, bay: 9)
+    wait(10s)
+    expect last_calls()[1..]
+      == ["last call for day.csv from t7 in bay 9", "last call for bins.csv from t7 in bay 9"]
+  })
 }
 
 test "a last call that isn't a length of time is refused before the server listens" {

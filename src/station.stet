@@ -27,6 +27,7 @@ pub type Station {
   admitted: Map<Bay, Arrival> = Map(),  // the latest that was let into each bay
   arrivals: Map<Bay, Arrival> = Map(),  // the hellos that wait for the turn to end
   write_offs: Map<WriteOff, Caller> = Map(),  // and the write-offs that do
+  on_last_call: Set<Offer> = Set(),  // the uploads that were, as the latest round began
   unsaved: Set<Bay> = Set(),  // the bays that the map knows more about than the store does
   saved: ProofOnly<RadioMap>,  // the map as it was last saved, or loaded
   next_save: MonotonicTime = MonotonicTime.distant_past(),
@@ -128,7 +129,9 @@ pub fn Station.run(edit self) -> never fails Closed {
     @save_ledger()
     @reassure_those_waiting()
 
-    match @depot.begin_round(Clock.now(), Clock.monotonic()) {
+    now = Clock.monotonic()
+    @log_last_calls(now)
+    match @depot.begin_round(Clock.now(), now) {
       some(round) => @play(round)
       none => if @gate.receive(save_retry_interval) is some(call) { @handle(call) }
     }
@@ -380,6 +383,18 @@ fn Station.reassure_those_waiting(edit self) {
   if Clock.monotonic() - @reassured_at < reassurance_interval { return }
   @reassured_at = Clock.monotonic()
   for bay in @depot.line.bays() { @gate.send(@caller_in(bay), :waiting) }
+}
+
+fn Station.log_last_calls(edit self, now: MonotonicTime) {
+  earlier = replace(edit @on_last_call, Set())
+  for bay, visit in @depot.visits {
+    if not @depot.is_on_last_call(bay, now) { continue }
+    offer = visit.upload.offer
+    @on_last_call.add(offer)
+    if not earlier.has(offer) {
+      Log.line("last call for {offer.name} from {offer.truck} in bay {bay}")
+    }
+  }
 }
 
 fn Station.caller_in(self, bay: Bay) -> Caller {
