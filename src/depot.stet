@@ -12,7 +12,12 @@ const max_silent_turns = 8
 // The sizes of the files that are under way can add up to this much, since they're held in memory.
 const max_held_bytes = 512 << 20
 
-pub data Visit { upload: Upload, leaves: MonotonicTime, silent_turns: Size = 0 }
+pub data Visit {
+  upload: Upload,
+  leaves: MonotonicTime,     // by its latest hello that was let in
+  last_said: MonotonicTime,  // its departure by its latest hello, even if that was refused
+  silent_turns: Size = 0,
+}
 
 pub type Depot {
   policy: Policy,
@@ -100,11 +105,11 @@ pub fn Depot.admit(edit self, bay: Bay, offer: Offer, leaves: MonotonicTime) fai
 
   if edit @visits.get(bay) is some(visit) {
     if visit.upload.offer != offer { fail :bay_taken }
-    (visit.leaves, visit.silent_turns) = (leaves, 0)
+    (visit.leaves, visit.last_said, visit.silent_turns) = (leaves, leaves, 0)
     return
   }
 
-  if @visits.keys().first_where(it => @visit(it).upload.offer == offer) is some(former_bay) {
+  if @bay_of(offer) is some(former_bay) {
     @set_aside_upload(former_bay)
 
     // A truck that moves has just freed the room that it needs.
@@ -117,9 +122,20 @@ pub fn Depot.admit(edit self, bay: Bay, offer: Offer, leaves: MonotonicTime) fai
     none => Upload(offer)
   }
 
-  @visits[bay] = Visit { upload, leaves }
+  @visits[bay] = Visit { upload, leaves, last_said: leaves }
   @line.join(bay)
   @trim_set_aside()
+}
+
+// A truck keeps its place if a later hello is refused, but what that said still limits its last
+// call.
+pub fn Depot.hear_departure(edit self, offer: Offer, leaves: MonotonicTime) {
+  bay = @bay_of(offer) else return
+  @visits[bay].last_said = leaves
+}
+
+fn Depot.bay_of(self, offer: Offer) -> Bay? {
+  @visits.keys().first_where(bay => @visit(bay).upload.offer == offer)
 }
 
 // Frees a bay, and forgets its upload.
@@ -170,7 +186,8 @@ pub spec fn Depot.can_take(self, burst: Burst) -> Bool {
 }
 
 pub fn Depot.is_on_last_call(self, bay: Bay, now: MonotonicTime) -> Bool {
-  @visits.get(bay) is some(visit) and 0s < visit.leaves - now <= @policy.last_call
+  visit = @visits.get(bay) else return false
+  0s < visit.leaves - now <= @policy.last_call and 0s < visit.last_said - now <= @policy.last_call
 }
 
 // Returns none if no truck is waiting. Retests go by the wall clock, and departures by the steady

@@ -244,6 +244,23 @@ test "a truck that's refused isn't on last call, and nor is the one in its bay" 
   with_trucks(five_minutes, trucks => expect trucks.rounds_after_t99_is_refused() == usual)
 }
 
+test "a hello that's refused while its truck is in line can end a last call, but not begin one" {
+  with_trucks(five_minutes, trucks => {
+    (first, second) = (each(240s, 3h), each(200s, 3h))
+    trucks.park_crowd()
+    trucks.say_hello(7, first)
+    _ = trucks.play_round()
+    trucks.say_hello(7, second, bay: 4)
+    round = trucks.play_round()
+    expect trucks.answers.get(7) == :refused(:bay_taken)
+    expect all_have_t7([round] + trucks.play(20)) == (first != 3h and second != 3h)
+    expect last_calls().size == Int(first != 3h)
+
+    trucks.say_hello(7, 200s)
+    expect all_have_t7(trucks.play(20))
+  })
+}
+
 test "a last call is logged for each upload, and again if it loses its place but not if it moves" {
   with_trucks(five_minutes, trucks => {
     trucks.say_hello(7, 240s)

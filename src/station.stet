@@ -257,6 +257,8 @@ fn Station.admit(edit self, arrival: Arrival) -> Answer? {
   }
 
   Arrival { caller, hello, at } = arrival
+  leaves = at + Duration.from_seconds(hello.leaves_in_seconds)
+  @depot.hear_departure(hello.offer, leaves)
   is_stored = @archive.holds(hello.offer) catch e {
     Log.line("couldn't look for {hello.offer.name} from {hello.offer.truck}: {e}")
     return if @was_stored_before(hello.offer) {
@@ -272,7 +274,6 @@ fn Station.admit(edit self, arrival: Arrival) -> Answer? {
     return none
   }
 
-  leaves = at + Duration.from_seconds(hello.leaves_in_seconds)
   @depot.admit(hello.bay, hello.offer, leaves) catch refusal {
     return @owe(arrival, :refused(refusal))
   }
