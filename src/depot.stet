@@ -79,7 +79,10 @@ pub fn Depot.admit(edit self, bay: Bay, offer: Offer, leaves: MonotonicTime) fai
   claim every at: Bay {
     if @visits.get(at) is some(visit) {
       if succeeds and at == bay {
-        visit.upload.offer == offer and visit.leaves == leaves and visit.silent_turns == 0
+        visit.upload.offer == offer
+          and visit.leaves == leaves
+          and visit.last_said == leaves
+          and visit.silent_turns == 0
       } else {
         (old @visits).get(at) == visit
       }
@@ -130,6 +133,16 @@ pub fn Depot.admit(edit self, bay: Bay, offer: Offer, leaves: MonotonicTime) fai
 // A truck keeps its place if a later hello is refused, but what that said still limits its last
 // call.
 pub fn Depot.hear_departure(edit self, offer: Offer, leaves: MonotonicTime) {
+  claim @line == old @line and every bay: Bay {
+    if (old @visits).get(bay) is some(was) {
+      @visits.get(bay) is some(visit)
+        and visit == Visit { ..was, last_said: visit.last_said }
+        and (visit.last_said == was.last_said or was.upload.offer == offer)
+    } else {
+      not @visits.has(bay)
+    }
+  }
+
   bay = @bay_of(offer) else return
   @visits[bay].last_said = leaves
 }
@@ -186,6 +199,14 @@ pub spec fn Depot.can_take(self, burst: Burst) -> Bool {
 }
 
 pub fn Depot.is_on_last_call(self, bay: Bay, now: MonotonicTime) -> Bool {
+  // **A truck is on last call only while it's in line, and within that time before its departure.**
+  claim result
+    == (@visits.get(bay) is some(it) and every leaves in [it.leaves, it.last_said] {
+      now < leaves and leaves - now <= @policy.last_call
+    })
+
+  claim if result { @line.has(bay) and @policy.last_call > 0s }
+
   visit = @visits.get(bay) else return false
   0s < visit.leaves - now <= @policy.last_call and 0s < visit.last_said - now <= @policy.last_call
 }
@@ -208,6 +229,13 @@ pub fn Depot.begin_round(edit self, now: Moment, steady_now: MonotonicTime) -> R
       and policy == old @policy
       and at == now
       and every bay, _ in old @visits { waiting.has(bay) }
+  }
+
+  // It's given them in order of departure, and is told of just those that are on last call.
+  claim before planner.plan(_, waiting, called, _, _, _) {
+    (every i, bay in waiting {
+      every earlier in waiting[..i] { (old @visits)[earlier].leaves <= (old @visits)[bay].leaves }
+    }) and called == waiting.filter(bay => (old self).is_on_last_call(bay, steady_now))
   }
 
   claim if result is some(round) {
@@ -267,6 +295,7 @@ spec fn Depot.has_same_trucks(self, earlier: Depot) -> Bool {
       earlier.visits.get(bay) is some(was)
         and visit.upload.offer == was.upload.offer
         and visit.leaves == was.leaves
+        and visit.last_said == was.last_said
     }
   }
 }

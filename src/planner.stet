@@ -38,6 +38,33 @@ spec fn Turn.is_experiment(self, map: RadioMap) -> Bool {
   @mark is :retest or @bays.size == 1 or (@bays is [a, b] and map.link(a, b) is :suspect(_))
 }
 
+// **A truck on last call never loses a round to a test, or to any truck but those that come before
+// it:** the ones on last call that leave sooner, and the one whose round it is by the other rules.
+spec fn serves_last_calls(
+  bays: [Bay],
+  line: Line,
+  by_departure: [Bay],
+  last_call: [Bay],
+  map: RadioMap,
+  max_group: Int,
+) -> Bool {
+  leader = promised_to(line, by_departure)
+  every i, bay in last_call {
+    bays.has(bay)
+      or (bays.size == max_group and every it in bays { it == leader or last_call[..i].has(it) })
+      or any it in bays {
+        (it == leader or last_call[..i].has(it))
+          and map.link(it, bay) is not :compatible
+          and (i > 0 or map.link(it, bay) is not :untested)
+      }
+  }
+}
+
+spec fn promised_to(line: Line, by_departure: [Bay]) -> Bay? {
+  if line.round % 4 == 0 { return line.places.first()?.bay }
+  if line.round % 2 == 1 { by_departure.first() } else { none }
+}
+
 // `by_departure` has the bays that are in line, beginning with the one whose truck leaves soonest.
 // `last_call` has those of them that are on last call, in the same order.
 pub fn plan(
@@ -49,8 +76,7 @@ pub fn plan(
   now: Moment,
 ) -> Turn {
   require not line.places.is_empty() and not by_departure.is_empty()
-  proved require last_call.all_distinct(bay => bay)
-    and every bay in last_call { by_departure.has(bay) }
+  proved require every bay in last_call { by_departure.has(bay) }
   claim is_safe(result.mark, result.bays, map)
   claim if by_departure.all_distinct(bay => bay) { result.bays.all_distinct(bay => bay) }
   claim 1 <= result.bays.size <= policy.max_group
@@ -71,13 +97,10 @@ pub fn plan(
     }
   }
 
+  claim serves_last_calls(result.bays, line, by_departure, last_call, map, policy.max_group)
+
   if not last_call.is_empty() {
-    return gather(
-      in_last_call_order(line, by_departure, last_call),
-      map,
-      policy.max_group,
-      last_call,
-    )
+    return plan_last_call(line, by_departure, last_call, map, policy.max_group)
   }
 
   if line.is_fair_round() { return gather(line.bays(), map, policy.max_group) }
@@ -99,13 +122,29 @@ pub fn plan(
 
 // The usual leader keeps its round, or trucks on last call could starve the front of the line, or
 // one that's already overdue.
-fn in_last_call_order(line: Line, by_departure: [Bay], last_call: [Bay]) -> List<Bay> {
+fn plan_last_call(
+  line: Line,
+  by_departure: [Bay],
+  last_call: [Bay],
+  map: RadioMap,
+  max_group: GroupSize,
+) -> Turn {
   require not line.places.is_empty() and not by_departure.is_empty() and not last_call.is_empty()
+  proved require every bay in last_call { by_departure.has(bay) }
+  claim is_safe(result.mark, result.bays, map) and result.mark is not :retest
+  claim result.bays.all_distinct(bay => bay) and 1 <= result.bays.size <= max_group
+  claim every bay in result.bays { line.has(bay) or by_departure.has(bay) }
+  claim if promised_to(line, by_departure) is some(bay) { result.bays.has(bay) }
+  claim serves_last_calls(result.bays, line, by_departure, last_call, map, max_group)
 
   usual = if line.is_fair_round() { line.bays() } else { copy by_departure }
   leader = if line.round % rounds_per_cycle == experiment_round { last_call[0] } else { usual[0] }
-  first = [leader] + last_call.filter(bay => bay != leader)
-  first + usual.filter(bay => not first.has(bay))
+  candidates = [leader] + last_call + usual
+  prove every i, bay in last_call {
+    candidates[i + 1] == bay and candidates[..i + 1] == [leader] + last_call[..i]
+  }
+
+  gather(candidates, map, max_group, last_call)
 }
 
 // Each bay in turn has first call on the experiment, so that a few can't take them all. The line's
@@ -127,13 +166,20 @@ fn gather(candidates: [Bay], map: RadioMap, max_group: GroupSize, last_call: [Ba
   claim is_safe(result.mark, result.bays, map) and result.bays.size <= max_group
   claim result.bays.first() == candidates.first()
     and every bay in result.bays { candidates.has(bay) }
-  claim if candidates.all_distinct(bay => bay) { result.bays.all_distinct(bay => bay) }
+  claim result.bays.all_distinct(bay => bay) and result.mark is not :retest
+  claim every i in 0..candidates.size {
+    has_or_keeps_out(result.bays, candidates, i, map, max_group)
+  }
 
   var bays = List<Bay>(), newcomer: Bay? = none
-  for bay in candidates {
+  for done, bay in candidates {
     invariant is_safe(if newcomer is none { :regular } else { :trial }, bays, map)
+    invariant every it in bays { candidates[..done].has(it) }
+    invariant every i in 0..done { has_or_keeps_out(bays, candidates, i, map, max_group) }
+    invariant done > 1 or newcomer is none
 
     if bays.size == max_group { break }
+    if bays.has(bay) { continue }
     if bays.any(member => map.link(member, bay) is :suspect(_) | :conflict(_)) { continue }
     stranger = bays.first_where(member => member != newcomer and map.link(member, bay) is :untested)
     if stranger is some(other) {
@@ -154,6 +200,24 @@ fn gather(candidates: [Bay], map: RadioMap, max_group: GroupSize, last_call: [Ba
   }
 
   Turn { mark: if newcomer is none { :regular } else { :trial }, bays }
+}
+
+// A candidate is left out only for earlier ones, and the second never for being untested.
+spec fn has_or_keeps_out(
+  bays: [Bay],
+  candidates: [Bay],
+  i: Int,
+  map: RadioMap,
+  max_group: Int,
+) -> Bool {
+  bay = candidates.get(i) else return true
+  bays.has(bay)
+    or (bays.size == max_group and every it in bays { candidates[..i].has(it) })
+    or any it in bays {
+      candidates[..i].has(it)
+        and map.link(it, bay) is not :compatible
+        and (i > 1 or map.link(it, bay) is not :untested)
+    }
 }
 
 fn is_known_to_fit(bay: Bay, group: [Bay], map: RadioMap) -> Bool {
