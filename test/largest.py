@@ -1,10 +1,11 @@
 #!/usr/bin/env python3
 """Fills all 255 bays of the built server with trucks written from PROTOCOL.md, and then has the built
-truck send the largest file."""
+truck send the largest file. That's done twice, the second time with every truck on last call."""
 import glob, hashlib, os, random, select, socket, struct, subprocess, time
 
 port = int(os.environ["PORT"])
-truck = os.environ["BIN"] + "/truck"
+program = os.path.abspath(os.environ["PROGRAM"])
+truck = os.path.abspath(os.environ["BIN"] + "/truck")
 address = f"127.0.0.1:{port}"
 rng = random.Random(1)
 
@@ -62,18 +63,33 @@ def send_file(size):
     return subprocess.run(command + ["--leaves-in", "2m"]).returncode, contents
 
 
-server = subprocess.Popen([os.environ["PROGRAM"], "--listen", address, "--data", "data", "--files",
-                           "files", "--turn-ms", "20"], stdout=subprocess.PIPE, text=True)
-try:
-    assert server.stdout.readline().startswith("listening")
-    fill_every_bay()
+def run_depot(folder, *options):
+    """Returns the last calls that were logged."""
+    os.mkdir(folder)
+    os.chdir(folder)
+    with open("log", "w") as log:
+        server = subprocess.Popen([program, "--listen", address, "--data", "data",
+                                   "--files", "files", "--turn-ms", "20", *options],
+                                  stdout=subprocess.PIPE, stderr=log, text=True)
+    try:
+        assert server.stdout.readline().startswith("listening")
+        fill_every_bay()
 
-    code, contents = send_file(16 << 20)
-    [path] = glob.glob("files/big_*")
-    assert code == 0 and open(path, "rb").read() == contents
-    assert send_file((16 << 20) + 1)[0] == 1
+        code, contents = send_file(16 << 20)
+        [path] = glob.glob("files/big_*")
+        assert code == 0 and open(path, "rb").read() == contents
+        assert send_file((16 << 20) + 1)[0] == 1
 
-    server.terminate()
-    assert server.wait(10) == 0
-finally:
-    server.kill()
+        server.terminate()
+        assert server.wait(10) == 0
+    finally:
+        server.kill()
+        os.chdir("..")
+
+    return [line for line in open(f"{folder}/log").read().splitlines() if "last call" in line]
+
+
+assert run_depot("usual") == []
+expected = [f"last call for day.csv from t{bay} in bay {bay}" for bay in range(1, 256)]
+expected.append("last call for large.bin from big in bay 255")
+assert sorted(run_depot("last_call", "--last-call", "5h")) == sorted(expected)
