@@ -33,6 +33,22 @@ prints a table like this one:
       6         51%         48%       0  weak by itself
       5           -          2%       0
 
+## Last call
+    tmp/depot --listen 127.0.0.1:7300 --data data/map --files data/files --last-call 5m
+
+A truck is *on last call* while it's in line and its departure, by its latest answered hello, is still
+to come and at most that far off. That's decided as each round begins. Without the option, or with
+`0s`, nobody ever is. A value that isn't a length of time makes the server exit with 2.
+
+Trucks on last call are chosen ahead of those with time to spare, the soonest first, and take the round
+that would have gone to a test. Others fill the rest of the turn, up to `--max-group`. Two trucks still
+come before them, so that nobody starves: the one that has waited longest, in every fourth round, and
+the one that leaves soonest, in every second, even if its departure has passed. A truck on last call
+sits a round out only if it can't share with those chosen before it, or if they fill the turn.
+
+The server logs `last call for FILE from TRUCK in bay N` once each time that an upload comes onto last
+call. `truck owed` still shows it as `in line`.
+
 ## What's still owed
 A file is owed from when the depot first tells its truck to wait, or refuses it, until it's stored or
 written off. A newer file of the same name doesn't settle an older one.
@@ -89,7 +105,8 @@ exits with 1 if there were none, or if it couldn't be saved. The server logs eac
 - **Order** (src/line.stet, src/planner.stet). Of every four rounds, two are led by the truck that
   leaves soonest and one by the truck that has waited longest. The other goes to a test, if the map
   needs one, or else to the soonest again. The bays have first call on that test in rotation.
-  Compatible bays join the leader, with at most one untested newcomer.
+  Compatible bays join the leader, with at most one untested newcomer. Trucks on last call are the
+  first to join, and one of them leads in place of the test.
 
 src/depot.stet ties those rules together, src/ledger.stet keeps what's owed, and src/station.stet
 runs both on the network and the disk.
@@ -118,8 +135,14 @@ runs both on the network and the disk.
 - **A retest that's due waits among the other tests,** even if it's due early, and that wait has no
   bound. In simulations of 40 busy bays it was under 100 rounds. The pair still has its turns apart
   meanwhile. To hurry it, upload from just those two bays at a quiet time.
-- **Earlier releases can't open this one's `--data`.** Copy the folder before you upgrade, if you may
-  want to go back.
+- **Nothing is tested during a last call.** While any truck is on one, suspicions aren't followed up,
+  conflicts aren't retested, and those pairs stay apart. Keep `--last-call` short enough that the depot
+  has busy times with nobody on it.
+- **An overdue truck can hold up one on last call.** It leaves soonest, so it leads every second round,
+  and if the two conflict, the one on last call is sure of only one round in four. Have the overdue
+  truck send again with its real departure, or park them apart.
+- **Releases before `truck owed` can't open this one's `--data`.** Copy the folder before you upgrade
+  from one, if you may want to go back.
 
 ## What's proved
 The proofs about the server begin with the requests that it has decoded and let in, and end with
@@ -144,7 +167,8 @@ the replies that it encodes and the calls that it makes to save.
   above its worst recent turn alone.
 - When the bay that got a pair blamed has a turn alone, and its least loss in those three turns
   isn't at least 8 more, the pair is due a retest, and stays due until it has had one. While both
-  trucks wait, every fourth round goes to a test, though it may be another pair's or a turn alone.
+  trucks wait and nobody is on last call, every fourth round goes to a test, though it may be another
+  pair's or a turn alone.
 - A conflict is cleared by two retests in a row in which neither bay lost 8 or more above its usual
   loss, and by nothing else.
 
@@ -156,6 +180,16 @@ the replies that it encodes and the calls that it makes to save.
 - The line refuses a truck only if another upload has its bay, or its file would take those under
   way past 512 MiB. One that's refused is promised nothing, however soon it leaves.
 - Every second round includes a truck that leaves no later than any other, by what their hellos said.
+
+**Last call**
+- As a round is planned, a truck is on last call only if it's in line and the departure that it's in
+  line by is still to come and within the last call's time. With `0s`, nobody is. One that meets that
+  is on last call, unless a later hello, which wasn't let in, gave a departure that doesn't.
+- A truck on last call is left out of a round only for those that come before it: trucks on last call
+  that leave no later, and the one that has waited longest (every fourth round) or leaves soonest
+  (every second). Either they fill the turn, or one of them isn't known to be compatible with it. The
+  soonest on last call is left out only if that leader conflicts with it, or is suspected to.
+- All that's proved of turns and waiting holds during a last call too.
 
 **Saving**
 - A caller is told "stored" only after the file that it offered has been saved durably under that
@@ -195,6 +229,9 @@ the replies that it encodes and the calls that it makes to save.
   bay loses about 70% or more by itself.
 - That a retest which is due gets a turn, which has no bound (see Limits). That no pair is put in
   doubt without cause, and what a retest adds to the losses that a conflict rests on.
+- That `--last-call` and the time reach the planner, that turns are chosen as before while nobody is on
+  last call, and the line in the log. That a refused hello's departure is noted, and how ties are
+  broken. That an untested pair keeps a truck on last call out only if its turn would need two newcomers.
 - That a hello leads to a place in line, that an unheard truck gets a roll call, and that uploads
   finish and are confirmed.
 - That a truck whose grants are up to a turn late doesn't send in the next turn, and that its
