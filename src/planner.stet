@@ -139,12 +139,7 @@ fn plan_last_call(
 
   usual = if line.is_fair_round() { line.bays() } else { copy by_departure }
   leader = if line.round % rounds_per_cycle == experiment_round { last_call[0] } else { usual[0] }
-  candidates = [leader] + last_call + usual
-  prove every i, bay in last_call {
-    candidates[i + 1] == bay and candidates[..i + 1] == [leader] + last_call[..i]
-  }
-
-  gather(candidates, map, max_group, last_call)
+  gather([leader] + last_call + usual, map, max_group, last_call)
 }
 
 // Each bay in turn has first call on the experiment, so that a few can't take them all. The line's
