@@ -146,7 +146,9 @@ runs both on the network and the disk.
 
 ## What's proved
 The proofs about the server begin with the requests that it has decoded and let in, and end with
-the replies that it encodes and the calls that it makes to save.
+the replies that it encodes and the calls that it makes to save. They're about who is given a turn, and
+what the map says. None says that the map is right about the radios, or that a turn gets any of a file
+through.
 
 **Turns**
 - Bays known to conflict are never planned into one turn, unless it's marked as a retest, has nobody
@@ -160,13 +162,14 @@ the replies that it encodes and the calls that it makes to save.
 - A chunk or an answer counts only for its own truck's burst, in its own round. Each bay that sent
   is measured once, by how many of its 32 datagrams weren't heard, and no other bay is. If it isn't
   known who sent, nobody is measured. Only the end of a round changes the map, by those measurements.
-- A bay's record has just its last eight turns alone, and nothing else changes it.
+- What a bay loses alone is judged by just its last eight turns alone.
 - A pair is never found to conflict unless one of the two lost at least 8 datagrams more, in each of
   three turns with just the other, than in a later turn alone and in all of its recent ones.
 - A pair is found compatible only in a turn that it shared, in which neither bay lost 8 or more
-  above its worst recent turn alone.
-- When the bay that got a pair blamed has a turn alone, and its least loss in those three turns
-  isn't at least 8 more, the pair is due a retest, and stays due until it has had one. While both
+  above the worst of its last eight turns alone. So while one of those lost 25 or more of 32, the bay
+  can be called compatible with a neighbor that drowns it completely.
+- If the bay that got a pair blamed later loses about as much alone, the pair is due a retest until it
+  has had one. "About as much" is at most 7 fewer than in the best of those three turns. While both
   trucks wait and nobody is on last call, every fourth round goes to a test, though it may be another
   pair's or a turn alone.
 - A conflict is cleared by two retests in a row in which neither bay lost 8 or more above its usual
@@ -179,16 +182,18 @@ the replies that it encodes and the calls that it makes to save.
   in a row. The others keep their places when it does, and when a truck arrives or is refused.
 - The line refuses a truck only if another upload has its bay, or its file would take those under
   way past 512 MiB. One that's refused is promised nothing, however soon it leaves.
-- Every second round includes a truck that leaves no later than any other, by what their hellos said.
+- Every second round includes a truck that leaves no later than any other in line, by the hellos that
+  were let in.
 
 **Last call**
-- As a round is planned, a truck is on last call only if it's in line and the departure that it's in
-  line by is still to come and within the last call's time. With `0s`, nobody is. One that meets that
-  is on last call, unless a later hello, which wasn't let in, gave a departure that doesn't.
-- A truck on last call is left out of a round only for those that come before it: trucks on last call
-  that leave no later, and the one that has waited longest (every fourth round) or leaves soonest
-  (every second). Either they fill the turn, or one of them isn't known to be compatible with it. The
-  soonest on last call is left out only if that leader conflicts with it, or is suspected to.
+- A truck is on last call only if it's in line, and its departure is still to come and within the last
+  call's time. With `0s`, nobody is. Every such truck is on last call, unless a later hello, which
+  wasn't let in, gave a departure outside that time.
+- Only these can come ahead of a truck on last call: others on last call that leave no later, and the
+  round's *leader*. That's the truck that has waited longest in every fourth round, and the one that
+  leaves soonest in every second.
+- It sits a round out only if they fill the turn, or one of them isn't known to be compatible with it.
+  The soonest on last call sits out only if the leader conflicts with it, or is suspected to.
 - All that's proved of turns and waiting holds during a last call too.
 
 **Saving**
@@ -226,18 +231,20 @@ the replies that it encodes and the calls that it makes to save.
 - That real conflicts are found, and that bays which are weak, or fade at random, get nobody blamed.
   This is statistical: a run of bad luck can blame a pair, until its retests clear it. So is the test
   that a real conflict stands when its drowned bay also fades. A conflict isn't found if its drowned
-  bay loses about 70% or more by itself.
+  bay loses about 70% or more by itself, or while any truck is on last call.
 - That a retest which is due gets a turn, which has no bound (see Limits). That no pair is put in
   doubt without cause, and what a retest adds to the losses that a conflict rests on.
 - That `--last-call` and the time reach the planner, that turns are chosen as before while nobody is on
   last call, and the line in the log. That a refused hello's departure is noted, and how ties are
   broken. That an untested pair keeps a truck on last call out only if its turn would need two newcomers.
 - That a hello leads to a place in line, that an unheard truck gets a roll call, and that uploads
-  finish and are confirmed.
+  finish and are confirmed. With bad radios, a last call can leave a file unfinished that would have
+  arrived without it (see REVIEWS.md).
 - That a truck whose grants are up to a turn late doesn't send in the next turn, and that its
   lateness isn't counted as loss.
 - That a bay which is due a turn alone gets it within four rounds for each truck, while the same
-  trucks wait, and that the table stops calling a bay weak once its radio is mended.
+  trucks wait, and that the table stops calling a bay weak once its radio is mended. Both need nobody
+  to be on last call.
 - The messages' bytes, the tokens, the rest of the client and the table.
 - How a file's path is spelled, and that a stored file isn't replaced by another with the same path.
 - That the map and confirmed files outlast crashes, power cuts and a full disk, and that maps which
