@@ -1,14 +1,7 @@
 # Notes
 
 ## Open questions
-- **Should a truck that's past its departure stay ahead of one on last call?** A last call is to get
-  "every round that it can be given", but rule 4 favors the truck that leaves soonest, which the overdue
-  one is. So that truck still leads every second round. If the two conflict, the one on last call is
-  sure of only one round in four.
-- **Is a truck on last call if it's still in line, but its latest hello was refused,** as when it asks
-  for another bay that's taken? It's in line, and yet "a truck that's refused" isn't on last call. For
-  now a refusal can end a last call but never brings one on: the departure that was refused and the one
-  that it's in line by must both be near enough.
+None.
 
 ## Rules that must always hold
 1. Bays known to conflict never share a turn, except in a marked retest.
@@ -60,7 +53,9 @@
   the two. The pair is due another at once.
 - A turn teaches nothing about conflicts if one of its trucks is neither heard nor answers the roll call.
 - A last call yields to rules 1, 3 and 4. The truck that has waited longest still leads every fourth
-  round, and the one that leaves soonest every second. Trucks on last call come next.
+  round, and the one that leaves soonest every second, even if it's overdue. Trucks on last call come next.
+- A refused hello can end a last call, but never begins one. The departure that was refused and the one
+  that the truck is in line by must both be near enough.
 - Trucks on last call are kept from bays under suspicion too, and their turn has one untested newcomer
   at most. That can be any of its bays, if it lets one more of them in.
 - No round goes to a test while a truck is on last call. A retest that's due, even by rule 7, waits for
