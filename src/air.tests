@@ -4,9 +4,11 @@ import /share/terms { Bay }
 
 pub data Air {
   drowns: List<(Bay, Bay)> = [],     // the first bay drowns the second
+  drowning: F64 = 0.8,               // the share of its datagrams that a drowned bay loses
   weak: Map<Bay, F64> = Map(),       // the share of its datagrams that a bay always loses
   fading: Map<Bay, F64> = Map(),     // the share of its turns in which a bay loses everything
   late: Map<Bay, Duration> = Map(),  // how long the depot's replies take to reach a bay
+  uplink_delay: Duration = 0s,       // and how long every request takes to reach the depot
 }
 
 // Each bay and the next drown each other, as along a wall.
@@ -22,6 +24,6 @@ pub fn Air.conflict(self, a: Bay, b: Bay) -> Bool { @drowns.has((a, b)) or @drow
 pub fn Air.carry(self, bay: Bay, senders: [Bay], edit rng: Rng) -> List<Bool> {
   is_faded = rng.chance(@fading.get(bay) else 0.0)
   is_drowned = senders.any(other => @drowns.has((other, bay)))
-  chance = (1.0 - (@weak.get(bay) else 0.02)) * if is_drowned { 0.2 } else { 1.0 }
+  chance = (1.0 - (@weak.get(bay) else 0.02)) * if is_drowned { 1.0 - @drowning } else { 1.0 }
   List.filled_by(terms.burst_size, _ => not is_faded and rng.chance(chance))
 }

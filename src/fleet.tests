@@ -198,3 +198,19 @@ test "if grants are up to a turn late, no truck overruns, and lateness isn't tak
     }
   })
 }
+
+test "a conflict is found on a slow network, and the drowned truck hasn't missed its turns" {
+  (up, to_7, to_8) = each((40ms, 40ms, 40ms), (45ms, 45ms, 45ms), (0ms, 90ms, 0ms))
+  late = Map.of_pairs([(Bay(7), to_7), (Bay(8), to_8)])
+  with_depot(Air { drowns: [(8, 7)], drowning: 1.0, late, uplink_delay: up }, () => {
+    _ = host("air").start_command("", program: "air")
+    _ = start_truck(8, file_of("t8", 16 << 20), leaves_in: "2h", via: "air")
+    wait(500ms)
+    file = file_of("t7", 1_000_000)
+    expect start_truck(7, file, leaves_in: "45s", via: "air").wait_for_exit(1m) == 0
+    expect is_stored(file)
+
+    row = copy bay_table().stdout.lines()[1]
+    expect row.starts_with("  7 ") and row.ends_with(" 0  conflicts with 8")
+  })
+}

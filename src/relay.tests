@@ -10,15 +10,22 @@ import ./air { Air }
 
 data Truck { peer: net.Peer, bay: Bay, round: u64 = 0, arrives: List<Bool> = [] }
 
-data HeldReply { due: MonotonicTime, to: net.Peer, bytes: List<u8> }
+// With no `to`, it's for the server.
+data Held { due: MonotonicTime, to: net.Peer?, bytes: List<u8> }
 
 pub fn run(air: Air) -> u8 {
   :ok(socket) = Udp.listen("0.0.0.0", 8090) else return 1
   var trucks = Map<Session, Truck>(), senders = List<Bay>(), latest_round = u64(0)
-  var rng = random.new(1), held = List<HeldReply>()
+  var rng = random.new(1), held = List<Held>()
   loop {
     now = Clock.monotonic()
-    for it in held.filter(it => it.due <= now) { _ = Udp.reply(socket, it.to, it.bytes) }
+    for it in held.filter(it => it.due <= now) {
+      match it.to {
+        some(truck) => _ = Udp.reply(socket, truck, it.bytes)
+        none => _ = Udp.send(socket, "server", 8090, it.bytes)
+      }
+    }
+
     held.retain(it => it.due > now)
 
     var bytes = List<u8>()
@@ -35,7 +42,7 @@ pub fn run(air: Air) -> u8 {
       }
 
       due = Clock.monotonic() + (air.late.get(truck.bay) else 0s)
-      held.push(HeldReply { due, to: truck.peer, bytes })
+      held.push(Held { due, to: truck.peer, bytes })
       continue
     }
 
@@ -51,6 +58,6 @@ pub fn run(air: Air) -> u8 {
       if not truck.arrives[slot] { continue }
     }
 
-    _ = Udp.send(socket, "server", 8090, bytes)
+    held.push(Held { due: Clock.monotonic() + air.uplink_delay, to: none, bytes })
   }
 }
