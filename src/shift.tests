@@ -1,0 +1,144 @@
+// Helpers for scenes in which a shift of trucks, played from PROTOCOL.md, sends to the real server.
+// They share a socket. A truck's session is the number in its name, and its file is all zeros.
+import net
+import sha256 { sha256 }
+import tasks
+import /share/terms { Bay, FileSize, Offer, Slot, chunk_size }
+import /share/wire { Grant, Hello, Reply, Request, RequestBody, Session, Token }
+import ./office { office }
+
+pub data Truck {
+  bay: Bay,
+  size: FileSize,
+  leaves_in: Duration,
+  round_trip: Duration = 0s,
+  deaf_to: Int = 0,  // how many of each round's roll calls don't reach it
+}
+
+pub data Visit {
+  truck: Truck,
+  offer: Offer,
+  leaves: MonotonicTime,
+  hello_at: MonotonicTime,
+  token: Token = Token(0),
+  turns: List<Turn> = [],
+  sent_round: u64 = 0,
+  roll_calls: List<u64> = [],
+  is_stored: Bool = false,
+}
+
+// One truck's turn. Both counts include it.
+pub data Turn { bay: Bay, company: List<Bay>, number: Int, turns_alone: Int }
+
+data Held { due: MonotonicTime, reply: Reply }
+
+pub type Shift {
+  socket: net.Socket,
+  pub readonly visits: Map<Int, Visit> = Map(),
+  pub readonly rounds: Map<u64, List<Bay>> = Map(),  // the bays that were granted each
+  held: List<Held> = [],
+  hashes: Map<FileSize, [u8; 32]> = Map(),
+}
+
+pub fn Shift.new() -> Shift {
+  :ok(socket) = Udp.connect("127.0.0.1", 8090) else panic("there's a route")
+  Shift { socket }
+}
+
+pub fn Shift.arrive(edit self, number: Int, truck: Truck) {
+  hash = @hashes.get_or_insert_by(truck.size, () => sha256(List.filled(truck.size, u8(0))))
+  offer = Offer { truck: "t{number}", name: "day.csv", size: truck.size, sha256: hash }
+  now = Clock.monotonic()
+  @visits[number] = Visit { truck, offer, leaves: now + truck.leaves_in, hello_at: now }
+}
+
+fn Visit.is_sending(self) -> Bool { not @is_stored and Clock.monotonic() < @leaves }
+
+// Plays for that long, or until every truck has finished or left.
+pub fn Shift.play(edit self, time: Duration, is_lost: fn(Turn, Slot) -> Bool) {
+  end = Clock.monotonic() + time
+  while Clock.monotonic() < end and @visits.any((_, visit) => visit.is_sending()) {
+    for number in @visits.keys() { @say_hello_if_due(number) }
+
+    now = Clock.monotonic()
+    for it in @held.filter(it => it.due <= now) { @handle(it.reply, is_lost) }
+    @held.retain(it => it.due > now)
+    @receive(until: min(end, @held.map(it => it.due).min() else (now + 100ms)))
+  }
+}
+
+// A reply is held for the whole round trip, which the server can't tell from half each way. The
+// extra moment lets the rest of a round's grants arrive.
+fn Shift.receive(edit self, until: MonotonicTime) {
+  var bytes = List<u8>()
+  var received = tasks.limit_waits(until - Clock.monotonic(), () => {
+    Udp.receive(@socket, edit bytes, wire.max_datagram_size) is :ok(_, _)
+  })
+
+  while received {
+    reply = wire.decode_reply(bytes) else panic("the server's replies are well formed")
+    truck = @visits[Int(u64(reply.session))].truck
+    if reply.body is :grant(grant) { @rounds.get_or_insert(grant.round, []).push(truck.bay) }
+    @held.push(Held { due: Clock.monotonic() + max(truck.round_trip, 500us), reply })
+    bytes.clear()
+    received = Udp.receive_now(@socket, edit bytes, wire.max_datagram_size) is :ok(_, _)
+  }
+}
+
+fn Shift.say_hello_if_due(edit self, number: Int) {
+  edit visit = @visits[number]
+  if Clock.monotonic() < visit.hello_at or not visit.is_sending() { return }
+  visit.hello_at = Clock.monotonic() + 1s
+  leaves_in_seconds = u32((visit.leaves - Clock.monotonic()).seconds())
+  hello = Hello { bay: visit.truck.bay, leaves_in_seconds, offer: visit.offer }
+  @send(number, :hello(hello))
+}
+
+fn Shift.handle(edit self, reply: Reply, is_lost: fn(Turn, Slot) -> Bool) {
+  number = Int(u64(reply.session))
+  edit visit = @visits[number]
+  if not visit.is_sending() { return }
+  match reply.body {
+    :challenge(token) => (visit.token, visit.hello_at) = (token, Clock.monotonic())
+    :waiting => visit.hello_at = Clock.monotonic() + 5s
+    :grant(grant) => {
+      visit.hello_at = Clock.monotonic() + 5s
+      @send_burst(number, grant, is_lost)
+    }
+    :roll_call(round) => {
+      visit.roll_calls.push(round)
+      answer = RequestBody.answer(round, visit.sent_round == round)
+      if visit.roll_calls.count(it => it == round) > visit.truck.deaf_to { @send(number, answer) }
+    }
+    :stored => visit.is_stored = true
+    else => {}
+  }
+}
+
+fn Shift.send_burst(edit self, number: Int, grant: Grant, is_lost: fn(Turn, Slot) -> Bool) {
+  edit visit = @visits[number]
+  company = @rounds[grant.round].filter(bay => bay != visit.truck.bay)
+  turns_alone = (visit.turns.last()?.turns_alone else 0) + Int(company.is_empty())
+  turn = Turn { bay: visit.truck.bay, company, number: visit.turns.size + 1, turns_alone }
+  visit.turns.push(turn)
+  visit.sent_round = grant.round
+  for slot in 0..terms.burst_size {
+    if is_lost(turn, slot) { continue }
+    @send(number, :chunk(grant.round, slot, List.filled(chunk_size, u8(0))))
+  }
+
+  // The simulated socket holds only so many datagrams.
+  _ = Timer.sleep(100us)
+}
+
+fn Shift.send(self, number: Int, take body: RequestBody) {
+  request = Request { session: Session(u64(number)), token: @visits[number].token, body }
+  _ = Udp.write(@socket, request.encode())
+}
+
+// How many turns `truck bays` says that this bay missed, and then its troubles.
+pub fn trouble_of(bay: Bay) -> Text {
+  rows = office("bays").stdout.lines().map(line => line.words().map(word => "{word}"))
+  row = rows.first_where(it => it[0] == "{bay}") else panic("it has had a turn")
+  row[3..].join(" ")
+}
