@@ -51,6 +51,7 @@ None.
 - A conflict that was saved without the losses that it rests on waits for its ordinary retest.
 - A good retest that was saved by a release which didn't judge by the usual loss doesn't count toward
   the two. The pair is due another at once.
+- A roll call is sent three times at most, and the round waits a whole turn for an answer to the last.
 - A turn teaches nothing about conflicts if one of its trucks is neither heard nor answers the roll call.
 - A last call yields to rules 1, 3 and 4. The truck that has waited longest still leads every fourth
   round, and the one that leaves soonest every second, even if it's overdue. Trucks on last call come next.

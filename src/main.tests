@@ -202,6 +202,7 @@ test "a chunk counts only in its own round, and from the truck that was granted 
     expect truck.next() == :roll_call(1)
     truck.tell(:answer(1, true))
     expect truck.next_grant().round == 2
+    truck.tell(:answer(2, false))
     expect stranger.offer(4, file_of("t2", 10)) == :refused(:bay_taken)
   })
 }

@@ -30,7 +30,8 @@ fn leave_unfinished(file: File) {
   t7.answer_roll_calls(until: hello_at + 10s)
   expect owed() == (0, ["t7, day.csv, 3, 32%, in 2m, in line"])
 
-  wait(2s)
+  // A silent turn takes a quarter of a second, with its roll call.
+  wait(9 * 250ms)
   expect owed() == (0, ["t7, day.csv, 3, 32%, in 2m, out of touch"])
   wait(hello_at + 160.5s - Clock.monotonic())
   expect owed() == (3, ["t7, day.csv, 3, 32%, 10s ago, left unfinished"])

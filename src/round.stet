@@ -61,8 +61,8 @@ spec fn Burst.is_measured_as(self, measurement: Measurement) -> Bool {
     and measurement.loss == 32 - @arrived.count(chunk => chunk is not none)
 }
 
-pub fn Round.has_heard_from(self, bay: Bay) -> Bool {
-  @bursts.any(burst => burst.bay == bay and burst.activity is not :unknown)
+pub fn Round.unheard_bays(self) -> List<Bay> {
+  @bursts.filter(burst => burst.activity is :unknown).map(burst => burst.bay)
 }
 
 // How long it may be until every burst that has been heard is over. Returns none if they all are.

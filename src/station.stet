@@ -445,17 +445,7 @@ fn Station.play(edit self, take round: Round) fails Closed {
 
   turn = Duration.from_ms(@turn_ms)
   @listen(edit round, turn)
-
-  // One at a time, so that the answers can't drown each other.
-  for bay in bays {
-    invariant is_as_heard(round)
-
-    for _ in 0..roll_call_tries {
-      if round.has_heard_from(bay) { break }
-      @gate.send(@caller_in(bay), :roll_call(number))
-      @listen(edit round, turn / 4)
-    }
-  }
+  @call_roll(edit round, turn)
 
   // A truck whose grant came late mustn't drown the next turn, or have its last chunks called lost.
   while round.time_left_on_air(Clock.monotonic()) is some(left) {
@@ -474,6 +464,28 @@ fn Station.play(edit self, take round: Round) fails Closed {
     bays,
     @unsaved.keys(),
   )
+}
+
+// Asks one truck at a time, so that the answers can't drown each other.
+fn Station.call_roll(edit self, edit round: Round, turn: Duration) fails Closed {
+  for bay in round.unheard_bays() {
+    for _ in 0..roll_call_tries {
+      if not round.unheard_bays().has(bay) { break }
+      @gate.send(@caller_in(bay), :roll_call(u64(round.number)))
+      @listen(edit round, turn / 4)
+    }
+  }
+
+  // A round trip can take as long as a turn, and the last call has had a quarter of that.
+  @await_answers(edit round, turn * 3 / 4)
+}
+
+fn Station.await_answers(edit self, edit round: Round, time: Duration) fails Closed {
+  step = time_of_slot(1, Duration.from_ms(@turn_ms))
+  end = Clock.monotonic() + time
+  while not round.unheard_bays().is_empty() and Clock.monotonic() < end {
+    @listen(edit round, min(step, end - Clock.monotonic()))
+  }
 }
 
 spec fn Station.is_grant_for(
