@@ -11,6 +11,7 @@ pub data Truck {
   bay: Bay,
   size: FileSize,
   leaves_in: Duration,
+  stays: Duration = 0s,  // how long it goes on past the departure that it gave
   round_trip: Duration = 0s,
   deaf_to: Int = 0,  // how many of each round's roll calls don't reach it
 }
@@ -24,6 +25,8 @@ pub data Visit {
   turns: List<Turn> = [],
   sent_round: u64 = 0,
   roll_calls: List<u64> = [],
+  has_waited: Bool = false,
+  later_hellos: Int = 0,  // those since it was first told to wait
   is_stored: Bool = false,
 }
 
@@ -52,7 +55,9 @@ pub fn Shift.arrive(edit self, number: Int, truck: Truck) {
   @visits[number] = Visit { truck, offer, leaves: now + truck.leaves_in, hello_at: now }
 }
 
-fn Visit.is_sending(self) -> Bool { not @is_stored and Clock.monotonic() < @leaves }
+fn Visit.is_sending(self) -> Bool { not @is_stored and Clock.monotonic() < @leaves + @truck.stays }
+
+pub fn loses_nothing(_turn: Turn, _slot: Slot) -> Bool { false }
 
 // Plays for that long, or until every truck has finished or left.
 pub fn Shift.play(edit self, time: Duration, is_lost: fn(Turn, Slot) -> Bool) {
@@ -89,7 +94,8 @@ fn Shift.say_hello_if_due(edit self, number: Int) {
   edit visit = @visits[number]
   if Clock.monotonic() < visit.hello_at or not visit.is_sending() { return }
   visit.hello_at = Clock.monotonic() + 1s
-  leaves_in_seconds = u32((visit.leaves - Clock.monotonic()).seconds())
+  visit.later_hellos += Int(visit.has_waited)
+  leaves_in_seconds = u32(max(visit.leaves - Clock.monotonic(), 0s).seconds())
   hello = Hello { bay: visit.truck.bay, leaves_in_seconds, offer: visit.offer }
   @send(number, :hello(hello))
 }
@@ -100,7 +106,7 @@ fn Shift.handle(edit self, reply: Reply, is_lost: fn(Turn, Slot) -> Bool) {
   if not visit.is_sending() { return }
   match reply.body {
     :challenge(token) => (visit.token, visit.hello_at) = (token, Clock.monotonic())
-    :waiting => visit.hello_at = Clock.monotonic() + 5s
+    :waiting => (visit.has_waited, visit.hello_at) = (true, Clock.monotonic() + 5s)
     :grant(grant) => {
       visit.hello_at = Clock.monotonic() + 5s
       @send_burst(number, grant, is_lost)
