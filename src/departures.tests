@@ -1,7 +1,15 @@
 // These tests run the real server, with trucks that leave before they've finished.
+import server/saved_state
 import server/scenarios
+import /share/terms { Bay }
+import ./links { Link }
+import ./main as server
 import ./office { owed, with_office }
+import ./planner { GroupSize }
+import ./radio_map { Pair, RadioMap }
 import ./shift { Shift, Truck, loses_nothing }
+import ./state
+import ./truck/main as truck
 
 with scenarios
 
@@ -38,5 +46,91 @@ test "after a large shift leaves, the next trucks are served, and one that stays
       shift.play(1m, loses_nothing)
       expect shift.visits[121].is_stored and shift.visits[121].later_hellos == 0
     }
+  })
+}
+
+// The bays up to `known` are saved as compatible first, so that turns are as large as they can be.
+fn with_known_bays(known: Bay, max_group: GroupSize, scene: fn()) {
+  options = "--listen 0.0.0.0:8090 --data data --files files --max-group {max_group}"
+  scenarios.run(
+    () => {
+      save_as_compatible(known) catch e { panic("the disk is fine: {e}") }
+      server.main()
+    },
+    settings: options.words().list(),
+    other_programs: _ => truck.main(),
+    scene,
+  )
+}
+
+fn save_as_compatible(known: Bay) {
+  var links = Map<Pair, Link>()
+  for a in 1..known {
+    for b in a + 1..=known { links[(a, b)] = :compatible }
+  }
+
+  with saved_state.Store = state.database.open_in("data") {
+    state.save_map(RadioMap(Map(), links), List.filled_by(known, i => Bay(i + 1)))
+  }
+}
+
+type Leavers = Int where 1 <= it <= 253
+type SlowMs = Int where 0 <= it <= 95
+type Tries = Int where 0 <= it <= 2
+
+// It stays for good. Each is a truck that's hard to hear, but whose answers are in time.
+data Stayer { round_trip_ms: SlowMs, deaf_to: Tries, is_drowned: Bool }
+
+// The leavers go on for `late` after the departure that they gave.
+fn leave_together(leavers: Leavers, late: Duration, stayers: [Stayer; 2]) {
+  var shift = Shift()
+  for bay in 1..=leavers {
+    shift.arrive(bay, Truck { bay, size: 2 << 20, leaves_in: 1s, stays: late })
+  }
+
+  for i, Stayer { round_trip_ms, deaf_to, .. } in stayers {
+    (bay, round_trip) = (Bay(254 + i), 1ms * round_trip_ms)
+    shift.arrive(bay, Truck { bay, size: 2 << 20, leaves_in: 1s, stays: 1h, round_trip, deaf_to })
+  }
+
+  // So that the stayers don't finish, nearly all of every burst is lost.
+  shift.play(1s + late + 10s, (turn, slot) => {
+    slot < 31 or (turn.bay >= 254 and stayers[turn.bay - 254].is_drowned)
+  })
+
+  expect trucks_that_are("in line") == ["t254", "t255"]
+  expect trucks_that_are("left unfinished").size == leavers
+  expect [254, 255].all(it => shift.visits[it].later_hellos == 0)
+}
+
+test "however many leave together, just those that still answer are in line ten seconds later" (
+  leavers: Leavers,
+  max_group: GroupSize,
+  late_tenths: u8,
+  stayers: [Stayer; 2],
+) {
+  set_time_limit(120s)
+  with_known_bays(min(leavers, 40), max_group, () => {
+    leave_together(leavers, 100ms * (late_tenths % 50), stayers)
+  })
+}
+
+test "a full depot that shares every turn is cleared within ten seconds too" {
+  set_time_limit(120s)
+  stayer = Stayer { round_trip_ms: 95, deaf_to: 2, is_drowned: true }
+  with_known_bays(255, each(8, 255), () => leave_together(253, 900ms, [stayer, stayer]))
+}
+
+test "before its departure, a silent truck has its eight turns, however long they take to come" {
+  with_office(["--max-group", "2"], () => {
+    var shift = Shift()
+    shift.arrive(1, Truck { bay: 1, size: 1 << 20, leaves_in: 2h, stays: 100ms - 2h })
+    for bay in 2..=20 {
+      shift.arrive(bay, Truck { bay, size: 1 << 20, leaves_in: 1h })
+    }
+
+    shift.play(2m, (_, slot) => slot < 31)
+    expect shift.rounds.count((_, bays) => bays.has(1)) == shift.visits[1].turns.size + 8
+    expect trucks_that_are("out of touch") == ["t1"]
   })
 }

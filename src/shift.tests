@@ -63,11 +63,11 @@ pub fn loses_nothing(_turn: Turn, _slot: Slot) -> Bool { false }
 pub fn Shift.play(edit self, time: Duration, is_lost: fn(Turn, Slot) -> Bool) {
   end = Clock.monotonic() + time
   while Clock.monotonic() < end and @visits.any((_, visit) => visit.is_sending()) {
-    for number in @visits.keys() { @say_hello_if_due(number) }
-
     now = Clock.monotonic()
     for it in @held.filter(it => it.due <= now) { @handle(it.reply, is_lost) }
     @held.retain(it => it.due > now)
+    for number in @visits.keys() { @say_hello_if_due(number) }
+
     @receive(until: min(end, @held.map(it => it.due).min() else (now + 100ms)))
   }
 }
