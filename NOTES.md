@@ -23,6 +23,9 @@ None.
 11. Listing and writing off never change who gets a turn, what's known of the bays, or any stored file.
 12. While no truck is on last call, turns are chosen just as they are without `--last-call`.
 13. A truck is on last call only within `--last-call` before its departure.
+14. A truck whose answers reach the depot in time isn't put out of line, even after its departure.
+15. At the default turn, a truck that no longer answers is out of line within ten seconds after its
+    departure, however many left with it. Before its departure, it has its eight turns.
 
 ## Other rules
 - There's no sign-in. Anyone who can reach the port can upload under any truck's name, occupy bays,
@@ -42,6 +45,9 @@ None.
   and the other's truck is told that it couldn't be saved.
 - A truck that's silent for eight of its turns in a row loses its place. If it offers the same file
   again, from any bay, it carries on, unless the server has restarted or needed the room.
+- Past its departure, by its latest answered hello, a truck is in every roll call once it has been silent
+  for 20 turns' time (2 seconds by default). From 40, the first that it doesn't answer ends its place.
+  A roll call outside its own turn never counts as a missed turn, and its answer starts the eight again.
 - A hello gives its departure in whole seconds from now, so of two trucks that leave within a second
   of each other, either may be the one that's favored.
 - `truck send` keeps trying until it's time to leave, even with no route to the depot or no address

@@ -25,7 +25,7 @@ A reply begins with `TDO1`, the client's `u64` session and a letter for its kind
 | `t` challenge | `u64` token | The request had the wrong token. Send it again with this one |
 | `w` waiting | | The truck is in line. This is repeated about every two seconds. To a write-off, it says that the outcome will follow |
 | `g` grant | `u64` round, `u8` mark, `u16` milliseconds, 32 × `u16` chunk index | A turn. The mark is 0 for regular, 1 for a trial and 2 for a retest |
-| `r` roll call | `u64` round | Nothing was heard from the truck in its turn. It has to answer |
+| `r` roll call | `u64` round | Nothing was heard from the truck in its turn, or lately if its departure has passed. It has to answer, even if it wasn't granted that round |
 | `s` stored | | The whole file is on disk |
 | `n` refused | `u8` reason | 0 the bay is taken, 1 no room, 2 wrong hash, 3 couldn't save. Say hello again later |
 | `b` bay | `u8` the bay that was asked with, and then a report unless there are no more bays | |

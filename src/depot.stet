@@ -3,11 +3,16 @@ import /share/terms { Bay, Offer, Percent, Refusal, chunk_size, max_bays }
 import ./line { Line }
 import ./planner { Policy }
 import ./radio_map { RadioMap }
-import ./round { Burst, Round }
+import ./round { Burst, Check, Round }
 import ./upload { Upload }
 
 // A truck that's silent for this many of its turns in a row is taken to have driven off.
 const max_silent_turns = 8
+
+// Eight turns can be slow to come, so a truck that's past its departure goes by the clock too. Once
+// it has been silent for so many turns' time, it's in every roll call, and later it's given up on.
+const turns_until_checked = 20
+const turns_until_given_up = 40
 
 // The sizes of the files that are under way can add up to this much, since they're held in memory.
 const max_held_bytes = 512 << 20
@@ -17,6 +22,13 @@ pub data Visit {
   leaves: MonotonicTime,     // by its latest hello that was let in
   last_said: MonotonicTime,  // its departure by its latest hello, even if that was refused
   silent_turns: Size = 0,
+  // the end of the last round that heard it
+  heard_at: MonotonicTime = MonotonicTime.distant_past(),
+}
+
+// It's negative until the departure.
+fn Visit.silence_since_departure(self, now: MonotonicTime) -> Duration {
+  now - max(@last_said, @heard_at)
 }
 
 pub type Depot {
@@ -275,7 +287,12 @@ pub fn Depot.begin_round(edit self, now: Moment, steady_now: MonotonicTime) -> R
   bursts = turn.bays.map(bay => Burst { bay, wanted: @visit(bay).upload.wanted() })
   prove if number % 2 == 1 { bursts.any(burst => burst.bay == by_departure[0]) }
   prove every _, visit in @visits { @visits[by_departure[0]].leaves <= visit.leaves }
-  Round { number, mark: turn.mark, bursts }
+  unheard = by_departure.filter(bay => {
+    @visit(bay).silence_since_departure(steady_now) >= @policy.turn * turns_until_checked
+  })
+
+  checks = unheard.filter(bay => not turn.bays.has(bay)).map(bay => Check { bay })
+  Round { number, mark: turn.mark, bursts, checks }
 }
 
 // A truck loses its place only if it was silent in this turn, and in the seven before.
@@ -367,5 +384,17 @@ pub fn Depot.end_round(edit self, round: Round, now: Moment) {
 
     if burst.activity is :unknown { visit.silent_turns += 1 } else { visit.silent_turns = 0 }
     if visit.silent_turns >= max_silent_turns { @set_aside_upload(burst.bay) }
+  }
+}
+
+// Frees the bays of the overdue trucks that have stopped answering. It follows `end_round`.
+pub fn Depot.close_roll(edit self, round: Round, now: MonotonicTime) {
+  for bay in round.roll() {
+    edit visit = @visits.get(bay) else continue
+    if round.has_heard_from(bay) {
+      (visit.heard_at, visit.silent_turns) = (now, 0)
+    } else if visit.silence_since_departure(now) >= @policy.turn * turns_until_given_up {
+      @set_aside_upload(bay)
+    }
   }
 }

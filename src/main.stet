@@ -64,6 +64,7 @@ pub fn main() -> u8 {
       max_group: options.max_group,
       retest_after: options.retest_after,
       last_call: options.last_call,
+      turn: Duration.from_ms(options.turn_ms),
     }
 
     yard = Depot(policy, state.load_map())

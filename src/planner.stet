@@ -9,7 +9,12 @@ import ./radio_map { RadioMap }
 
 pub type GroupSize = Int where 2 <= it <= max_bays
 
-pub data Policy { max_group: GroupSize, retest_after: Duration, last_call: Duration = 0s }
+pub data Policy {
+  max_group: GroupSize,
+  retest_after: Duration,
+  last_call: Duration = 0s,
+  turn: Duration = 100ms,
+}
 
 pub data Turn { mark: Mark, bays: List<Bay> }
 

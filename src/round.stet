@@ -2,7 +2,10 @@
 import /share/terms { Bay, Chunk, Loss, Mark, Slot, burst_size }
 import ./radio_map { Measurement }
 
-pub data Round { number: Size, mark: Mark, bursts: List<Burst> }
+pub data Round { number: Size, mark: Mark, bursts: List<Burst>, checks: List<Check> }
+
+// An overdue truck that doesn't have the turn, but is in the roll call, to see if it's still here.
+pub data Check { bay: Bay, has_answered: Bool = false }
 
 // A bay that isn't heard may have been drowned, or may never have got its grant. Only its truck's
 // answer to a roll call tells which.
@@ -61,8 +64,16 @@ spec fn Burst.is_measured_as(self, measurement: Measurement) -> Bool {
     and measurement.loss == 32 - @arrived.count(chunk => chunk is not none)
 }
 
-pub fn Round.unheard_bays(self) -> List<Bay> {
-  @bursts.filter(burst => burst.activity is :unknown).map(burst => burst.bay)
+// The bays that have the turn, and then those that are only checked.
+pub fn Round.roll(self) -> List<Bay> { @bursts.map(burst => burst.bay) + @checks.map(it => it.bay) }
+
+pub fn Round.has_heard_from(self, bay: Bay) -> Bool {
+  @bursts.any(burst => burst.bay == bay and burst.activity is not :unknown)
+    or @checks.any(check => check.bay == bay and check.has_answered)
+}
+
+pub fn Round.has_heard_from_all(self) -> Bool {
+  @bursts.all(burst => burst.activity is not :unknown) and @checks.all(check => check.has_answered)
 }
 
 // How long it may be until every burst that has been heard is over. Returns none if they all are.

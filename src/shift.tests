@@ -55,7 +55,9 @@ pub fn Shift.arrive(edit self, number: Int, truck: Truck) {
   @visits[number] = Visit { truck, offer, leaves: now + truck.leaves_in, hello_at: now }
 }
 
-fn Visit.is_sending(self) -> Bool { not @is_stored and Clock.monotonic() < @leaves + @truck.stays }
+fn Visit.is_sending(self) -> Bool {
+  not @is_stored and Clock.monotonic() < @leaves + @truck.stays
+}
 
 pub fn loses_nothing(_turn: Turn, _slot: Slot) -> Bool { false }
 

@@ -88,8 +88,14 @@ pub fn Station.run(edit self) -> never fails Closed {
 
   // Nothing else sends a truck away, ends a round or touches a stored file.
   claim never uses Depot.dismiss except [Station.deliver]
-  claim never uses Depot.set_aside_upload except [Station.deliver, Depot.admit, Depot.end_round]
+  claim never uses Depot.set_aside_upload except [
+    Station.deliver,
+    Depot.admit,
+    Depot.end_round,
+    Depot.close_roll,
+  ]
   claim never uses Depot.end_round except [Station.play]
+  claim never uses Depot.close_roll except [Station.play]
   claim never uses files except [
     Archive.save,
     Archive.holds,
@@ -455,6 +461,7 @@ fn Station.play(edit self, take round: Round) fails Closed {
   spec was = self
   prove round.bursts.map(burst => burst.bay) == bays
   @depot.end_round(round, Clock.now())
+  @depot.close_roll(round, Clock.monotonic())
   @unsaved.extend(bays)
   proof radio_map.differences_add_up(
     @saved,
@@ -466,25 +473,21 @@ fn Station.play(edit self, take round: Round) fails Closed {
   )
 }
 
-// Asks one truck at a time, so that the answers can't drown each other.
+// Asks one truck at a time, so that the answers can't drown each other. It goes on to the next
+// without waiting, or a shift that had left would hold up the round for many seconds.
 fn Station.call_roll(edit self, edit round: Round, turn: Duration) fails Closed {
-  for bay in round.unheard_bays() {
-    for _ in 0..roll_call_tries {
-      if not round.unheard_bays().has(bay) { break }
+  for tries in 1..=roll_call_tries {
+    for bay in round.roll() {
+      if round.has_heard_from(bay) { continue }
       @gate.send(@caller_in(bay), :roll_call(u64(round.number)))
-      @listen(edit round, turn / 4)
+      @listen(edit round, time_of_slot(1, turn))
     }
-  }
 
-  // A round trip can take as long as a turn, and the last call has had a quarter of that.
-  @await_answers(edit round, turn * 3 / 4)
-}
-
-fn Station.await_answers(edit self, edit round: Round, time: Duration) fails Closed {
-  step = time_of_slot(1, Duration.from_ms(@turn_ms))
-  end = Clock.monotonic() + time
-  while not round.unheard_bays().is_empty() and Clock.monotonic() < end {
-    @listen(edit round, min(step, end - Clock.monotonic()))
+    // A round trip can take as long as a turn.
+    end = Clock.monotonic() + if tries == roll_call_tries { turn } else { turn / 4 }
+    while not round.has_heard_from_all() and Clock.monotonic() < end {
+      @listen(edit round, time_of_slot(1, turn))
+    }
   }
 }
 
@@ -602,6 +605,12 @@ fn Station.hear(self, edit round: Round, call: Call) {
       :answer(number, did_send) if number == u64(round.number) => burst.hear_answer(did_send)
       else => {}
     }
+  }
+
+  // Even an answer that's too late for its own round shows that the truck is here.
+  if call.body is not :answer(_, _) { return }
+  for edit check in round.checks {
+    if @admitted.get(check.bay)?.caller == call.caller { check.has_answered = true }
   }
 }
 
