@@ -38,9 +38,21 @@ spec fn is_due(a: Bay, b: Bay, map: RadioMap, policy: Policy, now: Moment) -> Bo
   map.link(a, b) is :conflict(it) and it.is_due_a_retest(now, policy.retest_after)
 }
 
-// A retest, a turn alone, or a turn of two bays under suspicion.
-spec fn Turn.is_experiment(self, map: RadioMap) -> Bool {
-  @mark is :retest or @bays.size == 1 or (@bays is [a, b] and map.link(a, b) is :suspect(_))
+// The pair is under suspicion or due a retest, or the one bay is due a turn alone.
+spec fn is_in_question(a: Bay, b: Bay, map: RadioMap, policy: Policy, now: Moment) -> Bool {
+  if a == b { return map.history(a).is_due_a_turn_alone() }
+  map.link(a, b) is :suspect(_) or is_due(a, b, map, policy, now)
+}
+
+// The bays that a round may go to testing.
+spec fn subjects(by_departure: [Bay], last_call: [Bay]) -> [Bay] {
+  if last_call.is_empty() { by_departure } else { last_call }
+}
+
+// A retest, a turn alone, or a turn of two bays under suspicion, with nobody but these in it.
+spec fn Turn.is_experiment_on(self, bays: [Bay], map: RadioMap) -> Bool {
+  (every bay in @bays { bays.has(bay) })
+    and (@mark is :retest or @bays.size == 1 or (@bays is [a, b] and map.link(a, b) is :suspect(_)))
 }
 
 // **A truck on last call never loses a round to a test, or to any truck but those that come before
@@ -92,12 +104,13 @@ pub fn plan(
   // The mark can't be used to put a conflicting pair together before it's due.
   claim if result.mark is :retest { result.bays is [a, b] and is_due(a, b, map, policy, now) }
 
-  // While a waiting pair is due a retest and no truck is on last call, every fourth round goes to
-  // that or to another experiment.
-  claim if line.round % 4 == 2 and last_call.is_empty() {
-    every a in line.bays() {
-      every b in by_departure {
-        a == b or not is_due(a, b, map, policy, now) or result.is_experiment(map)
+  // While anything is in question, every fourth round goes to that or to another experiment. During
+  // a last call, that holds among the trucks that are on it.
+  claim if line.round % 4 == 2 {
+    every a in subjects(by_departure, last_call) {
+      every b in subjects(by_departure, last_call) {
+        not is_in_question(a, b, map, policy, now)
+          or result.is_experiment_on(subjects(by_departure, last_call), map)
       }
     }
   }
@@ -113,7 +126,7 @@ pub fn plan(
     rotation = in_rotation(line)
     for done, bay in rotation {
       invariant every a in rotation[..done] {
-        every b in by_departure { a == b or not is_due(a, b, map, policy, now) }
+        every b in by_departure { not is_in_question(a, b, map, policy, now) }
       }
 
       if experiment_for(bay, by_departure, map, policy, now) is some(turn) { return turn }
@@ -227,7 +240,7 @@ fn is_known_to_fit(bay: Bay, group: [Bay], map: RadioMap) -> Bool {
 // Returns the turn that would tell the most about this bay, or none if nothing is in question.
 fn experiment_for(bay: Bay, waiting: [Bay], map: RadioMap, policy: Policy, now: Moment) -> Turn? {
   claim if result is none {
-    every other in waiting { other == bay or not is_due(bay, other, map, policy, now) }
+    every other in waiting { not is_in_question(bay, other, map, policy, now) }
   }
 
   if map.history(bay).is_due_a_turn_alone() { return Turn { mark: :regular, bays: [bay] } }

@@ -315,6 +315,21 @@ test "in any air, trucks on last call make no wait longer than four rounds for e
   }
 }
 
+test "whatever the radios were like, trucks on last call are soon sending together once they're good" (
+  radios: [Radio; 6],
+  drowns: List<(SmallBay, SmallBay)>,
+  is_on_last_call: [Bool; 6],
+  bad_rounds: u8,
+) {
+  var yard = Yard(6, Air { ..air_with(radios), drowns: drowns.map(((a, b)) => (Bay(a), Bay(b))) })
+  yard.last_call = yard.bays.filter(bay => is_on_last_call[bay - 1])
+  yard.run(bad_rounds)
+  yard.air = Air {}
+  yard.now += 1h
+  yard.run(400)
+  expect yard.turns.last_items(4).any(turn => yard.last_call.all(bay => turn.bays.has(bay)))
+}
+
 // The group isn't too large, and all its pairs are compatible, but for one bay's untested ones.
 fn can_share(bays: [Bay], map: RadioMap, max_group: Int) -> Bool {
   bays.size <= max_group and bays.any(newcomer => {
