@@ -26,6 +26,7 @@ None.
 14. A truck whose answers reach the depot in time isn't put out of line, even after its departure.
 15. At the default turn, a truck that no longer answers is out of line within ten seconds after its
     departure, however many left with it. Before its departure, it has its eight turns.
+16. During a last call, a round goes to a test only if every truck in that test is on last call.
 
 ## Other rules
 - There's no sign-in. Anyone who can reach the port can upload under any truck's name, occupy bays,
@@ -65,8 +66,9 @@ None.
   that the truck is in line by must both be near enough.
 - Trucks on last call are kept from bays under suspicion too, and their turn has one untested newcomer
   at most. That can be any of its bays, if it lets one more of them in.
-- No round goes to a test while a truck is on last call. A retest that's due, even by rule 7, waits for
-  the last calls to end, but not for `--retest-after`.
+- During a last call, a pair is tested, with its turns alone, only if both trucks are on it, and no round
+  goes to putting an untested pair together. Any other retest that's due, even by rule 7, waits for the
+  last calls to end, but not for `--retest-after`.
 - An upload's last call is logged if it wasn't on last call as the round before began. So moving to
   another bay doesn't log it again, but a restart of the server does.
 - In the log, a truck's name or a file's is in quotes if it's longer than 63 characters.

@@ -2,7 +2,7 @@
 //
 // Of every four rounds, two are led by the truck that leaves soonest, one by the truck at the front
 // of the line, and one goes to an experiment, if the map needs any. Trucks on last call come right
-// after the leader, and take the experiment's round for themselves.
+// after the leader, and take the experiment's round for themselves, or for an experiment on them.
 import /share/terms { Bay, Mark, max_bays }
 import ./line { Line, rounds_per_cycle }
 import ./radio_map { RadioMap }
@@ -55,8 +55,8 @@ spec fn Turn.is_experiment_on(self, bays: [Bay], map: RadioMap) -> Bool {
     and (@mark is :retest or @bays.size == 1 or (@bays is [a, b] and map.link(a, b) is :suspect(_)))
 }
 
-// **A truck on last call never loses a round to a test, or to any truck but those that come before
-// it:** the ones on last call that leave sooner, and the one whose round it is by the other rules.
+// **A truck on last call doesn't lose the round to any truck but those that come before it:** the
+// ones on last call that leave sooner, and the one whose round it is by the other rules.
 spec fn serves_last_calls(
   bays: [Bay],
   line: Line,
@@ -115,27 +115,51 @@ pub fn plan(
     }
   }
 
+  // **During a last call, a round goes to a test only if every truck in it is on last call.**
   claim serves_last_calls(result.bays, line, by_departure, last_call, map, policy.max_group)
+    or (line.round % 4 == 2 and result.is_experiment_on(last_call, map) and any a in result.bays {
+      any b in last_call { is_in_question(a, b, map, policy, now) }
+    })
+
+  claim if result.mark is :retest {
+    result.is_experiment_on(subjects(by_departure, last_call), map)
+  }
+
+  if line.round % rounds_per_cycle == experiment_round {
+    if choose_experiment(by_departure, last_call, line.round, map, policy, now) is some(turn) {
+      return turn
+    }
+  }
 
   if not last_call.is_empty() {
     return plan_last_call(line, by_departure, last_call, map, policy.max_group)
   }
 
-  if line.is_fair_round() { return gather(line.bays(), map, policy.max_group) }
-  if line.round % rounds_per_cycle == experiment_round {
-    rotation = in_rotation(line)
-    for done, bay in rotation {
-      invariant every a in rotation[..done] {
-        every b in by_departure { not is_in_question(a, b, map, policy, now) }
-      }
+  gather(if line.is_fair_round() { line.bays() } else { copy by_departure }, map, policy.max_group)
+}
 
-      if experiment_for(bay, by_departure, map, policy, now) is some(turn) { return turn }
+// During a last call, there's no survey, which is less urgent than anyone's file.
+fn choose_experiment(
+  by_departure: [Bay],
+  last_call: [Bay],
+  round: Size,
+  map: RadioMap,
+  policy: Policy,
+  now: Moment,
+) -> Turn? {
+  require not by_departure.is_empty()
+
+  waiting = if last_call.is_empty() { by_departure } else { last_call }
+  rotation = in_rotation(waiting, round)
+  for done, bay in rotation {
+    invariant every a in rotation[..done] {
+      every b in waiting { not is_in_question(a, b, map, policy, now) }
     }
 
-    if survey(by_departure, map, policy.max_group) is some(turn) { return turn }
+    if experiment_for(bay, waiting, map, policy, now) is some(turn) { return turn }
   }
 
-  gather(by_departure, map, policy.max_group)
+  if last_call.is_empty() { survey(by_departure, map, policy.max_group) } else { none }
 }
 
 // The usual leader keeps its round, or trucks on last call could starve the front of the line, or
@@ -162,13 +186,13 @@ fn plan_last_call(
 
 // Each bay in turn has first call on the experiment, so that a few can't take them all. The line's
 // order wouldn't do, since bays that share every turn never change places in it.
-fn in_rotation(line: Line) -> List<Bay> {
-  require not line.places.is_empty()
-  claim every bay in result { line.has(bay) }
-  claim every bay in line.bays() { result.has(bay) }
+fn in_rotation(waiting: [Bay], round: Size) -> List<Bay> {
+  require not waiting.is_empty()
+  claim every bay in result { waiting.has(bay) }
+  claim every bay in waiting { result.has(bay) }
 
-  bays = line.bays().sorted()
-  first = line.round / rounds_per_cycle % bays.size
+  bays = waiting.sorted()
+  first = round / rounds_per_cycle % bays.size
   bays[first..] + bays[..first]
 }
 

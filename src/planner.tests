@@ -279,6 +279,15 @@ test "a truck on last call that conflicts with the rest yields only the fair rou
   expect yard.turns.count(turn => turn.mark is :retest) == 3
 }
 
+test "during a last call, a pair is retested only if both are on it" {
+  var yard = Yard(3, Air { drowns: [(1, 2), (1, 3)] })
+  yard.run(200)
+  yard.last_call = [1, 3]
+  yard.now += 1h
+  yard.run(100)
+  expect yard.turns.filter(turn => turn.mark is :retest).map(turn => turn.bays.sorted()) == [[1, 3]]
+}
+
 test "a truck that's overdue still leads every second round, ahead of one on last call" {
   var yard = Yard(2, row_of(2))
   yard.run(100)
@@ -325,8 +334,11 @@ test "whatever the radios were like, trucks on last call are soon sending togeth
   yard.last_call = yard.bays.filter(bay => is_on_last_call[bay - 1])
   yard.run(bad_rounds)
   yard.air = Air {}
+
+  // A conflict can still be found from the turns before, and then has to wait for its retest.
+  yard.run(100)
   yard.now += 1h
-  yard.run(400)
+  yard.run(300)
   expect yard.turns.last_items(4).any(turn => yard.last_call.all(bay => turn.bays.has(bay)))
 }
 
@@ -379,5 +391,14 @@ test "on any map, each truck on last call is chosen if it can share with those c
   }
 
   turn = plan(yard.line, yard.bays, last_call, map, Policy { ..policy, max_group }, yard.now)
-  expect turn.bays.first_items(chosen.size) == chosen and can_share(turn.bays, map, max_group)
+  needs_test = last_call.any(a => {
+    last_call.any(b => a != b and map.link(a, b) is :suspect(_) | :conflict(_))
+  })
+
+  if needs_test and yard.line.round % 4 == 2 {
+    expect turn.bays.size == if turn.mark is :retest { 2 } else { 1 }
+    expect turn.bays.all(bay => last_call.has(bay))
+  } else {
+    expect turn.bays.first_items(chosen.size) == chosen and can_share(turn.bays, map, max_group)
+  }
 }
