@@ -4,7 +4,7 @@ import random
 import server/scenarios { server_log }
 import /share/terms { FileSize, Slot }
 import ./office { with_office }
-import ./shift { Shift, Truck, Turn, loses_nothing }
+import ./shift { Shift, Truck, Turn, loses_nothing, trouble_of }
 
 with scenarios
 
@@ -39,5 +39,38 @@ test "a very weak bay on last call has the turns alone that get its file through
   with_office(five_minutes, () => {
     shift = play_neighbors(100_000, (turn, _) => turn.company.has(8) or rng.chance(0.8))
     expect shift.visits[7].is_stored
+  })
+}
+
+fn Turn.is_alone(self, nth: fn(Int) -> Bool) -> Bool { @company.is_empty() and nth(@turns_alone) }
+
+test "a drowned bay on last call is stored, though it lost one turn alone" {
+  (bad_turn, drowned_slots) = each((10, 32), (1, 32), (10, 29))
+  with_office(five_minutes, () => {
+    shift = play_neighbors(3_276_800, (turn, slot) => {
+      (turn.company.has(8) and slot < drowned_slots) or turn.is_alone(nth => nth == bad_turn)
+    })
+
+    expect shift.visits[7].is_stored
+  })
+}
+
+test "a drowned bay is stored, though it loses every eighth turn alone" {
+  with_office(if each(true, false) { five_minutes } else { [] }, () => {
+    shift = play_neighbors(
+      3_276_800,
+      (turn, _) => turn.company.has(8) or turn.is_alone(nth => nth % 8 == 1),
+    )
+    expect shift.visits[7].is_stored
+    expect trouble_of(7) == "0 being tested with 8"
+  })
+}
+
+test "a bay that loses half of every turn keeps its company, and is called weak" {
+  with_office(if each(true, false) { five_minutes } else { [] }, () => {
+    shift = play_neighbors(1_000_000, (_, slot) => slot < 16)
+    t7 = shift.visits[7]
+    expect t7.is_stored and 2 * t7.turns.count(turn => turn.company == [8]) > t7.turns.size
+    expect trouble_of(7) == "0 weak by itself" and not has_found_a_conflict()
   })
 }
