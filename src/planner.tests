@@ -28,11 +28,13 @@ fn Yard.new(bays: Bay, take air: Air, seed: Int = 1) -> Yard {
   yard
 }
 
+fn Yard.next_turn(self) -> Turn { plan(@line, @bays, @last_call, @map, policy, @now) }
+
 // Checks the rules for every turn, and keeps just these rounds' turns in `turns`.
 fn Yard.run(edit self, rounds: Int) {
   @turns.clear()
   for _ in 0..rounds {
-    turn = plan(@line, @bays, @last_call, @map, policy, @now)
+    turn = @next_turn()
     expect 1 <= turn.bays.size <= 8
     has_conflict = turn.bays.any(a => turn.bays.any(b => @map.link(a, b) is :conflict(_)))
     expect has_conflict == (turn.mark is :retest)
@@ -246,6 +248,37 @@ test "in any air, a bay that's due a turn alone has it within four rounds for ea
       expect waits[i] <= 4 * 6
     }
   }
+}
+
+type Crowd = Int where 2 <= it <= 12
+type Period = Int where 2 <= it <= 10
+type HeavyTenths = Int where 6 <= it <= 10
+
+test "however a bay fades alone, two in five of its turns are away from a neighbor that drowns it" (
+  bays: Crowd,
+  picks: (u8, u8),
+  fades_every: Period,
+  drowned_tenths: HeavyTenths,
+  on_last_call: List<Crowd>,
+) {
+  victim = Bay(1 + picks.0 % bays)
+  neighbor = Bay(1 + (victim + picks.1 % (bays - 1)) % bays)
+  var yard = Yard(bays, Air { drowns: [(neighbor, victim)], drowning: F64(drowned_tenths) / 10.0 })
+  yard.last_call = yard.bays.filter(bay => on_last_call.has(bay + 1))
+  for loss in [0, 32] {
+    yard.map.learn([Measurement { bay: victim, loss }], yard.now)
+  }
+
+  var turns = List<Turn>(), turns_alone = 0
+  while turns.size < 100 {
+    is_alone = yard.next_turn().bays == [victim]
+    turns_alone += Int(is_alone)
+    yard.air.fading[victim] = if is_alone and turns_alone % fades_every == 0 { 1.0 } else { 0.0 }
+    yard.run(1)
+    turns.extend(yard.turns.filter(turn => turn.bays.has(victim)))
+  }
+
+  expect turns.count(turn => not turn.bays.has(neighbor)) >= 40
 }
 
 test "a retest that's due gets its turn, though weak or fading bays need experiments too" {
