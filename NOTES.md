@@ -27,6 +27,8 @@ None.
 15. At the default turn, a truck that no longer answers is out of line within ten seconds after its
     departure, however many left with it. Before its departure, it has its eight turns.
 16. During a last call, a round goes to a test only if every truck in that test is on last call.
+17. A bay that keeps losing far more beside a neighbor than it usually does alone gets turns away from
+    that neighbor. That isn't blame, and counts toward no conflict.
 
 ## Other rules
 - There's no sign-in. Anyone who can reach the port can upload under any truck's name, occupy bays,
@@ -54,7 +56,8 @@ None.
 - `truck send` keeps trying until it's time to leave, even with no route to the depot or no address
   for its name, and then exits with 1. `truck bays` has no such time, so it says at once that the
   depot can't be reached, or after ten tries that it doesn't answer.
-- Bays under suspicion are kept apart, except in the turns that test them.
+- Bays under suspicion are kept apart, except in the turns that test them. A pair that's kept apart by
+  rule 17 is treated the same, during a last call too, and is saved with the map.
 - A conflict that was saved without the losses that it rests on waits for its ordinary retest.
 - A good retest that was saved by a release which didn't judge by the usual loss doesn't count toward
   the two. The pair is due another at once.

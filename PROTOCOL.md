@@ -35,7 +35,7 @@ A reply begins with `TDO1`, the client's `u64` session and a letter for its kind
 
 A report is a `u8` bay, a `u8` count of the turns that it missed among its latest 32, and four lists:
 its latest losses alone, its latest in company (each out of 32), the bays that it conflicts with, and
-those that it's kept from while a suspicion is tested.
+those that it's kept from until a test settles whether they can share.
 
 A *file* is the last four fields of a hello. An *after* is a `u8` 0 for the start, or 1 and a file. A
 *time* is an `i64` of microseconds since 1970, by the depot's clock. A row is a file, a `u8` bay, the

@@ -1,7 +1,7 @@
 // These tests run the real server, with trucks that have just about time for their files, and whose
 // radios fail in a set way.
 import random
-import server/scenarios { server_log }
+import server/scenarios { kill, server_log, start }
 import /share/terms { FileSize, Slot }
 import ./office { with_office }
 import ./shift { Shift, Truck, Turn, loses_nothing, trouble_of }
@@ -62,6 +62,9 @@ test "a drowned bay is stored, though it loses every eighth turn alone" {
       (turn, _) => turn.company.has(8) or turn.is_alone(nth => nth % 8 == 1),
     )
     expect shift.visits[7].is_stored
+    expect trouble_of(7) == "0 being tested with 8" and not has_found_a_conflict()
+    kill()
+    start([])
     expect trouble_of(7) == "0 being tested with 8"
   })
 }

@@ -14,6 +14,10 @@ const lossy_turns_between_checks = 8
 // fades would often lose its fades from its record, and then get its neighbors blamed for the next.
 const good_turns_to_seem_mended = 32
 
+// Of a bay's last eight turns in company. With fewer, a radio that just fades would often be kept
+// from everyone.
+const bad_turns_to_keep_losing = 6
+
 // Oldest first.
 pub type Recent = List<Loss> where it.size <= window
 
@@ -33,12 +37,18 @@ pub fn History.is_drowned(self, loss: Loss) -> Bool {
   loss >= margin and @alone.all(own => loss >= own + margin)
 }
 
-// Compares with the usual turn alone, or one fade would excuse any loss and clear a real conflict.
-pub fn History.is_drowned_in_retest(self, loss: Loss) -> Bool {
+// Compares with the usual turn alone, so that one fade doesn't excuse any loss.
+pub fn History.is_far_above_usual(self, loss: Loss) -> Bool {
   claim result == @is_8_above_usual(loss)
 
   proof count_when_sorted(@alone.sorted(), (@alone.size - 1) / 2, loss)
   loss >= @usual_loss() + margin
+}
+
+// Whether this loss in company is far above the usual, and is one of many that have been lately.
+pub fn History.keeps_losing(self, loss: Loss) -> Bool {
+  bad_turns = with_latest(@in_company, loss).count(it => @is_far_above_usual(it))
+  @is_far_above_usual(loss) and bad_turns >= bad_turns_to_keep_losing
 }
 
 // The middle one by size, or the lower of two.

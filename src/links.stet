@@ -4,6 +4,9 @@
 // each of them the victim takes one alone, as a control. The pair conflicts only if the victim was
 // drowned every time, as judged by controls that came afterward as well as before.
 // That can still be bad luck, so it's retested early if the victim later loses as much alone.
+//
+// A bay that has faded alone can't be found to be drowned. If it keeps losing in company all the
+// same, it's kept apart from that company, which blames nobody and counts toward no conflict.
 import server/store
 import /share/terms { Bay, Loss }
 import ./history { History, margin }
@@ -11,13 +14,19 @@ import ./history { History, margin }
 pub const strikes_to_convict = 3
 pub const clean_retests_to_clear = 2
 
-pub type Link = untested | compatible | suspect(Suspicion) | conflict(Conflict)
+pub type Link = untested | compatible | suspect(Suspicion) | conflict(Conflict) | apart(Separation)
 
 pub data Suspicion {
   victim: Bay,
   least_loss: Loss,      // the victim's, in the turns that it has shared since the suspicion began
   strikes: Size,         // how many of those turns had just the two bays
   awaits_control: Bool,  // whether the victim has yet to send alone since the last of them
+}
+
+pub data Separation {
+  victim: Bay,
+  loss: Loss,            // the victim's, in the last turn that the two shared
+  awaits_control: Bool,  // whether the victim has yet to send alone since then
 }
 
 pub data Conflict {
@@ -52,7 +61,13 @@ pub ConflictV1 is store.Row
 pub data Evidence { victim: Bay, least_loss: Loss }
 
 // How one bay fared in a shared turn.
-pub data Side { bay: Bay, loss: Loss, is_drowned: Bool }
+pub data Side {
+  bay: Bay,
+  loss: Loss,
+  is_drowned: Bool,
+  is_far_above_usual: Bool,
+  keeps_losing: Bool,
+}
 
 fn suspect(victim: Side, strikes: Size) -> Link {
   :suspect(Suspicion { victim: victim.bay, least_loss: victim.loss, strikes, awaits_control: true })
@@ -64,10 +79,21 @@ pub fn Link.after_pair_turn(self, a: Side, b: Side, now: Moment) -> Link {
     :conflict(conflict) => conflict.after_retest(a, b, now)
     :suspect(suspicion) if a.bay == suspicion.victim and a.is_drowned => suspicion.after_strike(a)
     :suspect(suspicion) if b.bay == suspicion.victim and b.is_drowned => suspicion.after_strike(b)
-    :untested | :compatible | :suspect(_) => {
-      if a.is_drowned { suspect(a, 1) } else if b.is_drowned { suspect(b, 1) } else { :compatible }
+    :untested | :compatible | :suspect(_) | :apart(_) => {
+      if a.is_drowned { return suspect(a, 1) }
+      if b.is_drowned { return suspect(b, 1) }
+      @separation(a) else @separation(b) else :compatible
     }
   }
+}
+
+// A bay that keeps losing is kept from its company, and then one bad turn is enough to stay so.
+// One that's drowned has its suspects, and needs no more.
+fn Link.separation(self, side: Side) -> Link? {
+  is_apart = self is :apart(it) and it.victim == side.bay
+  is_losing = if is_apart { side.is_far_above_usual } else { side.keeps_losing }
+  if side.is_drowned or not is_losing { return none }
+  :apart(Separation { victim: side.bay, loss: side.loss, awaits_control: true })
 }
 
 fn Conflict.after_retest(self, a: Side, b: Side, now: Moment) -> Link {
@@ -104,8 +130,9 @@ fn Suspicion.after_strike(self, victim: Side) -> Link {
 // After a turn with other bays too. `accuser` is the one of the pair, if either, whose loss is most
 // likely the other's doing.
 pub fn Link.after_group_turn(self, a: Side, b: Side, accuser: Side?) -> Link {
-  if self is :suspect(_) | :conflict(_) { return self }
+  if self is :suspect(_) | :conflict(_) | :apart(_) { return self }
   if accuser is some(victim) { return suspect(victim, 0) }
+  if (@separation(a) else @separation(b)) is some(apart) { return apart }
   if a.is_drowned or b.is_drowned { self } else { :compatible }
 }
 
@@ -113,6 +140,10 @@ pub fn Link.after_group_turn(self, a: Side, b: Side, accuser: Side?) -> Link {
 pub fn Link.after_turn_alone(self, bay: Bay, loss: Loss, history: History, now: Moment) -> Link {
   match self {
     :suspect(suspicion) if suspicion.victim == bay => suspicion.after_control(history, now)
+    :apart(it) if it.victim == bay => {
+      if not history.is_far_above_usual(it.loss) { return :untested }
+      :apart(Separation { ..it, awaits_control: false })
+    }
     // Only this turn counts and not the history, or one bad turn would bring retest after retest.
     :conflict(conflict) if conflict.least_loss(bay) is some(least) and least < loss + margin => {
       :conflict(Conflict { ..conflict, is_in_doubt: true })

@@ -5,6 +5,7 @@
 // after the leader, and take the experiment's round for themselves, or for an experiment on them.
 import /share/terms { Bay, Mark, max_bays }
 import ./line { Line, rounds_per_cycle }
+import ./links { Separation, Suspicion }
 import ./radio_map { RadioMap }
 
 pub type GroupSize = Int where 2 <= it <= max_bays
@@ -28,6 +29,7 @@ pub spec fn is_safe(mark: Mark, bays: [Bay], map: RadioMap) -> Bool {
       a == b or match map.link(a, b) {
         :compatible => true
         :untested | :suspect(_) => mark is :trial
+        :apart(_) => mark is :trial and bays.size == 2
         :conflict(_) => mark is :retest and bays.size == 2
       }
     }
@@ -38,10 +40,10 @@ spec fn is_due(a: Bay, b: Bay, map: RadioMap, policy: Policy, now: Moment) -> Bo
   map.link(a, b) is :conflict(it) and it.is_due_a_retest(now, policy.retest_after)
 }
 
-// The pair is under suspicion or due a retest, or the one bay is due a turn alone.
+// The pair is under suspicion, kept apart or due a retest, or the one bay is due a turn alone.
 spec fn is_in_question(a: Bay, b: Bay, map: RadioMap, policy: Policy, now: Moment) -> Bool {
   if a == b { return map.history(a).is_due_a_turn_alone() }
-  map.link(a, b) is :suspect(_) or is_due(a, b, map, policy, now)
+  map.link(a, b) is :suspect(_) | :apart(_) or is_due(a, b, map, policy, now)
 }
 
 // The bays that a round may go to testing.
@@ -49,10 +51,12 @@ spec fn subjects(by_departure: [Bay], last_call: [Bay]) -> [Bay] {
   if last_call.is_empty() { by_departure } else { last_call }
 }
 
-// A retest, a turn alone, or a turn of two bays under suspicion, with nobody but these in it.
+// A retest, a turn alone, or a turn of two bays that are kept apart, with nobody but these in it.
 spec fn Turn.is_experiment_on(self, bays: [Bay], map: RadioMap) -> Bool {
   (every bay in @bays { bays.has(bay) })
-    and (@mark is :retest or @bays.size == 1 or (@bays is [a, b] and map.link(a, b) is :suspect(_)))
+    and (@mark is :retest
+      or @bays.size == 1
+      or (@bays is [a, b] and map.link(a, b) is :suspect(_) | :apart(_)))
 }
 
 // **A truck on last call doesn't lose the round to any truck but those that come before it:** the
@@ -217,7 +221,7 @@ fn gather(candidates: [Bay], map: RadioMap, max_group: GroupSize, last_call: [Ba
 
     if bays.size == max_group { break }
     if bays.has(bay) { continue }
-    if bays.any(member => map.link(member, bay) is :suspect(_) | :conflict(_)) { continue }
+    if bays.any(member => map.link(member, bay) is not :compatible | :untested) { continue }
     stranger = bays.first_where(member => member != newcomer and map.link(member, bay) is :untested)
     if stranger is some(other) {
       if newcomer is some(former) {
@@ -272,10 +276,11 @@ fn experiment_for(bay: Bay, waiting: [Bay], map: RadioMap, policy: Policy, now: 
   for other in waiting {
     if other == bay { continue }
     match map.link(bay, other) {
-      :suspect(suspicion) if suspicion.awaits_control => {
-        return Turn { mark: :regular, bays: [if suspicion.victim == bay { bay } else { other }] }
+      :suspect(Suspicion { victim, awaits_control: true, .. })
+          | :apart(Separation { victim, awaits_control: true, .. }) => {
+        return Turn { mark: :regular, bays: [if victim == bay { bay } else { other }] }
       }
-      :suspect(_) => return Turn { mark: :trial, bays: [bay, other] }
+      :suspect(_) | :apart(_) => return Turn { mark: :trial, bays: [bay, other] }
       :conflict(conflict) if conflict.is_due_a_retest(now, policy.retest_after) => {
         return Turn { mark: :retest, bays: [bay, other] }
       }

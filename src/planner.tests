@@ -4,7 +4,7 @@ import codec
 import random
 import sha256 { sha256 }
 import ./air { Air, row_of }
-import ./links { Conflict, Suspicion }
+import ./links { Conflict }
 import ./radio_map { Measurement }
 import ./report
 import ./truck/bay_table
@@ -259,12 +259,12 @@ test "however a bay fades alone, two in five of its turns are away from a neighb
   picks: (u8, u8),
   fades_every: Period,
   drowned_tenths: HeavyTenths,
-  on_last_call: List<Crowd>,
+  is_on_last_call: [Bool; 12],
 ) {
   victim = Bay(1 + picks.0 % bays)
   neighbor = Bay(1 + (victim + picks.1 % (bays - 1)) % bays)
   var yard = Yard(bays, Air { drowns: [(neighbor, victim)], drowning: F64(drowned_tenths) / 10.0 })
-  yard.last_call = yard.bays.filter(bay => on_last_call.has(bay + 1))
+  yard.last_call = yard.bays.filter(bay => is_on_last_call[bay - 1])
   for loss in [0, 32] {
     yard.map.learn([Measurement { bay: victim, loss }], yard.now)
   }

@@ -235,8 +235,11 @@ fn RadioMap.learn_shared(edit self, turn: [Measurement], now: Moment) {
 fn RadioMap.side(self, measurement: Measurement, is_retest: Bool) -> Side {
   Measurement { bay, loss } = measurement
   history = @history(bay)
-  is_drowned = if is_retest { history.is_drowned_in_retest(loss) } else { history.is_drowned(loss) }
-  Side { bay, loss, is_drowned }
+  is_far_above_usual = history.is_far_above_usual(loss)
+
+  // In a retest, one fade alone mustn't clear a real conflict.
+  is_drowned = if is_retest { is_far_above_usual } else { history.is_drowned(loss) }
+  Side { bay, loss, is_drowned, is_far_above_usual, keeps_losing: history.keeps_losing(loss) }
 }
 
 fn RadioMap.learn_group(edit self, sides: [Side]) {
@@ -281,6 +284,7 @@ spec fn is_group_step(key: Pair, before: Link, after: Link, sides: [Side]) -> Bo
         [key.0, key.1].all(bay => sides.any(side => side.bay == bay and not side.is_drowned))
       :suspect(it) =>
         it.strikes == 0 and sides.any(side => side.bay == it.victim and side.loss == it.least_loss)
+      :apart(_) => true
       :untested | :conflict(_) => false
     }
 }

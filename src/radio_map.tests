@@ -99,6 +99,52 @@ test "a retest is due after the interval, or if the clock was set back" {
   expect conflict.is_due_a_retest(noon - 1s, 1h)
 }
 
+// Bay 1 usually loses 2 alone, but its fade excuses any loss.
+fn with_a_fade() -> RadioMap {
+  var map = RadioMap {}
+  for loss in [2, 32, 2] { map.hear([(1, loss)]) }
+  map
+}
+
+test "a bay is kept from its company at the sixth of eight turns that lose 8 more than usual" {
+  var map = with_a_fade()
+  for loss in [10, 10, 10, 9, 10, 9, 10] {
+    map.hear([(1, loss), (2, 0), (3, 0)])
+    expect map.link(1, 2) is :compatible
+  }
+
+  map.hear([(1, 10), (2, 0), (3, 0)])
+  expect map.link(1, 2) is :apart(_) and map.link(1, 3) is :apart(_)
+  expect map.link(2, 3) is :compatible
+
+  // Each pair then goes by its own turns, however well the bay does with others.
+  for _ in 0..8 { map.hear([(1, 9), (3, 0)]) }
+  map.hear([(1, 10), (2, 0)])
+  expect map.link(1, 2) is :apart(_) and map.link(1, 3) is :compatible
+}
+
+test "a pair is no longer kept apart once its bay usually loses as much alone" {
+  var map = with_a_fade()
+  for _ in 0..6 { map.hear([(1, 32), (2, 0)]) }
+  map.hear([(1, 25)])
+  expect map.link(1, 2) is :apart(_)
+  map.hear([(1, 25)])
+  expect map.link(1, 2) is :untested
+}
+
+test "a pair that's kept apart still needs three strikes, once the fade is forgotten" {
+  var map = with_a_fade()
+  for _ in 0..6 { map.hear([(1, 32), (2, 0)]) }
+  for turns in 1..=10 {
+    expect map.link(1, 2) is not :conflict(_)
+    map.hear([(1, 32), (2, 0)])
+    map.hear([(1, 2)])
+    expect (map.link(1, 2) is :apart(_)) == (turns <= 7)
+  }
+
+  expect map.link(1, 2) is :conflict(_)
+}
+
 type OneOfPair = Int where 1 <= it <= 2
 type HeavyLoss = Int where 8 <= it <= 32
 

@@ -16,7 +16,7 @@ pub fn next_bay(map: RadioMap, after: u8) -> BayReport? {
     alone: history.alone,
     in_company: history.in_company,
     conflicts: everyone.filter(other => map.link(bay, other) is :conflict(_)),
-    suspects: everyone.filter(other => map.link(bay, other) is :suspect(_)),
+    suspects: everyone.filter(other => map.link(bay, other) is :suspect(_) | :apart(_)),
   }
 }
 
