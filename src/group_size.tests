@@ -1,0 +1,47 @@
+// These tests run the real server with each value of `--max-group`.
+import server/scenarios { run_command, start }
+import ./main as server
+import ./office { with_office }
+import ./shift { Shift, Truck, loses_nothing, trouble_of }
+
+with scenarios
+
+// Bays 1 and 2 are found to conflict, and then the server is started again.
+fn with_a_conflict_due_a_retest(max_group: Int, scene: fn()) {
+  with_office(() => {
+    var shift = Shift()
+    for bay in 1..=2 {
+      shift.arrive(bay, Truck { bay, size: 500_000, leaves_in: 1m })
+    }
+
+    shift.play(1m, (turn, _) => not turn.company.is_empty())
+    expect trouble_of(1) == "0 conflicts with 2"
+
+    options = "--data data --files files --retest-after 1s --max-group {max_group}"
+    start("--listen 0.0.0.0:8090 {options}".words().map(word => "{word}"))
+    scene()
+  })
+}
+
+test "with groups of one, every turn has one bay, and a known conflict stays on the map" {
+  with_a_conflict_due_a_retest(1, () => {
+    var shift = Shift()
+    for bay in 1..=3 {
+      shift.arrive(bay, Truck { bay, size: 1_000_000, leaves_in: 1m })
+    }
+
+    shift.play(1m, loses_nothing)
+    expect shift.visits.all((_, visit) => visit.is_stored)
+    expect shift.rounds.all((_, bays) => bays.size == 1)
+    expect trouble_of(1) == "0 conflicts with 2"
+  })
+}
+
+test "a group of 0 or 256 is refused before the server listens" {
+  scenarios.run(server.main, autostart: false, () => {
+    result =
+      run_command("--listen 0.0.0.0:8090 --data data --files files --max-group {each(0, 256)}")
+    expect result.exit_code == 2 and result.stdout == ""
+    expect result.stderr.contains("--max-group must be 1 to 255")
+  })
+}
