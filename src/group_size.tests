@@ -45,3 +45,22 @@ test "a group of 0 or 256 is refused before the server listens" {
     expect result.stderr.contains("--max-group must be 1 to 255")
   })
 }
+
+// This is the range that users are given, and not the server's own type.
+type AnySize = Int where 1 <= it <= 255
+
+test "with any size of group, the files are stored and no turn is larger, even for a test" (
+  max_group: AnySize,
+  bad_turns: [u8; 4],
+) {
+  with_a_conflict_due_a_retest(max_group, () => {
+    var shift = Shift()
+    for bay in 1..=4 {
+      shift.arrive(bay, Truck { bay, size: 300_000, leaves_in: 1m })
+    }
+
+    shift.play(1m, (turn, _) => turn.number == bad_turns[turn.bay - 1] % 12)
+    expect shift.visits.all((_, visit) => visit.is_stored)
+    expect shift.rounds.all((_, bays) => bays.size <= max_group)
+  })
+}
