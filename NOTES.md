@@ -35,7 +35,9 @@ None.
   fill the disk and the list of owed files, read the reports and write files off.
 - A truck's bay and departure are believed.
 - Only pairs are learned, so three bays that drown each other, though no two of them do, aren't
-  found. The operator can limit how many bays share a turn.
+  found. The operator can limit how many bays share a turn, to 1 to 255.
+- With `--max-group 1`, no round goes to a test. A retest that's due, even by rule 7, waits for a start
+  with a larger group.
 - A retest is one of the turns that showed a conflict, for each bay that it drowned. So it can lower
   that bay's least loss, and make either bay's turns alone count. Until then only the bay whose three
   turns got the pair blamed counts, even if both were drowned in them.

@@ -8,7 +8,7 @@ import ./line { Line, rounds_per_cycle }
 import ./links { Separation, Suspicion }
 import ./radio_map { RadioMap }
 
-pub type GroupSize = Int where 2 <= it <= max_bays
+pub type GroupSize = Int where 1 <= it <= max_bays
 
 pub data Policy {
   max_group: GroupSize,
@@ -110,7 +110,7 @@ pub fn plan(
 
   // While anything is in question, every fourth round goes to that or to another experiment. During
   // a last call, that holds among the trucks that are on it.
-  claim if line.round % 4 == 2 {
+  claim if line.round % 4 == 2 and policy.max_group > 1 {
     every a in subjects(by_departure, last_call) {
       every b in subjects(by_departure, last_call) {
         not is_in_question(a, b, map, policy, now)
@@ -129,7 +129,8 @@ pub fn plan(
     result.is_experiment_on(subjects(by_departure, last_call), map)
   }
 
-  if line.round % rounds_per_cycle == experiment_round {
+  // In groups of one, no pair can be tested, and every turn is alone already.
+  if line.round % rounds_per_cycle == experiment_round and policy.max_group > 1 {
     if choose_experiment(by_departure, last_call, line.round, map, policy, now) is some(turn) {
       return turn
     }

@@ -386,7 +386,7 @@ fn can_share(bays: [Bay], map: RadioMap, max_group: Int) -> Bool {
 }
 
 type Known = untested | compatible | suspect | conflict
-type SmallGroup = Int where 2 <= it <= 6
+type SmallGroup = Int where 1 <= it <= 6
 type Cycle = Int where 0 <= it < 8
 
 test "on any map, each truck on last call is chosen if it can share with those chosen before it" (
@@ -428,7 +428,7 @@ test "on any map, each truck on last call is chosen if it can share with those c
     last_call.any(b => a != b and map.link(a, b) is :suspect(_) | :conflict(_))
   })
 
-  if needs_test and yard.line.round % 4 == 2 {
+  if needs_test and yard.line.round % 4 == 2 and max_group > 1 {
     expect turn.bays.size == if turn.mark is :retest { 2 } else { 1 }
     expect turn.bays.all(bay => last_call.has(bay))
   } else {
