@@ -272,6 +272,10 @@ pub fn Depot.begin_round(edit self, now: Moment, steady_now: MonotonicTime) -> R
     }
   }
 
+  claim if result is some(round) {
+    @checks_the_overdue(round.checks, round.bursts.map(burst => burst.bay), steady_now)
+  }
+
   prove every bay, _ in @visits { @line.has(bay) }
   if @line.places.is_empty() { return none }
 
@@ -287,12 +291,27 @@ pub fn Depot.begin_round(edit self, now: Moment, steady_now: MonotonicTime) -> R
   bursts = turn.bays.map(bay => Burst { bay, wanted: @visit(bay).upload.wanted() })
   prove if number % 2 == 1 { bursts.any(burst => burst.bay == by_departure[0]) }
   prove every _, visit in @visits { @visits[by_departure[0]].leaves <= visit.leaves }
-  unheard = by_departure.filter(bay => {
-    @visit(bay).silence_since_departure(steady_now) >= @policy.turn * turns_until_checked
+  Round { number, mark: turn.mark, bursts, checks: @checks(turn.bays, steady_now) }
+}
+
+fn Depot.checks(self, turn: [Bay], now: MonotonicTime) -> List<Check> {
+  claim @checks_the_overdue(result, turn, now)
+
+  overdue = @visits.keys().filter(bay => {
+    @visit(bay).silence_since_departure(now) >= @policy.turn * turns_until_checked
   })
 
-  checks = unheard.filter(bay => not turn.bays.has(bay)).map(bay => Check { bay })
-  Round { number, mark: turn.mark, bursts, checks }
+  overdue.filter(bay => not turn.has(bay)).map(bay => Check { bay })
+}
+
+// Each truck that has been silent for 20 turns' time past its departure has the turn or a check.
+spec fn Depot.checks_the_overdue(self, checks: [Check], turn: [Bay], now: MonotonicTime) -> Bool {
+  (every check in checks { @visits.has(check.bay) and not check.has_answered })
+    and every bay, visit in @visits {
+      turn.has(bay)
+        or checks.any(check => check.bay == bay)
+        or now - max(visit.last_said, visit.heard_at) < @policy.turn * 20
+    }
 }
 
 // A truck loses its place only if it was silent in this turn, and in the seven before.
@@ -387,9 +406,45 @@ pub fn Depot.end_round(edit self, round: Round, now: Moment) {
   }
 }
 
+// **A truck that answers keeps its place, and so does one whose departure is still to come.** One
+// that was asked and didn't answer loses it if 40 turns' time has passed since its departure, and
+// since it was last heard.
+spec fn Depot.drops_just_the_departed(
+  self,
+  earlier: Depot,
+  round: Round,
+  asked: [Bay],
+  now: MonotonicTime,
+) -> Bool {
+  (every bay: Bay {
+    if earlier.visits.get(bay) is some(was) {
+      has_left = asked.has(bay)
+        and not round.has_heard_from(bay)
+        and now - was.last_said >= earlier.policy.turn * 40
+        and now - was.heard_at >= earlier.policy.turn * 40
+      @visits.has(bay) != has_left
+        and if @visits.get(bay) is some(visit) {
+          visit.heard_at
+            == if asked.has(bay) and round.has_heard_from(bay) { now } else { was.heard_at }
+        }
+    }
+  })
+    and every place in earlier.line.places { @line.places.has(place) or not @visits.has(place.bay) }
+}
+
 // Frees the bays of the overdue trucks that have stopped answering. It follows `end_round`.
 pub fn Depot.close_roll(edit self, round: Round, now: MonotonicTime) {
-  for bay in round.roll() {
+  claim @has_same_trucks(old self)
+  claim @drops_just_the_departed(old self, round, round.roll(), now)
+
+  roll = round.roll()
+  for done, bay in roll {
+    invariant @has_same_trucks(old self)
+    invariant @drops_just_the_departed(old self, round, roll[..done], now)
+    invariant identical(@map, old @map) and @policy == old @policy
+    invariant @line.round == old @line.round
+      and every place in @line.places { (old @line.places).has(place) }
+
     edit visit = @visits.get(bay) else continue
     if round.has_heard_from(bay) {
       (visit.heard_at, visit.silent_turns) = (now, 0)

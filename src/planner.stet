@@ -216,6 +216,10 @@ fn gather(candidates: [Bay], map: RadioMap, max_group: GroupSize, last_call: [Ba
   var bays = List<Bay>(), newcomer: Bay? = none
   for done, bay in candidates {
     invariant is_safe(if newcomer is none { :regular } else { :trial }, bays, map)
+    invariant every a in bays {
+      every b in bays { a == b or map.link(a, b) is not :apart(_) }
+    }
+
     invariant every it in bays { candidates[..done].has(it) }
     invariant every i in 0..done { has_or_keeps_out(bays, candidates, i, map, max_group) }
     invariant done > 1 or newcomer is none

@@ -98,6 +98,8 @@ pub spec fn Round.has_plan_of(self, other: Round) -> Bool {
     and every i, burst in @bursts {
       burst.bay == other.bursts[i].bay and burst.wanted == other.bursts[i].wanted
     }
+    and @checks.size == other.checks.size
+    and every i, check in @checks { check.bay == other.checks[i].bay }
 }
 
 // These bays sent, and any other that had the turn has said that it didn't.

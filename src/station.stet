@@ -1,6 +1,7 @@
 // Runs the rounds. One task does everything, so that turns never overlap, and it uses the disk only
 // between turns, when no truck is sending.
 import codec
+import tasks
 import /share/terms { Bay, Offer, Outcome, TurnMs, time_of_slot }
 import /share/wire { Grant, Hello, RequestBody, pages_per_ask }
 import ./archive { Archive }
@@ -68,6 +69,9 @@ pub fn Station.new(
 }
 
 pub fn Station.run(edit self) -> never fails Closed {
+  claim if fails Closed.socket_failed { Udp.receive returned :closed | :malformed }
+  claim if fails Closed.told_to_stop { tasks.Tasks.canceled returned true }
+
   // Each round that's planned is played, once and as it was planned, before the next is planned.
   claim before Station.play(_, round) {
     last Depot.begin_round returned some(planned) and round == planned
@@ -415,6 +419,7 @@ fn Station.caller_in(self, bay: Bay) -> Caller {
 fn Station.play(edit self, take round: Round) fails Closed {
   proved require round.has_each_bay_once()
     and every burst in round.bursts { @depot.can_take(burst) }
+  proved require every check in round.checks { @depot.visits.has(check.bay) }
 
   // **The trucks in the plan are granted the turn, with its mark, and nobody else is.**
   claim before Gate.grant(_, caller, grant) {
@@ -440,6 +445,8 @@ fn Station.play(edit self, take round: Round) fails Closed {
   // The depot learns from that same round, once it's over.
   claim if succeeds { Depot.end_round.calls.size == 1 }
   claim before Depot.end_round(_, heard, _) { is_as_heard(heard) and heard.has_plan_of(old round) }
+  claim if succeeds { Depot.close_roll.calls.size == 1 }
+  claim before Depot.close_roll(_, heard, _) { is_as_heard(heard) and heard.has_plan_of(old round) }
 
   number = u64(round.number)
   bays = round.bursts.map(burst => burst.bay)
@@ -455,6 +462,8 @@ fn Station.play(edit self, take round: Round) fails Closed {
 
   // A truck whose grant came late mustn't drown the next turn, or have its last chunks called lost.
   while round.time_left_on_air(Clock.monotonic()) is some(left) {
+    invariant is_as_heard(round)
+
     @listen(edit round, min(left, turn / 4))
   }
 
@@ -476,8 +485,16 @@ fn Station.play(edit self, take round: Round) fails Closed {
 // Asks one truck at a time, so that the answers can't drown each other. It goes on to the next
 // without waiting, or a shift that had left would hold up the round for many seconds.
 fn Station.call_roll(edit self, edit round: Round, turn: Duration) fails Closed {
-  for tries in 1..=roll_call_tries {
+  proved require every bay in round.roll() { @admitted.has(bay) }
+  claim round.has_plan_of(old round)
+  claim if succeeds { is_as_heard_since(round, old round) }
+
+  for tries in 1..roll_call_tries + 1 {
+    invariant is_as_heard_since(round, old round)
+
     for bay in round.roll() {
+      invariant is_as_heard_since(round, old round)
+
       if round.has_heard_from(bay) { continue }
       @gate.send(@caller_in(bay), :roll_call(u64(round.number)))
       @listen(edit round, time_of_slot(1, turn))
@@ -486,6 +503,8 @@ fn Station.call_roll(edit self, edit round: Round, turn: Duration) fails Closed 
     // A round trip can take as long as a turn.
     end = Clock.monotonic() + if tries == roll_call_tries { turn } else { turn / 4 }
     while not round.has_heard_from_all() and Clock.monotonic() < end {
+      invariant is_as_heard_since(round, old round)
+
       @listen(edit round, time_of_slot(1, turn))
     }
   }
@@ -507,6 +526,10 @@ spec fn Station.is_grant_for(
 
 spec fn is_as_heard(round: Round) -> Bool {
   last Station.listen(_, listened, _) returned _ and round == listened
+}
+
+spec fn is_as_heard_since(round: Round, was: Round) -> Bool {
+  if Station.listen called { is_as_heard(round) } else { round == was }
 }
 
 fn Station.listen(edit self, edit round: Round, time: Duration) fails Closed {
@@ -593,6 +616,11 @@ fn Station.hear(self, edit round: Round, call: Call) {
     } else {
       round.bursts[i] == was
     }
+  }
+
+  claim every i, was in old round.checks {
+    is_its_answer = @admitted.get(was.bay)?.caller == call.caller and call.body is :answer(_, _)
+    round.checks[i].has_answered == (was.has_answered or is_its_answer)
   }
 
   for edit burst in round.bursts {
