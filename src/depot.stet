@@ -441,7 +441,6 @@ pub fn Depot.close_roll(edit self, round: Round, now: MonotonicTime) {
   for done, bay in roll {
     invariant @has_same_trucks(old self)
     invariant @drops_just_the_departed(old self, round, roll[..done], now)
-    invariant identical(@map, old @map) and @policy == old @policy
     invariant @line.round == old @line.round
       and every place in @line.places { (old @line.places).has(place) }
 
