@@ -1,10 +1,11 @@
 // These tests run the real server, with trucks that leave before they've finished.
 import server/saved_state
-import server/scenarios
+import server/scenarios { wait }
 import /share/terms { Bay }
+import ./files { file_of }
 import ./links { Link }
 import ./main as server
-import ./office { owed, with_office }
+import ./office { offer, owed, with_office }
 import ./planner { GroupSize }
 import ./radio_map { Pair, RadioMap }
 import ./shift { Shift, Truck, loses_nothing }
@@ -132,5 +133,13 @@ test "before its departure, a silent truck has its eight turns, however long the
     shift.play(2m, (_, slot) => slot < 31)
     expect shift.rounds.count((_, bays) => bays.has(1)) == shift.visits[1].turns.size + 8
     expect trucks_that_are("out of touch") == ["t1"]
+  })
+}
+
+test "the time that an overdue truck has to answer grows with the turn" {
+  with_office(["--turn-ms", "1000"], () => {
+    expect offer(1, file_of("t1", 10), leaves_in_seconds: 0) == :waiting
+    wait(15s)
+    expect trucks_that_are("in line") == ["t1"]
   })
 }

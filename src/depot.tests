@@ -163,3 +163,18 @@ test "of several on last call, the soonest is chosen first, and then the one tha
   rounds = List.filled_by(4, _ => depot.play(_ => {}).bursts.map(burst => burst.bay))
   expect rounds == [[4, 2], [4, 3], [4, 2], [1, 4]]
 }
+
+test "a silent truck is checked and given up on by the departure in its latest hello, even if refused" {
+  var depot = Depot(Policy { max_group: 1, retest_after: 1h }, RadioMap(Map(), Map()))
+  (offer, leaves) = (file_of("t2", 10).offer, Clock.monotonic() + 1h)
+  depot.park(1, file_of("t1", 10).offer, 1s)
+  depot.park(2, offer, each(1m, 2h))
+  depot.hear_departure(offer, leaves)
+  for (late, is_checked, stays) in [(2s - 1us, false, true), (2s, true, true), (4s, true, false)] {
+    round = depot.begin_round(noon, leaves + late) else panic("a truck is waiting")
+    expect round.checks.any(check => check.bay == 2) == is_checked
+    depot.close_roll(round, leaves + late)
+    expect depot.line.has(2) == stays
+    depot.park(1, file_of("t1", 10).offer, 1s)
+  }
+}
