@@ -336,11 +336,12 @@ spec fn Depot.has_same_trucks(self, earlier: Depot) -> Bool {
   }
 }
 
-// Each truck's count is of its silent turns in a row.
+// Each truck's count is of its silent turns in a row. When it was last heard is left to the roll.
 spec fn Depot.counts_silence(self, earlier: Depot, bursts: [Burst]) -> Bool {
   every bay: Bay {
     if @visits.get(bay) is some(visit) {
       earlier.visits.get(bay) is some(was)
+        and visit.heard_at == was.heard_at
         and (bursts.any(it => it.bay == bay) or visit.silent_turns == was.silent_turns)
         and every burst in bursts {
           if burst.bay == bay {
@@ -424,8 +425,11 @@ spec fn Depot.drops_just_the_departed(
         and now - was.heard_at >= earlier.policy.turn * 40
       @visits.has(bay) != has_left
         and if @visits.get(bay) is some(visit) {
-          visit.heard_at
-            == if asked.has(bay) and round.has_heard_from(bay) { now } else { was.heard_at }
+          if asked.has(bay) and round.has_heard_from(bay) {
+            visit.heard_at == now and visit.silent_turns == 0
+          } else {
+            visit == was
+          }
         }
     }
   })
