@@ -66,7 +66,8 @@ None.
 - A roll call is sent three times at most, and the round waits a whole turn for an answer to the last.
 - A turn teaches nothing about conflicts if one of its trucks is neither heard nor answers the roll call.
 - A last call yields to rules 1, 3 and 4. The truck that has waited longest still leads every fourth
-  round, and the one that leaves soonest every second, even if it's overdue. Trucks on last call come next.
+  round, and the one that leaves soonest every second, even if it's overdue. Trucks on last call come
+  next.
 - A refused hello can end a last call, but never begins one. The departure that was refused and the one
   that the truck is in line by must both be near enough.
 - Trucks on last call are kept from bays under suspicion too, and their turn has one untested newcomer

@@ -41,10 +41,11 @@ to come and at most that far off. That's decided as each round begins. Without t
 `0s`, nobody ever is. A value that isn't a length of time makes the server exit with 2.
 
 Trucks on last call are chosen ahead of those with time to spare, the soonest first, and take the round
-that would have gone to a test. Others fill the rest of the turn, up to `--max-group`. Two trucks still
-come before them, so that nobody starves: the one that has waited longest, in every fourth round, and
-the one that leaves soonest, in every second, even if its departure has passed. A truck on last call
-sits a round out only if it can't share with those chosen before it, or if they fill the turn.
+that would have gone to a test, unless every truck in the test is on last call. Others fill the rest of
+the turn, up to `--max-group`. Two trucks still come before them, so that nobody starves: the one that
+has waited longest, in every fourth round, and the one that leaves soonest, in every second, even if its
+departure has passed. A truck on last call sits a round out only for such a test, or if it can't share
+with those chosen before it, or they fill the turn.
 
 The server logs `last call for FILE from TRUCK in bay N` once each time that an upload comes onto last
 call. `truck owed` still shows it as `in line`.
@@ -84,12 +85,20 @@ exits with 1 if there were none, or if it couldn't be saved. The server logs eac
 ## How it works
 - **Turns.** In each round, every truck in the chosen group sends 32 datagrams, with just the chunks
   that are still missing. One that isn't heard is asked afterward whether it sent, so that a lost
-  grant isn't taken for drowning. One that's heard to have begun late is waited for. PROTOCOL.md has
-  the messages.
+  grant isn't taken for drowning, and has a whole turn to answer. One that's heard to have begun late
+  is waited for. PROTOCOL.md has the messages.
+- **Leaving.** A truck loses its place after eight silent turns in a row. Past its departure it's also
+  asked whether it's still there, even when it has no turn, and loses its place after about four seconds
+  of silence (40 turns' time). One that stays and answers keeps it.
 - **Blame** (src/history.stet, src/links.stet, src/radio_map.stet). A bay is *drowned* in a turn if it
   loses at least 8 datagrams more than in the worst of its last eight turns alone. That only raises a
   suspicion. The pair conflicts once the bay has been drowned in three turns with just that neighbor,
   each followed by a good turn alone.
+- **Keeping apart.** One fade alone excuses any loss from blame, so a bay that fades has another rule.
+  If it loses at least 8 more than its usual loss (see Clearing) in a shared turn, and has in six of its
+  last eight, it's kept from the others in that turn. `truck bays` says `being tested with` them. Each
+  pair shares again after a test of just the two in which the bay loses less than that, or once its
+  usual loss has risen to match. None of this counts toward a conflict.
 - **Retests.** A conflict rests on the least that its drowned bay lost in the turns that showed it,
   which include any retest that drowned it. If that bay later has a turn alone, and that least loss
   isn't at least 8 more than it lost in this turn, the pair is due a retest at once, even after a
@@ -106,7 +115,7 @@ exits with 1 if there were none, or if it couldn't be saved. The server logs eac
   leaves soonest and one by the truck that has waited longest. The other goes to a test, if the map
   needs one, or else to the soonest again. The bays have first call on that test in rotation.
   Compatible bays join the leader, with at most one untested newcomer. Trucks on last call are the
-  first to join, and one of them leads in place of the test.
+  first to join, and one of them leads in place of any test that has other trucks.
 
 src/depot.stet ties those rules together, src/ledger.stet keeps what's owed, and src/station.stet
 runs both on the network and the disk.
@@ -117,7 +126,14 @@ runs both on the network and the disk.
   large files and time to spare start later.
 - **A very weak bay's conflicts aren't found.** One that loses about 70% alone can't lose 8 more of
   32, so a neighbor that drowns it is called compatible, and its uploads are slow. `truck bays` calls
-  it weak by itself. Mend its radio or park elsewhere, and until then use `--max-group 1`.
+  it weak by itself. Mend its radio or park elsewhere, and until then use `--max-group 1`. Every turn
+  then has one bay, so no pair is tested or retested, and known conflicts stay on the map.
+- **Fading can't always be told from drowning.** A bay that fades isn't kept from a neighbor that spoils
+  five or fewer of every eight of its shared turns, or while it has faded in more than half of its
+  recent turns alone, even if it has had just one. A bay that fades in many turns is at times kept from
+  harmless neighbors: in simulations of 12 bays, one that faded in half its turns cost the depot a tenth
+  of what it carried. And while a bay keeps fading, its real conflict may never be found. The pair then
+  stays `being tested`, which can take every fourth round.
 - **A grant doesn't say when it expires.** One that's held up for longer than a turn can make a truck
   send in a conflicting bay's turn, or upload nothing. Set `--turn-ms` above the network's longest
   round trip.
@@ -135,14 +151,14 @@ runs both on the network and the disk.
 - **A retest that's due waits among the other tests,** even if it's due early, and that wait has no
   bound. In simulations of 40 busy bays it was under 100 rounds. The pair still has its turns apart
   meanwhile. To hurry it, upload from just those two bays at a quiet time.
-- **Nothing is tested during a last call.** While any truck is on one, suspicions aren't followed up,
-  conflicts aren't retested, and those pairs stay apart. Keep `--last-call` short enough that the depot
-  has busy times with nobody on it.
+- **During a last call, only the trucks on it are tested.** Other suspicions aren't followed up, other
+  conflicts aren't retested, and those pairs stay apart. Other bays aren't measured alone. Keep
+  `--last-call` short enough that the depot has busy times with nobody on it.
 - **An overdue truck can hold up one on last call.** It leaves soonest, so it leads every second round,
   and if the two conflict, the one on last call is sure of only one round in four. Have the overdue
   truck send again with its real departure, or park them apart.
-- **Releases before `truck owed` can't open this one's `--data`.** Copy the folder before you upgrade
-  from one, if you may want to go back.
+- **Earlier releases may not open this one's `--data`.** Copy the folder before you upgrade, if you may
+  want to go back.
 
 ## What's proved
 The proofs about the server begin with the requests that it has decoded and let in, and end with
@@ -152,7 +168,8 @@ through.
 
 **Turns**
 - Bays known to conflict are never planned into one turn, unless it's marked as a retest, has nobody
-  else, and is due. A regular turn has only bays that are known to be compatible.
+  else, and is due. A regular turn has only bays that are known to be compatible. A pair that's kept
+  apart for fading shares only a trial of just the two. No turn has more than `--max-group` bays.
 - The trucks in the plan are sent a grant with its mark, and nobody else is. The next turn isn't
   granted until this one's time is up.
 - `truck send` sends only for a grant, ignores one for a round that it knows to be past, stops when
@@ -169,17 +186,22 @@ through.
   above the worst of its last eight turns alone. So while one of those lost 25 or more of 32, the bay
   can be called compatible with a neighbor that drowns it completely.
 - If the bay that got a pair blamed later loses about as much alone, the pair is due a retest until it
-  has had one. "About as much" is at most 7 fewer than in the best of those three turns. While both
-  trucks wait and nobody is on last call, every fourth round goes to a test, though it may be another
-  pair's or a turn alone.
+  has had one. "About as much" is at most 7 fewer than in the best of those three turns.
+- While a waiting pair is due a retest, under suspicion or kept apart, or a waiting bay is due a turn
+  alone, every fourth round goes to a test, though it may be another. During a last call that holds
+  among the trucks on it, and with `--max-group 1` it doesn't hold.
 - A conflict is cleared by two retests in a row in which neither bay lost 8 or more above its usual
   loss, and by nothing else.
 
 **Waiting**
 - A truck that joins the line, or has had a turn, is promised its next within four rounds for each
   truck then in line, and no promise is put off or overdue.
-- A truck loses its place only by finishing, moving to another bay, or being silent for eight turns
-  in a row. The others keep their places when it does, and when a truck arrives or is refused.
+- A truck loses its place only by finishing, moving to another bay, being silent for eight turns in a
+  row, or leaving a roll call unanswered when 40 turns' time has passed since both its departure and
+  the last round that heard it. The others keep their places when it does, and when a truck arrives or
+  is refused.
+- From 20 turns' time it's in every round's roll, and from 40 it does lose its place if it isn't heard.
+  How long those rounds take is only tested.
 - The line refuses a truck only if another upload has its bay, or its file would take those under
   way past 512 MiB. One that's refused is promised nothing, however soon it leaves.
 - Every second round includes a truck that leaves no later than any other in line, by the hellos that
@@ -189,11 +211,14 @@ through.
 - A truck is on last call only if it's in line, and its departure is still to come and within the last
   call's time. With `0s`, nobody is. Every such truck is on last call, unless a later hello, which
   wasn't let in, gave a departure outside that time.
-- Only these can come ahead of a truck on last call: others on last call that leave no later, and the
-  round's *leader*. That's the truck that has waited longest in every fourth round, and the one that
-  leaves soonest in every second.
-- It sits a round out only if they fill the turn, or one of them isn't known to be compatible with it.
-  The soonest on last call sits out only if the leader conflicts with it, or is suspected to.
+- During a last call, a truck on it loses a round to a test only if it's the one round in four, and
+  every truck in the test is on last call. A retest never has any other truck.
+- In any other round, only these can come ahead of a truck on last call: others on last call that leave
+  no later, and the round's *leader*. That's the truck that has waited longest in every fourth round,
+  and the one that leaves soonest in every second.
+- It sits such a round out only if they fill the turn, or one of them isn't known to be compatible with
+  it. With room for two, the soonest on last call sits out only if the leader conflicts with it, is
+  suspected to, or is kept apart from it.
 - All that's proved of turns and waiting holds during a last call too.
 
 **Saving**
@@ -231,15 +256,19 @@ through.
 - That real conflicts are found, and that bays which are weak, or fade at random, get nobody blamed.
   This is statistical: a run of bad luck can blame a pair, until its retests clear it. So is the test
   that a real conflict stands when its drowned bay also fades. A conflict isn't found if its drowned
-  bay loses about 70% or more by itself, or while any truck is on last call.
+  bay loses about 70% or more by itself, or during a last call unless both trucks are on it.
+- That a bay which keeps losing in company is kept apart, when that ends, and that it then has turns
+  away from the neighbor that drowns it.
 - That a retest which is due gets a turn, which has no bound (see Limits). That no pair is put in
   doubt without cause, and what a retest adds to the losses that a conflict rests on.
 - That `--last-call` and the time reach the planner, that turns are chosen as before while nobody is on
   last call, and the line in the log. That a refused hello's departure is noted, and how ties are
   broken. That an untested pair keeps a truck on last call out only if its turn would need two newcomers.
 - That a hello leads to a place in line, that an unheard truck gets a roll call, and that uploads
-  finish and are confirmed. With bad radios, a last call can leave a file unfinished that would have
-  arrived without it (see REVIEWS.md).
+  finish and are confirmed.
+- That an answer counts with any round trip below `--turn-ms`, so that conflicts are still found. That
+  at the default turn, up to 254 trucks that leave together are out of line within ten seconds, while
+  one that stays and answers isn't. That the time and `--turn-ms` reach the rules for leaving.
 - That a truck whose grants are up to a turn late doesn't send in the next turn, and that its
   lateness isn't counted as loss.
 - That a bay which is due a turn alone gets it within four rounds for each truck, while the same

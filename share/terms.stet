@@ -26,7 +26,7 @@ pub fn is_weak(alone: [Loss]) -> Bool {
 }
 
 // What kind of turn it is. In a regular one, every pair of bays is known to be compatible. A trial
-// has a pair that's untested or under suspicion, and a retest is of two bays that conflict.
+// has a pair that's untested or being tested, and a retest is of two bays that conflict.
 pub type Mark = regular | trial | retest
 
 pub type TurnMs = Int where 10 <= it <= 2000
