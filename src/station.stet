@@ -485,7 +485,8 @@ fn Station.play(edit self, take round: Round) fails Closed {
 // Asks one truck at a time, so that the answers can't drown each other. It goes on to the next
 // without waiting, or a shift that had left would hold up the round for many seconds.
 fn Station.call_roll(edit self, edit round: Round, turn: Duration) fails Closed {
-  proved require every bay in round.roll() { @admitted.has(bay) }
+  proved require every burst in round.bursts { @admitted.has(burst.bay) }
+  proved require every check in round.checks { @admitted.has(check.bay) }
   claim round.has_plan_of(old round)
   claim if succeeds { is_as_heard_since(round, old round) }
 
