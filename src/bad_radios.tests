@@ -3,8 +3,8 @@
 import random
 import server/scenarios { kill, server_log, start }
 import /share/terms { FileSize, Slot }
-import ./office { with_office }
-import ./shift { Shift, Truck, Turn, loses_nothing, trouble_of }
+import ./harness/scene { with_office }
+import ./harness/shift { Shift, Truck, Turn, loses_nothing, trouble_of }
 
 with scenarios
 

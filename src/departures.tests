@@ -2,13 +2,13 @@
 import server/saved_state
 import server/scenarios { wait }
 import /share/terms { Bay }
-import ./files { file_of }
+import ./harness/files { file_of }
 import ./links { Link }
 import ./main as server
-import ./office { offer, owed, with_office }
+import ./harness/scene as office { offer, owed, with_office }
 import ./planner { GroupSize }
 import ./radio_map { Pair, RadioMap }
-import ./shift { Shift, Truck, loses_nothing }
+import ./harness/shift { Shift, Truck, loses_nothing }
 import ./state
 import ./truck/main as truck
 

@@ -1,4 +1,4 @@
-import ./files { File, file_of }
+import ./harness/files { File, file_of }
 import ./links { Conflict, Link }
 
 const noon = Moment.from_seconds(1_800_000_000)

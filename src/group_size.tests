@@ -1,8 +1,8 @@
 // These tests run the real server with each value of `--max-group`.
 import server/scenarios { run_command, start }
 import ./main as server
-import ./office { with_office }
-import ./shift { Shift, Truck, loses_nothing, trouble_of }
+import ./harness/scene as office { with_office }
+import ./harness/shift { Shift, Truck, loses_nothing, trouble_of }
 
 with scenarios
 

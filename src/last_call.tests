@@ -8,7 +8,7 @@ import server/scenarios { move_clock, run_command, server_log, wait }
 import /share/terms { Bay, FileSize, Offer, chunk_size, max_file_size }
 import /share/wire { Hello, Reply, ReplyBody, Request, RequestBody, Session, Token }
 import ./main as server
-import ./office { owed, with_office }
+import ./harness/scene as office { owed, with_office }
 
 with scenarios
 

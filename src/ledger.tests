@@ -1,4 +1,4 @@
-import ./files { file_of }
+import ./harness/files { file_of }
 import ./planner { Policy }
 import ./radio_map { RadioMap }
 

@@ -4,7 +4,7 @@ import server/scenarios {
   checkpoint, main_host, send_sigterm, set_disk_fault, udp_connect_to, wait, write_bytes,
 }
 import /share/terms { Bay, Offer, Status }
-import ./files { File, file_of }
+import ./harness/files { File, file_of }
 import /share/wire { Grant, Hello, ReplyBody, Request, RequestBody, Session, Token }
 
 with scenarios

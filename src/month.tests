@@ -1,7 +1,7 @@
 // A month of evenings at a depot of 40 bays, played against the rules with a model of the air.
 import random
 import /share/terms { Bay, Offer, chunk_size }
-import ./air { Air, row_of }
+import ./harness/air { Air, row_of }
 import ./depot { Depot }
 import ./planner { Policy }
 import ./radio_map { RadioMap }

@@ -5,8 +5,8 @@ import server/scenarios {
   set_disk_fault, start, stored_rows, wait,
 }
 import /share/terms { Offer, max_file_size }
-import ./files { File, file_of }
-import ./office {
+import ./harness/files { File, file_of }
+import ./harness/scene {
   Fault, start_link, kill_once_in_folder, Radio, named, offer, office, owed, send, with_office,
 }
 

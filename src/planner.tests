@@ -3,7 +3,7 @@
 import codec
 import random
 import sha256 { sha256 }
-import ./air { Air, row_of }
+import ./harness/air { Air, row_of }
 import ./links { Conflict }
 import ./radio_map { Measurement }
 import ./report

@@ -1,8 +1,8 @@
 // These tests run the real server, with trucks that are any distance away that README.md allows.
 import server/scenarios
 import /share/terms { TurnMs }
-import ./office { with_office }
-import ./shift { Shift, Truck, trouble_of }
+import ./harness/scene { with_office }
+import ./harness/shift { Shift, Truck, trouble_of }
 
 with scenarios
 

@@ -1,5 +1,5 @@
 import random
-import ./files { file_of }
+import ./harness/files { file_of }
 
 test "only missing chunks are asked for again, and they repeat to fill the burst" {
   file = file_of("t1", 40 * 1024)

@@ -4,8 +4,8 @@ import server/scenarios {
   DiskFault, checkpoint, kill, main_host, move_clock, power_loss, set_disk_fault, start, wait,
 }
 import /share/terms { Outcome }
-import ./files { file_of }
-import ./office { Fault, Radio, named, offer, office, owed, send, start_link, with_office }
+import ./harness/files { file_of }
+import ./harness/scene { Fault, Radio, named, offer, office, owed, send, start_link, with_office }
 
 with scenarios
 

@@ -5,7 +5,7 @@ import sha256 { sha256 }
 import tasks
 import /share/terms { Bay, FileSize, Offer, Slot, chunk_size }
 import /share/wire { Grant, Hello, Reply, Request, RequestBody, Session, Token }
-import ./office { office }
+import ./scene { office }
 
 pub data Truck {
   bay: Bay,

@@ -7,8 +7,8 @@ import server/scenarios { CommandResult, host, kill, main_host, set_disk_fault, 
 import /share/terms { Bay, Name, Offer }
 import /share/wire { Grant, Hello, ReplyBody, Request, RequestBody, Session, Token }
 import ./files { File, file_of }
-import ./main as server
-import ./truck/main as truck
+import ../main as server
+import ../truck/main as truck
 
 pub fn with_office(
   options: [Str] = [],

@@ -2,8 +2,8 @@
 import server/scenarios {
   host, kill, main_host, move_clock, power_loss, set_disk_fault, start, wait,
 }
-import ./files { file_of }
-import ./office { Radio, kill_once_in_folder, offer, office, owed, send, with_office }
+import ./harness/files { file_of }
+import ./harness/scene { Radio, kill_once_in_folder, offer, office, owed, send, with_office }
 
 with scenarios
 

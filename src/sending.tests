@@ -4,9 +4,9 @@ import server/scenarios {
   wait,
 }
 import /share/terms { Bay, Offer }
-import ./air { Air, row_of }
-import ./relay
-import ./files { File, file_of }
+import ./harness/air { Air, row_of }
+import ./harness/relay
+import ./harness/files { File, file_of }
 import ./main as server
 import ./truck/main as truck
 
