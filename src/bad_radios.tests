@@ -3,17 +3,16 @@
 import random
 import server/scenarios { kill, server_log, start }
 import /share/terms { FileSize, Slot }
-import ./harness/scene { with_office }
-import ./harness/shift { Shift, Truck, Turn, loses_nothing, trouble_of }
+import ./harness/commands { trouble_of }
+import ./harness/scene { five_minute_last_call, with_depot }
+import ./harness/shift { Shift, Truck, Turn, loses_nothing }
 
 with scenarios
-
-const five_minutes: List<Str> = ["--last-call", "5m"]
 
 fn has_found_a_conflict() -> Bool { server_log(0).any(line => line.ends_with(" conflict")) }
 
 test "a shift on last call is stored, though each truck has one bad turn" {
-  with_office(five_minutes, () => {
+  with_depot(five_minute_last_call, () => {
     var shift = Shift()
     for bay in 1..=8 {
       shift.arrive(bay, Truck { bay, size: 8 << 20, leaves_in: 80s + 2s * bay })
@@ -36,7 +35,7 @@ fn play_neighbors(t7_size: FileSize, is_lost: fn(Turn, Slot) -> Bool) -> Shift {
 
 test "a very weak bay on last call has the turns alone that get its file through" (seed: u8) {
   var rng = random.new(seed)
-  with_office(five_minutes, () => {
+  with_depot(five_minute_last_call, () => {
     shift = play_neighbors(100_000, (turn, _) => turn.company.has(8) or rng.chance(0.8))
     expect shift.visits[7].is_stored
   })
@@ -46,7 +45,7 @@ fn Turn.is_alone(self, nth: fn(Int) -> Bool) -> Bool { @company.is_empty() and n
 
 test "a drowned bay on last call is stored, though it lost one turn alone" {
   (bad_turn, drowned_slots) = each((10, 32), (1, 32), (10, 29))
-  with_office(five_minutes, () => {
+  with_depot(five_minute_last_call, () => {
     shift = play_neighbors(3_276_800, (turn, slot) => {
       (turn.company.has(8) and slot < drowned_slots) or turn.is_alone(nth => nth == bad_turn)
     })
@@ -56,7 +55,7 @@ test "a drowned bay on last call is stored, though it lost one turn alone" {
 }
 
 test "a drowned bay is stored, though it loses every eighth turn alone" {
-  with_office(if each(true, false) { five_minutes } else { [] }, () => {
+  with_depot(if each(true, false) { five_minute_last_call } else { [] }, () => {
     shift = play_neighbors(
       3_276_800,
       (turn, _) => turn.company.has(8) or turn.is_alone(nth => nth % 8 == 1),
@@ -70,7 +69,7 @@ test "a drowned bay is stored, though it loses every eighth turn alone" {
 }
 
 test "a bay that loses half of every turn keeps its company, and is called weak" {
-  with_office(if each(true, false) { five_minutes } else { [] }, () => {
+  with_depot(if each(true, false) { five_minute_last_call } else { [] }, () => {
     shift = play_neighbors(1_000_000, (_, slot) => slot < 16)
     t7 = shift.visits[7]
     expect t7.is_stored and 2 * t7.turns.count(turn => turn.company == [8]) > t7.turns.size

@@ -1,16 +1,16 @@
 // These tests run the real server, with trucks that leave before they've finished.
 import server/saved_state
-import server/scenarios { wait }
+import server/scenarios { main_host, start, wait }
 import /share/terms { Bay }
+import ./harness/commands { owed }
 import ./harness/files { file_of }
+import ./harness/radio { offer }
+import ./harness/scene { five_minute_last_call, with_depot }
+import ./harness/shift { Shift, Truck, loses_nothing }
 import ./links { Link }
-import ./main as server
-import ./harness/scene as office { offer, owed, with_office }
 import ./planner { GroupSize }
 import ./radio_map { Pair, RadioMap }
-import ./harness/shift { Shift, Truck, loses_nothing }
 import ./state
-import ./truck/main as truck
 
 with scenarios
 
@@ -22,7 +22,7 @@ fn trucks_that_are(state: Str) -> List<Text> {
 test "after a large shift leaves, the next trucks are served, and one that stays keeps its place" {
   set_time_limit(120s)
   has_stayer = each(false, true)
-  with_office(if each(false, true) { ["--last-call", "5m"] } else { [] }, () => {
+  with_depot(if each(false, true) { five_minute_last_call } else { [] }, () => {
     var shift = Shift()
     for bay in 1..=120 {
       shift.arrive(bay, Truck { bay, size: 4 << 20, leaves_in: 20s })
@@ -50,29 +50,18 @@ test "after a large shift leaves, the next trucks are served, and one that stays
   })
 }
 
-// The bays up to `known` are saved as compatible first, so that turns are as large as they can be.
-fn with_known_bays(known: Bay, max_group: GroupSize, scene: fn()) {
-  options = "--listen 0.0.0.0:8090 --data data --files files --max-group {max_group}"
-  scenarios.run(
-    () => {
-      save_as_compatible(known) catch e { panic("the disk is fine: {e}") }
-      server.main()
-    },
-    settings: options.words().list(),
-    other_programs: _ => truck.main(),
-    scene,
-  )
-}
-
+// Saves the bays up to `known` as compatible, so that turns are as large as they can be.
 fn save_as_compatible(known: Bay) {
   var links = Map<Pair, Link>()
   for a in 1..known {
     for b in a + 1..=known { links[(a, b)] = :compatible }
   }
 
-  with saved_state.Store = state.database.open_in("data") {
-    state.save_map(RadioMap(Map(), links), List.filled_by(known, i => Bay(i + 1)))
-  }
+  main_host().run_function(() => {
+    with saved_state.Store = state.database.open_in("data") {
+      state.save_map(RadioMap(Map(), links), List.filled_by(known, i => Bay(i + 1)))
+    }
+  })
 }
 
 type Leavers = Int where 1 <= it <= 253
@@ -111,7 +100,9 @@ test "however many leave together, just those that still answer are in line ten 
   stayers: [Stayer; 2],
 ) {
   set_time_limit(120s)
-  with_known_bays(min(leavers, 40), max_group, () => {
+  with_depot(["--max-group", "{max_group}"], autostart: false, () => {
+    save_as_compatible(min(leavers, 40))
+    start([])
     leave_together(leavers, 100ms * (late_tenths % 50), stayers)
   })
 }
@@ -119,11 +110,15 @@ test "however many leave together, just those that still answer are in line ten 
 test "a full depot that shares every turn is cleared within ten seconds too" {
   set_time_limit(120s)
   stayer = Stayer { round_trip_ms: 95, deaf_to: 2, is_drowned: true }
-  with_known_bays(255, each(8, 255), () => leave_together(253, 900ms, [stayer, stayer]))
+  with_depot(["--max-group", "{each(8, 255)}"], autostart: false, () => {
+    save_as_compatible(255)
+    start([])
+    leave_together(253, 900ms, [stayer, stayer])
+  })
 }
 
 test "before its departure, a silent truck has its eight turns, however long they take to come" {
-  with_office(["--max-group", "2"], () => {
+  with_depot(["--max-group", "2"], () => {
     var shift = Shift()
     shift.arrive(1, Truck { bay: 1, size: 1 << 20, leaves_in: 2h, stays: 100ms - 2h })
     for bay in 2..=20 {
@@ -137,7 +132,7 @@ test "before its departure, a silent truck has its eight turns, however long the
 }
 
 test "the time that an overdue truck has to answer grows with the turn" {
-  with_office(["--turn-ms", "1000"], () => {
+  with_depot(["--turn-ms", "1000"], () => {
     expect offer(1, file_of("t1", 10), leaves_in_seconds: 0) == :waiting
     wait(15s)
     expect trucks_that_are("in line") == ["t1"]

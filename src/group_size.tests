@@ -1,14 +1,14 @@
 // These tests run the real server with each value of `--max-group`.
-import server/scenarios { run_command, start }
-import ./main as server
-import ./harness/scene as office { with_office }
-import ./harness/shift { Shift, Truck, loses_nothing, trouble_of }
+import server/scenarios
+import ./harness/commands { trouble_of }
+import ./harness/scene { run_server, start_with, with_depot }
+import ./harness/shift { Shift, Truck, loses_nothing }
 
 with scenarios
 
 // Bays 1 and 2 are found to conflict, and then the server is started again.
 fn with_a_conflict_due_a_retest(max_group: Int, scene: fn()) {
-  with_office(() => {
+  with_depot(() => {
     var shift = Shift()
     for bay in 1..=2 {
       shift.arrive(bay, Truck { bay, size: 500_000, leaves_in: 1m })
@@ -17,8 +17,7 @@ fn with_a_conflict_due_a_retest(max_group: Int, scene: fn()) {
     shift.play(1m, (turn, _) => not turn.company.is_empty())
     expect trouble_of(1) == "0 conflicts with 2"
 
-    options = "--data data --files files --retest-after 1s --max-group {max_group}"
-    start("--listen 0.0.0.0:8090 {options}".words().map(word => "{word}"))
+    start_with(["--retest-after", "1s", "--max-group", "{max_group}"])
     scene()
   })
 }
@@ -38,9 +37,8 @@ test "with groups of one, every turn has one bay, and a known conflict stays on 
 }
 
 test "a group of 0 or 256 is refused before the server listens" {
-  scenarios.run(server.main, autostart: false, () => {
-    result =
-      run_command("--listen 0.0.0.0:8090 --data data --files files --max-group {each(0, 256)}")
+  with_depot(autostart: false, () => {
+    result = run_server("--max-group {each(0, 256)}")
     expect result.exit_code == 2 and result.stdout == ""
     expect result.stderr.contains("--max-group must be 1 to 255")
   })

@@ -4,11 +4,11 @@ import codec
 import net
 import sha256 { sha256 }
 import tasks
-import server/scenarios { move_clock, run_command, server_log, wait }
+import server/scenarios { move_clock, server_log, wait }
 import /share/terms { Bay, FileSize, Offer, chunk_size, max_file_size }
 import /share/wire { Hello, Reply, ReplyBody, Request, RequestBody, Session, Token }
-import ./main as server
-import ./harness/scene as office { owed, with_office }
+import ./harness/commands { owed, send }
+import ./harness/scene { five_minute_last_call, run_server, with_depot }
 
 with scenarios
 
@@ -23,7 +23,7 @@ type Trucks {
 type Round = List<Int>
 
 fn with_trucks(options: [Str], scene: fn(edit Trucks)) {
-  with_office(options, () => {
+  with_depot(options, () => {
     :ok(socket) = Udp.connect("127.0.0.1", 8090) else panic("the server is listening")
     var trucks = Trucks { socket }
     for truck in List.filled_by(20, i => i + 1) + [99] {
@@ -118,8 +118,6 @@ fn Trucks.play_until_stored(edit self) -> List<Round> {
 
 fn fingerprint(rounds: [Round]) -> Text { codec.hex(sha256("{rounds}")[..8]) }
 
-const five_minutes: List<Str> = ["--last-call", "5m"]
-
 const t7_called = "last call for day.csv from t7 in bay 7"
 
 fn last_calls() -> List<Text> { server_log(0).filter(line => line.contains("last call")) }
@@ -137,7 +135,7 @@ fn Trucks.play_until(edit self, end: MonotonicTime) -> (List<Round>, Round) {
 }
 
 test "a truck on last call is in each of the 100 rounds that its file needs" {
-  with_trucks(five_minutes, trucks => {
+  with_trucks(five_minute_last_call, trucks => {
     trucks.park_crowd()
     trucks.say_hello(7, 240s, real_file(7, 3_276_800))
     var rounds = trucks.play(50)
@@ -181,7 +179,7 @@ fn Trucks.first_ten_seconds_of_310(edit self) -> (List<Round>, Round) {
 
 test "a last call begins when the departure comes near enough" {
   usual = usual_rounds(trucks => trucks.first_ten_seconds_of_310().0)
-  with_trucks(five_minutes, trucks => {
+  with_trucks(five_minute_last_call, trucks => {
     (before, next) = trucks.first_ten_seconds_of_310()
     expect before == usual and not all_have_t7(usual)
     expect next.has(7) and last_calls() == [t7_called]
@@ -190,7 +188,7 @@ test "a last call begins when the departure comes near enough" {
 }
 
 test "a last call follows the truck's latest hello" {
-  with_trucks(five_minutes, trucks => {
+  with_trucks(five_minute_last_call, trucks => {
     trucks.park_crowd()
     for (leaves_in, lines) in [(240s, 1), (200s, 1), (3h, 1), (200s, 2)] {
       trucks.say_hello(7, leaves_in)
@@ -201,7 +199,7 @@ test "a last call follows the truck's latest hello" {
 }
 
 test "a last call ends at the departure, and the truck is then just the one that leaves soonest" {
-  with_trucks(five_minutes, trucks => {
+  with_trucks(five_minute_last_call, trucks => {
     trucks.park_crowd()
     trucks.say_hello(7, 3s)
     (before, _) = trucks.play_until(Clock.monotonic() + 3s)
@@ -213,7 +211,7 @@ test "a last call ends at the departure, and the truck is then just the one that
 }
 
 test "three trucks on last call share each turn of four with one other" {
-  with_trucks(five_minutes + ["--max-group", "4"], trucks => {
+  with_trucks(five_minute_last_call + ["--max-group", "4"], trucks => {
     for truck in 1..=12 { trucks.say_hello(truck, 2h) }
     var met = Set<(Int, Int)>()
     while met.size < 12 * 12 {
@@ -241,11 +239,11 @@ fn Trucks.rounds_after_t99_is_refused(edit self) -> List<Round> {
 
 test "a truck that's refused isn't on last call, and nor is the one in its bay" {
   usual = usual_rounds(trucks => trucks.rounds_after_t99_is_refused())
-  with_trucks(five_minutes, trucks => expect trucks.rounds_after_t99_is_refused() == usual)
+  with_trucks(five_minute_last_call, trucks => expect trucks.rounds_after_t99_is_refused() == usual)
 }
 
 test "a hello that's refused while its truck is in line can end a last call, but not begin one" {
-  with_trucks(five_minutes, trucks => {
+  with_trucks(five_minute_last_call, trucks => {
     (first, second) = (each(240s, 3h), each(200s, 3h))
     trucks.park_crowd()
     trucks.say_hello(7, first)
@@ -262,7 +260,7 @@ test "a hello that's refused while its truck is in line can end a last call, but
 }
 
 test "a last call is logged for each upload, and again if it loses its place but not if it moves" {
-  with_trucks(five_minutes, trucks => {
+  with_trucks(five_minute_last_call, trucks => {
     trucks.say_hello(7, 240s)
     _ = trucks.play(2)
     trucks.say_hello(7, 240s, bay: 8)
@@ -280,10 +278,8 @@ test "a last call is logged for each upload, and again if it loses its place but
 }
 
 test "a last call that isn't a length of time is refused before the server listens" {
-  scenarios.run(server.main, autostart: false, () => {
-    result = run_command(
-      "--listen 0.0.0.0:8090 --data data --files files --last-call {each("soon", "-1m")}"
-    )
+  with_depot(autostart: false, () => {
+    result = run_server("--last-call {each("soon", "-1m")}")
     expect result.exit_code == 2 and result.stdout == ""
     expect result.stderr.contains("--last-call has to be a length of time")
   })

@@ -4,20 +4,14 @@ import server/scenarios {
   checkpoint, main_host, send_sigterm, set_disk_fault, udp_connect_to, wait, write_bytes,
 }
 import /share/terms { Bay, Offer, Status }
-import ./harness/files { File, file_of }
 import /share/wire { Grant, Hello, ReplyBody, Request, RequestBody, Session, Token }
+import ./harness/files { File, file_of }
+import ./harness/scene { with_depot }
 
 with scenarios
 
-fn with_server(scene: fn()) {
-  scenarios.run(
-    main,
-    settings: [
-      "--listen", "127.0.0.1:8090", "--data", "data", "--files", "files", "--turn-ms", "2000",
-    ],
-    scene,
-  )
-}
+// Turns are long, so that a test has time to act during one.
+const long_turns: List<Str> = ["--turn-ms", "2000"]
 
 // A client with its own address, whose datagrams the test writes by hand.
 data Client { name: Text, session: Session = Session(7), token: Token = Token(0) }
@@ -72,11 +66,11 @@ fn Client.owed_states(self) -> List<Status> {
 }
 
 test "a new depot has no bays to report" {
-  with_server(() => expect connect("office").ask(:ask_bay(0)) == :next_bay(0, none))
+  with_depot(long_turns, () => expect connect("office").ask(:ask_bay(0)) == :next_bay(0, none))
 }
 
 test "a truck that never answers is reported as missing its turns" {
-  with_server(() => {
+  with_depot(long_turns, () => {
     expect connect("truck").offer(4, file_of("t1", 10)) == :waiting
     wait(1m)
     office = connect("office")
@@ -89,7 +83,7 @@ test "a truck that never answers is reported as missing its turns" {
 }
 
 test "a token is good only for its own address and session" {
-  with_server(() => {
+  with_depot(long_turns, () => {
     office = connect("office")
     udp_connect_to("stranger", 8090)
     expect Client { ..office, name: "stranger" }.ask(:ask_bay(0)) is :challenge(_)
@@ -98,7 +92,7 @@ test "a token is good only for its own address and session" {
 }
 
 test "a datagram that isn't a request gets no reply" {
-  with_server(() => {
+  with_depot(long_turns, () => {
     udp_connect_to("stranger", 8090)
     for junk in ["x", "TDO1", "TDO1".repeat(1000)] {
       expect write_bytes("stranger", junk, 1s).bytes().is_empty()
@@ -109,7 +103,7 @@ test "a datagram that isn't a request gets no reply" {
 }
 
 test "the server stops when it's told to, even during a turn" {
-  with_server(() => {
+  with_depot(long_turns, () => {
     if each(false, true) {
       expect connect("truck").offer(1, file_of("t1", 10)) == :waiting
     }
@@ -121,7 +115,7 @@ test "the server stops when it's told to, even during a turn" {
 }
 
 test "a lost chunk is asked for again, and the whole file is stored" {
-  with_server(() => {
+  with_depot(long_turns, () => {
     truck = connect("truck")
     file = file_of("t1", 2500)
     expect truck.offer(4, file) == :waiting
@@ -141,7 +135,7 @@ test "a lost chunk is asked for again, and the whole file is stored" {
 }
 
 test "only the truck whose file was stored is told so" {
-  with_server(() => {
+  with_depot(long_turns, () => {
     (first, second) = (connect("first"), connect("second"))
     file = file_of("t1", 10)
     expect first.offer(4, file) == :waiting
@@ -157,7 +151,7 @@ test "only the truck whose file was stored is told so" {
 }
 
 test "a stored file isn't replaced by another whose names spell the same path" {
-  with_server(() => {
+  with_depot(long_turns, () => {
     (one, other) = (file_of("t1", 10), file_of("t1", 11))
     (one_hash, other_hash) =
       (codec.hex(one.offer.sha256)[..24], codec.hex(other.offer.sha256)[..24])
@@ -176,7 +170,7 @@ test "a stored file isn't replaced by another whose names spell the same path" {
 }
 
 test "a file that was damaged at the depot is collected again" {
-  with_server(() => {
+  with_depot(long_turns, () => {
     file = file_of("t1", 2500)
     main_host().write_file(
       file.stored_path(),
@@ -191,7 +185,7 @@ test "a file that was damaged at the depot is collected again" {
 }
 
 test "a chunk counts only in its own round, and from the truck that was granted it" {
-  with_server(() => {
+  with_depot(long_turns, () => {
     truck = connect("truck")
     stranger = connect("stranger")
     file = file_of("t1", 10)
@@ -208,7 +202,7 @@ test "a chunk counts only in its own round, and from the truck that was granted 
 }
 
 test "a truck can't keep its turn going by sending its first chunk again and again" {
-  with_server(() => {
+  with_depot(long_turns, () => {
     truck = connect("truck")
     file = file_of("t1", 100_000)
     expect truck.offer(4, file) == :waiting
@@ -227,7 +221,7 @@ test "a truck can't keep its turn going by sending its first chunk again and aga
 }
 
 test "a file that doesn't match its hash is refused" {
-  with_server(() => {
+  with_depot(long_turns, () => {
     truck = connect("truck")
     file = file_of("t1", 10)
     expect truck.offer(4, file) == :waiting
@@ -238,7 +232,7 @@ test "a file that doesn't match its hash is refused" {
 }
 
 test "a file that met a full disk is saved later, without being sent again" {
-  with_server(() => {
+  with_depot(long_turns, () => {
     truck = connect("truck")
     file = file_of("t1", 10)
     expect truck.offer(4, file) == :waiting
@@ -254,7 +248,7 @@ test "a file that met a full disk is saved later, without being sent again" {
 }
 
 test "a file is owed from its first answer until it's stored, and shows its last refusal" {
-  with_server(() => {
+  with_depot(long_turns, () => {
     (truck, office) = (connect("truck"), connect("office"))
     file = file_of("t1", 10)
     expect office.owed_states() == []

@@ -5,15 +5,16 @@ import server/scenarios {
   set_disk_fault, start, stored_rows, wait,
 }
 import /share/terms { Offer, max_file_size }
-import ./harness/files { File, file_of }
-import ./harness/scene {
-  Fault, start_link, kill_once_in_folder, Radio, named, offer, office, owed, send, with_office,
-}
+import ./harness/commands { office, owed, send }
+import ./harness/files { File, file_of, named }
+import ./harness/link { Fault }
+import ./harness/radio { Radio, offer }
+import ./harness/scene { kill_once_in_folder, start_link, with_depot }
 
 with scenarios
 
 test "nothing is owed at first, once a file is sent, or once it's confirmed again" {
-  with_office(() => {
+  with_depot(() => {
     expect office("owed").stdout == "nothing is owed\n" and owed() == (0, [])
     for _ in 0..2 {
       expect send(file_of("t12", 50_000)) == 0 and owed() == (0, [])
@@ -38,7 +39,7 @@ fn leave_unfinished(file: File) {
 }
 
 test "a truck leaves unfinished, and its file is owed through a restart, and when it comes back" {
-  with_office(() => {
+  with_depot(() => {
     file = file_of("t7", 102_400)
     leave_unfinished(file)
     kill()
@@ -60,7 +61,7 @@ test "a truck leaves unfinished, and its file is owed through a restart, and whe
 }
 
 test "a file that's refused for its bay is owed, and comes first if it leaves first" {
-  with_office(() => {
+  with_depot(() => {
     expect offer(4, file_of("t1", 10), 1830) == :waiting
     expect offer(4, named("t2", "bins.csv", 10), 630) == :refused(:bay_taken)
     rows: List<Text> = [
@@ -76,7 +77,7 @@ test "a file that's refused for its bay is owed, and comes first if it leaves fi
 }
 
 test "a file is saved as owed before its truck is answered, however slow the disk" {
-  with_office(() => {
+  with_depot(() => {
     set_disk_fault(:slow(50ms))
     expect offer(4, file_of("t1", 10), 1830) == :waiting
     expect offer(4, named("t2", "bins.csv", 10), 630) == :refused(:bay_taken)
@@ -91,7 +92,7 @@ test "a file is saved as owed before its truck is answered, however slow the dis
 }
 
 test "a truck that's answered as the server stops has its file saved as owed" {
-  with_office(() => {
+  with_depot(() => {
     set_disk_fault(:slow(50ms), optional: true)
     var t1 = Radio(), t2 = Radio()
     expect t1.offer(1, file_of("t1", 10), 630) == :waiting
@@ -109,7 +110,7 @@ test "a truck that's answered as the server stops has its file saved as owed" {
 }
 
 test "if what's owed can't be saved, uploads go on, and it's saved later" {
-  with_office(() => {
+  with_depot(() => {
     file = file_of("t1", 102_400)
     set_disk_fault(each(DiskFault.full, DiskFault.error))
     since = checkpoint()
@@ -129,7 +130,7 @@ test "if what's owed can't be saved, uploads go on, and it's saved later" {
 }
 
 test "a new file doesn't wait for the retry of a save that failed" {
-  with_office(() => {
+  with_depot(() => {
     set_disk_fault(:full)
     expect offer(1, file_of("t1", 10), 630) == :waiting
     set_disk_fault(:ok)
@@ -141,7 +142,7 @@ test "a new file doesn't wait for the retry of a save that failed" {
 }
 
 test "a file that there's no room for is owed" {
-  with_office(() => {
+  with_depot(() => {
     _ = tasks.map_index(32, i => {
       large = Offer { truck: "t1", name: "n{i}", size: max_file_size, sha256: [0; 32] }
       offer(i + 1, File { offer: large, bytes: [] }, 7200)
@@ -153,7 +154,7 @@ test "a file that there's no room for is owed" {
 }
 
 test "the table goes by the depot's clock, and not the office's" {
-  with_office(() => {
+  with_depot(() => {
     expect offer(4, file_of("t1", 10), 630) == :waiting
     host("office").move_clock(each(-5h, 5h))
     expect owed() == (0, ["t1, day.csv, 4, 0%, in 10m, in line"])
@@ -161,7 +162,7 @@ test "the table goes by the depot's clock, and not the office's" {
 }
 
 test "a depot that doesn't answer gets no table, and the same words as for its bays" {
-  with_office(() => {
+  with_depot(() => {
     kill()
     result = office("owed")
     expect result == office("bays")
@@ -170,7 +171,7 @@ test "a depot that doesn't answer gets no table, and the same words as for its b
 }
 
 test "a stored file isn't owed for being refused while the folder can't be synced" {
-  with_office(() => {
+  with_depot(() => {
     file = file_of("t1", 10)
     expect send(file) == 0
     wait(1s)
@@ -180,7 +181,7 @@ test "a stored file isn't owed for being refused while the folder can't be synce
 }
 
 test "a stored file that can't be read is owed only until it can, though its truck has gone" {
-  with_office(() => {
+  with_depot(() => {
     file = file_of("t1", 10)
     expect send(file) == 0
     main_host().edit_disk(disk => disk.denied.push(file.stored_path()))
@@ -194,7 +195,7 @@ test "a stored file that can't be read is owed only until it can, though its tru
 }
 
 test "a damaged copy in the folder doesn't settle a file" {
-  with_office(() => {
+  with_depot(() => {
     file = file_of("t1", 10)
     expect offer(1, file, 630) == :waiting
     kill()
@@ -205,7 +206,7 @@ test "a damaged copy in the folder doesn't settle a file" {
 }
 
 test "a stored file that's taken from the folder stays settled" {
-  with_office(() => {
+  with_depot(() => {
     file = file_of("t1", 10)
     expect send(file) == 0
     wait(1s)
@@ -217,7 +218,7 @@ test "a stored file that's taken from the folder stays settled" {
 }
 
 test "whatever fails, an owed file is listed just until it's in the folder" {
-  with_office(() => {
+  with_depot(() => {
     file = file_of("t1", 2000)
     expect offer(1, file, 630) == :waiting
     wait(2s)
@@ -234,7 +235,7 @@ test "whatever fails, an owed file is listed just until it's in the folder" {
 }
 
 test "through any kill or power cut, a file whose truck was answered is listed" {
-  with_office(() => {
+  with_depot(() => {
     answers = simulate(only: [:crash, :power_loss], () => {
       tasks.map_index(3, i => offer(1 + i / 2, file_of("t{i}", 10), 630))
     })
@@ -253,7 +254,7 @@ test "through any kill or power cut, a file whose truck was answered is listed" 
 const map_before_ledger = embed "map_before_ledger/"
 
 test "data from before the ledger opens with its conflict, and with nothing owed" {
-  with_office(files: map_before_ledger.map(((name, bytes)) => (name[..], bytes[..])), () => {
+  with_depot(files: map_before_ledger.map(((name, bytes)) => (name[..], bytes[..])), () => {
     expect office("bays").stdout.contains("conflicts with 2") and owed() == (0, [])
     expect send(file_of("t1", 50_000)) == 0
     expect offer(3, file_of("t3", 10), 630) == :waiting
@@ -267,7 +268,7 @@ test "data from before the ledger opens with its conflict, and with nothing owed
 // Three fill a page, and 48 an answer.
 test "each file is listed once, over a link that loses or repeats datagrams" {
   count = each(3, 48, 49, 100)
-  with_office(fault: each(Fault.all), () => {
+  with_depot(fault: each(Fault.all), () => {
     start_link()
     _ = tasks.map_index(count, i => offer(i + 1, named("t1", "n{i}", 10), u32(600 + 60 * i)))
     (code, rows) = owed(via: "link")

@@ -2,8 +2,10 @@
 import server/scenarios {
   host, kill, main_host, move_clock, power_loss, set_disk_fault, start, wait,
 }
+import ./harness/commands { office, owed, send }
 import ./harness/files { file_of }
-import ./harness/scene { Radio, kill_once_in_folder, offer, office, owed, send, with_office }
+import ./harness/radio { Radio, offer }
+import ./harness/scene { kill_once_in_folder, with_depot }
 
 with scenarios
 
@@ -12,7 +14,7 @@ fn expect_trucks(lines: Str) { host("office").write_file("fleet", lines) }
 fn nothing_from(truck: Str) -> Text { "{truck}, -, -, -, -, nothing received" }
 
 test "the trucks that have no row and stored nothing lately come last, in order of name" {
-  with_office(() => {
+  with_depot(() => {
     expect_trucks("t4\nt1\n\nt3\nt2\nt3\n")
     expect send(file_of("t3", 10)) == 0
     move_clock(24h)
@@ -35,7 +37,7 @@ test "the trucks that have no row and stored nothing lately come last, in order 
 }
 
 test "a fleet that's all accounted for owes nothing, until a day has passed" {
-  with_office(() => {
+  with_depot(() => {
     expect_trucks("t1\n")
     expect send(file_of("t1", 10)) == 0
     move_clock(24h - 1m)
@@ -46,7 +48,7 @@ test "a fleet that's all accounted for owes nothing, until a day has passed" {
 }
 
 test "bad options are refused without asking the depot" {
-  with_office(() => {
+  with_depot(() => {
     kill()
     expect_trucks("t1\n")
     refused = office(
@@ -57,7 +59,7 @@ test "bad options are refused without asking the depot" {
 }
 
 test "a file that reached the folder as the server was killed counts from then" {
-  with_office(() => {
+  with_depot(() => {
     expect_trucks("t7\n")
     file = file_of("t7", 10)
     var t7 = Radio()
@@ -72,7 +74,7 @@ test "a file that reached the folder as the server was killed counts from then" 
 }
 
 test "a file that the depot didn't write doesn't count, even if it was owed" {
-  with_office(() => {
+  with_depot(() => {
     expect_trucks("t1\n")
     file = file_of("t1", 10)
     if each(true, false) { expect offer(1, file, 630) == :waiting }
@@ -83,7 +85,7 @@ test "a file that the depot didn't write doesn't count, even if it was owed" {
 }
 
 test "through any kill or power cut, a file that's in the folder counts for its truck" {
-  with_office(() => {
+  with_depot(() => {
     expect_trucks("t1\n")
     file = file_of("t1", 2000)
     _ = simulate(only: [:crash, :power_loss], () => send(file, leaves_in: "1s"))

@@ -4,7 +4,7 @@ import tasks
 import server/scenarios { kill, move_clock, power_loss, send_sigterm, start }
 import /share/terms { Bay, Loss, Mark, Offer, burst_size, chunk_size, max_file_size }
 import /share/wire { BayReport, Grant, Hello, Reply, Request, RequestBody, Session, Token }
-import ./main as server
+import ./harness/scene { with_depot }
 import ./truck/bay_table
 
 with scenarios
@@ -18,8 +18,7 @@ type Losses = [Loss; 2]
 data Turn { mark: Mark, bays: List<Bay> }
 
 fn with_trucks(files: [(Str, [u8])] = [], scene: fn(edit Trucks)) {
-  settings = ["--listen", "127.0.0.1:8090", "--data", "data", "--files", "files"]
-  scenarios.run(server.main, settings: settings, files: files, () => {
+  with_depot(files: files, () => {
     :ok(socket) = Udp.connect("127.0.0.1", 8090) else panic("the server is listening")
     var trucks = Trucks { socket }
     scene(edit trucks)

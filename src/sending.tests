@@ -1,32 +1,12 @@
 // These tests run the real server and real trucks together, each on its own simulated machine.
-import server/scenarios {
-  CommandResult, HostProcess, checkpoint, host, kill, main_host, power_loss, set_disk_fault, start,
-  wait,
-}
+import server/scenarios { checkpoint, kill, main_host, power_loss, set_disk_fault, start, wait }
 import /share/terms { Bay, Offer }
 import ./harness/air { Air, row_of }
-import ./harness/relay
+import ./harness/commands { office, start_send }
 import ./harness/files { File, file_of }
-import ./main as server
-import ./truck/main as truck
+import ./harness/scene { start_relay, with_depot }
 
 with scenarios
-
-fn with_depot(air: Air = Air {}, scene: fn()) {
-  scenarios.run(
-    server.main,
-    settings: ["--listen", "0.0.0.0:8090", "--data", "data", "--files", "files"],
-    other_programs: program => if program == "air" { relay.run(air) } else { truck.main() },
-    scene,
-  )
-}
-
-fn start_truck(bay: Bay, file: File, leaves_in: Str = "10m", via: Str = "server") -> HostProcess {
-  machine = host(file.offer.truck)
-  machine.write_file(file.offer.name, file.bytes)
-  options = "--truck {file.offer.truck} --bay {bay} --leaves-in {leaves_in}"
-  machine.start_command("send {file.offer.name} --depot {via}:8090 {options}", program: "truck")
-}
 
 fn is_stored(file: File) -> Bool {
   main_host().read_file_bytes(file.stored_path()) == file.bytes
@@ -35,7 +15,7 @@ fn is_stored(file: File) -> Bool {
 test "several trucks upload at once, and two of them want the same bay" {
   with_depot(() => {
     files = [0, 1, 1024, 100_000, 70_001].map(size => file_of("t{size}", size))
-    trucks = List.filled_by(5, i => start_truck(min(i + 1, 4), files[i]))
+    trucks = List.filled_by(5, i => start_send(files[i], bay: min(i + 1, 4)))
     for process in trucks {
       expect process.wait_for_exit(10s) == 0 and process.stdout() == "stored day.csv\n"
     }
@@ -47,7 +27,7 @@ test "several trucks upload at once, and two of them want the same bay" {
 test "a truck outlasts a restart of the server" {
   with_depot(() => {
     file = file_of("t1", 300_000)
-    process = start_truck(1, file)
+    process = start_send(file)
     wait(600ms)
     kill()
     start([])
@@ -58,18 +38,18 @@ test "a truck outlasts a restart of the server" {
 test "a truck that restarts carries on where it was" {
   with_depot(() => {
     file = file_of("t1", 20 * 32 * 1024)
-    first = start_truck(1, file)
+    first = start_send(file)
     expect first.wait_for_exit(1500ms) is none
     first.signal(:kill)
     wait(5s)
-    expect start_truck(1, file).wait_for_exit(1s) == 0 and is_stored(file)
+    expect start_send(file).wait_for_exit(1s) == 0 and is_stored(file)
   })
 }
 
 test "a truck gives up when it has to leave" {
   with_depot(() => {
     kill()
-    process = start_truck(1, file_of("t1", 10), leaves_in: "3s")
+    process = start_send(file_of("t1", 10), leaves_in: "3s")
     expect process.wait_for_exit(2900ms) is none and process.wait_for_exit(200ms) == 1
   })
 }
@@ -78,14 +58,14 @@ test "a truck that starts before it can reach the depot keeps trying" {
   with_depot(() => {
     file = file_of("t1", 2000)
     for _ in 0..3 { Udp.connect.answer_next(:refused(:unreachable)) }
-    expect start_truck(1, file).wait_for_exit(5s) == 0 and is_stored(file)
+    expect start_send(file).wait_for_exit(5s) == 0 and is_stored(file)
   })
 }
 
 test "a truck that never reaches the depot says why, and gives up when it has to leave" {
   with_depot(() => {
     for _ in 0..3 { Udp.connect.answer_next(:refused(:no_such_host)) }
-    process = start_truck(1, file_of("t1", 10), leaves_in: "3s")
+    process = start_send(file_of("t1", 10), leaves_in: "3s")
     expect process.wait_for_exit(2900ms) is none and process.wait_for_exit(200ms) == 1
     expect process.stderr().lines() is [why, ending]
       and why.starts_with("trying again, since the depot can't be reached: ")
@@ -97,11 +77,11 @@ test "a truck that runs out of time says that its file is unconfirmed, and can f
   with_depot(() => {
     day = file_of("t1", 3_000_000)
     file = File { ..day, offer: Offer { ..day.offer, name: "m" } }
-    hurried = start_truck(1, file, leaves_in: "2s")
+    hurried = start_send(file, leaves_in: "2s")
     expect hurried.wait_for_exit(3s) == 1
     expect hurried.stderr() == "truck: it's time to leave, and the depot hasn't confirmed m\n"
 
-    patient = start_truck(1, file, leaves_in: "1m")
+    patient = start_send(file, leaves_in: "1m")
     expect patient.wait_for_exit(1m) == 0 and patient.stdout() == "stored m\n" and is_stored(file)
   })
 }
@@ -109,19 +89,19 @@ test "a truck that runs out of time says that its file is unconfirmed, and can f
 test "whatever fails, a file that a truck was told is stored outlasts a power cut" {
   with_depot(() => {
     file = file_of("t1", 2000)
-    code = simulate(() => start_truck(1, file, leaves_in: "8s").wait_for_exit(1m))
-    if code != 0 { expect start_truck(1, file).wait_for_exit(1m) == 0 }
+    code = simulate(() => start_send(file, leaves_in: "8s").wait_for_exit(1m))
+    if code != 0 { expect start_send(file).wait_for_exit(1m) == 0 }
     power_loss()
     expect is_stored(file)
   })
 }
 
 test "trucks that drown each other are kept apart, even after a power cut" {
-  with_depot(row_of(2), () => {
-    relay_process = host("air").start_command("", program: "air")
+  with_depot(air: row_of(2), () => {
+    relay_process = start_relay()
     since = checkpoint()
     files = [file_of("t1", 700_000), file_of("t2", 700_001)]
-    trucks = List.filled_by(2, i => start_truck(i + 1, files[i], via: "air"))
+    trucks = List.filled_by(2, i => start_send(files[i], bay: i + 1, via: "air"))
     expect trucks.all(process => process.wait_for_exit(20s) == 0) and files.all(is_stored)
     expect since.was_logged("bays 1 and 2 conflict")
 
@@ -129,47 +109,43 @@ test "trucks that drown each other are kept apart, even after a power cut" {
     start([])
     seen = relay_process.stdout().size
     next_files = [file_of("t1", 100_000), file_of("t2", 100_001)]
-    next_trucks = List.filled_by(2, i => start_truck(i + 1, next_files[i], via: "air"))
+    next_trucks = List.filled_by(2, i => start_send(next_files[i], bay: i + 1, via: "air"))
     expect next_trucks.all(process => process.wait_for_exit(20s) == 0)
     expect relay_process.stdout()[..seen].contains("shared")
     expect not relay_process.stdout()[seen..].contains("shared")
   })
 }
 
-fn bay_table() -> CommandResult {
-  host("office").run_command("bays --depot server:8090", program: "truck")
-}
-
 test "the table shows a conflict and a weak bay that were found while the disk was full" {
-  with_depot(Air { ..row_of(2), weak: Map.of_pairs([(Bay(3), 0.5)]) }, () => {
-    expect bay_table().stdout == "No bay has had a turn yet.\n"
-    _ = host("air").start_command("", program: "air")
+  with_depot(air: Air { ..row_of(2), weak: Map.of_pairs([(Bay(3), 0.5)]) }, () => {
+    expect office("bays").stdout == "No bay has had a turn yet.\n"
+    _ = start_relay()
     set_disk_fault(:full)
-    trucks = List.filled_by(3, i => start_truck(i + 1, file_of("t{i}", 3_000_000), via: "air"))
+    trucks = List.filled_by(3, i => start_send(file_of("t{i}", 3_000_000), bay: i + 1, via: "air"))
     wait(6s)
     for process in trucks { process.signal(:kill) }
     wait(5s)
     set_disk_fault(:ok)
     wait(20s)
     power_loss()
-    expect bay_table().exit_code == 1
+    expect office("bays").exit_code == 1
 
     start([])
-    [_, first, second, third] = bay_table().stdout.lines()[..] else panic("there are three bays")
+    [_, first, second, third] = office("bays").stdout.lines()[..] else panic("there are three bays")
     expect first.ends_with("  conflicts with 2") and second.ends_with("  conflicts with 1")
     expect third.ends_with("  weak by itself")
   })
 }
 
 test "a truck whose grants come late doesn't send in its neighbor's turns, and isn't called weak" {
-  with_depot(Air { ..row_of(2), late: Map.of_pairs([(Bay(1), 70ms)]) }, () => {
-    relay_process = host("air").start_command("", program: "air")
+  with_depot(air: Air { ..row_of(2), late: Map.of_pairs([(Bay(1), 70ms)]) }, () => {
+    relay_process = start_relay()
     files = [file_of("t1", 700_000), file_of("t2", 700_001)]
-    trucks = List.filled_by(2, i => start_truck(i + 1, files[i], via: "air"))
+    trucks = List.filled_by(2, i => start_send(files[i], bay: i + 1, via: "air"))
     expect trucks.all(process => process.wait_for_exit(20s) == 0) and files.all(is_stored)
     expect not relay_process.stdout().contains("overran")
 
-    [_, first, second] = bay_table().stdout.lines()[..] else panic("there are two bays")
+    [_, first, second] = office("bays").stdout.lines()[..] else panic("there are two bays")
     expect first.ends_with("  conflicts with 2") and second.ends_with("  conflicts with 1")
   })
 }
@@ -186,13 +162,16 @@ test "if grants are up to a turn late, no truck overruns, and lateness isn't tak
   var air = Air { weak: Map.of_pairs([(Bay(1), 0.0), (Bay(2), 0.0)]) }
   air.weak[3] = F64(weak_bay_loses_tenths) / 10.0
   for i, ms in lateness { air.late[i + 1] = 1ms * ms }
-  with_depot(air, () => {
-    relay_process = host("air").start_command("", program: "air")
-    for bay in 1..=3 { _ = start_truck(bay, file_of("t{bay}", 200_000), via: "air") }
+  with_depot(air: air, () => {
+    relay_process = start_relay()
+    for bay in 1..=3 {
+      _ = start_send(file_of("t{bay}", 200_000), bay: bay, via: "air")
+    }
+
     wait(2s)
     expect not relay_process.stdout().contains("overran")
 
-    rows = bay_table().stdout.lines().map(line => line.words().map(word => "{word}"))
+    rows = office("bays").stdout.lines().map(line => line.words().map(word => "{word}"))
     for bay in ["1", "2"] {
       expect rows.any(row => row[0] == bay and row[1..3].all(lost => lost == "0%" or lost == "-"))
     }
@@ -202,15 +181,15 @@ test "if grants are up to a turn late, no truck overruns, and lateness isn't tak
 test "a conflict is found on a slow network, and the drowned truck hasn't missed its turns" {
   (up, to_7, to_8) = each((40ms, 40ms, 40ms), (45ms, 45ms, 45ms), (0ms, 90ms, 0ms))
   late = Map.of_pairs([(Bay(7), to_7), (Bay(8), to_8)])
-  with_depot(Air { drowns: [(8, 7)], drowning: 1.0, late, uplink_delay: up }, () => {
-    _ = host("air").start_command("", program: "air")
-    _ = start_truck(8, file_of("t8", 16 << 20), leaves_in: "2h", via: "air")
+  with_depot(air: Air { drowns: [(8, 7)], drowning: 1.0, late, uplink_delay: up }, () => {
+    _ = start_relay()
+    _ = start_send(file_of("t8", 16 << 20), bay: 8, leaves_in: "2h", via: "air")
     wait(500ms)
     file = file_of("t7", 1_000_000)
-    expect start_truck(7, file, leaves_in: "45s", via: "air").wait_for_exit(1m) == 0
+    expect start_send(file, bay: 7, leaves_in: "45s", via: "air").wait_for_exit(1m) == 0
     expect is_stored(file)
 
-    row = copy bay_table().stdout.lines()[1]
+    row = copy office("bays").stdout.lines()[1]
     expect row.starts_with("  7 ") and row.ends_with(" 0  conflicts with 8")
   })
 }

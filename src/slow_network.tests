@@ -1,8 +1,9 @@
 // These tests run the real server, with trucks that are any distance away that README.md allows.
 import server/scenarios
 import /share/terms { TurnMs }
-import ./harness/scene { with_office }
-import ./harness/shift { Shift, Truck, trouble_of }
+import ./harness/commands { trouble_of }
+import ./harness/scene { with_depot }
+import ./harness/shift { Shift, Truck }
 
 with scenarios
 
@@ -16,7 +17,7 @@ test "with any round trip below the turn, a conflict is found and no turn that w
   distances: [Distance; 3],
   is_mutual: Bool,
 ) {
-  with_office(["--turn-ms", "{turn_ms}"], () => {
+  with_depot(["--turn-ms", "{turn_ms}"], () => {
     var shift = Shift()
     for i, it in distances {
       // The simulated network adds a little.

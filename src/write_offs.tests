@@ -4,8 +4,11 @@ import server/scenarios {
   DiskFault, checkpoint, kill, main_host, move_clock, power_loss, set_disk_fault, start, wait,
 }
 import /share/terms { Outcome }
-import ./harness/files { file_of }
-import ./harness/scene { Fault, Radio, named, offer, office, owed, send, start_link, with_office }
+import ./harness/commands { office, owed, send }
+import ./harness/files { file_of, named }
+import ./harness/link { Fault }
+import ./harness/radio { Radio, offer }
+import ./harness/scene { start_link, with_depot }
 
 with scenarios
 
@@ -27,7 +30,7 @@ fn write_off_day(via: Str = "server") -> (Int, Text) {
 }
 
 test "a write-off removes just that truck's unfinished files of that name, over any link" {
-  with_office(fault: each(Fault.all), () => {
+  with_depot(fault: each(Fault.all), () => {
     start_link()
     leave_four_unfinished()
     third = file_of("t9", 12)
@@ -49,7 +52,7 @@ test "a write-off removes just that truck's unfinished files of that name, over 
 }
 
 test "a file that's in line isn't written off, though it's late and the turn outlasts ten tries" {
-  with_office(["--turn-ms", "2000"], () => {
+  with_depot(["--turn-ms", "2000"], () => {
     expect offer(1, file_of("t9", 10), 0) == :waiting
     expect offer(1, file_of("t9", 11), 0) == :refused(:bay_taken)
     var t2 = Radio()
@@ -78,7 +81,7 @@ fn Radio.write_off(edit self) -> Outcome? {
 }
 
 test "a request that's repeated, even after a restart, has the same outcome and removes no more" {
-  with_office(() => {
+  with_depot(() => {
     leave_four_unfinished()
     var radio = Radio()
     expect radio.write_off() == :wrote_off(2)
@@ -94,7 +97,7 @@ test "a request that's repeated, even after a restart, has the same outcome and 
 }
 
 test "a request that removed nothing still removes nothing if it's repeated later" {
-  with_office(() => {
+  with_depot(() => {
     var radio = Radio()
     expect radio.write_off() == :wrote_off(0)
     leave_four_unfinished()
@@ -103,7 +106,7 @@ test "a request that removed nothing still removes nothing if it's repeated late
 }
 
 test "two write-offs at once remove each file once" {
-  with_office(() => {
+  with_depot(() => {
     leave_four_unfinished()
     results = simulate(only: [], () => tasks.map_index(2, _ => write_off_day()))
     expect results.sorted() == [(0, "wrote off 2\n"), (1, "wrote off 0\n")]
@@ -111,7 +114,7 @@ test "two write-offs at once remove each file once" {
 }
 
 test "a write-off that can't be saved says so, and its files stay owed" {
-  with_office(() => {
+  with_depot(() => {
     leave_four_unfinished()
     since = checkpoint()
     set_disk_fault(each(DiskFault.full, DiskFault.error))
@@ -127,7 +130,7 @@ test "a write-off that can't be saved says so, and its files stay owed" {
 }
 
 test "whatever fails, a write-off takes both files or neither, and says truly how many" {
-  with_office(() => {
+  with_depot(() => {
     leave_four_unfinished()
     move_clock(24h * 30)  // They've left, even if the clock is set back a little.
     (code, said) = simulate(() => write_off_day())

@@ -12,6 +12,11 @@ pub fn file_of(truck: Name, size: Int) -> File {
   File { offer: Offer { truck, name: "day.csv", size, sha256: sha256(bytes) }, bytes }
 }
 
+pub fn named(truck: Name, name: Name, size: Int) -> File {
+  file = file_of(truck, size)
+  File { ..file, offer: Offer { ..file.offer, name } }
+}
+
 pub fn File.chunk(self, index: Int) -> Chunk {
   var chunk = copy @bytes[index * chunk_size..].first_items(chunk_size)
   chunk.grow_to(chunk_size, 0)

@@ -5,7 +5,6 @@ import sha256 { sha256 }
 import tasks
 import /share/terms { Bay, FileSize, Offer, Slot, chunk_size }
 import /share/wire { Grant, Hello, Reply, Request, RequestBody, Session, Token }
-import ./scene { office }
 
 pub data Truck {
   bay: Bay,
@@ -142,11 +141,4 @@ fn Shift.send_burst(edit self, number: Int, grant: Grant, is_lost: fn(Turn, Slot
 fn Shift.send(self, number: Int, take body: RequestBody) {
   request = Request { session: Session(u64(number)), token: @visits[number].token, body }
   _ = Udp.write(@socket, request.encode())
-}
-
-// How many turns `truck bays` says that this bay missed, and then its troubles.
-pub fn trouble_of(bay: Bay) -> Text {
-  rows = office("bays").stdout.lines().map(line => line.words().map(word => "{word}"))
-  row = rows.first_where(it => it[0] == "{bay}") else panic("it has had a turn")
-  row[3..].join(" ")
 }
