@@ -3,9 +3,10 @@ import codec
 import server/scenarios {
   checkpoint, main_host, send_sigterm, set_disk_fault, udp_connect_to, wait, write_bytes,
 }
-import /share/terms { Bay, Offer, Status }
-import /share/wire { Grant, Hello, ReplyBody, Request, RequestBody, Session, Token }
+import /share/terms { Offer, Status }
+import /share/wire { Grant, Hello, ReplyBody }
 import ./harness/files { File, file_of }
+import ./harness/radio { Radio }
 import ./harness/scene { with_depot }
 
 with scenarios
@@ -13,68 +14,26 @@ with scenarios
 // Turns are long, so that a test has time to act during one.
 const long_turns: List<Str> = ["--turn-ms", "2000"]
 
-// A client with its own address, whose datagrams the test writes by hand.
-data Client { name: Text, session: Session = Session(7), token: Token = Token(0) }
-
-fn connect(name: Str) -> Client {
-  udp_connect_to(name, 8090)
-  client = Client { name }
-  :challenge(token) = client.ask(:ask_bay(0)) else panic("a new client is challenged")
-  Client { ..client, token }
-}
-
-fn Client.ask(self, body: RequestBody) -> ReplyBody {
-  request = Request { session: @session, token: @token, body }
-  reply =
-    wire.decode_reply(write_bytes(@name, request.encode(), 5s).bytes()) else panic("no reply came")
-  expect reply.session == @session
-  reply.body
-}
-
-fn Client.tell(self, body: RequestBody) {
-  request = Request { session: @session, token: @token, body }
-  expect write_bytes(@name, request.encode(), 0s).bytes().is_empty()
-}
-
-// Returns the next reply that isn't :waiting.
-fn Client.next(self) -> ReplyBody? {
-  loop {
-    reply = try wire.decode_reply(write_bytes(@name, [], 5s).bytes())
-    if reply.body is not :waiting { return reply.body }
-  }
-}
-
-fn Client.offer(self, bay: Bay, file: File) -> ReplyBody {
-  @ask(:hello(Hello { bay, leaves_in_seconds: 600, offer: file.offer }))
-}
-
-fn Client.next_grant(self) -> Grant {
-  :grant(grant) = (@next() else panic("no reply came")) else panic("that isn't a grant")
-  grant
-}
-
-fn Client.send(self, grant: Grant, file: File, slots: [Int]) {
-  for slot in slots {
-    @tell(:chunk(grant.round, slot, file.chunk(grant.wanted[slot])))
-  }
-}
-
 // The states of the first few files that are owed.
-fn Client.owed_states(self) -> List<Status> {
-  :owed(page) = @ask(:ask_owed(none)) else panic("that isn't a page")
+fn Radio.owed_states(edit self) -> List<Status> {
+  some(:owed(page)) = @ask(:ask_owed(none)) else panic("that isn't a page")
   page.rows.map(row => row.status)
 }
 
 test "a new depot has no bays to report" {
-  with_depot(long_turns, () => expect connect("office").ask(:ask_bay(0)) == :next_bay(0, none))
+  with_depot(long_turns, () => {
+    var office = Radio()
+    expect office.ask(:ask_bay(0)) == :next_bay(0, none)
+  })
 }
 
 test "a truck that never answers is reported as missing its turns" {
   with_depot(long_turns, () => {
-    expect connect("truck").offer(4, file_of("t1", 10)) == :waiting
+    var truck = Radio()
+    expect truck.offer(4, file_of("t1", 10)) == :waiting
     wait(1m)
-    office = connect("office")
-    expect office.ask(:ask_bay(0)) is :next_bay(0, some(report))
+    var office = Radio()
+    expect office.ask(:ask_bay(0)) is some(:next_bay(0, some(report)))
       and report.bay == 4
       and report.missed_turns == 8
       and report.alone == []
@@ -84,10 +43,13 @@ test "a truck that never answers is reported as missing its turns" {
 
 test "a token is good only for its own address and session" {
   with_depot(long_turns, () => {
-    office = connect("office")
-    udp_connect_to("stranger", 8090)
-    expect Client { ..office, name: "stranger" }.ask(:ask_bay(0)) is :challenge(_)
-    expect Client { ..office, session: Session(8) }.ask(:ask_bay(0)) is :challenge(_)
+    var office = Radio([1]), stranger = Radio()
+    token = office.tokens[1]
+    (stranger.tokens[1], office.tokens[2]) = (token, token)
+    stranger.send(:ask_bay(0))
+    expect stranger.receive(5s)?.body is some(:challenge(_))
+    office.send(:ask_bay(0), truck: 2)
+    expect office.receive(5s) is some(heard) and heard.truck == 2 and heard.body is :challenge(_)
   })
 }
 
@@ -98,15 +60,15 @@ test "a datagram that isn't a request gets no reply" {
       expect write_bytes("stranger", junk, 1s).bytes().is_empty()
     }
 
-    expect connect("office").ask(:ask_bay(0)) is :next_bay(_, _)
+    var office = Radio()
+    expect office.ask(:ask_bay(0)) is some(:next_bay(_, _))
   })
 }
 
 test "the server stops when it's told to, even during a turn" {
   with_depot(long_turns, () => {
-    if each(false, true) {
-      expect connect("truck").offer(1, file_of("t1", 10)) == :waiting
-    }
+    var truck = Radio()
+    if each(false, true) { expect truck.offer(1, file_of("t1", 10)) == :waiting }
 
     since = checkpoint()
     send_sigterm()
@@ -116,15 +78,15 @@ test "the server stops when it's told to, even during a turn" {
 
 test "a lost chunk is asked for again, and the whole file is stored" {
   with_depot(long_turns, () => {
-    truck = connect("truck")
+    var truck = Radio()
     file = file_of("t1", 2500)
     expect truck.offer(4, file) == :waiting
-    truck.send(truck.next_grant(), file, [0, 2])
+    truck.send_slots(truck.next_grant(), file, [0, 2])
 
     second = truck.next_grant()
     expect second.round == 2 and second.wanted.all(index => index == 1)
     expect main_host().read_file_bytes(file.stored_path()) is none
-    truck.send(second, file, [31])
+    truck.send_slots(second, file, [31])
     expect truck.next() == :stored
     expect main_host().read_file_bytes(file.stored_path()) == file.bytes
 
@@ -136,14 +98,14 @@ test "a lost chunk is asked for again, and the whole file is stored" {
 
 test "only the truck whose file was stored is told so" {
   with_depot(long_turns, () => {
-    (first, second) = (connect("first"), connect("second"))
+    var first = Radio(), second = Radio([1])
     file = file_of("t1", 10)
     expect first.offer(4, file) == :waiting
     grant = first.next_grant()
 
     // It has the same contents, and asks for the bay as the first truck finishes.
-    second.tell(:hello(Hello { bay: 4, leaves_in_seconds: 600, offer: file_of("t2", 10).offer }))
-    first.send(grant, file, [0])
+    second.send(:hello(Hello { bay: 4, leaves_in_seconds: 600, offer: file_of("t2", 10).offer }))
+    first.send_slots(grant, file, [0])
     expect first.next() == :stored
     expect second.next() == :refused(:bay_taken) and second.next() is none
     expect second.offer(4, file_of("t2", 10)) == :waiting
@@ -159,10 +121,10 @@ test "a stored file isn't replaced by another whose names spell the same path" {
     second = File { ..other, offer: Offer { ..other.offer, truck: "t1_{one_hash}" } }
     expect first.stored_path() == second.stored_path()
 
-    truck = connect("truck")
+    var truck = Radio()
     for (file, reply) in [(first, ReplyBody.stored), (second, ReplyBody.refused(:not_saved))] {
       expect truck.offer(4, file) == :waiting
-      truck.send(truck.next_grant(), file, [0])
+      truck.send_slots(truck.next_grant(), file, [0])
       expect truck.next() == reply
       expect main_host().read_file_bytes(first.stored_path()) == first.bytes
     }
@@ -176,9 +138,9 @@ test "a file that was damaged at the depot is collected again" {
       file.stored_path(),
       file.bytes[..2499] + if each(true, false) { [~file.bytes[2499]] } else { [] },
     )
-    truck = connect("truck")
+    var truck = Radio()
     expect truck.offer(4, file) == :waiting
-    truck.send(truck.next_grant(), file, [0, 1, 2])
+    truck.send_slots(truck.next_grant(), file, [0, 1, 2])
     expect truck.next() == :stored
     expect main_host().read_file_bytes(file.stored_path()) == file.bytes
   })
@@ -186,24 +148,23 @@ test "a file that was damaged at the depot is collected again" {
 
 test "a chunk counts only in its own round, and from the truck that was granted it" {
   with_depot(long_turns, () => {
-    truck = connect("truck")
-    stranger = connect("stranger")
+    var truck = Radio(), stranger = Radio([1])
     file = file_of("t1", 10)
     expect truck.offer(4, file) == :waiting
     grant = truck.next_grant()
-    stranger.send(grant, file, [0])
-    truck.send(Grant { ..grant, round: 2 }, file, [0])
+    stranger.send_slots(grant, file, [0])
+    truck.send_slots(Grant { ..grant, round: 2 }, file, [0])
     expect truck.next() == :roll_call(1)
-    truck.tell(:answer(1, true))
+    truck.send(:answer(1, true))
     expect truck.next_grant().round == 2
-    truck.tell(:answer(2, false))
+    truck.send(:answer(2, false))
     expect stranger.offer(4, file_of("t2", 10)) == :refused(:bay_taken)
   })
 }
 
 test "a truck can't keep its turn going by sending its first chunk again and again" {
   with_depot(long_turns, () => {
-    truck = connect("truck")
+    var truck = Radio()
     file = file_of("t1", 100_000)
     expect truck.offer(4, file) == :waiting
     grant = truck.next_grant()
@@ -212,7 +173,7 @@ test "a truck can't keep its turn going by sending its first chunk again and aga
     // The turn is 2 seconds, and this truck begins after 1.5.
     for _ in 0..2 {
       wait(1500ms)
-      truck.send(grant, file, [0])
+      truck.send_slots(grant, file, [0])
     }
 
     expect truck.next_grant().round == 2
@@ -222,10 +183,10 @@ test "a truck can't keep its turn going by sending its first chunk again and aga
 
 test "a file that doesn't match its hash is refused" {
   with_depot(long_turns, () => {
-    truck = connect("truck")
+    var truck = Radio()
     file = file_of("t1", 10)
     expect truck.offer(4, file) == :waiting
-    truck.send(truck.next_grant(), file_of("t1", 11), [0])
+    truck.send_slots(truck.next_grant(), file_of("t1", 11), [0])
     expect truck.next() == :refused(:damaged)
     expect main_host().read_file_bytes(file.stored_path()) is none
   })
@@ -233,11 +194,11 @@ test "a file that doesn't match its hash is refused" {
 
 test "a file that met a full disk is saved later, without being sent again" {
   with_depot(long_turns, () => {
-    truck = connect("truck")
+    var truck = Radio()
     file = file_of("t1", 10)
     expect truck.offer(4, file) == :waiting
     set_disk_fault(:full)
-    truck.send(truck.next_grant(), file, [0])
+    truck.send_slots(truck.next_grant(), file, [0])
     expect truck.next() == :refused(:not_saved)
 
     set_disk_fault(:ok)
@@ -249,17 +210,17 @@ test "a file that met a full disk is saved later, without being sent again" {
 
 test "a file is owed from its first answer until it's stored, and shows its last refusal" {
   with_depot(long_turns, () => {
-    (truck, office) = (connect("truck"), connect("office"))
+    var truck = Radio(), office = Radio()
     file = file_of("t1", 10)
     expect office.owed_states() == []
     expect truck.offer(4, file) == :waiting and office.owed_states() == [:in_line]
 
-    truck.send(truck.next_grant(), file_of("t1", 11), [0])
+    truck.send_slots(truck.next_grant(), file_of("t1", 11), [0])
     expect truck.next() == :refused(:damaged) and office.owed_states() == [:refused(:damaged)]
 
     expect truck.offer(4, file) == :waiting
     set_disk_fault(:full)
-    truck.send(truck.next_grant(), file, [0])
+    truck.send_slots(truck.next_grant(), file, [0])
     expect truck.next() == :refused(:not_saved) and office.owed_states() == [:refused(:not_saved)]
 
     set_disk_fault(:ok)

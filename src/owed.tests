@@ -97,7 +97,7 @@ test "a truck that's answered as the server stops has its file saved as owed" {
     var t1 = Radio(), t2 = Radio()
     expect t1.offer(1, file_of("t1", 10), 630) == :waiting
     (answer, _) = tasks.all(
-      () => t2.offer(2, file_of("t2", 10), 630),
+      () => t2.offer(2, file_of("t2", 10), 630, wait: 30s),
       () => {
         wait(20ms * each(0..20))
         send_sigterm()

@@ -57,7 +57,7 @@ test "a file that's in line isn't written off, though it's late and the turn out
     expect offer(1, file_of("t9", 11), 0) == :refused(:bay_taken)
     var t2 = Radio()
     file = file_of("t2", 10)
-    expect t2.offer(2, file, 630) == :waiting
+    expect t2.offer(2, file, 630, wait: 30s) == :waiting
     grant = t2.next_grant()
     granted_at = Clock.monotonic()
 
@@ -77,7 +77,7 @@ test "a file that's in line isn't written off, though it's late and the turn out
 
 fn Radio.write_off(edit self) -> Outcome? {
   expect @ask(:write_off("t9", "day.csv")) == :waiting
-  if @receive(1s) is some(:outcome(outcome)) { outcome } else { none }
+  if @receive(1s)?.body is some(:outcome(outcome)) { outcome } else { none }
 }
 
 test "a request that's repeated, even after a restart, has the same outcome and removes no more" {

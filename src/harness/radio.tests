@@ -1,61 +1,104 @@
-// A truck that a scene plays by hand.
+// Plays trucks by hand, a datagram at a time. All of a radio's trucks share its address. A truck's
+// session is its number, and the methods that take no number play truck 1.
 import net
 import tasks
-import /share/terms { Bay }
+import /share/terms { Bay, Slot, burst_size }
 import /share/wire { Grant, Hello, ReplyBody, Request, RequestBody, Session, Token }
 import ./files { File }
 
-pub type Radio { socket: net.Socket, token: Token = Token(0) }
+pub type Radio { socket: net.Socket, pub tokens: Map<Int, Token> = Map() }
 
-pub fn Radio.new() -> Radio {
+pub data Heard { truck: Int, body: ReplyBody }
+
+// These trucks have their tokens from the start. Any other gets its own when it's first challenged.
+pub fn Radio.new(trucks: [Int] = []) -> Radio {
   :ok(socket) = Udp.connect("127.0.0.1", 8090) else panic("there's a route")
-  Radio { socket }
+  var radio = Radio { socket }
+  for truck in trucks {
+    radio.send(:ask_bay(0), truck)
+    expect radio.receive(1s) is some(heard) and heard.truck == truck and heard.body is :challenge(_)
+  }
+
+  radio
 }
 
-pub fn Radio.send(self, take body: RequestBody) {
-  _ = Udp.write(@socket, Request { session: Session(1), token: @token, body }.encode())
+pub fn Radio.send(self, take body: RequestBody, truck: Int = 1) {
+  request = Request { session: Session(u64(truck)), token: @tokens.get(truck) else Token(0), body }
+  _ = Udp.write(@socket, request.encode())
 }
 
-pub fn Radio.receive(self, wait: Duration) -> ReplyBody? {
+// Returns the next reply to any of the trucks, and keeps the token if it's a challenge.
+pub fn Radio.receive(edit self, wait: Duration) -> Heard? {
   var bytes = List<u8>()
-  received = tasks.limit_waits(wait, () => Udp.receive(@socket, edit bytes, wire.max_datagram_size))
-  if received is :ok(_, _) { wire.decode_reply(bytes)?.body } else { none }
+  has_come = Udp.receive_now(@socket, edit bytes, wire.max_datagram_size) is :ok(_, _)
+    or tasks.limit_waits(wait, () => Udp.receive(@socket, edit bytes, wire.max_datagram_size))
+      is :ok(_, _)
+  if not has_come { return none }
+
+  reply = wire.decode_reply(bytes) else panic("the server's replies are well formed")
+  truck = Int(u64(reply.session))
+  if reply.body is :challenge(token) { @tokens[truck] = token }
+  Heard { truck, body: reply.body }
 }
+
+// ## One truck
 
 // Returns the first reply that isn't a challenge, or none if the depot is silent.
-pub fn Radio.ask(edit self, body: RequestBody) -> ReplyBody? {
+pub fn Radio.ask(edit self, body: RequestBody, wait: Duration = 5s) -> ReplyBody? {
   loop {
     @send(copy body)
-    reply = try @receive(30s)
-    :challenge(token) = reply else return reply
-    @token = token
+    heard = try @receive(wait)
+    expect heard.truck == 1
+    if heard.body is not :challenge(_) { return heard.body }
   }
 }
 
-pub fn Radio.offer(edit self, bay: Bay, file: File, leaves_in_seconds: u32) -> ReplyBody? {
-  @ask(:hello(Hello { bay, leaves_in_seconds, offer: file.offer }))
+pub fn Radio.offer(
+  edit self,
+  bay: Bay,
+  file: File,
+  leaves_in_seconds: u32 = 600,
+  wait: Duration = 5s,
+) -> ReplyBody? {
+  @ask(:hello(Hello { bay, leaves_in_seconds, offer: file.offer }), wait)
 }
 
-// A truck says hello until it's answered, and nothing more.
-pub fn offer(bay: Bay, file: File, leaves_in_seconds: u32) -> ReplyBody? {
+// A new truck says hello until it's answered, and nothing more.
+pub fn offer(bay: Bay, file: File, leaves_in_seconds: u32 = 600) -> ReplyBody? {
   var radio = Radio()
-  radio.offer(bay, file, leaves_in_seconds)
+  radio.offer(bay, file, leaves_in_seconds, wait: 30s)
 }
 
-pub fn Radio.next_grant(self) -> Grant {
+// Returns the next reply that isn't :waiting.
+pub fn Radio.next(edit self) -> ReplyBody? {
   loop {
-    if (@receive(30s) else panic("no grant came")) is :grant(grant) { return grant }
+    heard = try @receive(5s)
+    if heard.body is not :waiting { return heard.body }
   }
 }
 
-pub fn Radio.send_burst(self, file: File) {
-  grant = @next_grant()
-  for slot, index in grant.wanted { @send(:chunk(grant.round, slot, file.chunk(index))) }
+pub fn Radio.next_grant(edit self) -> Grant {
+  :grant(grant) = (@next() else panic("no reply came")) else panic("that isn't a grant")
+  grant
 }
 
-pub fn Radio.answer_roll_calls(self, until: MonotonicTime) {
+// The depot has nothing to say to a truck during its turn.
+pub fn Radio.send_slots(edit self, grant: Grant, file: File, slots: [Slot]) {
+  for slot in slots {
+    @send(:chunk(grant.round, slot, file.chunk(grant.wanted[slot])))
+    expect @receive(0s) is none
+  }
+}
+
+// Waits for the next turn, and sends all of its burst.
+pub fn Radio.send_burst(edit self, file: File) {
+  grant = @next_grant()
+  @send_slots(grant, file, List.filled_by(burst_size, slot => Slot(slot)))
+}
+
+pub fn Radio.answer_roll_calls(edit self, until: MonotonicTime) {
   while Clock.monotonic() < until {
-    if @receive(until - Clock.monotonic()) is some(:roll_call(round)) {
+    if @receive(until - Clock.monotonic())?.body is some(:roll_call(round)) {
       @send(:answer(round, true))
     }
   }
