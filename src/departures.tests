@@ -6,7 +6,7 @@ import ./harness/commands { owed }
 import ./harness/files { file_of }
 import ./harness/radio { offer }
 import ./harness/scene { five_minute_last_call, with_depot }
-import ./harness/shift { Shift, Truck, loses_nothing }
+import ./harness/shift { Shift, Tries, Truck, loses_nothing }
 import ./links { Link }
 import ./planner { GroupSize }
 import ./radio_map { Pair, RadioMap }
@@ -66,7 +66,6 @@ fn save_as_compatible(known: Bay) {
 
 type Leavers = Int where 1 <= it <= 253
 type SlowMs = Int where 0 <= it <= 95
-type Tries = Int where 0 <= it <= 2
 
 // It stays for good. Each is a truck that's hard to hear, but whose answers are in time.
 data Stayer { round_trip_ms: SlowMs, deaf_to: Tries, is_drowned: Bool }

@@ -1,103 +1,30 @@
-// These tests run the real server beside a crowd of trucks that lose nothing. A truck's session is
-// the number in its name, and its file is all zeros.
+// These tests run the real server beside a crowd of trucks that lose nothing.
 import codec
-import net
 import sha256 { sha256 }
-import tasks
 import server/scenarios { move_clock, server_log, wait }
-import /share/terms { Bay, FileSize, Offer, chunk_size, max_file_size }
-import /share/wire { Hello, Reply, ReplyBody, Request, RequestBody, Session, Token }
-import ./harness/commands { owed, send }
+import /share/terms { FileSize, Offer, max_file_size }
+import ./harness/commands { owed }
+import ./harness/radio { Radio, large_offer }
 import ./harness/scene { five_minute_last_call, run_server, with_depot }
 
 with scenarios
 
-type Trucks {
-  socket: net.Socket,
-  tokens: Map<Int, Token> = Map(),
-  answers: Map<Int, ReplyBody> = Map(),  // the latest that each truck has had, apart from grants
-  began: MonotonicTime = MonotonicTime.distant_past(),  // when the latest round did
-}
-
 // The trucks that were granted a round, in the order in which they were chosen.
 type Round = List<Int>
 
-fn with_trucks(options: [Str], scene: fn(edit Trucks)) {
-  with_depot(options, () => {
-    :ok(socket) = Udp.connect("127.0.0.1", 8090) else panic("the server is listening")
-    var trucks = Trucks { socket }
-    for truck in List.filled_by(20, i => i + 1) + [99] {
-      trucks.send(truck, :ask_bay(0))
-      :challenge(token) = trucks.next().body else panic("a new session is challenged")
-      trucks.tokens[truck] = token
-    }
-
-    scene(edit trucks)
-  })
-}
-
-fn Trucks.send(self, truck: Int, body: RequestBody) {
-  request = Request { session: Session(u64(truck)), token: @tokens.get(truck) else Token(0), body }
-  _ = Udp.write(@socket, request.encode())
-}
-
-fn Trucks.receive(self, wait: Duration) -> Reply? {
-  var bytes = List<u8>()
-  received = tasks.limit_waits(wait, () => Udp.receive(@socket, edit bytes, wire.max_datagram_size))
-  if received is :ok(_, _) { wire.decode_reply(bytes) } else { none }
-}
-
-fn Trucks.next(self) -> Reply { @receive(5s) else panic("no reply came") }
-
-fn large_file(truck: Int) -> Offer {
-  Offer { truck: "t{truck}", name: "day.csv", size: max_file_size, sha256: [0; 32] }
-}
+// Trucks 1 to 20 and 99, none of which has said hello yet.
+fn all_trucks() -> Radio { Radio(List.filled_by(20, i => i + 1) + [99]) }
 
 fn real_file(truck: Int, size: FileSize) -> Offer {
-  Offer { ..large_file(truck), size, sha256: sha256(List.filled(size, u8(0))) }
+  Offer { ..large_offer(truck), size, sha256: sha256(List.filled(size, u8(0))) }
 }
 
-// It's answered before the next round begins.
-fn Trucks.say_hello(self, truck: Int, leaves_in: Duration, offer: Offer? = none, bay: Bay? = none) {
-  hello = Hello {
-    bay: bay else Bay(truck),
-    leaves_in_seconds: u32(leaves_in.seconds()),
-    offer: offer else large_file(truck),
-  }
-
-  @send(truck, :hello(hello))
-}
-
-// Returns while the round is still under way.
-fn Trucks.play_round(edit self) -> Round {
-  var grants = Map<Int, u64>()
-  while @receive(if grants.is_empty() { 5s } else { 10ms }) is some(reply) {
-    truck = Int(u64(reply.session))
-    if reply.body is :grant(grant) {
-      (grants[truck], @began) = (grant.round, Clock.monotonic())
-    } else {
-      @answers[truck] = reply.body
-    }
-  }
-
-  for truck, round in grants {
-    for slot in 0..terms.burst_size {
-      @send(truck, :chunk(round, slot, List.filled(chunk_size, u8(0))))
-    }
-
-    // The simulated socket holds only so many datagrams.
-    _ = Timer.sleep(1ms)
-  }
-
-  grants.keys()
-}
-
-fn Trucks.play(edit self, rounds: Size) -> List<Round> {
-  List.filled_by(rounds, _ => @play_round())
+fn Radio.play(edit self, rounds: Size) -> List<Round> {
+  List.filled_by(rounds, _ => @play_round().trucks)
 }
 
 // Bays 1 to 20, all but bay 7, each with a truck that leaves in two hours.
-fn Trucks.park_crowd(edit self) {
+fn Radio.park_crowd(edit self) {
   for truck in 1..=20 {
     if truck != 7 { @say_hello(truck, 2h) }
   }
@@ -106,10 +33,10 @@ fn Trucks.park_crowd(edit self) {
 }
 
 // Returns the rounds from when t7 is told to wait until its file is stored.
-fn Trucks.play_until_stored(edit self) -> List<Round> {
+fn Radio.play_until_stored(edit self) -> List<Round> {
   var rounds = List<Round>()
   loop {
-    round = @play_round()
+    round = @play_round().trucks
     if @answers.get(7) == :stored { return rounds }
     expect @answers.get(7) == :waiting
     rounds.push(round)
@@ -125,17 +52,18 @@ fn last_calls() -> List<Text> { server_log(0).filter(line => line.contains("last
 fn all_have_t7(rounds: [Round]) -> Bool { rounds.all(round => round.has(7)) }
 
 // Returns the rounds that begin before that time, and the one after them.
-fn Trucks.play_until(edit self, end: MonotonicTime) -> (List<Round>, Round) {
+fn Radio.play_until(edit self, end: MonotonicTime) -> (List<Round>, Round) {
   var rounds = List<Round>()
   loop {
     round = @play_round()
-    if @began >= end { return (rounds, round) }
-    rounds.push(round)
+    if round.began >= end { return (rounds, round.trucks) }
+    rounds.push(round.trucks)
   }
 }
 
 test "a truck on last call is in each of the 100 rounds that its file needs" {
-  with_trucks(five_minute_last_call, trucks => {
+  with_depot(five_minute_last_call, () => {
+    var trucks = all_trucks()
     trucks.park_crowd()
     trucks.say_hello(7, 240s, real_file(7, 3_276_800))
     var rounds = trucks.play(50)
@@ -149,7 +77,8 @@ test "a truck on last call is in each of the 100 rounds that its file needs" {
 }
 
 test "without a last call, the truck that leaves soonest sits rounds out" {
-  with_trucks(if each(true, false) { [] } else { ["--last-call", "0s"] }, trucks => {
+  with_depot(if each(true, false) { [] } else { ["--last-call", "0s"] }, () => {
+    var trucks = all_trucks()
     trucks.park_crowd()
     trucks.say_hello(7, 240s, real_file(7, 3_276_800))
     rounds = trucks.play_until_stored()
@@ -161,13 +90,17 @@ test "without a last call, the truck that leaves soonest sits rounds out" {
 }
 
 // Plays the same scene with no `--last-call`.
-fn usual_rounds(scene: fn(edit Trucks) -> List<Round>) -> List<Round> {
+fn usual_rounds(scene: fn(edit Radio) -> List<Round>) -> List<Round> {
   var rounds = List<Round>()
-  with_trucks([], trucks => { rounds = scene(edit trucks) })
+  with_depot(() => {
+    var trucks = all_trucks()
+    rounds = scene(edit trucks)
+  })
+
   rounds
 }
 
-fn Trucks.first_ten_seconds_of_310(edit self) -> (List<Round>, Round) {
+fn Radio.first_ten_seconds_of_310(edit self) -> (List<Round>, Round) {
   @park_crowd()
   @say_hello(7, 310s, real_file(7, max_file_size))
   end = Clock.monotonic() + 10s
@@ -179,7 +112,8 @@ fn Trucks.first_ten_seconds_of_310(edit self) -> (List<Round>, Round) {
 
 test "a last call begins when the departure comes near enough" {
   usual = usual_rounds(trucks => trucks.first_ten_seconds_of_310().0)
-  with_trucks(five_minute_last_call, trucks => {
+  with_depot(five_minute_last_call, () => {
+    var trucks = all_trucks()
     (before, next) = trucks.first_ten_seconds_of_310()
     expect before == usual and not all_have_t7(usual)
     expect next.has(7) and last_calls() == [t7_called]
@@ -188,7 +122,8 @@ test "a last call begins when the departure comes near enough" {
 }
 
 test "a last call follows the truck's latest hello" {
-  with_trucks(five_minute_last_call, trucks => {
+  with_depot(five_minute_last_call, () => {
+    var trucks = all_trucks()
     trucks.park_crowd()
     for (leaves_in, lines) in [(240s, 1), (200s, 1), (3h, 1), (200s, 2)] {
       trucks.say_hello(7, leaves_in)
@@ -199,7 +134,8 @@ test "a last call follows the truck's latest hello" {
 }
 
 test "a last call ends at the departure, and the truck is then just the one that leaves soonest" {
-  with_trucks(five_minute_last_call, trucks => {
+  with_depot(five_minute_last_call, () => {
+    var trucks = all_trucks()
     trucks.park_crowd()
     trucks.say_hello(7, 3s)
     (before, _) = trucks.play_until(Clock.monotonic() + 3s)
@@ -211,11 +147,12 @@ test "a last call ends at the departure, and the truck is then just the one that
 }
 
 test "three trucks on last call share each turn of four with one other" {
-  with_trucks(five_minute_last_call + ["--max-group", "4"], trucks => {
+  with_depot(five_minute_last_call + ["--max-group", "4"], () => {
+    var trucks = all_trucks()
     for truck in 1..=12 { trucks.say_hello(truck, 2h) }
     var met = Set<(Int, Int)>()
     while met.size < 12 * 12 {
-      round = trucks.play_round()
+      round = trucks.play_round().trucks
       for a in round { met.extend(round.map(b => (a, b))) }
     }
 
@@ -229,7 +166,7 @@ test "three trucks on last call share each turn of four with one other" {
   })
 }
 
-fn Trucks.rounds_after_t99_is_refused(edit self) -> List<Round> {
+fn Radio.rounds_after_t99_is_refused(edit self) -> List<Round> {
   @park_crowd()
   @say_hello(99, 60s, bay: 4)
   rounds = @play(40)
@@ -239,17 +176,21 @@ fn Trucks.rounds_after_t99_is_refused(edit self) -> List<Round> {
 
 test "a truck that's refused isn't on last call, and nor is the one in its bay" {
   usual = usual_rounds(trucks => trucks.rounds_after_t99_is_refused())
-  with_trucks(five_minute_last_call, trucks => expect trucks.rounds_after_t99_is_refused() == usual)
+  with_depot(five_minute_last_call, () => {
+    var trucks = all_trucks()
+    expect trucks.rounds_after_t99_is_refused() == usual
+  })
 }
 
 test "a hello that's refused while its truck is in line can end a last call, but not begin one" {
-  with_trucks(five_minute_last_call, trucks => {
+  with_depot(five_minute_last_call, () => {
+    var trucks = all_trucks()
     (first, second) = (each(240s, 3h), each(200s, 3h))
     trucks.park_crowd()
     trucks.say_hello(7, first)
     _ = trucks.play_round()
     trucks.say_hello(7, second, bay: 4)
-    round = trucks.play_round()
+    round = trucks.play_round().trucks
     expect trucks.answers.get(7) == :refused(:bay_taken)
     expect all_have_t7([round] + trucks.play(20)) == (first != 3h and second != 3h)
     expect last_calls().size == Int(first != 3h)
@@ -260,7 +201,8 @@ test "a hello that's refused while its truck is in line can end a last call, but
 }
 
 test "a last call is logged for each upload, and again if it loses its place but not if it moves" {
-  with_trucks(five_minute_last_call, trucks => {
+  with_depot(five_minute_last_call, () => {
+    var trucks = all_trucks()
     trucks.say_hello(7, 240s)
     _ = trucks.play(2)
     trucks.say_hello(7, 240s, bay: 8)
@@ -270,7 +212,7 @@ test "a last call is logged for each upload, and again if it loses its place but
     wait(10s)
     trucks.say_hello(7, 200s, bay: 9)
     wait(10s)
-    trucks.say_hello(7, 200s, Offer { ..large_file(7), name: "bins.csv" }, bay: 9)
+    trucks.say_hello(7, 200s, Offer { ..large_offer(7), name: "bins.csv" }, bay: 9)
     wait(10s)
     expect last_calls()[1..]
       == ["last call for day.csv from t7 in bay 9", "last call for bins.csv from t7 in bay 9"]

@@ -1,148 +1,93 @@
 // These tests run the real server, with trucks in bays 1 and 2 that lose just what the test says.
-import net
-import tasks
+// A truck's number is its bay.
 import server/scenarios { kill, move_clock, power_loss, send_sigterm, start }
-import /share/terms { Bay, Loss, Mark, Offer, burst_size, chunk_size, max_file_size }
-import /share/wire { BayReport, Grant, Hello, Reply, Request, RequestBody, Session, Token }
+import /share/terms { Bay, Loss }
+import /share/wire { BayReport }
+import ./harness/radio { Radio }
 import ./harness/scene { with_depot }
 import ./truck/bay_table
 
 with scenarios
 
-// They share a socket, and each one's session is its bay.
-type Trucks { socket: net.Socket, tokens: Map<Bay, Token> = Map() }
-
 // What bays 1 and 2 lose in a turn.
 type Losses = [Loss; 2]
 
-data Turn { mark: Mark, bays: List<Bay> }
-
-fn with_trucks(files: [(Str, [u8])] = [], scene: fn(edit Trucks)) {
-  with_depot(files: files, () => {
-    :ok(socket) = Udp.connect("127.0.0.1", 8090) else panic("the server is listening")
-    var trucks = Trucks { socket }
-    scene(edit trucks)
-  })
-}
-
-fn Trucks.send(self, bay: Bay, body: RequestBody) {
-  request = Request { session: Session(u64(bay)), token: @tokens.get(bay) else Token(0), body }
-  _ = Udp.write(@socket, request.encode())
-}
-
-fn Trucks.receive(self, wait: Duration) -> Reply? {
-  var bytes = List<u8>()
-  received = tasks.limit_waits(wait, () => Udp.receive(@socket, edit bytes, wire.max_datagram_size))
-  if received is :ok(_, _) { wire.decode_reply(bytes) } else { none }
-}
-
-fn Trucks.park(edit self, bays: [Bay]) {
-  @tokens.clear()
-  for bay in bays {
-    @send(bay, :ask_bay(0))
-    while not @tokens.has(bay) {
-      reply = @receive(1s) else panic("no reply came")
-      if reply.body is :challenge(token) { @tokens[bay] = token }
-    }
-  }
+fn park(bays: [Int]) -> Radio {
+  radio = Radio(bays)
 
   // The first hello is saved before the next is heard. Those that follow it are heard together, so
   // the departures tie, and neither bay is favored.
-  for bay in bays + bays {
-    offer = Offer { truck: "t{bay}", name: "day", size: max_file_size, sha256: [0; 32] }
-    @send(bay, :hello(Hello { bay, leaves_in_seconds: 7200, offer }))
-  }
-}
-
-fn Trucks.play_turn(self, alone: Losses = [0, 0], together: Losses = [0, 0]) -> Turn {
-  var grants = Map<Bay, Grant>()
-  while @receive(if grants.is_empty() { 1s } else { 10ms }) is some(reply) {
-    if reply.body is :grant(grant) { grants[Bay(Int(u64(reply.session)))] = grant }
-  }
-
-  losses = if grants.size == 1 { alone } else { together }
-  for bay, grant in grants {
-    for slot in losses[bay - 1]..burst_size {
-      @send(bay, :chunk(grant.round, slot, List.filled(chunk_size, u8(0))))
-    }
-
-    @send(bay, :answer(grant.round, true))
-  }
-
-  Turn { mark: grants.values()[0].mark, bays: grants.keys() }
+  for bay in bays + bays { radio.say_hello(bay, 2h) }
+  radio
 }
 
 // Plays twelve turns, of which three can go to tests, and counts those that the bays shared before
 // the conflict was cleared. Each has to be marked.
-fn Trucks.count_retests(self, alone: Losses = [0, 0], together: Losses = [0, 0]) -> Int {
+fn Radio.count_retests(edit self, alone: Losses = [0, 0], together: Losses = [0, 0]) -> Int {
   var retests = 0
   for _ in 0..12 {
-    turn = @play_turn(alone, together)
-    if turn.mark is :retest { retests += 1 } else { expect turn.bays.size == 1 or retests == 2 }
+    turn = @play_round(alone, together)
+    if turn.mark is :retest { retests += 1 } else { expect turn.trucks.size == 1 or retests == 2 }
   }
 
   retests
 }
 
 // Bay 1 loses everything in each turn with bay 2, until they're found to conflict.
-fn Trucks.get_blamed(edit self) {
-  @park([1, 2])
-  for _ in 0..20 { _ = @play_turn(together: [32, 0]) }
+fn blamed_pair() -> Radio {
+  var trucks = park([1, 2])
+  for _ in 0..20 { _ = trucks.play_round(together: [32, 0]) }
   expect shows_conflict()
+  trucks
 }
 
-fn Trucks.lose_alone(self, bay: Bay, loss: Loss) {
+fn Radio.lose_alone(edit self, bay: Bay, loss: Loss) {
   var alone: Losses = [0, 0]
   alone[bay - 1] = loss
   loop {
-    turn = @play_turn(alone)
-    expect turn.bays.size == 1
-    if turn.bays == [bay] { return }
+    turn = @play_round(alone)
+    expect turn.trucks.size == 1
+    if turn.trucks == [bay] { return }
   }
 }
 
 // Plays until this bay has had so many turns alone. Any turn that's shared has to be marked.
-fn Trucks.play_alone(self, bay: Bay, turns: Int, alone: Losses, together: Losses) {
+fn Radio.play_alone(edit self, bay: Bay, turns: Int, alone: Losses, together: Losses) {
   var left = turns
   while left > 0 {
-    turn = @play_turn(alone, together)
-    expect turn.bays.size == 1 or turn.mark is :retest
-    if turn.bays == [bay] { left -= 1 }
+    turn = @play_round(alone, together)
+    expect turn.trucks.size == 1 or turn.mark is :retest
+    if turn.trucks == [bay] { left -= 1 }
   }
 }
 
 // The bays are found to conflict, and then each has at least eight turns alone.
-fn Trucks.settle_in(edit self, alone: Losses = [0, 0]) {
-  @get_blamed()
-  for bay in 1..=2 { @play_alone(bay, 8, alone, together: [32, 0]) }
+fn settled_pair(alone: Losses = [0, 0]) -> Radio {
+  var trucks = blamed_pair()
+  for bay in 1..=2 { trucks.play_alone(bay, 8, alone, together: [32, 0]) }
+  trucks
 }
 
 fn shows_conflict() -> Bool { report_on_bay_1().conflicts == [2] }
 
 fn report_on_bay_1() -> BayReport {
-  :ok(socket) = Udp.connect("127.0.0.1", 8090) else panic("the server is listening")
-  var office = Trucks { socket }
-  loop {
-    office.send(1, :ask_bay(0))
-    match (office.receive(1s) else panic("no reply came")).body {
-      :challenge(token) => office.tokens[1] = token
-      :next_bay(0, some(report)) => return report
-      else => panic("bay 1 has had a turn")
-    }
-  }
+  var office = Radio()
+  some(:next_bay(0, some(report))) =
+    office.ask(:ask_bay(0), wait: 1s) else panic("bay 1 has had a turn")
+  report
 }
 
 test "a pair is retested at once when its drowned bay loses about as much alone" {
-  with_trucks(trucks => {
-    trucks.get_blamed()
+  with_depot(() => {
+    var trucks = blamed_pair()
     trucks.lose_alone(1, 25)
     expect trucks.count_retests() == 2 and not shows_conflict()
   })
 }
 
 test "a smaller loss alone, or the other bay's, leaves the retest to the hour" {
-  with_trucks(trucks => {
-    trucks.get_blamed()
+  with_depot(() => {
+    var trucks = blamed_pair()
     if each(true, false) { trucks.lose_alone(1, 24) } else { trucks.lose_alone(2, 32) }
     move_clock(59m)
     expect trucks.count_retests() == 0 and shows_conflict()
@@ -152,8 +97,8 @@ test "a smaller loss alone, or the other bay's, leaves the retest to the hour" {
 }
 
 test "after a retest that keeps the conflict, the next waits for the hour or another such loss" {
-  with_trucks(trucks => {
-    trucks.get_blamed()
+  with_depot(() => {
+    var trucks = blamed_pair()
     trucks.lose_alone(1, 25)
     expect trucks.count_retests(together: [0, 32]) == 1
     move_clock(59m)
@@ -165,8 +110,8 @@ test "after a retest that keeps the conflict, the next waits for the hour or ano
 }
 
 test "a retest keeps the conflict if a bay loses 8 more than usual, despite one bad turn alone" {
-  with_trucks(trucks => {
-    trucks.settle_in()
+  with_depot(() => {
+    var trucks = settled_pair()
     trucks.lose_alone(1, 25)
     together: Losses = [each(32, 8), 0]
     expect trucks.count_retests(together: together) == 1
@@ -175,16 +120,16 @@ test "a retest keeps the conflict if a bay loses 8 more than usual, despite one 
 }
 
 test "two retests clear the conflict if a bay loses only 7 more than usual" {
-  with_trucks(trucks => {
-    trucks.settle_in()
+  with_depot(() => {
+    var trucks = settled_pair()
     trucks.lose_alone(1, 25)
     expect trucks.count_retests(together: [7, 0]) == 2 and not shows_conflict()
   })
 }
 
 test "four bad turns alone of eight don't excuse a retest" {
-  with_trucks(trucks => {
-    trucks.settle_in()
+  with_depot(() => {
+    var trucks = settled_pair()
     trucks.play_alone(1, 4, alone: [32, 0], together: [32, 0])
     trucks.play_alone(1, 20, alone: [0, 0], together: [32, 0])
     expect shows_conflict()
@@ -192,8 +137,8 @@ test "four bad turns alone of eight don't excuse a retest" {
 }
 
 test "a bay whose radio breaks is called weak, and its conflict goes after five turns alone" {
-  with_trucks(trucks => {
-    trucks.settle_in()
+  with_depot(() => {
+    var trucks = settled_pair()
     trucks.play_alone(1, 5, alone: [32, 0], together: [32, 0])
     expect shows_conflict()
     expect trucks.count_retests(alone: [32, 0], together: [32, 0]) == 2
@@ -202,8 +147,8 @@ test "a bay whose radio breaks is called weak, and its conflict goes after five 
 }
 
 test "a retest judges each bay by its own usual loss" {
-  with_trucks(trucks => {
-    trucks.settle_in(alone: [0, 16])
+  with_depot(() => {
+    var trucks = settled_pair(alone: [0, 16])
     trucks.play_alone(1, 1, alone: [25, 16], together: [32, 0])
     if each(true, false) {
       expect trucks.count_retests(alone: [0, 16], together: [0, 23]) == 2 and not shows_conflict()
@@ -214,8 +159,8 @@ test "a retest judges each bay by its own usual loss" {
 }
 
 test "an ordinary retest is judged by the usual loss too" {
-  with_trucks(trucks => {
-    trucks.settle_in()
+  with_depot(() => {
+    var trucks = settled_pair()
     trucks.lose_alone(1, 24)
     move_clock(1h)
     expect trucks.count_retests(together: [31, 0]) == 1
@@ -239,28 +184,28 @@ fn restart(ending: Ending) {
 }
 
 test "a restart before a retest doesn't change how it's judged" {
-  with_trucks(trucks => {
-    trucks.settle_in()
+  with_depot(() => {
+    var trucks = settled_pair()
     trucks.lose_alone(1, 25)
-    expect trucks.play_turn().mark is :regular
+    expect trucks.play_round().mark is :regular
     restart(each(Ending.all))
-    trucks.park([1, 2])
+    trucks = park([1, 2])
     expect trucks.count_retests(together: [32, 0]) == 1
     expect trucks.count_retests(together: [32, 0]) == 0 and shows_conflict()
   })
 }
 
 test "a retest that falls due while the other bay is empty outlasts a restart" {
-  with_trucks(trucks => {
-    trucks.get_blamed()
+  with_depot(() => {
+    var trucks = blamed_pair()
     kill()
     start([])
-    trucks.park([1])
+    trucks = park([1])
     trucks.lose_alone(1, 25)
-    _ = trucks.play_turn()
+    _ = trucks.play_round()
     restart(each(Ending.all))
     expect shows_conflict()
-    trucks.park([1, 2])
+    trucks = park([1, 2])
     expect trucks.count_retests() == 2 and not shows_conflict()
   })
 }
@@ -270,9 +215,9 @@ test "a retest that falls due while the other bay is empty outlasts a restart" {
 const old_map = embed "old_map/"
 
 test "a conflict that the first release saved is kept, until its ordinary retests clear it" {
-  with_trucks(old_map.map(((name, bytes)) => (name[..], bytes[..])), trucks => {
+  with_depot(files: old_map.map(((name, bytes)) => (name[..], bytes[..])), () => {
     expect shows_conflict()
-    trucks.park([1, 2])
+    var trucks = park([1, 2])
     expect trucks.count_retests() == 2 and not shows_conflict()
   })
 }
@@ -282,10 +227,10 @@ const half_cleared_map = embed "half_cleared_map/"
 const half_cleared_at = Moment.from_seconds(1_799_433_040)
 
 test "a retest that an earlier release judged doesn't count, and is repeated at once" {
-  with_trucks(half_cleared_map.map(((name, bytes)) => (name[..], bytes[..])), trucks => {
+  with_depot(files: half_cleared_map.map(((name, bytes)) => (name[..], bytes[..])), () => {
     move_clock(half_cleared_at + 1m - Clock.now())
     expect shows_conflict()
-    trucks.park([1, 2])
+    var trucks = park([1, 2])
     if each(true, false) {
       expect trucks.count_retests() == 2 and not shows_conflict()
     } else {
@@ -295,15 +240,15 @@ test "a retest that an earlier release judged doesn't count, and is repeated at 
 }
 
 test "a good retest still counts after a restart" {
-  with_trucks(trucks => {
-    trucks.get_blamed()
+  with_depot(() => {
+    var trucks = blamed_pair()
     trucks.lose_alone(1, 25)
-    while trucks.play_turn().mark is not :retest {}
-    _ = trucks.play_turn()
+    while trucks.play_round().mark is not :retest {}
+    _ = trucks.play_round()
     restart(each(Ending.all))
     expect shows_conflict()
-    trucks.park([1, 2])
-    expect (trucks.play_turn().mark, trucks.play_turn().mark) == (:regular, :retest)
-    expect trucks.play_turn().bays.size == 2 and not shows_conflict()
+    trucks = park([1, 2])
+    expect (trucks.play_round().mark, trucks.play_round().mark) == (:regular, :retest)
+    expect trucks.play_round().trucks.size == 2 and not shows_conflict()
   })
 }

@@ -3,11 +3,9 @@ import server/scenarios
 import /share/terms { TurnMs }
 import ./harness/commands { trouble_of }
 import ./harness/scene { with_depot }
-import ./harness/shift { Shift, Truck }
+import ./harness/shift { Shift, Tries, Truck }
 
 with scenarios
-
-type Tries = Int where 0 <= it <= 2
 
 // How much shorter than the turn the round trip is, and how many of each three roll calls are lost.
 data Distance { spare_ms: u8, deaf_to: Tries }

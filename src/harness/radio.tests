@@ -1,12 +1,17 @@
-// Plays trucks by hand, a datagram at a time. All of a radio's trucks share its address. A truck's
-// session is its number, and the methods that take no number play truck 1.
+// Plays trucks by hand, a datagram or a round at a time. All of a radio's trucks share its address.
+// A truck's session is its number, and the methods that take no number play truck 1.
 import net
 import tasks
-import /share/terms { Bay, Slot, burst_size }
+import /share/terms { Bay, Loss, Mark, Offer, Slot, burst_size, chunk_size, max_file_size }
 import /share/wire { Grant, Hello, ReplyBody, Request, RequestBody, Session, Token }
 import ./files { File }
 
-pub type Radio { socket: net.Socket, pub tokens: Map<Int, Token> = Map() }
+pub type Radio {
+  socket: net.Socket,
+  pub tokens: Map<Int, Token> = Map(),
+  // each truck's latest that isn't a grant or a challenge
+  pub readonly answers: Map<Int, ReplyBody> = Map(),
+}
 
 pub data Heard { truck: Int, body: ReplyBody }
 
@@ -37,7 +42,12 @@ pub fn Radio.receive(edit self, wait: Duration) -> Heard? {
 
   reply = wire.decode_reply(bytes) else panic("the server's replies are well formed")
   truck = Int(u64(reply.session))
-  if reply.body is :challenge(token) { @tokens[truck] = token }
+  match reply.body {
+    :challenge(token) => @tokens[truck] = token
+    :grant(_) => {}
+    else => @answers[truck] = reply.body
+  }
+
   Heard { truck, body: reply.body }
 }
 
@@ -102,4 +112,59 @@ pub fn Radio.answer_roll_calls(edit self, until: MonotonicTime) {
       @send(:answer(round, true))
     }
   }
+}
+
+// ## Several trucks, whose files are all zeros
+
+// Its hash is wrong, but no test sends it to the end.
+pub fn large_offer(truck: Int) -> Offer {
+  Offer { truck: "t{truck}", name: "day.csv", size: max_file_size, sha256: [0; 32] }
+}
+
+// It doesn't wait for the answer, which comes before the next round begins.
+pub fn Radio.say_hello(
+  self,
+  truck: Int,
+  leaves_in: Duration,
+  offer: Offer? = none,
+  bay: Bay? = none,
+) {
+  hello = Hello {
+    bay: bay else Bay(truck),
+    leaves_in_seconds: u32(leaves_in.seconds()),
+    offer: offer else large_offer(truck),
+  }
+
+  @send(:hello(hello), truck)
+}
+
+pub fn Radio.send_zeros(self, truck: Int, round: u64, is_lost: fn(Slot) -> Bool) {
+  for slot in 0..burst_size {
+    if not is_lost(slot) {
+      @send(:chunk(round, slot, List.filled(chunk_size, u8(0))), truck)
+    }
+  }
+
+  // The simulated socket holds only so many datagrams.
+  _ = Timer.sleep(100us)
+}
+
+// `trucks` are in the order in which they were chosen.
+pub data Played { mark: Mark, trucks: List<Int>, began: MonotonicTime }
+
+// Returns while the round is still under way. `alone` and `together` are what trucks 1, 2 and so on
+// lose in a turn of that kind. Any further trucks lose nothing.
+pub fn Radio.play_round(edit self, alone: [Loss] = [], together: [Loss] = []) -> Played {
+  var grants = Map<Int, Grant>(), began = Clock.monotonic()
+  while @receive(if grants.is_empty() { 1s } else { 10ms }) is some(heard) {
+    if heard.body is :grant(grant) { (grants[heard.truck], began) = (grant, Clock.monotonic()) }
+  }
+
+  losses = if grants.size == 1 { alone } else { together }
+  for truck, grant in grants {
+    @send_zeros(truck, grant.round, slot => slot < (losses.get(truck - 1) else 0))
+    @send(:answer(grant.round, true), truck)
+  }
+
+  Played { mark: grants.values()[0].mark, trucks: grants.keys(), began }
 }

@@ -1,10 +1,12 @@
-// Helpers for scenes in which a shift of trucks, played from PROTOCOL.md, sends to the real server.
-// They share a socket. A truck's session is the number in its name, and its file is all zeros.
-import net
+// Plays a shift of trucks that follow PROTOCOL.md by themselves, over one Radio. A truck's number
+// is in its name, and its file is all zeros.
 import sha256 { sha256 }
-import tasks
-import /share/terms { Bay, FileSize, Offer, Slot, chunk_size }
-import /share/wire { Grant, Hello, Reply, Request, RequestBody, Session, Token }
+import /share/terms { Bay, FileSize, Offer, Slot }
+import /share/wire { Grant, RequestBody }
+import ./radio { Heard, Radio, large_offer }
+
+// Some of a round's three roll calls, but not all.
+pub type Tries = Int where 0 <= it <= 2
 
 pub data Truck {
   bay: Bay,
@@ -12,7 +14,7 @@ pub data Truck {
   leaves_in: Duration,
   stays: Duration = 0s,  // how long it goes on past the departure that it gave
   round_trip: Duration = 0s,
-  deaf_to: Int = 0,  // how many of each round's roll calls don't reach it
+  deaf_to: Tries = 0,  // how many of each round's roll calls don't reach it
 }
 
 pub data Visit {
@@ -20,7 +22,6 @@ pub data Visit {
   offer: Offer,
   leaves: MonotonicTime,
   hello_at: MonotonicTime,
-  token: Token = Token(0),
   turns: List<Turn> = [],
   sent_round: u64 = 0,
   roll_calls: List<u64> = [],
@@ -32,24 +33,21 @@ pub data Visit {
 // One truck's turn. Both counts include it.
 pub data Turn { bay: Bay, company: List<Bay>, number: Int, turns_alone: Int }
 
-data Held { due: MonotonicTime, reply: Reply }
+data Held { due: MonotonicTime, reply: Heard }
 
 pub type Shift {
-  socket: net.Socket,
+  radio: Radio,
   pub readonly visits: Map<Int, Visit> = Map(),
   pub readonly rounds: Map<u64, List<Bay>> = Map(),  // the bays that were granted each
   held: List<Held> = [],
   hashes: Map<FileSize, [u8; 32]> = Map(),
 }
 
-pub fn Shift.new() -> Shift {
-  :ok(socket) = Udp.connect("127.0.0.1", 8090) else panic("there's a route")
-  Shift { socket }
-}
+pub fn Shift.new() -> Shift { Shift { radio: Radio() } }
 
 pub fn Shift.arrive(edit self, number: Int, truck: Truck) {
   hash = @hashes.get_or_insert_by(truck.size, () => sha256(List.filled(truck.size, u8(0))))
-  offer = Offer { truck: "t{number}", name: "day.csv", size: truck.size, sha256: hash }
+  offer = Offer { ..large_offer(number), size: truck.size, sha256: hash }
   now = Clock.monotonic()
   @visits[number] = Visit { truck, offer, leaves: now + truck.leaves_in, hello_at: now }
 }
@@ -76,18 +74,12 @@ pub fn Shift.play(edit self, time: Duration, is_lost: fn(Turn, Slot) -> Bool) {
 // A reply is held for the whole round trip, which the server can't tell from half each way. The
 // extra moment lets the rest of a round's grants arrive.
 fn Shift.receive(edit self, until: MonotonicTime) {
-  var bytes = List<u8>()
-  var received = tasks.limit_waits(until - Clock.monotonic(), () => {
-    Udp.receive(@socket, edit bytes, wire.max_datagram_size) is :ok(_, _)
-  })
-
-  while received {
-    reply = wire.decode_reply(bytes) else panic("the server's replies are well formed")
-    truck = @visits[Int(u64(reply.session))].truck
+  var wait = until - Clock.monotonic()
+  while @radio.receive(wait) is some(reply) {
+    truck = @visits[reply.truck].truck
     if reply.body is :grant(grant) { @rounds.get_or_insert(grant.round, []).push(truck.bay) }
     @held.push(Held { due: Clock.monotonic() + max(truck.round_trip, 500us), reply })
-    bytes.clear()
-    received = Udp.receive_now(@socket, edit bytes, wire.max_datagram_size) is :ok(_, _)
+    wait = 0s
   }
 }
 
@@ -96,17 +88,15 @@ fn Shift.say_hello_if_due(edit self, number: Int) {
   if Clock.monotonic() < visit.hello_at or not visit.is_sending() { return }
   visit.hello_at = Clock.monotonic() + 1s
   visit.later_hellos += Int(visit.has_waited)
-  leaves_in_seconds = u32(max(visit.leaves - Clock.monotonic(), 0s).seconds())
-  hello = Hello { bay: visit.truck.bay, leaves_in_seconds, offer: visit.offer }
-  @send(number, :hello(hello))
+  @radio.say_hello(number, max(visit.leaves - Clock.monotonic(), 0s), visit.offer, visit.truck.bay)
 }
 
-fn Shift.handle(edit self, reply: Reply, is_lost: fn(Turn, Slot) -> Bool) {
-  number = Int(u64(reply.session))
+fn Shift.handle(edit self, reply: Heard, is_lost: fn(Turn, Slot) -> Bool) {
+  number = reply.truck
   edit visit = @visits[number]
   if not visit.is_sending() { return }
   match reply.body {
-    :challenge(token) => (visit.token, visit.hello_at) = (token, Clock.monotonic())
+    :challenge(_) => visit.hello_at = Clock.monotonic()
     :waiting => (visit.has_waited, visit.hello_at) = (true, Clock.monotonic() + 5s)
     :grant(grant) => {
       visit.hello_at = Clock.monotonic() + 5s
@@ -115,7 +105,9 @@ fn Shift.handle(edit self, reply: Reply, is_lost: fn(Turn, Slot) -> Bool) {
     :roll_call(round) => {
       visit.roll_calls.push(round)
       answer = RequestBody.answer(round, visit.sent_round == round)
-      if visit.roll_calls.count(it => it == round) > visit.truck.deaf_to { @send(number, answer) }
+      if visit.roll_calls.count(it => it == round) > visit.truck.deaf_to {
+        @radio.send(answer, number)
+      }
     }
     :stored => visit.is_stored = true
     else => {}
@@ -129,16 +121,5 @@ fn Shift.send_burst(edit self, number: Int, grant: Grant, is_lost: fn(Turn, Slot
   turn = Turn { bay: visit.truck.bay, company, number: visit.turns.size + 1, turns_alone }
   visit.turns.push(turn)
   visit.sent_round = grant.round
-  for slot in 0..terms.burst_size {
-    if is_lost(turn, slot) { continue }
-    @send(number, :chunk(grant.round, slot, List.filled(chunk_size, u8(0))))
-  }
-
-  // The simulated socket holds only so many datagrams.
-  _ = Timer.sleep(100us)
-}
-
-fn Shift.send(self, number: Int, take body: RequestBody) {
-  request = Request { session: Session(u64(number)), token: @visits[number].token, body }
-  _ = Udp.write(@socket, request.encode())
+  @radio.send_zeros(number, grant.round, slot => is_lost(turn, slot))
 }
