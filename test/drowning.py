@@ -4,22 +4,13 @@
 Bays 1 and 2 drown each other, bay 4 drowns bay 3, and bay 6 loses half even when it's alone.
 """
 import glob, os, random, select, socket, subprocess, tempfile
+from harness import ADDRESS, DEPOT, TRUCK, start, start_server
 
 DROWNS = {(1, 2), (2, 1), (4, 3)}
 WEAK = {6: 0.5}
 RETEST = 2
 
-program = os.path.abspath(os.environ["PROGRAM"])
-truck = os.path.abspath(os.environ["BIN"] + "/truck")
-port = int(os.environ.get("PORT", 7300))
-depot = ("127.0.0.1", port)
 rng = random.Random(1)
-started = []
-
-
-def start(*command):
-    started.append(subprocess.Popen(command, stdout=subprocess.PIPE, text=True))
-    return started[-1]
 
 
 def upload_day(size):
@@ -32,7 +23,7 @@ def upload_day(size):
     for bay, contents in files.items():
         with open(f"day{bay}.csv", "wb") as file:
             file.write(contents)
-        trucks.append(start(truck, "send", file.name, "--truck", f"t{bay}", "--bay", str(bay),
+        trucks.append(start(TRUCK, "send", file.name, "--truck", f"t{bay}", "--bay", str(bay),
                             "--depot", f"127.0.0.1:{air.getsockname()[1]}",
                             "--leaves-in", f"{90 + bay * 5}s"))
 
@@ -42,7 +33,7 @@ def upload_day(size):
             continue
         datagram, sender = air.recvfrom(2000)
         session = datagram[4:12]
-        if sender == depot:
+        if sender == DEPOT:
             if session in addresses:
                 if datagram[12:13] == b"g":
                     rounds.setdefault(datagram[13:21], (datagram[21], set()))[1].add(bays[session])
@@ -55,7 +46,7 @@ def upload_day(size):
             is_drowned = any((other, bay) in DROWNS for other in senders)
             if rng.random() < (0.9 if is_drowned else WEAK.get(bay, 0.02)):
                 continue
-        air.sendto(datagram, depot)
+        air.sendto(datagram, DEPOT)
 
     assert all(process.returncode == 0 for process in trucks)
     for bay, contents in files.items():
@@ -65,25 +56,20 @@ def upload_day(size):
 
 with tempfile.TemporaryDirectory() as folder:
     os.chdir(folder)
-    try:
-        server = start(program, "--listen", f"127.0.0.1:{port}", "--data", "data", "--files", "files")
-        assert server.stdout.readline().startswith("listening")
-        first_day = upload_day(2_500_000)
-        table = subprocess.check_output([truck, "bays", "--depot", f"127.0.0.1:{port}"], text=True)
-        print(table, end="")
-        rows = {int(line.split()[0]): line for line in table.splitlines()[1:]}
-        for bay, other in [(1, 2), (2, 1), (3, 4), (4, 3)]:
-            assert f"conflicts with {other}" in rows[bay]
-        assert "conflicts" not in rows[5] + rows[6] and "weak by itself" in rows[6]
+    server = start_server()
+    first_day = upload_day(2_500_000)
+    table = subprocess.check_output([TRUCK, "bays", "--depot", ADDRESS], text=True)
+    print(table, end="")
+    rows = {int(line.split()[0]): line for line in table.splitlines()[1:]}
+    for bay, other in [(1, 2), (2, 1), (3, 4), (4, 3)]:
+        assert f"conflicts with {other}" in rows[bay]
+    assert "conflicts" not in rows[5] + rows[6] and "weak by itself" in rows[6]
 
-        second_day = upload_day(300_000)
-        for mark, bays in second_day:
-            assert mark == RETEST or not any(a in bays and b in bays for a, b in DROWNS)
-        assert any(len(bays) > 1 for _, bays in second_day)
-        print(f"{len(first_day)} rounds on the first day, and {len(second_day)} on the second")
+    second_day = upload_day(300_000)
+    for mark, bays in second_day:
+        assert mark == RETEST or not any(a in bays and b in bays for a, b in DROWNS)
+    assert any(len(bays) > 1 for _, bays in second_day)
+    print(f"{len(first_day)} rounds on the first day, and {len(second_day)} on the second")
 
-        server.terminate()
-        assert server.wait(10) == 0
-    finally:
-        for process in started:
-            process.kill()
+    server.terminate()
+    assert server.wait(10) == 0

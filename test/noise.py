@@ -4,24 +4,17 @@
 A simulated clock stands still while the server works, so only the real one shows what happens when
 a datagram arrives in the last instant of a turn.
 """
-import glob, os, random, socket, subprocess, time
+import glob, random, socket, time
+from harness import ADDRESS, DEPOT, TRUCK, start, start_server
 
-port = int(os.environ["PORT"])
-address = f"127.0.0.1:{port}"
 rng = random.Random(1)
-started = []
-
-
-def start(*command):
-    started.append(subprocess.Popen(command, stdout=subprocess.PIPE, text=True))
-    return started[-1]
 
 
 def start_truck(name, size):
     contents = rng.randbytes(size)
     with open(name, "wb") as file:
         file.write(contents)
-    return contents, start(os.environ["BIN"] + "/truck", "send", name, "--depot", address,
+    return contents, start(TRUCK, "send", name, "--depot", ADDRESS,
                            "--truck", "t1", "--bay", "1", "--leaves-in", "2m")
 
 
@@ -31,13 +24,11 @@ def make_noise(server, seconds):
     with socket.socket(socket.AF_INET, socket.SOCK_DGRAM) as noise:
         while time.monotonic() < end and server.poll() is None:
             for _ in range(1000):
-                noise.sendto(b"x", ("127.0.0.1", port))
+                noise.sendto(b"x", DEPOT)
 
 
 def upload_through_noise(name, size, *options):
-    server = start(os.environ["PROGRAM"], "--listen", address, "--data", "data", "--files", "files",
-                   *options)
-    assert server.stdout.readline().startswith("listening")
+    server = start_server(*options)
     contents, truck = start_truck(name, size)
     make_noise(server, 5)
     assert server.poll() is None, "the server quit"
@@ -53,9 +44,5 @@ def upload_through_noise(name, size, *options):
     truck.kill()
 
 
-try:
-    upload_through_noise("usual", 2_000_000)
-    upload_through_noise("short-turns", 16 << 20, "--turn-ms", "10")
-finally:
-    for process in started:
-        process.kill()
+upload_through_noise("usual", 2_000_000)
+upload_through_noise("short-turns", 16 << 20, "--turn-ms", "10")

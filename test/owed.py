@@ -1,37 +1,20 @@
 #!/usr/bin/env python3
 """Has the built truck list 10,000 owed files with the longest names, while other trucks come and go."""
-import os, random, select, socket, struct, subprocess, threading, time
+import random, socket, subprocess, threading, time
+from harness import ADDRESS, DEPOT, TRUCK, Radio, start, start_server
 
 FILES = 10_000
 
-port = int(os.environ["PORT"])
-truck = os.environ["BIN"] + "/truck"
-depot = ("127.0.0.1", port)
-address = f"127.0.0.1:{port}"
 names = [(f"{i // 2}".rjust(100, "t"), f"{i}".rjust(100, "n")) for i in range(FILES)]
-started = []
-
-
-def start(*command):
-    started.append(subprocess.Popen(command, stdout=subprocess.PIPE, text=True))
-    return started[-1]
-
-
-def start_server(*options):
-    server = start(os.environ["PROGRAM"], "--listen", address, "--data", "data", "--files", "files",
-                   *options)
-    assert server.stdout.readline().startswith("listening")
-    return server
 
 
 def offer_every_file():
     """Each hello's session is its file's number. All but the first few are refused their bays."""
-    link = socket.socket(socket.AF_INET, socket.SOCK_DGRAM)
-    link.connect(depot)
+    radio = Radio()
 
-    def hello(i, token):
-        link.send(b"TDO1" + struct.pack(">QQcBII", i, token, b"H", 100 + i % 100, 0, 1) + bytes(32)
-                  + b"".join(bytes([100]) + name.encode() for name in names[i]))
+    def hello(i):
+        truck, name = names[i]
+        radio.say_hello(i, 100 + i % 100, 0, truck, 1, name)
 
     deadline = time.monotonic() + 120
     for first in range(0, FILES, 100):
@@ -39,13 +22,12 @@ def offer_every_file():
         while unanswered:
             assert time.monotonic() < deadline
             for i in unanswered:
-                hello(i, 0)
-            while unanswered and select.select([link], [], [], 0.2)[0]:
+                hello(i)
+            while unanswered and (reply := radio.receive(0.2)):
                 assert time.monotonic() < deadline
-                datagram = link.recv(2000)
-                i, kind = int.from_bytes(datagram[4:12], "big"), datagram[12:13]
+                i, kind, _ = reply
                 if kind == b"t":
-                    hello(i, int.from_bytes(datagram[13:], "big"))
+                    hello(i)
                 elif kind in b"wn":
                     unanswered.discard(i)
 
@@ -56,7 +38,7 @@ def keep_uploading(bay, stop, codes):
             file.write(random.Random(len(codes)).randbytes(40_000))
         # Its name sorts among the others.
         name = f"{bay * 1000}x".rjust(100, "t")
-        codes.append(subprocess.run([truck, "send", file.name, "--depot", address, "--truck", name,
+        codes.append(subprocess.run([TRUCK, "send", file.name, "--depot", ADDRESS, "--truck", name,
                                      "--bay", str(bay), "--leaves-in", "1m"],
                                     stdout=subprocess.DEVNULL).returncode)
 
@@ -70,7 +52,7 @@ def list_during_uploads():
         slowest = 0
         while len(codes) < 9:
             began = time.monotonic()
-            result = subprocess.run([truck, "owed", "--depot", address], capture_output=True, text=True)
+            result = subprocess.run([TRUCK, "owed", "--depot", ADDRESS], capture_output=True, text=True)
             slowest = max(slowest, time.monotonic() - began)
             rows = [tuple(line.split()[:2]) for line in result.stdout.splitlines()[1:]]
             assert result.returncode == 3 and slowest < 10
@@ -88,7 +70,7 @@ def list_with_fleet():
     absent = [f"{i}".rjust(100, "a") for i in range(FILES // 2)]
     with open("fleet", "w") as file:
         file.write("\n".join([name for name, _ in names] + absent))
-    result = subprocess.run([truck, "owed", "--depot", address, "--fleet", "fleet"],
+    result = subprocess.run([TRUCK, "owed", "--depot", ADDRESS, "--fleet", "fleet"],
                             capture_output=True, text=True)
     last_rows = [line.split() for line in result.stdout.splitlines()[1 + FILES:]]
     assert result.returncode == 3
@@ -99,31 +81,27 @@ def stop_halfway_through_listing(server):
     link = socket.socket(socket.AF_INET, socket.SOCK_DGRAM)
     link.bind(("127.0.0.1", 0))
     link.settimeout(10)
-    listing = start(truck, "owed", "--depot", f"127.0.0.1:{link.getsockname()[1]}")
+    listing = start(TRUCK, "owed", "--depot", f"127.0.0.1:{link.getsockname()[1]}")
     for _ in range(FILES // 3 // 2):
         datagram, sender = link.recvfrom(2000)
-        if sender != depot:
+        if sender != DEPOT:
             office = sender
-        link.sendto(datagram, office if sender == depot else depot)
+        link.sendto(datagram, office if sender == DEPOT else DEPOT)
 
     server.terminate()
     assert server.wait(10) == 0
     assert listing.communicate(timeout=30)[0] == "" and listing.returncode == 1
 
 
-try:
-    server = start_server("--turn-ms", "10")
-    offer_every_file()
-    server.kill()
-    server.wait()
+server = start_server("--turn-ms", "10")
+offer_every_file()
+server.kill()
+server.wait()
 
-    server = start_server()
-    list_during_uploads()
-    list_with_fleet()
-    written_off = subprocess.run([truck, "write-off", "--depot", address, "--truck", names[-1][0],
-                                  "--file", names[-1][1]], capture_output=True, text=True)
-    assert written_off.returncode == 0 and written_off.stdout == "wrote off 1\n"
-    stop_halfway_through_listing(server)
-finally:
-    for process in started:
-        process.kill()
+server = start_server()
+list_during_uploads()
+list_with_fleet()
+written_off = subprocess.run([TRUCK, "write-off", "--depot", ADDRESS, "--truck", names[-1][0],
+                              "--file", names[-1][1]], capture_output=True, text=True)
+assert written_off.returncode == 0 and written_off.stdout == "wrote off 1\n"
+stop_halfway_through_listing(server)
