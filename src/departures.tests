@@ -1,10 +1,10 @@
 // These tests run the real server, with trucks that leave before they've finished.
 import server/saved_state
 import server/scenarios { main_host, start, wait }
-import /share/terms { Bay }
-import ./harness/commands { owed }
+import /share/terms { Bay, Offer }
+import ./harness/commands { owed, send }
 import ./harness/files { file_of }
-import ./harness/radio { offer }
+import ./harness/radio { Heard, Radio, large_offer, offer }
 import ./harness/scene { five_minute_last_call, with_depot }
 import ./harness/shift { Shift, Tries, Truck, loses_nothing }
 import ./links { Link }
@@ -135,5 +135,40 @@ test "the time that an overdue truck has to answer grows with the turn" {
     expect offer(1, file_of("t1", 10), leaves_in_seconds: 0) == :waiting
     wait(15s)
     expect trucks_that_are("in line") == ["t1"]
+  })
+}
+
+fn hundred_chunks(truck: Int) -> Offer { Offer { ..large_offer(truck), size: 102_400 } }
+
+// Each truck sends all of its first burst and no other, and answers its roll calls.
+fn Radio.play_first_turns(edit self, trucks: Int) {
+  var sent_in = Map<Int, u64>()
+  while sent_in.size < trucks {
+    Heard { truck, body } = @receive(1s) else panic("the rounds go on")
+    match body {
+      :grant(grant) if not sent_in.has(truck) => {
+        sent_in[truck] = grant.round
+        @send_zeros(truck, grant.round, _ => false)
+      }
+      :roll_call(round) => @send(:answer(round, sent_in.get(truck) == round), truck)
+      else => {}
+    }
+  }
+}
+
+test "what overdue trucks sent is kept when they fall silent, and one carries on from another bay" {
+  with_depot(["--max-group", "1"], () => {
+    trucks = List.filled_by(10, i => i + 1)
+    var radio = Radio(trucks)
+    for truck in trucks { radio.say_hello(truck, 1s, hundred_chunks(truck)) }
+    radio.play_first_turns(10)
+    wait(10s)
+    (_, rows) = owed()
+    expect rows.size == 10
+    expect rows.all(row => row.contains(", 32%, ") and row.ends_with(", left unfinished"))
+
+    var t10 = Radio([1])
+    t10.say_hello(1, 10m, hundred_chunks(10), bay: 20)
+    expect t10.next_grant().wanted.map(index => Int(index)) == List.filled_by(32, i => 32 + i)
   })
 }

@@ -1,8 +1,11 @@
 // These tests run the real server and real trucks together, each on its own simulated machine.
-import server/scenarios { checkpoint, kill, main_host, power_loss, set_disk_fault, start, wait }
+import io
+import server/scenarios {
+  CommandResult, checkpoint, host, kill, main_host, power_loss, set_disk_fault, start, wait,
+}
 import /share/terms { Bay, Offer }
 import ./harness/air { Air, row_of }
-import ./harness/commands { office, start_send }
+import ./harness/commands { office, owed, send, start_send }
 import ./harness/files { File, file_of }
 import ./harness/scene { start_relay, with_depot }
 
@@ -21,6 +24,70 @@ test "several trucks upload at once, and two of them want the same bay" {
     }
 
     expect files.all(is_stored)
+  })
+}
+
+// Runs `truck send` on t1's machine.
+fn send_as_t1(path: Str, bay: Int = 1, leaves_in: Str = "10m") -> CommandResult {
+  options = "--depot server:8090 --truck t1 --bay {bay} --leaves-in {leaves_in}"
+  host("t1").run_command("send '{path}' {options}", program: "truck")
+}
+
+fn names_in_folder() -> List<Text> {
+  main_host().run_function(() => io.list_names("files")).map(name => "{name}").sorted()
+}
+
+test "two files of one name are both stored, and one that's sent again is only confirmed" {
+  with_depot(() => {
+    since = checkpoint()
+    host("t1").write_file("mon/day.csv", "monday\n")
+    host("t1").write_file("tue/day.csv", "tuesday\n")
+    for path in ["mon/day.csv", "tue/day.csv", "mon/day.csv"] {
+      result = send_as_t1(path)
+      expect result.exit_code == 0 and result.stdout == "stored day.csv\n"
+    }
+
+    expect names_in_folder()
+      == ["t1_6021f1144fbb998c0d970b0c_day.csv", "t1_b536050a93a8d581240ac838_day.csv"]
+    expect since.log_lines().count(line => line == "stored day.csv from t1 in bay 1") == 2
+  })
+}
+
+test "a bad name, bay or departure exits with 2, and a missing file with 1, and nothing is owed" {
+  with_depot(() => {
+    for name in ["day.csv", ".day.csv", "my day.csv"] { host("t1").write_file(name, "monday\n") }
+    results = [
+      send_as_t1(".day.csv"),
+      send_as_t1("my day.csv"),
+      send_as_t1("day.csv", bay: 0),
+      send_as_t1("day.csv", bay: 256),
+      send_as_t1("day.csv", leaves_in: "0s"),
+      send_as_t1("missing.csv"),
+    ]
+
+    expect results.map(result => result.exit_code) == [2, 2, 2, 2, 2, 1]
+    expect results[..2].all(result => result.stderr.contains("a file's name must be"))
+    expect results.all(result => result.stdout == "")
+    expect office("owed").stdout == "nothing is owed\n"
+  })
+}
+
+test "a file that arrives while the folder is away is saved only when its truck calls again" {
+  with_depot(() => {
+    file = file_of("t1", 1000)
+    main_host().run_function(() => io.rename("files", "away"))
+    process = start_send(file, leaves_in: "2s")
+    expect process.wait_for_exit(3s) == 1
+    expect process.stderr().contains("the depot couldn't save the file")
+    expect main_host().run_function(() => io.stat("files")) is none
+
+    main_host().run_function(() => io.rename("away", "files"))
+    wait(25s)
+    expect names_in_folder() == []
+    expect owed().1 is [row]
+      and row.starts_with("t1, day.csv, 1, 100%, ")
+      and row.ends_with(" ago, left unfinished")
+    expect send(file) == 0 and is_stored(file) and owed() == (0, [])
   })
 }
 
