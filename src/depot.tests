@@ -1,11 +1,8 @@
+import ./harness/depots { empty_depot }
 import ./harness/files { File, file_of }
 import ./links { Conflict, Link }
 
 const noon = Moment.from_seconds(1_800_000_000)
-
-fn empty_depot() -> Depot {
-  Depot(Policy { max_group: 8, retest_after: 1h }, RadioMap.new(Map(), Map()))
-}
 
 fn Depot.park(edit self, bay: Bay, offer: Offer, leaves_in: Duration = 1h) {
   @admit(bay, offer, Clock.monotonic() + leaves_in)
@@ -120,7 +117,7 @@ test "a truck gets its turns, however those that conflict with it come and go" (
     conflicts[(1, other)] = :conflict(Conflict { tested_at: noon })
   }
 
-  var depot = Depot(Policy { max_group: 2, retest_after: 1h }, RadioMap(Map(), conflicts))
+  var depot = empty_depot(max_group: 2, links: conflicts)
   for bay in 2..=6 { depot.park(bay, file_of("t{bay - 1}", 10).offer, 1m) }
   depot.park(1, file_of("patient", 10).offer, 10h)
 
@@ -141,8 +138,7 @@ test "a truck gets its turns, however those that conflict with it come and go" (
 }
 
 test "a last call begins just that long before the departure, and ends at its very moment" {
-  var depot =
-    Depot(Policy { max_group: 8, retest_after: 1h, last_call: 5m }, RadioMap(Map(), Map()))
+  var depot = empty_depot(last_call: 5m)
   leaves = Clock.monotonic() + 1h
   depot.admit(1, file_of("t1", 10).offer, leaves)
   lefts = [5m + 1us, 5m, 1us, 0s, -1us]
@@ -154,8 +150,7 @@ test "a last call begins just that long before the departure, and ends at its ve
 }
 
 test "of several on last call, the soonest is chosen first, and then the one that has waited longer" {
-  var depot =
-    Depot(Policy { max_group: 2, retest_after: 1h, last_call: 5m }, RadioMap(Map(), Map()))
+  var depot = empty_depot(max_group: 2, last_call: 5m)
   for bay, minutes in Map.of_pairs([(1, 60), (2, 4), (3, 4), (4, 3)]) {
     depot.park(bay, file_of("t{bay}", 10).offer, 1m * minutes)
   }
@@ -165,7 +160,7 @@ test "of several on last call, the soonest is chosen first, and then the one tha
 }
 
 test "a silent truck is checked and given up on by the departure in its latest hello, even if refused" {
-  var depot = Depot(Policy { max_group: 1, retest_after: 1h }, RadioMap(Map(), Map()))
+  var depot = empty_depot(max_group: 1)
   (offer, leaves) = (file_of("t2", 10).offer, Clock.monotonic() + 1h)
   depot.park(1, file_of("t1", 10).offer, 1s)
   depot.park(2, offer, each(1m, 2h))

@@ -1,12 +1,7 @@
+import ./harness/depots { empty_depot }
 import ./harness/files { file_of }
-import ./planner { Policy }
-import ./radio_map { RadioMap }
 
 const noon = Moment.from_seconds(1_800_000_000)
-
-fn empty_depot() -> Depot {
-  Depot(Policy { max_group: 8, retest_after: 1h }, RadioMap(Map(), Map()))
-}
 
 test "a file's state is the first that applies" {
   offer = file_of("t1", 10).offer

@@ -3,8 +3,7 @@ import random
 import /share/terms { Bay, Offer, chunk_size }
 import ./harness/air { Air, row_of }
 import ./depot { Depot }
-import ./planner { Policy }
-import ./radio_map { RadioMap }
+import ./harness/depots { empty_depot }
 
 const bays = 40
 const chunks_per_file = 640
@@ -48,7 +47,7 @@ test "the map fills in, nobody is wrongly blamed, and uploads get faster" {
   var air = row_of(bays)
   for bay in [3, 11, 25, 26] { air.weak[bay] = 0.4 }
   for bay in [7, 30] { air.fading[bay] = 0.2 }
-  var yard = Depot(Policy { max_group: 8, retest_after: 1h }, RadioMap(Map(), Map()))
+  var yard = empty_depot()
   var rng = random.new(1)
   var rounds = List<Int>()
   for day in 0..25 {
