@@ -1,5 +1,5 @@
 // The depot's state and its rules. Nothing here waits or touches the network.
-import /share/terms { Bay, Offer, Percent, Refusal, chunk_size, max_bays }
+import /share/terms { Bay, Offer, Percent, Refusal, TurnMs, chunk_size, max_bays }
 import ./line { Line }
 import ./planner { Policy }
 import ./radio_map { RadioMap }
@@ -33,6 +33,8 @@ fn Visit.silence_since_departure(self, now: MonotonicTime) -> Duration {
 
 pub type Depot {
   policy: Policy,
+  pub readonly turn_ms: TurnMs,
+  last_call: Duration,  // how long before its departure a truck comes onto last call
   pub readonly map: RadioMap,
   pub readonly line: Line = Line.new(),
   pub readonly visits: Map<Bay, Visit> = Map(),
@@ -51,11 +53,18 @@ pub type Depot {
   claim every method except [begin_round] { @line.round == old @line.round }
   claim every method { @line.promises_soon(old @line) }
 
-pub fn Depot.new(policy: Policy, take map: RadioMap) -> Depot {
+pub fn Depot.new(
+  policy: Policy,
+  turn_ms: TurnMs,
+  last_call: Duration,
+  take map: RadioMap,
+) -> Depot {
   claim identical(result.map, old map) and result.visits.is_empty()
 
-  Depot { policy, map }
+  Depot { policy, turn_ms, last_call, map }
 }
+
+pub fn Depot.turn_length(self) -> Duration { Duration.from_ms(@turn_ms) }
 
 // That bay is free, and the other trucks keep their uploads, their order and their promises.
 pub spec fn Depot.has_freed_just(self, bay: Bay, earlier: Depot) -> Bool {
@@ -213,14 +222,13 @@ pub spec fn Depot.can_take(self, burst: Burst) -> Bool {
 pub fn Depot.is_on_last_call(self, bay: Bay, now: MonotonicTime) -> Bool {
   // **A truck is on last call only while it's in line, and within that time before its departure.**
   claim result
-    == (@visits.get(bay) is some(it) and every leaves in [it.leaves, it.last_said] {
-      now < leaves and leaves - now <= @policy.last_call
-    })
+    == (@visits.get(bay) is some(it)
+      and every leaves in [it.leaves, it.last_said] { now < leaves and leaves - now <= @last_call })
 
-  claim if result { @line.has(bay) and @policy.last_call > 0s }
+  claim if result { @line.has(bay) and @last_call > 0s }
 
   visit = @visits.get(bay) else return false
-  0s < visit.leaves - now <= @policy.last_call and 0s < visit.last_said - now <= @policy.last_call
+  0s < visit.leaves - now <= @last_call and 0s < visit.last_said - now <= @last_call
 }
 
 // Returns none if no truck is waiting. Retests go by the wall clock, and departures by the steady
@@ -298,7 +306,7 @@ fn Depot.checks(self, turn: [Bay], now: MonotonicTime) -> List<Check> {
   claim @checks_the_overdue(result, turn, now)
 
   overdue = @visits.keys().filter(bay => {
-    @visit(bay).silence_since_departure(now) >= @policy.turn * turns_until_checked
+    @visit(bay).silence_since_departure(now) >= @turn_length() * turns_until_checked
   })
 
   overdue.filter(bay => not turn.has(bay)).map(bay => Check { bay })
@@ -310,7 +318,7 @@ spec fn Depot.checks_the_overdue(self, checks: [Check], turn: [Bay], now: Monoto
     and every bay, visit in @visits {
       turn.has(bay)
         or checks.any(check => check.bay == bay)
-        or now - max(visit.last_said, visit.heard_at) < @policy.turn * 20
+        or now - max(visit.last_said, visit.heard_at) < 1ms * @turn_ms * 20
     }
 }
 
@@ -421,8 +429,8 @@ spec fn Depot.drops_just_the_departed(
     if earlier.visits.get(bay) is some(was) {
       has_left = asked.has(bay)
         and not round.has_heard_from(bay)
-        and now - was.last_said >= earlier.policy.turn * 40
-        and now - was.heard_at >= earlier.policy.turn * 40
+        and now - was.last_said >= 1ms * earlier.turn_ms * 40
+        and now - was.heard_at >= 1ms * earlier.turn_ms * 40
       @visits.has(bay) != has_left
         and if @visits.get(bay) is some(visit) {
           if asked.has(bay) and round.has_heard_from(bay) {
@@ -451,7 +459,7 @@ pub fn Depot.close_roll(edit self, round: Round, now: MonotonicTime) {
     edit visit = @visits.get(bay) else continue
     if round.has_heard_from(bay) {
       (visit.heard_at, visit.silent_turns) = (now, 0)
-    } else if visit.silence_since_departure(now) >= @policy.turn * turns_until_given_up {
+    } else if visit.silence_since_departure(now) >= @turn_length() * turns_until_given_up {
       @set_aside_upload(bay)
     }
   }

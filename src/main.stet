@@ -50,7 +50,7 @@ fn run_until_stopped(edit server: Station) -> Bool {
 // other failure.
 pub fn main() -> u8 {
   // The rounds begin with the map and the ledger that were saved.
-  claim before Station.new(_, _, yard, owed, _) {
+  claim before Station.new(_, _, yard, owed) {
     (any state.load_map returned map { identical(yard.map, map) })
       and any state.load_ledger returned loaded { identical(owed, loaded) }
   }
@@ -60,17 +60,10 @@ pub fn main() -> u8 {
   with saved_state.Store = database.open_in(options.data.path()) {
     folder = options.files.path()
     io.make_folders(folder)
-    policy = Policy {
-      max_group: options.max_group,
-      retest_after: options.retest_after,
-      last_call: options.last_call,
-      turn: Duration.from_ms(options.turn_ms),
-    }
-
-    yard = Depot(policy, state.load_map())
+    policy = Policy { max_group: options.max_group, retest_after: options.retest_after }
+    yard = Depot(policy, options.turn_ms, options.last_call, state.load_map())
     ledger = state.load_ledger()
-    var server =
-      Station(gate.open(options.listen), Archive { folder }, yard, ledger, options.turn_ms)
+    var server = Station(gate.open(options.listen), Archive { folder }, yard, ledger)
     Console.line("listening on {options.listen}")
     was_told_to_stop = database.upkeep().run(() => run_until_stopped(edit server))
     if was_told_to_stop { 0 } else { io.report(1, "depot: the socket failed") }

@@ -10,12 +10,7 @@ import ./radio_map { RadioMap }
 
 pub type GroupSize = Int where 1 <= it <= max_bays
 
-pub data Policy {
-  max_group: GroupSize,
-  retest_after: Duration,
-  last_call: Duration = 0s,
-  turn: Duration = 100ms,
-}
+pub data Policy { max_group: GroupSize, retest_after: Duration }
 
 pub data Turn { mark: Mark, bays: List<Bay> }
 

@@ -2,7 +2,7 @@
 // between turns, when no truck is sending.
 import codec
 import tasks
-import /share/terms { Bay, Offer, Outcome, TurnMs, time_of_slot }
+import /share/terms { Bay, Offer, Outcome, time_of_slot }
 import /share/wire { Grant, Hello, RequestBody, pages_per_ask }
 import ./archive { Archive }
 import ./depot { Depot }
@@ -24,7 +24,6 @@ pub type Station {
   archive: Archive,
   depot: Depot,
   ledger: Ledger,
-  turn_ms: TurnMs,
   admitted: Map<Bay, Arrival> = Map(),  // the latest that was let into each bay
   arrivals: Map<Bay, Arrival> = Map(),  // the hellos that wait for the turn to end
   write_offs: Map<WriteOff, Caller> = Map(),  // and the write-offs that do
@@ -58,14 +57,13 @@ pub fn Station.new(
   archive: Archive,
   take depot: Depot,
   take ledger: Ledger,
-  turn_ms: TurnMs,
 ) -> Station {
   proved require depot.visits.is_empty()
   claim identical(result.saved, (old depot).map)
     and result.next_save == MonotonicTime.distant_past()
   claim identical(result.ledger, old ledger)
 
-  Station { gate, archive, depot, ledger, turn_ms, saved: proof_only(depot.map) }
+  Station { gate, archive, depot, ledger, saved: proof_only(depot.map) }
 }
 
 pub fn Station.run(edit self) -> never fails Closed {
@@ -434,7 +432,7 @@ fn Station.play(edit self, take round: Round) fails Closed {
 
   // The whole turn is waited out after its last grant, so the next can't overlap it.
   claim if succeeds {
-    after Gate.grant returned _ { Station.listen(time: 1ms * old @turn_ms) returned _ }
+    after Gate.grant returned _ { Station.listen(time: 1ms * old @depot.turn_ms) returned _ }
   }
 
   // So is the rest of each burst that was heard, though its truck may have begun late.
@@ -452,11 +450,11 @@ fn Station.play(edit self, take round: Round) fails Closed {
   bays = round.bursts.map(burst => burst.bay)
   if round.mark is :retest { Log.line("round {number} is a retest of bays {bays}") }
   for burst in round.bursts {
-    grant = Grant { round: number, mark: round.mark, turn_ms: @turn_ms, wanted: burst.wanted }
+    grant = Grant { round: number, mark: round.mark, turn_ms: @depot.turn_ms, wanted: burst.wanted }
     @gate.grant(@caller_in(burst.bay), grant)
   }
 
-  turn = Duration.from_ms(@turn_ms)
+  turn = @depot.turn_length()
   @listen(edit round, turn)
   @call_roll(edit round, turn)
 
@@ -522,7 +520,7 @@ spec fn Station.is_grant_for(
     and grant.round == round.number
     and grant.mark == round.mark
     and grant.wanted == burst.wanted
-    and grant.turn_ms == @turn_ms
+    and grant.turn_ms == @depot.turn_ms
 }
 
 spec fn is_as_heard(round: Round) -> Bool {
@@ -628,7 +626,7 @@ fn Station.hear(self, edit round: Round, call: Call) {
     if @admitted.get(burst.bay)?.caller != call.caller { continue }
     match call.body {
       :chunk(number, slot, chunk) if number == u64(round.number) => {
-        turn = Duration.from_ms(@turn_ms)
+        turn = @depot.turn_length()
         burst.hear_chunk(slot, chunk, stops_by: Clock.monotonic() - time_of_slot(slot, turn) + turn)
       }
       :answer(number, did_send) if number == u64(round.number) => burst.hear_answer(did_send)

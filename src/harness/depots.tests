@@ -10,5 +10,5 @@ pub fn empty_depot(
   last_call: Duration = 0s,
   links: Map<Pair, Link> = Map(),
 ) -> Depot {
-  Depot(Policy { max_group, retest_after: 1h, last_call }, RadioMap(Map(), links))
+  Depot(Policy { max_group, retest_after: 1h }, turn_ms: 100, last_call, RadioMap(Map(), links))
 }
