@@ -8,14 +8,15 @@ import ./archive { Archive }
 import ./depot { Depot }
 import ./gate { Call, Caller, Closed, Gate }
 import ./ledger { Answer, Ledger, WriteOff }
-import ./radio_map { RadioMap }
+import ./map_saver { MapSaver }
+import ./radio_map
 import ./report
+import ./retry { Retry, retry_interval }
 import ./round { Burst, Round }
 import ./state
 
 const roll_call_tries = 3
 const reassurance_interval = 2s
-const save_retry_interval = 10s
 
 data Arrival { caller: Caller, hello: Hello, at: MonotonicTime }
 
@@ -24,15 +25,13 @@ pub type Station {
   archive: Archive,
   depot: Depot,
   ledger: Ledger,
-  admitted: Map<Bay, Arrival> = Map(),  // the latest that was let into each bay
-  arrivals: Map<Bay, Arrival> = Map(),  // the hellos that wait for the turn to end
+  admitted: Map<Bay, Arrival> = Map(),        // the latest that was let into each bay
+  arrivals: Map<Bay, Arrival> = Map(),        // the hellos that wait for the turn to end
   write_offs: Map<WriteOff, Caller> = Map(),  // and the write-offs that do
-  on_last_call: Set<Offer> = Set(),  // the uploads that were, as the latest round began
-  unsaved: Set<Bay> = Set(),  // the bays that the map knows more about than the store does
-  saved: ProofOnly<RadioMap>,  // the map as it was last saved, or loaded
-  next_save: MonotonicTime = MonotonicTime.distant_past(),
-  next_ledger_save: MonotonicTime = MonotonicTime.distant_past(),
-  next_folder_check: MonotonicTime = MonotonicTime.distant_past(),
+  on_last_call: Set<Offer> = Set(),           // the uploads that were, as the latest round began
+  map_saver: MapSaver,
+  ledger_retry: Retry = Retry {},
+  folder_retry: Retry = Retry {},
   reassured_at: MonotonicTime = MonotonicTime.distant_past(),
 }
   // The file that's collected in a bay is the one that its caller offered.
@@ -45,11 +44,11 @@ pub type Station {
   }
 
   // Whatever has been learned since the last save is on the list for the next.
-  claim @depot.map.differs_only_at(@saved, @unsaved.keys())
+  claim @depot.map.differs_only_at(@map_saver.saved, @map_saver.unsaved.keys())
 
   // Nothing else can call the map saved, or put off its saving.
-  claim every method except [run, save_map] {
-    identical(@saved, old @saved) and @next_save == old @next_save
+  claim every method except [run] {
+    identical(@map_saver.saved, old @map_saver.saved) and @map_saver.retry == old @map_saver.retry
   }
 
 pub fn Station.new(
@@ -59,11 +58,12 @@ pub fn Station.new(
   take ledger: Ledger,
 ) -> Station {
   proved require depot.visits.is_empty()
-  claim identical(result.saved, (old depot).map)
-    and result.next_save == MonotonicTime.distant_past()
+  claim identical(result.map_saver.saved, (old depot).map)
+    and result.map_saver.retry.at == MonotonicTime.distant_past()
   claim identical(result.ledger, old ledger)
 
-  Station { gate, archive, depot, ledger, saved: proof_only(depot.map) }
+  map_saver = MapSaver(depot.map)
+  Station { gate, archive, depot, ledger, map_saver }
 }
 
 pub fn Station.run(edit self) -> never fails Closed {
@@ -85,7 +85,7 @@ pub fn Station.run(edit self) -> never fails Closed {
 
   // No turn is granted until the map has had its chance to be saved.
   claim before Station.play(_, _) {
-    after Station.play returned _ { Station.save_map called }
+    after Station.play returned _ { MapSaver.save called }
   }
 
   // Nothing else sends a truck away, ends a round or touches a stored file.
@@ -119,7 +119,7 @@ pub fn Station.run(edit self) -> never fails Closed {
   claim before Gate.receive(_, _) { Station.check_folder called }
 
   loop {
-    @save_map()
+    @map_saver.save(@depot.map)
     @check_folder()
     @answer_hellos()
     finished = @depot.finished_bays()
@@ -141,38 +141,12 @@ pub fn Station.run(edit self) -> never fails Closed {
     @log_last_calls(now)
     match @depot.begin_round(Clock.now(), now) {
       some(round) => @play(round)
-      none => if @gate.receive(save_retry_interval) is some(call) { @handle(call) }
+      none => if @gate.receive(retry_interval) is some(call) { @handle(call) }
     }
   }
 }
 
 // ## Between turns
-
-// If this fails, turns go on by the map that's in memory.
-fn Station.save_map(edit self) {
-  claim identical(@depot, old @depot)
-
-  // The map counts as saved only once it has been, for every bay on the list.
-  claim identical(@saved, old @saved) or any state.save_map(map, bays) returned _ {
-    identical(map, @saved) and every bay in old @unsaved { bays.has(bay) }
-  }
-
-  // A save is put off only by one that failed.
-  claim @unsaved.is_empty()
-    or state.save_map failed _
-    or any Clock.monotonic returned now { now < old @next_save }
-  claim @next_save == old @next_save or state.save_map failed _
-
-  if @unsaved.is_empty() or Clock.monotonic() < @next_save { return }
-  state.save_map(@depot.map, @unsaved.keys()) catch e {
-    Log.line("couldn't save the map: {e}")
-    @next_save = Clock.monotonic() + save_retry_interval
-    return
-  }
-
-  @unsaved.clear()
-  @saved = proof_only(@depot.map)
-}
 
 // If this fails, uploads go on. A file that has just come or gone doesn't wait for the next retry,
 // since the disk may have recovered.
@@ -186,16 +160,15 @@ fn Station.save_ledger(edit self) {
   }
 
   if @ledger.unsaved.is_empty() { return }
-  if not @ledger.has_news and Clock.monotonic() < @next_ledger_save { return }
+  if not @ledger.has_news and not @ledger_retry.is_due() { return }
   state.save_ledger(@ledger) catch e {
     Log.line("couldn't save what's owed: {e}")
     @ledger.mark_save_failed()
-    @next_ledger_save = Clock.monotonic() + save_retry_interval
-    return
+    return @ledger_retry.put_off()
   }
 
   @ledger.mark_saved()
-  @next_ledger_save = MonotonicTime.distant_past()
+  @ledger_retry = Retry {}
 }
 
 // Settles the files that reached the folder without the ledger's knowing. The first check comes
@@ -207,7 +180,7 @@ fn Station.check_folder(edit self) {
     not (is_stored and @ledger.debts.has(offer))
   }
 
-  if @ledger.in_doubt.is_empty() or Clock.monotonic() < @next_folder_check { return }
+  if @ledger.in_doubt.is_empty() or not @folder_retry.is_due() { return }
   var has_said_why = false
   for offer in @ledger.in_doubt.keys() {
     is_stored = @archive.holds(offer) catch e {
@@ -219,7 +192,7 @@ fn Station.check_folder(edit self) {
     if is_stored { @ledger.settle(offer) } else { @ledger.mark_missing(offer) }
   }
 
-  if has_said_why { @next_folder_check = Clock.monotonic() + save_retry_interval }
+  if has_said_why { @folder_retry.put_off() }
 }
 
 // One save does for all the hellos of a turn, and comes before any is told to wait or is refused.
@@ -469,14 +442,14 @@ fn Station.play(edit self, take round: Round) fails Closed {
   prove round.bursts.map(burst => burst.bay) == bays
   @depot.end_round(round, Clock.now())
   @depot.close_roll(round, Clock.monotonic())
-  @unsaved.extend(bays)
+  @map_saver.mark_changed(bays)
   proof radio_map.differences_add_up(
-    @saved,
+    @map_saver.saved,
     was.depot.map,
     @depot.map,
-    was.unsaved.keys(),
+    was.map_saver.unsaved.keys(),
     bays,
-    @unsaved.keys(),
+    @map_saver.unsaved.keys(),
   )
 }
 
