@@ -9,6 +9,7 @@ import tasks
 import server/saved_state
 import /share/terms { TurnMs }
 import ./archive { Archive }
+import ./books { Books }
 import ./depot { Depot }
 import ./gate { Gate }
 import ./planner { GroupSize, Policy }
@@ -50,9 +51,9 @@ fn run_until_stopped(edit server: Station) -> Bool {
 // other failure.
 pub fn main() -> u8 {
   // The rounds begin with the map and the ledger that were saved.
-  claim before Station.new(_, _, yard, owed) {
+  claim before Station.new(_, yard, owed) {
     (any state.load_map returned map { identical(yard.map, map) })
-      and any state.load_ledger returned loaded { identical(owed, loaded) }
+      and any state.load_ledger returned loaded { identical(owed.ledger, loaded) }
   }
 
   options = cli.read<Options>("depot")
@@ -62,8 +63,8 @@ pub fn main() -> u8 {
     io.make_folders(folder)
     policy = Policy { max_group: options.max_group, retest_after: options.retest_after }
     yard = Depot(policy, options.turn_ms, options.last_call, state.load_map())
-    ledger = state.load_ledger()
-    var server = Station(gate.open(options.listen), Archive { folder }, yard, ledger)
+    owed = Books(Archive { folder }, state.load_ledger())
+    var server = Station(gate.open(options.listen), yard, owed)
     Console.line("listening on {options.listen}")
     was_told_to_stop = database.upkeep().run(() => run_until_stopped(edit server))
     if was_told_to_stop { 0 } else { io.report(1, "depot: the socket failed") }

@@ -1,17 +1,17 @@
 // Runs the rounds. One task does everything, so that turns never overlap, and it uses the disk only
 // between turns, when no truck is sending.
-import codec
 import tasks
-import /share/terms { Bay, Offer, Outcome, time_of_slot }
+import /share/terms { Bay, Offer, time_of_slot }
 import /share/wire { Grant, Hello, RequestBody, pages_per_ask }
 import ./archive { Archive }
+import ./books { Books }
 import ./depot { Depot }
 import ./gate { Call, Caller, Closed, Gate }
 import ./ledger { Answer, Ledger, WriteOff }
 import ./map_saver { MapSaver }
 import ./radio_map
 import ./report
-import ./retry { Retry, retry_interval }
+import ./retry { retry_interval }
 import ./round { Burst, Round }
 import ./state
 
@@ -22,16 +22,13 @@ data Arrival { caller: Caller, hello: Hello, at: MonotonicTime }
 
 pub type Station {
   gate: Gate,
-  archive: Archive,
   depot: Depot,
-  ledger: Ledger,
+  books: Books,
+  map_saver: MapSaver,
   admitted: Map<Bay, Arrival> = Map(),        // the latest that was let into each bay
   arrivals: Map<Bay, Arrival> = Map(),        // the hellos that wait for the turn to end
   write_offs: Map<WriteOff, Caller> = Map(),  // and the write-offs that do
   on_last_call: Set<Offer> = Set(),           // the uploads that were, as the latest round began
-  map_saver: MapSaver,
-  ledger_retry: Retry = Retry {},
-  folder_retry: Retry = Retry {},
   reassured_at: MonotonicTime = MonotonicTime.distant_past(),
 }
   // The file that's collected in a bay is the one that its caller offered.
@@ -51,19 +48,14 @@ pub type Station {
     identical(@map_saver.saved, old @map_saver.saved) and @map_saver.retry == old @map_saver.retry
   }
 
-pub fn Station.new(
-  take gate: Gate,
-  archive: Archive,
-  take depot: Depot,
-  take ledger: Ledger,
-) -> Station {
+pub fn Station.new(take gate: Gate, take depot: Depot, take books: Books) -> Station {
   proved require depot.visits.is_empty()
   claim identical(result.map_saver.saved, (old depot).map)
     and result.map_saver.retry.at == MonotonicTime.distant_past()
-  claim identical(result.ledger, old ledger)
+  claim identical(result.books, old books)
 
   map_saver = MapSaver(depot.map)
-  Station { gate, archive, depot, ledger, map_saver }
+  Station { gate, depot, books, map_saver }
 }
 
 pub fn Station.run(edit self) -> never fails Closed {
@@ -108,19 +100,20 @@ pub fn Station.run(edit self) -> never fails Closed {
   ]
 
   // **An owed file is dropped only by those that claim when it may be.**
-  claim never uses Ledger.settle except [Station.check_folder, Station.admit, Station.deliver]
-  claim never uses Ledger.write_off except [Station.write_off]
+  claim never uses Ledger.settle except [Books.check_folder, Station.admit, Station.deliver]
+  claim never uses Ledger.write_off except [Books.write_off]
+  claim never uses Books.write_off except [Station.answer_write_offs]
   claim never uses Ledger.forget except [Ledger.settle, Ledger.write_off]
-  claim never uses Ledger.mark_saved except [Station.save_ledger]
-  claim never uses Ledger.mark_save_failed except [Station.save_ledger]
+  claim never uses Ledger.mark_saved except [Books.save]
+  claim never uses Ledger.mark_save_failed except [Books.save]
   claim never uses Station.admit except [Station.answer_hellos]
 
   // No request is heard until the files from the last run have been looked for.
-  claim before Gate.receive(_, _) { Station.check_folder called }
+  claim before Gate.receive(_, _) { Books.check_folder called }
 
   loop {
     @map_saver.save(@depot.map)
-    @check_folder()
+    @books.check_folder()
     @answer_hellos()
     finished = @depot.finished_bays()
     for done, bay in finished {
@@ -129,12 +122,8 @@ pub fn Station.run(edit self) -> never fails Closed {
       @deliver(bay)
     }
 
-    for order, caller in replace(edit @write_offs, Map()) {
-      outcome = @write_off(order, Clock.now())
-      @gate.send(caller, :outcome(outcome))
-    }
-
-    @save_ledger()
+    @answer_write_offs()
+    @books.save()
     @reassure_those_waiting()
 
     now = Clock.monotonic()
@@ -148,57 +137,10 @@ pub fn Station.run(edit self) -> never fails Closed {
 
 // ## Between turns
 
-// If this fails, uploads go on. A file that has just come or gone doesn't wait for the next retry,
-// since the disk may have recovered.
-fn Station.save_ledger(edit self) {
-  claim before state.save_ledger(ledger) { identical(ledger, old @ledger) }
-  claim before Ledger.mark_saved(_) { state.save_ledger returned _ }
-
-  // A file that has just become owed is always offered to the disk.
-  claim if old @ledger.has_news and not (old @ledger).unsaved.is_empty() {
-    state.save_ledger called
-  }
-
-  if @ledger.unsaved.is_empty() { return }
-  if not @ledger.has_news and not @ledger_retry.is_due() { return }
-  state.save_ledger(@ledger) catch e {
-    Log.line("couldn't save what's owed: {e}")
-    @ledger.mark_save_failed()
-    return @ledger_retry.put_off()
-  }
-
-  @ledger.mark_saved()
-  @ledger_retry = Retry {}
-}
-
-// Settles the files that reached the folder without the ledger's knowing. The first check comes
-// before any request is heard.
-fn Station.check_folder(edit self) {
-  claim before Ledger.settle(_, settled) { Archive.holds(offer: settled) returned true }
-  claim before Ledger.mark_missing(_, missing) { Archive.holds(offer: missing) returned false }
-  claim every Archive.holds(_, offer) returned is_stored {
-    not (is_stored and @ledger.debts.has(offer))
-  }
-
-  if @ledger.in_doubt.is_empty() or not @folder_retry.is_due() { return }
-  var has_said_why = false
-  for offer in @ledger.in_doubt.keys() {
-    is_stored = @archive.holds(offer) catch e {
-      if not has_said_why { Log.line("couldn't look for the files that are owed: {e}") }
-      has_said_why = true
-      continue
-    }
-
-    if is_stored { @ledger.settle(offer) } else { @ledger.mark_missing(offer) }
-  }
-
-  if has_said_why { @folder_retry.put_off() }
-}
-
 // One save does for all the hellos of a turn, and comes before any is told to wait or is refused.
 fn Station.answer_hellos(edit self) {
   claim before Gate.send(_, _, _) {
-    after Station.admit returned _ { Station.save_ledger called }
+    after Station.admit returned _ { Books.save called }
   }
 
   var answers = List<(Caller, Answer)>()
@@ -206,7 +148,7 @@ fn Station.answer_hellos(edit self) {
     if @admit(arrival) is some(answer) { answers.push((arrival.caller, answer)) }
   }
 
-  @save_ledger()
+  @books.save()
   for (caller, answer) in answers {
     @gate.send(caller, if answer is :refused(refusal) { :refused(refusal) } else { :waiting })
   }
@@ -217,13 +159,13 @@ fn Station.admit(edit self, arrival: Arrival) -> Answer? {
   // A truck that's told to wait or is refused owes its file, unless that's in the folder already.
   claim Gate.send never called
   claim if result is some(answer) {
-    (@ledger.debts.get(arrival.hello.offer) is some(debt) and debt.bay == arrival.hello.bay)
+    (@books.ledger.debts.get(arrival.hello.offer) is some(debt) and debt.bay == arrival.hello.bay)
       or (answer == :refused(:not_saved)
         and Archive.has_copy(offer: arrival.hello.offer) returned true)
   }
 
   claim before Ledger.settle(_, settled) { Archive.holds(offer: settled) returned true }
-  claim if Archive.holds returned true { not @ledger.debts.has(arrival.hello.offer) }
+  claim if Archive.holds returned true { not @books.ledger.debts.has(arrival.hello.offer) }
   claim before Gate.confirm(_, caller) {
     caller == arrival.caller and Archive.holds(offer: arrival.hello.offer) returned true
   }
@@ -240,9 +182,9 @@ fn Station.admit(edit self, arrival: Arrival) -> Answer? {
   Arrival { caller, hello, at } = arrival
   leaves = at + Duration.from_seconds(hello.leaves_in_seconds)
   @depot.hear_departure(hello.offer, leaves)
-  is_stored = @archive.holds(hello.offer) catch e {
+  is_stored = @books.settle_if_stored(hello.offer) catch e {
     Log.line("couldn't look for {hello.offer.name} from {hello.offer.truck}: {e}")
-    return if @was_stored_before(hello.offer) {
+    return if @books.was_stored_before(hello.offer) {
       :refused(:not_saved)
     } else {
       @owe(arrival, :refused(:not_saved))
@@ -250,7 +192,6 @@ fn Station.admit(edit self, arrival: Arrival) -> Answer? {
   }
 
   if is_stored {
-    @ledger.settle(hello.offer)
     @gate.confirm(caller)
     return none
   }
@@ -263,17 +204,11 @@ fn Station.admit(edit self, arrival: Arrival) -> Answer? {
   @owe(arrival, :waiting)
 }
 
-// A folder that can't be synced now doesn't make a file that's stored there owed again. If it can't
-// even be read, the file is owed until it can.
-fn Station.was_stored_before(self, offer: Offer) -> Bool {
-  not @ledger.debts.has(offer) and (@archive.has_copy(offer) catch _ { false })
-}
-
 // The departure is kept by the wall clock, which goes on while the server is down.
 fn Station.owe(edit self, arrival: Arrival, answer: Answer) -> Answer {
   heard_at = Clock.now() - (Clock.monotonic() - arrival.at)
   leaves = heard_at + Duration.from_seconds(arrival.hello.leaves_in_seconds)
-  @ledger.owe(arrival.hello.offer, arrival.hello.bay, leaves, answer)
+  @books.owe(arrival.hello.offer, arrival.hello.bay, leaves, answer)
   answer
 }
 
@@ -292,72 +227,38 @@ fn Station.deliver(edit self, bay: Bay) {
     any Archive.save(_, file) returned _ { file.offer == settled }
   }
 
-  claim every Archive.save(_, file) returned _ { not @ledger.debts.has(file.offer) }
+  claim every Archive.save(_, file) returned _ { not @books.ledger.debts.has(file.offer) }
 
   caller = @caller_in(bay)
   file = @depot.visit(bay).upload.assemble() else {
-    @ledger.refuse(@depot.visit(bay).upload.offer, :damaged)
+    @books.refuse(@depot.visit(bay).upload.offer, :damaged)
     @depot.dismiss(bay)
     return @gate.send(caller, :refused(:damaged))
   }
 
-  // If the server is killed now, the next run knows from this that it stored the file, and when.
-  @ledger.begin_saving(file.offer, Clock.now())
-  @save_ledger()
-  @archive.save(file) catch e {
+  @books.store(file) catch e {
     Log.line("couldn't save {file.offer.name} from {file.offer.truck}: {e}")
-    @ledger.refuse(file.offer, :not_saved)
+    @books.refuse(file.offer, :not_saved)
     @depot.set_aside_upload(bay)
     return @gate.send(caller, :refused(:not_saved))
   }
 
   Log.line("stored {file.offer.name} from {file.offer.truck} in bay {bay}")
-  @ledger.settle(file.offer)
   @depot.dismiss(bay)
   @gate.confirm(caller)
 }
 
-fn Station.write_off(edit self, order: WriteOff, now: Moment) -> Outcome {
-  // **It changes nothing of the turns, the map or the folder.**
+fn Station.answer_write_offs(edit self) {
+  // **A write-off changes nothing of the turns or the map.**
   claim identical(@depot, old @depot)
     and identical(@admitted, old @admitted)
     and identical(@arrivals, old @arrivals)
-  claim never uses files except [state.save_write_off]
+  claim before Books.write_off(_, _, yard, _) { identical(yard, old @depot) }
 
-  // It removes just the files that were left unfinished, and only once that's saved.
-  claim before Ledger.left_unfinished(_, _, yard, at) { identical(yard, old @depot) and at == now }
-  claim before Ledger.write_off(_, _, removed) {
-    last Ledger.left_unfinished(order: order) returned found
-      and removed == found
-      and (removed.is_empty() or state.save_write_off(files: removed) returned _)
+  for order, caller in replace(edit @write_offs, Map()) {
+    outcome = @books.write_off(order, @depot, Clock.now())
+    @gate.send(caller, :outcome(outcome))
   }
-
-  claim before state.save_write_off(_, removed) {
-    last Ledger.left_unfinished(order: order) returned found and removed == found
-  }
-
-  // A repeat gets the same outcome, and removes nothing.
-  claim @ledger.outcomes.get(order) == result
-  claim if (old @ledger).outcomes.has(order) {
-    identical(@ledger, old @ledger) and state.save_write_off never called
-  }
-
-  if @ledger.outcomes.get(order) is some(earlier) { return earlier }
-  files = @ledger.left_unfinished(order, @depot, now)
-  if not files.is_empty() {
-    state.save_write_off(order, files) catch e {
-      Log.line("couldn't save the write-off of {order.name} from {order.truck}: {e}")
-      @ledger.fail_write_off(order, files)
-      return :not_saved
-    }
-  }
-
-  @ledger.write_off(order, files)
-  for file in files {
-    Log.line("wrote off {file.name} from {file.truck}, with hash {codec.hex(file.sha256)}")
-  }
-
-  :wrote_off(files.size)
 }
 
 // A truck that hears nothing says hello again, which would be noise in someone else's turn.
@@ -546,7 +447,7 @@ fn Station.handle(edit self, call: Call) {
   }
 
   // No request changes the turns, the map or the ledger as it's heard, or touches the disk.
-  claim identical(@depot, old @depot) and identical(@ledger, old @ledger)
+  claim identical(@depot, old @depot) and identical(@books.ledger, old @books.ledger)
   claim call.body is :hello(_) or identical(@arrivals, old @arrivals)
   claim never uses files
 
@@ -557,7 +458,7 @@ fn Station.handle(edit self, call: Call) {
     :ask_bay(after) => @gate.send(call.caller, :next_bay(after, report.next_bay(@depot.map, after)))
     :ask_owed(after) => @list_owed(call.caller, after)
     :ask_truck(truck) => {
-      age = @ledger.last_stored.get(truck).map(at => Clock.now() - at)
+      age = @books.ledger.last_stored.get(truck).map(at => Clock.now() - at)
       @gate.send(call.caller, :last_stored(truck, age))
     }
     :write_off(truck, name) => {
@@ -572,7 +473,7 @@ fn Station.handle(edit self, call: Call) {
 fn Station.list_owed(self, caller: Caller, take first_after: Offer?) {
   var after = first_after
   for _ in 0..pages_per_ask {
-    page = report.owed_page(@ledger, @depot, after, Clock.now())
+    page = report.owed_page(@books.ledger, @depot, after, Clock.now())
     after = page.continues_after()
     @gate.send(caller, :owed(page))
     if after is none { return }
