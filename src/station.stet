@@ -2,15 +2,15 @@
 // between turns, when no truck is sending.
 import tasks
 import /share/terms { Bay, Offer, time_of_slot }
-import /share/wire { Grant, Hello, RequestBody, pages_per_ask }
+import /share/wire { Grant, RequestBody }
 import ./archive { Archive }
 import ./books { Books }
 import ./depot { Depot }
+import ./desk { Arrival, Desk }
 import ./gate { Call, Caller, Closed, Gate }
-import ./ledger { Answer, Ledger, WriteOff }
+import ./ledger { Answer, Ledger }
 import ./map_saver { MapSaver }
 import ./radio_map
-import ./report
 import ./retry { retry_interval }
 import ./round { Burst, Round }
 import ./state
@@ -18,17 +18,14 @@ import ./state
 const roll_call_tries = 3
 const reassurance_interval = 2s
 
-data Arrival { caller: Caller, hello: Hello, at: MonotonicTime }
-
 pub type Station {
   gate: Gate,
   depot: Depot,
   books: Books,
   map_saver: MapSaver,
-  admitted: Map<Bay, Arrival> = Map(),        // the latest that was let into each bay
-  arrivals: Map<Bay, Arrival> = Map(),        // the hellos that wait for the turn to end
-  write_offs: Map<WriteOff, Caller> = Map(),  // and the write-offs that do
-  on_last_call: Set<Offer> = Set(),           // the uploads that were, as the latest round began
+  desk: Desk = Desk(),
+  admitted: Map<Bay, Arrival> = Map(),  // the latest that was let into each bay
+  on_last_call: Set<Offer> = Set(),     // the uploads that were, as the latest round began
   reassured_at: MonotonicTime = MonotonicTime.distant_past(),
 }
   // The file that's collected in a bay is the one that its caller offered.
@@ -130,7 +127,7 @@ pub fn Station.run(edit self) -> never fails Closed {
     @log_last_calls(now)
     match @depot.begin_round(Clock.now(), now) {
       some(round) => @play(round)
-      none => if @gate.receive(retry_interval) is some(call) { @handle(call) }
+      none => if @gate.receive(retry_interval) is some(call) { @pass_to_desk(call) }
     }
   }
 }
@@ -144,7 +141,7 @@ fn Station.answer_hellos(edit self) {
   }
 
   var answers = List<(Caller, Answer)>()
-  for _, arrival in replace(edit @arrivals, Map()) {
+  for _, arrival in @desk.take_arrivals() {
     if @admit(arrival) is some(answer) { answers.push((arrival.caller, answer)) }
   }
 
@@ -252,10 +249,10 @@ fn Station.answer_write_offs(edit self) {
   // **A write-off changes nothing of the turns or the map.**
   claim identical(@depot, old @depot)
     and identical(@admitted, old @admitted)
-    and identical(@arrivals, old @arrivals)
+    and identical(@desk.arrivals, old @desk.arrivals)
   claim before Books.write_off(_, _, yard, _) { identical(yard, old @depot) }
 
-  for order, caller in replace(edit @write_offs, Map()) {
+  for order, caller in @desk.take_write_offs() {
     outcome = @books.write_off(order, @depot, Clock.now())
     @gate.send(caller, :outcome(outcome))
   }
@@ -425,7 +422,7 @@ fn Station.listen(edit self, edit round: Round, time: Duration) fails Closed {
   while Clock.monotonic() < end {
     call = @gate.receive(end - Clock.monotonic()) else continue
     @hear(edit round, call)
-    @handle(call)
+    @pass_to_desk(call)
   }
 
   // If this machine was slow, what's still in the socket's buffer mustn't count as lost.
@@ -434,50 +431,16 @@ fn Station.listen(edit self, edit round: Round, time: Duration) fails Closed {
     invariant every heard in backlog[..done] { Station.hear(call: heard) called }
 
     @hear(edit round, call)
-    @handle(call)
+    @pass_to_desk(call)
   }
 }
 
-// Takes the calls that aren't part of a turn.
-fn Station.handle(edit self, call: Call) {
-  // An offer is put down to the caller who made it.
-  claim every bay, arrival in @arrivals {
-    (old @arrivals).get(bay) == arrival
-      or (arrival.caller == call.caller and call.body is :hello(hello) and arrival.hello == hello)
-  }
-
+fn Station.pass_to_desk(edit self, call: Call) {
   // No request changes the turns, the map or the ledger as it's heard, or touches the disk.
-  claim identical(@depot, old @depot) and identical(@books.ledger, old @books.ledger)
-  claim call.body is :hello(_) or identical(@arrivals, old @arrivals)
+  claim identical(@depot, old @depot) and identical(@books, old @books)
   claim never uses files
 
-  match call.body {
-    :hello(hello) => {
-      @arrivals[hello.bay] = Arrival { caller: call.caller, hello, at: Clock.monotonic() }
-    }
-    :ask_bay(after) => @gate.send(call.caller, :next_bay(after, report.next_bay(@depot.map, after)))
-    :ask_owed(after) => @list_owed(call.caller, after)
-    :ask_truck(truck) => {
-      age = @books.ledger.last_stored.get(truck).map(at => Clock.now() - at)
-      @gate.send(call.caller, :last_stored(truck, age))
-    }
-    :write_off(truck, name) => {
-      // It needs the disk. A turn can outlast the office's patience, so say that it's in hand.
-      @write_offs[WriteOff { session: call.caller.session, truck, name }] = call.caller
-      @gate.send(call.caller, :waiting)
-    }
-    :chunk(_, _, _) | :answer(_, _) => {}
-  }
-}
-
-fn Station.list_owed(self, caller: Caller, take first_after: Offer?) {
-  var after = first_after
-  for _ in 0..pages_per_ask {
-    page = report.owed_page(@books.ledger, @depot, after, Clock.now())
-    after = page.continues_after()
-    @gate.send(caller, :owed(page))
-    if after is none { return }
-  }
+  @desk.handle(call, @gate, @depot, @books.ledger)
 }
 
 // A chunk or an answer counts for its own truck's burst in its own round, and for no other.
