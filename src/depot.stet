@@ -1,35 +1,16 @@
 // The depot's state and its rules. Nothing here waits or touches the network.
+part depot/roll
+
 import /share/terms { Bay, Offer, Percent, Refusal, TurnMs, chunk_size, max_bays }
 import ./line { Line }
 import ./planner { Policy }
 import ./radio_map { RadioMap }
 import ./round { Burst, Check, Round }
 import ./upload { Upload }
-
-// A truck that's silent for this many of its turns in a row is taken to have driven off.
-const max_silent_turns = 8
-
-// Eight turns can be slow to come, so a truck that's past its departure goes by the clock too. Once
-// it has been silent for so many turns' time, it's in every roll call, and later it's given up on.
-const turns_until_checked = 20
-const turns_until_given_up = 40
+import ./visit { Visit }
 
 // The sizes of the files that are under way can add up to this much, since they're held in memory.
 const max_held_bytes = 512 << 20
-
-pub data Visit {
-  upload: Upload,
-  leaves: MonotonicTime,     // by its latest hello that was let in
-  last_said: MonotonicTime,  // its departure by its latest hello, even if that was refused
-  silent_turns: Size = 0,
-  // the end of the last round that heard it
-  heard_at: MonotonicTime = MonotonicTime.distant_past(),
-}
-
-// It's negative until the departure.
-fn Visit.silence_since_departure(self, now: MonotonicTime) -> Duration {
-  now - max(@last_said, @heard_at)
-}
 
 pub type Depot {
   policy: Policy,
@@ -101,8 +82,8 @@ pub fn Depot.admit(edit self, bay: Bay, offer: Offer, leaves: MonotonicTime) fai
     if @visits.get(at) is some(visit) {
       if succeeds and at == bay {
         visit.upload.offer == offer
-          and visit.leaves == leaves
-          and visit.last_said == leaves
+          and visit.ranked_departure == leaves
+          and visit.overdue_at == leaves
           and visit.silent_turns == 0
       } else {
         (old @visits).get(at) == visit
@@ -129,7 +110,7 @@ pub fn Depot.admit(edit self, bay: Bay, offer: Offer, leaves: MonotonicTime) fai
 
   if edit @visits.get(bay) is some(visit) {
     if visit.upload.offer != offer { fail :bay_taken }
-    (visit.leaves, visit.last_said, visit.silent_turns) = (leaves, leaves, 0)
+    (visit.ranked_departure, visit.overdue_at, visit.silent_turns) = (leaves, leaves, 0)
     return
   }
 
@@ -146,26 +127,26 @@ pub fn Depot.admit(edit self, bay: Bay, offer: Offer, leaves: MonotonicTime) fai
     none => Upload(offer)
   }
 
-  @visits[bay] = Visit { upload, leaves, last_said: leaves }
+  @visits[bay] = Visit { upload, ranked_departure: leaves, overdue_at: leaves }
   @line.join(bay)
   @trim_set_aside()
 }
 
 // A truck keeps its place if a later hello is refused, but what that said still limits its last
-// call.
+// call, and says when it's overdue.
 pub fn Depot.hear_departure(edit self, offer: Offer, leaves: MonotonicTime) {
   claim @line == old @line and every bay: Bay {
     if (old @visits).get(bay) is some(was) {
       @visits.get(bay) is some(visit)
-        and visit == Visit { ..was, last_said: visit.last_said }
-        and (visit.last_said == was.last_said or was.upload.offer == offer)
+        and visit == Visit { ..was, overdue_at: visit.overdue_at }
+        and (visit.overdue_at == was.overdue_at or was.upload.offer == offer)
     } else {
       not @visits.has(bay)
     }
   }
 
   bay = @bay_of(offer) else return
-  @visits[bay].last_said = leaves
+  @visits[bay].overdue_at = leaves
 }
 
 fn Depot.bay_of(self, offer: Offer) -> Bay? {
@@ -222,13 +203,14 @@ pub spec fn Depot.can_take(self, burst: Burst) -> Bool {
 pub fn Depot.is_on_last_call(self, bay: Bay, now: MonotonicTime) -> Bool {
   // **A truck is on last call only while it's in line, and within that time before its departure.**
   claim result
-    == (@visits.get(bay) is some(it)
-      and every leaves in [it.leaves, it.last_said] { now < leaves and leaves - now <= @last_call })
+    == (@visits.get(bay) is some(it) and every leaves in [it.ranked_departure, it.overdue_at] {
+      now < leaves and leaves - now <= @last_call
+    })
 
   claim if result { @line.has(bay) and @last_call > 0s }
 
   visit = @visits.get(bay) else return false
-  0s < visit.leaves - now <= @last_call and 0s < visit.last_said - now <= @last_call
+  0s < visit.ranked_departure - now <= @last_call and 0s < visit.overdue_at - now <= @last_call
 }
 
 // Returns none if no truck is waiting. Retests go by the wall clock, and departures by the steady
@@ -254,7 +236,9 @@ pub fn Depot.begin_round(edit self, now: Moment, steady_now: MonotonicTime) -> R
   // It's given them in order of departure, and is told of just those that are on last call.
   claim before planner.plan(_, waiting, called, _, _, _) {
     (every i, bay in waiting {
-      every earlier in waiting[..i] { (old @visits)[earlier].leaves <= (old @visits)[bay].leaves }
+      every earlier in waiting[..i] {
+        (old @visits)[earlier].ranked_departure <= (old @visits)[bay].ranked_departure
+      }
     }) and called == waiting.filter(bay => (old self).is_on_last_call(bay, steady_now))
   }
 
@@ -276,7 +260,7 @@ pub fn Depot.begin_round(edit self, now: Moment, steady_now: MonotonicTime) -> R
   claim if result is some(round) and round.number % 2 == 1 {
     any burst in round.bursts {
       @visits.get(burst.bay) is some(favored)
-        and every _, visit in @visits { favored.leaves <= visit.leaves }
+        and every _, visit in @visits { favored.ranked_departure <= visit.ranked_departure }
     }
   }
 
@@ -288,9 +272,12 @@ pub fn Depot.begin_round(edit self, now: Moment, steady_now: MonotonicTime) -> R
   if @line.places.is_empty() { return none }
 
   // The sort is stable, so of two trucks that leave together, the one that has waited longer leads.
-  by_departure = @line.bays().sorted_by(bay => @visit(bay).leaves)
+  by_departure = @line.bays().sorted_by(bay => @visit(bay).ranked_departure)
   prove every bay, _ in @visits { by_departure.has(bay) }
-  prove every bay in by_departure { @visits[by_departure[0]].leaves <= @visits[bay].leaves }
+  prove every bay in by_departure {
+    @visits[by_departure[0]].ranked_departure <= @visits[bay].ranked_departure
+  }
+
   last_call = by_departure.filter(bay => @is_on_last_call(bay, steady_now))
   turn = planner.plan(@line, by_departure, last_call, @map, @policy, now)
   number = @line.round
@@ -298,38 +285,11 @@ pub fn Depot.begin_round(edit self, now: Moment, steady_now: MonotonicTime) -> R
 
   bursts = turn.bays.map(bay => Burst { bay, wanted: @visit(bay).upload.wanted() })
   prove if number % 2 == 1 { bursts.any(burst => burst.bay == by_departure[0]) }
-  prove every _, visit in @visits { @visits[by_departure[0]].leaves <= visit.leaves }
-  Round { number, mark: turn.mark, bursts, checks: @checks(turn.bays, steady_now) }
-}
-
-fn Depot.checks(self, turn: [Bay], now: MonotonicTime) -> List<Check> {
-  claim @checks_the_overdue(result, turn, now)
-
-  overdue = @visits.keys().filter(bay => {
-    @visit(bay).silence_since_departure(now) >= @turn_length() * turns_until_checked
-  })
-
-  overdue.filter(bay => not turn.has(bay)).map(bay => Check { bay })
-}
-
-// Each truck that has been silent for 20 turns' time past its departure has the turn or a check.
-spec fn Depot.checks_the_overdue(self, checks: [Check], turn: [Bay], now: MonotonicTime) -> Bool {
-  (every check in checks { @visits.has(check.bay) and not check.has_answered })
-    and every bay, visit in @visits {
-      turn.has(bay)
-        or checks.any(check => check.bay == bay)
-        or now - max(visit.last_said, visit.heard_at) < 1ms * @turn_ms * 20
-    }
-}
-
-// A truck loses its place only if it was silent in this turn, and in the seven before.
-spec fn Depot.keeps_all_but_the_silent(self, earlier: Depot, bursts: [Burst]) -> Bool {
-  every place in earlier.line.places {
-    @line.places.has(place)
-      or (bursts.any(it => it.bay == place.bay and it.activity is :unknown)
-        and earlier.visits.get(place.bay) is some(visit)
-        and visit.silent_turns >= 7)
+  prove every _, visit in @visits {
+    @visits[by_departure[0]].ranked_departure <= visit.ranked_departure
   }
+
+  Round { number, mark: turn.mark, bursts, checks: @checks(turn.bays, steady_now) }
 }
 
 // No truck is new, and none has another file or another time to leave.
@@ -338,33 +298,19 @@ spec fn Depot.has_same_trucks(self, earlier: Depot) -> Bool {
     if @visits.get(bay) is some(visit) {
       earlier.visits.get(bay) is some(was)
         and visit.upload.offer == was.upload.offer
-        and visit.leaves == was.leaves
-        and visit.last_said == was.last_said
+        and visit.ranked_departure == was.ranked_departure
+        and visit.overdue_at == was.overdue_at
     }
   }
 }
 
-// Each truck's count is of its silent turns in a row. When it was last heard is left to the roll.
-spec fn Depot.counts_silence(self, earlier: Depot, bursts: [Burst]) -> Bool {
-  every bay: Bay {
-    if @visits.get(bay) is some(visit) {
-      earlier.visits.get(bay) is some(was)
-        and visit.heard_at == was.heard_at
-        and (bursts.any(it => it.bay == bay) or visit.silent_turns == was.silent_turns)
-        and every burst in bursts {
-          if burst.bay == bay {
-            visit.silent_turns == if burst.activity is :unknown { was.silent_turns + 1 } else { 0 }
-          }
-        }
-    }
-  }
-}
-
-// No truck may have been admitted or dismissed since the round began.
-pub fn Depot.end_round(edit self, round: Round, now: Moment) {
+// Learns from the round, keeps its chunks and closes its roll. No truck may have been admitted or
+// dismissed since it began.
+pub fn Depot.end_round(edit self, round: Round, now: Moment, steady_now: MonotonicTime) {
   proved require round.has_each_bay_once() and every burst in round.bursts { @can_take(burst) }
-  claim @keeps_all_but_the_silent(old self, round.bursts)
-    and @counts_silence(old self, round.bursts)
+  proved require every check in round.checks { @visits.has(check.bay) }
+  claim @drops_just_the_silent(old self, round, steady_now)
+    and @counts_silence(old self, round, steady_now)
   claim @has_same_trucks(old self)
   claim @map.follows_from(old @map, round.measurements())
   claim @map.differs_only_at(old @map, round.bursts.map(burst => burst.bay))
@@ -390,18 +336,20 @@ pub fn Depot.end_round(edit self, round: Round, now: Moment) {
   @map.learn(round.measurements(), now)
   spec learned = @map
   spec bays = round.bursts.map(burst => burst.bay)
-  for done, burst in round.bursts {
-    invariant @keeps_all_but_the_silent(old self, round.bursts[..done])
-    invariant @counts_silence(old self, round.bursts[..done])
+  for burst in round.bursts {
     invariant @has_same_trucks(old self)
-    invariant every it in round.bursts[done..] { @visits.has(it.bay) }
-    invariant @line.round == old @line.round
-      and every place in @line.places { (old @line.places).has(place) }
+    invariant every bay: Bay {
+      if (old @visits).get(bay) is some(was) {
+        @visits.get(bay) is some(visit)
+          and visit.heard_at == was.heard_at
+          and visit.silent_turns == was.silent_turns
+      }
+    }
+
     invariant @map.differs_only_at(old @map, bays)
     invariant identical(@map.links, learned.links)
     invariant every bay: Bay { @map.history(bay).alone == learned.history(bay).alone }
 
-    prove every it in round.bursts[..done] { it.bay != burst.bay }
     spec uncounted = @map
     @map.count_turn(burst.bay, was_missed: burst.activity is not :sent)
     proof radio_map.differences_add_up(old @map, uncounted, @map, bays, [burst.bay], bays)
@@ -409,58 +357,7 @@ pub fn Depot.end_round(edit self, round: Round, now: Moment) {
     for slot, arrived in burst.arrived {
       if arrived is some(chunk) { visit.upload.put(burst.wanted[slot], chunk) }
     }
-
-    if burst.activity is :unknown { visit.silent_turns += 1 } else { visit.silent_turns = 0 }
-    if visit.silent_turns >= max_silent_turns { @set_aside_upload(burst.bay) }
   }
-}
 
-// **A truck that answers keeps its place, and so does one whose departure is still to come.** One
-// that was asked and didn't answer loses it if 40 turns' time has passed since its departure, and
-// since it was last heard.
-spec fn Depot.drops_just_the_departed(
-  self,
-  earlier: Depot,
-  round: Round,
-  asked: [Bay],
-  now: MonotonicTime,
-) -> Bool {
-  (every bay: Bay {
-    if earlier.visits.get(bay) is some(was) {
-      has_left = asked.has(bay)
-        and not round.has_heard_from(bay)
-        and now - was.last_said >= 1ms * earlier.turn_ms * 40
-        and now - was.heard_at >= 1ms * earlier.turn_ms * 40
-      @visits.has(bay) != has_left
-        and if @visits.get(bay) is some(visit) {
-          if asked.has(bay) and round.has_heard_from(bay) {
-            visit.heard_at == now and visit.silent_turns == 0
-          } else {
-            visit == was
-          }
-        }
-    }
-  })
-    and every place in earlier.line.places { @line.places.has(place) or not @visits.has(place.bay) }
-}
-
-// Frees the bays of the overdue trucks that have stopped answering. It follows `end_round`.
-pub fn Depot.close_roll(edit self, round: Round, now: MonotonicTime) {
-  claim @has_same_trucks(old self)
-  claim @drops_just_the_departed(old self, round, round.roll(), now)
-
-  roll = round.roll()
-  for done, bay in roll {
-    invariant @has_same_trucks(old self)
-    invariant @drops_just_the_departed(old self, round, roll[..done], now)
-    invariant @line.round == old @line.round
-      and every place in @line.places { (old @line.places).has(place) }
-
-    edit visit = @visits.get(bay) else continue
-    if round.has_heard_from(bay) {
-      (visit.heard_at, visit.silent_turns) = (now, 0)
-    } else if visit.silence_since_departure(now) >= @turn_length() * turns_until_given_up {
-      @set_aside_upload(bay)
-    }
-  }
+  @close_roll(round, steady_now)
 }

@@ -12,7 +12,7 @@ fn Depot.park(edit self, bay: Bay, offer: Offer, leaves_in: Duration = 1h) {
 fn Depot.play(edit self, act: fn(edit Burst)) -> Round {
   var round = @begin_round(noon, Clock.monotonic()) else panic("a truck is waiting")
   for edit burst in round.bursts { act(edit burst) }
-  @end_round(round, noon)
+  @end_round(round, noon, Clock.monotonic())
   round
 }
 
@@ -168,7 +168,7 @@ test "a silent truck is checked and given up on by the departure in its latest h
   for (late, is_checked, stays) in [(2s - 1us, false, true), (2s, true, true), (4s, true, false)] {
     round = depot.begin_round(noon, leaves + late) else panic("a truck is waiting")
     expect round.checks.any(check => check.bay == 2) == is_checked
-    depot.close_roll(round, leaves + late)
+    depot.end_round(round, noon, leaves + late)
     expect depot.line.has(2) == stays
     depot.park(1, file_of("t1", 10).offer, 1s)
   }

@@ -32,7 +32,7 @@ test "what's received is rounded down, and counts for as long as the depot holds
       round.bursts[0].hear_chunk(slot, file.chunk(index), Clock.monotonic())
     }
 
-    depot.end_round(round, noon)
+    depot.end_round(round, noon, Clock.monotonic())
   }
 
   expect ledger.next_row(none, depot, noon)?.received == percent

@@ -35,7 +35,7 @@ fn play_day(edit yard: Depot, air: Air, day: Int, edit rng: random.Rng) -> Int {
       burst.hear_answer(true)
     }
 
-    yard.end_round(round, evening)
+    yard.end_round(round, evening, Clock.monotonic())
     for bay in yard.finished_bays() { yard.dismiss(bay) }
     rounds += 1
   }

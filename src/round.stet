@@ -65,7 +65,27 @@ spec fn Burst.is_measured_as(self, measurement: Measurement) -> Bool {
 }
 
 // The bays that have the turn, and then those that are only checked.
-pub fn Round.roll(self) -> List<Bay> { @bursts.map(burst => burst.bay) + @checks.map(it => it.bay) }
+pub fn Round.roll(self) -> List<Bay> {
+  claim every bay: Bay { result.has(bay) == @has_in_roll(bay) }
+
+  @bursts.map(burst => burst.bay) + @checks.map(it => it.bay)
+}
+
+pub spec fn Round.has_in_roll(self, bay: Bay) -> Bool {
+  @bursts.any(burst => burst.bay == bay) or @checks.any(check => check.bay == bay)
+}
+
+pub spec fn Round.has_silent_turn(self, bay: Bay) -> Bool {
+  @bursts.any(burst => burst.bay == bay and burst.activity is :unknown)
+}
+
+// The bays that have the turn, and whose trucks have neither been heard nor answered.
+pub fn Round.silent_bays(self) -> List<Bay> {
+  claim every bay: Bay { result.has(bay) == @has_silent_turn(bay) }
+  claim if @has_each_bay_once() { result.all_distinct(bay => bay) }
+
+  @bursts.filter(burst => burst.activity is :unknown).map(burst => burst.bay)
+}
 
 pub fn Round.has_heard_from(self, bay: Bay) -> Bool {
   @bursts.any(burst => burst.bay == bay and burst.activity is not :unknown)

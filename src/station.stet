@@ -80,14 +80,9 @@ pub fn Station.run(edit self) -> never fails Closed {
 
   // Nothing else sends a truck away, ends a round or touches a stored file.
   claim never uses Depot.dismiss except [Station.deliver]
-  claim never uses Depot.set_aside_upload except [
-    Station.deliver,
-    Depot.admit,
-    Depot.end_round,
-    Depot.close_roll,
-  ]
+  claim never uses Depot.set_aside_upload except [Station.deliver, Depot.admit, Depot.close_roll]
+  claim never uses Depot.close_roll except [Depot.end_round]
   claim never uses Depot.end_round except [Station.play]
-  claim never uses Depot.close_roll except [Station.play]
   claim never uses files except [
     Archive.save,
     Archive.holds,

@@ -25,15 +25,15 @@ fn Station.play(edit self, take round: Round) fails Closed {
   }
 
   // So is the rest of each burst that was heard, though its truck may have begun late.
-  claim before Depot.end_round(_, heard, _) {
+  claim before Depot.end_round(_, heard, _, _) {
     any Clock.monotonic returned now { heard.is_quiet_by(now) }
   }
 
   // The depot learns from that same round, once it's over.
   claim if succeeds { Depot.end_round.calls.size == 1 }
-  claim before Depot.end_round(_, heard, _) { is_as_heard(heard) and heard.has_plan_of(old round) }
-  claim if succeeds { Depot.close_roll.calls.size == 1 }
-  claim before Depot.close_roll(_, heard, _) { is_as_heard(heard) and heard.has_plan_of(old round) }
+  claim before Depot.end_round(_, heard, _, _) {
+    is_as_heard(heard) and heard.has_plan_of(old round)
+  }
 
   number = u64(round.number)
   bays = round.bursts.map(burst => burst.bay)
@@ -56,8 +56,7 @@ fn Station.play(edit self, take round: Round) fails Closed {
 
   spec was = self
   prove round.bursts.map(burst => burst.bay) == bays
-  @depot.end_round(round, Clock.now())
-  @depot.close_roll(round, Clock.monotonic())
+  @depot.end_round(round, Clock.now(), Clock.monotonic())
   @map_saver.mark_changed(bays)
   proof radio_map.differences_add_up(
     @map_saver.saved,
@@ -153,7 +152,8 @@ fn Station.listen(edit self, edit round: Round, time: Duration) fails Closed {
   }
 }
 
-// A chunk or an answer counts for its own truck's burst in its own round, and for no other.
+// A burst hears only its own truck's chunks and answers, for its own round. A check takes its
+// truck's answer for any round, since even a late one shows that the truck is here.
 fn Station.hear(self, edit round: Round, call: Call) {
   claim round.has_plan_of(old round)
   claim every i, was in old round.bursts {
@@ -181,7 +181,6 @@ fn Station.hear(self, edit round: Round, call: Call) {
     }
   }
 
-  // Even an answer that's too late for its own round shows that the truck is here.
   if call.body is not :answer(_, _) { return }
   for edit check in round.checks {
     if @admitted.get(check.bay)?.caller == call.caller { check.has_answered = true }
