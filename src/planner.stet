@@ -1,8 +1,8 @@
 // Chooses who sends in each round.
 //
 // Of every four rounds, two are led by the truck that leaves soonest, one by the truck at the front
-// of the line, and one goes to an experiment, if the map needs any. Trucks on last call come right
-// after the leader, and take the experiment's round for themselves, or for an experiment on them.
+// of the line, and one goes to a test, if the map needs any. Trucks on last call come right after
+// the leader, and take the round for tests for themselves, or for a test of them.
 import /share/terms { Bay, Mark, max_bays }
 import ./line { Line, rounds_per_cycle }
 import ./links { Separation, Suspicion }
@@ -14,7 +14,7 @@ pub data Policy { max_group: GroupSize, retest_after: Duration }
 
 pub data Turn { mark: Mark, bays: List<Bay> }
 
-const experiment_round = 2
+const round_for_tests = 2
 
 // Bays that conflict share a turn only if it's marked as a retest, and has nobody else. Bays that
 // aren't known to be compatible never share a regular one.
@@ -47,7 +47,7 @@ spec fn subjects(by_departure: [Bay], last_call: [Bay]) -> [Bay] {
 }
 
 // A retest, a turn alone, or a turn of two bays that are kept apart, with nobody but these in it.
-spec fn Turn.is_experiment_on(self, bays: [Bay], map: RadioMap) -> Bool {
+spec fn Turn.is_test_of(self, bays: [Bay], map: RadioMap) -> Bool {
   (every bay in @bays { bays.has(bay) })
     and (@mark is :retest
       or @bays.size == 1
@@ -103,30 +103,28 @@ pub fn plan(
   // The mark can't be used to put a conflicting pair together before it's due.
   claim if result.mark is :retest { result.bays is [a, b] and is_due(a, b, map, policy, now) }
 
-  // While anything is in question, every fourth round goes to that or to another experiment. During
+  // While anything is in question, every fourth round goes to that or to another test. During
   // a last call, that holds among the trucks that are on it.
   claim if line.round % 4 == 2 and policy.max_group > 1 {
     every a in subjects(by_departure, last_call) {
       every b in subjects(by_departure, last_call) {
         not is_in_question(a, b, map, policy, now)
-          or result.is_experiment_on(subjects(by_departure, last_call), map)
+          or result.is_test_of(subjects(by_departure, last_call), map)
       }
     }
   }
 
   // **During a last call, a round goes to a test only if every truck in it is on last call.**
   claim serves_last_calls(result.bays, line, by_departure, last_call, map, policy.max_group)
-    or (line.round % 4 == 2 and result.is_experiment_on(last_call, map) and any a in result.bays {
+    or (line.round % 4 == 2 and result.is_test_of(last_call, map) and any a in result.bays {
       any b in last_call { is_in_question(a, b, map, policy, now) }
     })
 
-  claim if result.mark is :retest {
-    result.is_experiment_on(subjects(by_departure, last_call), map)
-  }
+  claim if result.mark is :retest { result.is_test_of(subjects(by_departure, last_call), map) }
 
   // In groups of one, no pair can be tested, and every turn is alone already.
-  if line.round % rounds_per_cycle == experiment_round and policy.max_group > 1 {
-    if choose_experiment(by_departure, last_call, line.round, map, policy, now) is some(turn) {
+  if line.round % rounds_per_cycle == round_for_tests and policy.max_group > 1 {
+    if choose_test(by_departure, last_call, line.round, map, policy, now) is some(turn) {
       return turn
     }
   }
@@ -139,7 +137,7 @@ pub fn plan(
 }
 
 // During a last call, there's no survey, which is less urgent than anyone's file.
-fn choose_experiment(
+fn choose_test(
   by_departure: [Bay],
   last_call: [Bay],
   round: Size,
@@ -156,7 +154,7 @@ fn choose_experiment(
       every b in waiting { not is_in_question(a, b, map, policy, now) }
     }
 
-    if experiment_for(bay, waiting, map, policy, now) is some(turn) { return turn }
+    if test_for(bay, waiting, map, policy, now) is some(turn) { return turn }
   }
 
   if last_call.is_empty() { survey(by_departure, map, policy.max_group) } else { none }
@@ -180,11 +178,11 @@ fn plan_last_call(
   claim serves_last_calls(result.bays, line, by_departure, last_call, map, max_group)
 
   usual = if line.is_fair_round() { line.bays() } else { copy by_departure }
-  leader = if line.round % rounds_per_cycle == experiment_round { last_call[0] } else { usual[0] }
+  leader = if line.round % rounds_per_cycle == round_for_tests { last_call[0] } else { usual[0] }
   gather([leader] + last_call + usual, map, max_group, last_call)
 }
 
-// Each bay in turn has first call on the experiment, so that a few can't take them all. The line's
+// Each bay in turn has first call on the test, so that a few can't take them all. The line's
 // order wouldn't do, since bays that share every turn never change places in it.
 fn in_rotation(waiting: [Bay], round: Size) -> List<Bay> {
   require not waiting.is_empty()
@@ -266,7 +264,7 @@ fn is_known_to_fit(bay: Bay, group: [Bay], map: RadioMap) -> Bool {
 }
 
 // Returns the turn that would tell the most about this bay, or none if nothing is in question.
-fn experiment_for(bay: Bay, waiting: [Bay], map: RadioMap, policy: Policy, now: Moment) -> Turn? {
+fn test_for(bay: Bay, waiting: [Bay], map: RadioMap, policy: Policy, now: Moment) -> Turn? {
   claim if result is none {
     every other in waiting { not is_in_question(bay, other, map, policy, now) }
   }

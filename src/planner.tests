@@ -206,7 +206,7 @@ test "in any air, no wait is longer than four rounds for each truck" (
   }
 }
 
-test "weak bays that leave soon don't use up all the experiments" {
+test "weak bays that leave soon don't use up all the tests" {
   var air = Air { drowns: [(7, 8), (8, 7)] }
   for bay in 1..=6 { air.weak[bay] = 0.5 }
   var yard = Yard(8, air)
@@ -281,7 +281,7 @@ test "however a bay fades alone, two in five of its turns are away from a neighb
   expect turns.count(turn => not turn.bays.has(neighbor)) >= 40
 }
 
-test "a retest that's due gets its turn, though weak or fading bays need experiments too" {
+test "a retest that's due gets its turn, though weak or fading bays need tests too" {
   (a, b) = each((1, 2), (1, 12), (11, 12))
   var yard = Yard(12, Air { drowns: [(a, b), (b, a)] })
   yard.run(200)
