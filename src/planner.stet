@@ -4,6 +4,7 @@
 // of the line, and one goes to a test, if the map needs any. Trucks on last call come right after
 // the leader, and take the round for tests for themselves, or for a test of them.
 import /share/terms { Bay, Mark, max_bays }
+import ./group
 import ./line { Line, rounds_per_cycle }
 import ./links { Separation, Suspicion }
 import ./radio_map { RadioMap }
@@ -123,31 +124,31 @@ pub fn plan(
   claim if result.mark is :retest { result.is_test_of(subjects(by_departure, last_call), map) }
 
   // In groups of one, no pair can be tested, and every turn is alone already.
-  if line.round % rounds_per_cycle == round_for_tests and policy.max_group > 1 {
-    if choose_test(by_departure, last_call, line.round, map, policy, now) is some(turn) {
-      return turn
+  is_for_tests = line.round % rounds_per_cycle == round_for_tests
+  may_test = is_for_tests and policy.max_group > 1
+  usual = if line.is_fair_round() { line.bays() } else { copy by_departure }
+  if last_call.is_empty() {
+    if may_test {
+      if choose_test(by_departure, line.round, map, policy, now) is some(turn) { return turn }
+      if survey(by_departure, map, policy.max_group) is some(turn) { return turn }
     }
+
+    return group.gather(usual, map, policy.max_group)
   }
 
-  if not last_call.is_empty() {
-    return plan_last_call(line, by_departure, last_call, map, policy.max_group)
-  }
+  // There's no survey now, since it's less urgent than anyone's file.
+  if may_test and choose_test(last_call, line.round, map, policy, now) is some(turn) { return turn }
 
-  gather(if line.is_fair_round() { line.bays() } else { copy by_departure }, map, policy.max_group)
+  // The usual leader keeps its round, or trucks on last call could starve the front of the line, or
+  // one that's already overdue.
+  leader = if is_for_tests { last_call[0] } else { usual[0] }
+  group.gather_for_last_call(leader, last_call, usual, map, policy.max_group)
 }
 
-// During a last call, there's no survey, which is less urgent than anyone's file.
-fn choose_test(
-  by_departure: [Bay],
-  last_call: [Bay],
-  round: Size,
-  map: RadioMap,
-  policy: Policy,
-  now: Moment,
-) -> Turn? {
-  require not by_departure.is_empty()
+// Returns none if nothing is in question among these bays.
+fn choose_test(waiting: [Bay], round: Size, map: RadioMap, policy: Policy, now: Moment) -> Turn? {
+  require not waiting.is_empty()
 
-  waiting = if last_call.is_empty() { by_departure } else { last_call }
   rotation = in_rotation(waiting, round)
   for done, bay in rotation {
     invariant every a in rotation[..done] {
@@ -157,29 +158,7 @@ fn choose_test(
     if test_for(bay, waiting, map, policy, now) is some(turn) { return turn }
   }
 
-  if last_call.is_empty() { survey(by_departure, map, policy.max_group) } else { none }
-}
-
-// The usual leader keeps its round, or trucks on last call could starve the front of the line, or
-// one that's already overdue.
-fn plan_last_call(
-  line: Line,
-  by_departure: [Bay],
-  last_call: [Bay],
-  map: RadioMap,
-  max_group: GroupSize,
-) -> Turn {
-  require not line.places.is_empty() and not by_departure.is_empty() and not last_call.is_empty()
-  proved require every bay in last_call { by_departure.has(bay) }
-  claim is_safe(result.mark, result.bays, map) and result.mark is not :retest
-  claim result.bays.all_distinct(bay => bay) and 1 <= result.bays.size <= max_group
-  claim every bay in result.bays { line.has(bay) or by_departure.has(bay) }
-  claim if promised_to(line, by_departure) is some(bay) { result.bays.has(bay) }
-  claim serves_last_calls(result.bays, line, by_departure, last_call, map, max_group)
-
-  usual = if line.is_fair_round() { line.bays() } else { copy by_departure }
-  leader = if line.round % rounds_per_cycle == round_for_tests { last_call[0] } else { usual[0] }
-  gather([leader] + last_call + usual, map, max_group, last_call)
+  none
 }
 
 // Each bay in turn has first call on the test, so that a few can't take them all. The line's
@@ -192,75 +171,6 @@ fn in_rotation(waiting: [Bay], round: Size) -> List<Bay> {
   bays = waiting.sorted()
   first = round / rounds_per_cycle % bays.size
   bays[first..] + bays[..first]
-}
-
-// Takes the first candidate, and then each that fits. One newcomer may be untested with the others,
-// so that a good turn clears many pairs at once, and a bad one has few suspects. To let in a
-// truck on last call, another member can become that newcomer.
-fn gather(candidates: [Bay], map: RadioMap, max_group: GroupSize, last_call: [Bay] = []) -> Turn {
-  claim is_safe(result.mark, result.bays, map) and result.bays.size <= max_group
-  claim result.bays.first() == candidates.first()
-    and every bay in result.bays { candidates.has(bay) }
-  claim result.bays.all_distinct(bay => bay) and result.mark is not :retest
-  claim every i in 0..candidates.size {
-    has_or_keeps_out(result.bays, candidates, i, map, max_group)
-  }
-
-  var bays = List<Bay>(), newcomer: Bay? = none
-  for done, bay in candidates {
-    invariant is_safe(if newcomer is none { :regular } else { :trial }, bays, map)
-    invariant every a in bays {
-      every b in bays { a == b or map.link(a, b) is not :apart(_) }
-    }
-
-    invariant every it in bays { candidates[..done].has(it) }
-    invariant every i in 0..done { has_or_keeps_out(bays, candidates, i, map, max_group) }
-    invariant done > 1 or newcomer is none
-
-    if bays.size == max_group { break }
-    if bays.has(bay) { continue }
-    if bays.any(member => map.link(member, bay) is not :compatible | :untested) { continue }
-    stranger = bays.first_where(member => member != newcomer and map.link(member, bay) is :untested)
-    if stranger is some(other) {
-      if newcomer is some(former) {
-        if not last_call.has(bay) { continue }
-        rest = bays.filter(member => member != other)
-        if not is_known_to_fit(former, rest, map) or not is_known_to_fit(bay, rest, map) {
-          continue
-        }
-
-        newcomer = other
-      } else {
-        newcomer = bay
-      }
-    }
-
-    bays.push(bay)
-  }
-
-  Turn { mark: if newcomer is none { :regular } else { :trial }, bays }
-}
-
-// A candidate is left out only for earlier ones, and the second never for being untested.
-spec fn has_or_keeps_out(
-  bays: [Bay],
-  candidates: [Bay],
-  i: Int,
-  map: RadioMap,
-  max_group: Int,
-) -> Bool {
-  bay = candidates.get(i) else return true
-  bays.has(bay)
-    or (bays.size == max_group and every it in bays { candidates[..i].has(it) })
-    or any it in bays {
-      candidates[..i].has(it)
-        and map.link(it, bay) is not :compatible
-        and (i > 1 or map.link(it, bay) is not :untested)
-    }
-}
-
-fn is_known_to_fit(bay: Bay, group: [Bay], map: RadioMap) -> Bool {
-  group.all(member => member == bay or map.link(member, bay) is :compatible)
 }
 
 // Returns the turn that would tell the most about this bay, or none if nothing is in question.
@@ -294,7 +204,11 @@ fn test_for(bay: Bay, waiting: [Bay], map: RadioMap, policy: Policy, now: Moment
 fn survey(waiting: [Bay], map: RadioMap, max_group: GroupSize) -> Turn? {
   for i, bay in waiting {
     if waiting[..i].first_where(other => map.link(bay, other) is :untested) is some(other) {
-      return gather([other, bay] + waiting.filter(it => it != other and it != bay), map, max_group)
+      return group.gather(
+        [other, bay] + waiting.filter(it => it != other and it != bay),
+        map,
+        max_group,
+      )
     }
   }
 
