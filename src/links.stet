@@ -64,8 +64,8 @@ pub data Evidence { victim: Bay, least_loss: Loss }
 pub data Side {
   bay: Bay,
   loss: Loss,
-  is_drowned: Bool,
-  is_far_above_usual: Bool,
+  is_drowned: Bool,          // by the worst of its recent turns alone
+  is_far_above_usual: Bool,  // by the middle one
   keeps_losing: Bool,
 }
 
@@ -96,18 +96,20 @@ fn Link.separation(self, side: Side) -> Link? {
   :apart(Separation { victim: side.bay, loss: side.loss, awaits_control: true })
 }
 
+// A retest goes by the usual loss, so that one fade alone can't clear a real conflict.
 fn Conflict.after_retest(self, a: Side, b: Side, now: Moment) -> Link {
-  clean_retests = if a.is_drowned or b.is_drowned { 0 } else { @clean_retests + 1 }
+  is_bad = a.is_far_above_usual or b.is_far_above_usual
+  clean_retests = if is_bad { 0 } else { @clean_retests + 1 }
   if clean_retests >= clean_retests_to_clear { return :compatible }
   evidence = (@evidence_after(a), @evidence_after(b))
   :conflict(Conflict { tested_at: now, clean_retests, evidence, is_in_doubt: false })
 }
 
-// A retest that drowns a bay shows the conflict again, whichever bay it was found by.
+// A bad retest shows the conflict again, whichever bay it was found by.
 fn Conflict.evidence_after(self, side: Side) -> Evidence? {
   least_loss = match @least_loss(side.bay) {
-    some(least) => if side.is_drowned { min(least, side.loss) } else { least }
-    none => if side.is_drowned { side.loss } else { return none }
+    some(least) => if side.is_far_above_usual { min(least, side.loss) } else { least }
+    none => if side.is_far_above_usual { side.loss } else { return none }
   }
 
   Evidence { victim: side.bay, least_loss }

@@ -220,11 +220,9 @@ fn RadioMap.learn_shared(edit self, turn: [Measurement], now: Moment) {
   }
 
   if turn is [a, b] {
-    link = @link(a.bay, b.bay)
-    is_retest = link is :conflict(_)
-    @links[pair(a.bay, b.bay)] = link.after_pair_turn(@side(a, is_retest), @side(b, is_retest), now)
+    @links[pair(a.bay, b.bay)] = @link(a.bay, b.bay).after_pair_turn(@side(a), @side(b), now)
   } else {
-    @learn_group(turn.map(it => @side(it, is_retest: false)))
+    @learn_group(turn.map(it => @side(it)))
   }
 
   for it in turn {
@@ -232,14 +230,16 @@ fn RadioMap.learn_shared(edit self, turn: [Measurement], now: Moment) {
   }
 }
 
-fn RadioMap.side(self, measurement: Measurement, is_retest: Bool) -> Side {
+fn RadioMap.side(self, measurement: Measurement) -> Side {
   Measurement { bay, loss } = measurement
   history = @history(bay)
-  is_far_above_usual = history.is_far_above_usual(loss)
-
-  // In a retest, one fade alone mustn't clear a real conflict.
-  is_drowned = if is_retest { is_far_above_usual } else { history.is_drowned(loss) }
-  Side { bay, loss, is_drowned, is_far_above_usual, keeps_losing: history.keeps_losing(loss) }
+  Side {
+    bay,
+    loss,
+    is_drowned: history.is_drowned(loss),
+    is_far_above_usual: history.is_far_above_usual(loss),
+    keeps_losing: history.keeps_losing(loss),
+  }
 }
 
 fn RadioMap.learn_group(edit self, sides: [Side]) {
