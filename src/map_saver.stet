@@ -13,7 +13,12 @@ pub type MapSaver {
 
 pub fn MapSaver.new(loaded: RadioMap) -> MapSaver { MapSaver { saved: proof_only(loaded) } }
 
-pub fn MapSaver.mark_changed(edit self, bays: [Bay]) { @unsaved.extend(bays) }
+pub fn MapSaver.mark_changed(edit self, bays: [Bay]) {
+  claim every bay in (old @unsaved).keys() { @unsaved.keys().has(bay) }
+  claim every bay in bays { @unsaved.keys().has(bay) }
+
+  @unsaved.extend(bays)
+}
 
 // If this fails, turns go on by the map that's in memory.
 pub fn MapSaver.save(edit self, map: RadioMap) {
