@@ -31,7 +31,7 @@ None.
 **Uploads**
 - A truck's bay and departure are believed. A hello gives the departure in whole seconds from now, so of
   two trucks that leave within a second of each other, either may be the one that's favored.
-- Bays are numbered from 1 to 255, and each has one upload at a time. A second waits until it's free.
+- A second upload in a bay waits until the bay is free.
 - A file is at most 16 MiB. A truck's name and a file's are 1 to 100 of `A-Z a-z 0-9 . _ -`, and don't
   begin with a dot. In the log, a name is in quotes if it's longer than 63 characters.
 - A file with the same name and new contents is stored beside the old one. One that's still in the
@@ -43,6 +43,9 @@ None.
   depot can't be reached, or after ten tries that it doesn't answer.
 
 **Turns**
+- The bays have first call on the round for tests in rotation. If no test is needed, the truck that leaves
+  soonest leads it. A turn has one newcomer at most that's untested with the others.
+- A truck that's heard to have begun its burst late is waited for.
 - A roll call is sent three times at most, and the round waits a whole turn for an answer to the last.
   A turn teaches nothing about conflicts if one of its trucks is neither heard nor answers.
 - A truck loses its place when it's silent for eight of its turns in a row. Past its departure, by its
@@ -50,12 +53,13 @@ None.
   40 the first that it doesn't answer ends its place. A roll call outside its own turn never counts as a
   missed turn, and its answer starts the eight again. If it offers the same file again, from any bay, it
   carries on, unless the server has restarted or needed the room.
-- Trucks on last call are kept from bays under suspicion too, and their turn has one untested newcomer
-  at most, which can be any of its bays if that lets one more of them in. No round then goes to putting
-  an untested pair together. A refused hello can end a last call but never begins one, since both its
-  departure and the one that the truck is in line by must be near enough. An upload's last call is logged
-  if it wasn't on last call as the round before began, so a move to another bay doesn't log it again,
-  but a restart does.
+- Who is on last call is decided as each round begins, and with `--last-call 0s` nobody is. Those trucks
+  join the leader first, the soonest first, and one of them leads in place of any test that has other
+  trucks, or that would put an untested pair together. They're kept from bays under suspicion too, but
+  any bay can be the turn's newcomer if that lets one more of them in. A refused hello can end a last call
+  but never begins one, since both its departure and the one that the truck is in line by must be near
+  enough. An upload's last call is logged if it wasn't on last call as the round before began, so a move
+  to another bay doesn't log it again, but a restart does.
 - A retest that's due, even by rule 2, waits while a last call leaves out one of its trucks, or while
   `--max-group` is 1. It then doesn't wait for `--retest-after`.
 
@@ -63,10 +67,19 @@ None.
 - The map belongs to the bays and not the trucks, and is saved after each turn. If it can't be, turns
   go on, and saving is tried again every ten seconds.
 - Only pairs are learned, so three bays that drown each other, though no two of them do, aren't found.
-- A pair that's under suspicion, or kept apart by rule 4, shares only the turns that test it.
-- A retest is one of the turns that showed a conflict, for each bay that it drowned. So it can lower
-  that bay's least loss, and make either bay's turns alone count. Until then only the bay whose three
-  turns got the pair blamed counts, even if both were drowned in them.
+- A bay is *drowned* in a turn if it loses at least 8 more than in the worst of its last eight turns alone,
+  which raises a suspicion. The pair conflicts once the bay has been drowned in three turns with just that
+  neighbor, each followed by a good turn alone. Until it's settled, the pair shares only its tests.
+- A bay's *usual loss* is the middle one, by size, of its last eight turns alone, or of as many as it has
+  had. Of two middle ones it's the lower, and with none it's 0.
+- By rule 4, a bay is kept from the others in a turn if it loses at least 8 more than its usual loss in
+  that turn, and has in six of its last eight shared ones. Each pair shares again after a test of just the
+  two in which the bay loses less than that, or once its usual loss has risen to match.
+- A conflict rests on the least that its bay lost in the turns that showed it. At first those are the three
+  that got the pair blamed, and only that bay counts, even if both were drowned. A retest joins them for
+  each bay that loses 8 or more above its usual loss in it. If that least loss isn't at least 8 more than
+  the bay loses in a later turn alone, the pair is due a retest at once, even after a restart. If a retest
+  keeps the conflict, the next waits for `--retest-after`, or for another such turn alone.
 - A good retest that was saved by a release which didn't judge by the usual loss doesn't count toward
   the two. The pair is due another at once.
 - `truck bays` calls a bay weak if it lost 25% or more in its last eight turns alone, and says that it
@@ -81,11 +94,13 @@ None.
   is tried again every ten seconds, and whenever another file becomes owed or is stored.
 - A stored file that's offered again while the folder can't be synced is refused, but isn't owed, by
   rule 10. If it can't even be read, the depot can't tell, so it's owed until the depot can read it.
+- A row's bay and departure are from the file's latest answered hello, and what's received is what the depot
+  holds now, which a restart loses.
 - Departures are kept by the depot's clock, to the microsecond, and one has passed from its very moment.
 - A truck's files count against `nothing received` from when the depot saved them, even if it was
   killed just then. Confirming a file doesn't count, and nor does one that an earlier release stored.
 - A line of the fleet file that has only spaces is blank. One with spaces around a name is refused.
-- A write-off waits for the turn under way to end. The depot remembers its answer, so a request that's
-  repeated gets the same one and removes no more. If it can't be saved, its files stay owed. A disk that
-  reported a failure may still have kept it, so they can be gone if the server stops before its next
-  good save.
+- A write-off waits for the turn under way to end, and is logged. The depot remembers its answer, so a
+  request that's repeated gets the same one and removes no more. If it can't be saved, its files stay owed.
+  A disk that reported a failure may still have kept it, so they can be gone if the server stops before
+  its next good save.
