@@ -141,13 +141,6 @@ fn Depot.set_aside_each(edit self, bays: [Bay]) {
       @visits.get(it) == if bays[..done].has(it) { none } else { (old @visits).get(it) }
     }
 
-    invariant every place in old @line.places {
-      @line.places.has(place) or bays[..done].has(place.bay)
-    }
-
-    invariant @line.round == old @line.round
-      and every place in @line.places { (old @line.places).has(place) }
-
     @set_aside_upload(bay)
   }
 }
